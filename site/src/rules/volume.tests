@@ -1,6 +1,4 @@
-fn gauge(feet: Int, inches: Int, temperature: Int) -> Gauge {
-  Gauge { depth: Depth(feet, inches), temperature }
-}
+import ./fixtures { gauge }
 
 test "a sale matches one that was worked by hand" {
   sold = sale(:north, gauge(14, 0, 80), gauge(1, 6, 41), 0.40)

@@ -1,0 +1,62 @@
+// A run is one visit by a truck, as the pumper records it.
+import json { Json }
+import time { Date }
+import ./lease
+import ./seals { Seals, Words }
+import ./tanks { Tank }
+import ./volume { Gauge, GaugeFault, Percent, Sale }
+
+// The sample is tested before loading, so a rejected load stays in the tank, with no closing gauge.
+pub type Outcome = accepted(closing: Gauge) | rejected(reason: Words)
+
+pub data Run {
+  tank: Tank,
+  day: Date,
+  opening: Gauge,
+  sediment: Percent,
+  outcome: Outcome,
+  seals: Seals,
+  pumper: Words,
+  driver: Words,
+  remarks: Text = "",
+}
+
+pub Run is Json
+
+pub type Fault = gauges(GaugeFault) | over_sediment_limit | valve_left_unsealed | cut_seal_refitted
+
+// Says why this run can't go on a ticket, whatever came before it.
+pub fn Run.fault(self) -> Fault? {
+  if not @tank.has_entry_for(@opening.depth) { return :gauges(:above_the_table) }
+  if @seals.fitted == @seals.found { return :cut_seal_refitted }
+
+  :accepted(closing) = @outcome else return none
+  if lease.is_over_limit(@sediment) { return :over_sediment_limit }
+  if @seals.fitted is none { return :valve_left_unsealed }
+  :gauges(try volume.gauge_fault(@tank, @opening, closing))
+}
+
+pub type SoundRun = Run where it.fault() is none
+
+// Returns none for a rejected load.
+pub fn Run.sale(self) -> Sale? {
+  require @fault() is none
+  claim match @outcome {
+    :accepted(closing) => result == volume.sale(@tank, @opening, closing, @sediment)
+    :rejected(_) => result is none
+  }
+
+  // The lease is never paid nothing, or less, for a load, and sediment never adds to a sale.
+  claim if result is some(sold) { 0 < sold.net <= sold.gross <= sold.opening.standard }
+
+  :accepted(closing) = @outcome else return none
+  volume.sale(@tank, @opening, closing, @sediment)
+}
+
+// How the tank stood when the truck drove off.
+pub fn Run.last_gauge(self) -> Gauge {
+  match @outcome {
+    :accepted(closing) => closing
+    :rejected(_) => @opening
+  }
+}

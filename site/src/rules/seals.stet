@@ -1,0 +1,44 @@
+// A numbered seal locks each tank's sales valve. It has to be cut to let oil out, so an unbroken
+// chain of seals shows that none left between two tickets.
+import json { Json }
+import unicode
+
+pub const longest_seal = 16
+
+pub type Seal = Text where 1 <= it.size <= longest_seal
+
+// Something that a person has written, which is more than spaces or punctuation.
+pub type Words = Text where has_words(it)
+
+pub fn has_words(text: Str) -> Bool {
+  for character in text.chars {
+    if unicode.is_letter(character) or character.is_digit() { return true }
+  }
+
+  false
+}
+
+// Reads a seal's number without regard to case, spaces or hyphens, since people copy those in
+// different ways. Zeros at the front are part of the number.
+pub fn read_seal(typed: Str) -> Seal? {
+  number = unicode.trim(typed).replace(" ", "").replace("-", "").upper_ascii()
+  if not number.bytes.all(byte => byte is '0'..='9' | 'A'..='Z') { return none }
+  Seal.of(number)
+}
+
+// What happened at the valve on one visit. `found` was removed if another was `fitted`, and is
+// otherwise still there.
+pub data Seals { found: Seal, fitted: Seal?, explanation: Words? = none }
+pub Seals is Json
+
+pub fn Seals.left_on(self) -> Seal { @fitted else @found }
+
+pub fn Seals.account_for(self, last_fitted: Str) -> Bool {
+  @found == last_fitted or @explanation is not none
+}
+
+expect read_seal(" ab-0481 7 ") == "AB04817"
+expect read_seal("04817") != read_seal("4817")
+expect ["", " - ", "48#17", "４８", "12345678901234567"].all(typed => read_seal(typed) is none)
+expect ["", " \n", "\u{a0}\u{200b}", "...", "?"].all(text => not has_words(text))
+expect ["Hot oiler", "Válvula", "换阀"].all(text => has_words(text))
