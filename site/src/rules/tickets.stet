@@ -1,0 +1,103 @@
+// The ticket book. Other files can only change it through `issue` and `void`, so its claims hold
+// whatever the page does.
+import json { Json }
+import ./lease
+import ./runs { Fault, Run, SoundRun }
+import ./seals { Seal, Words }
+import ./tanks { Tank }
+
+pub const first_number = 1001
+
+pub data Ticket {
+  key number: Int,
+  run: SoundRun,
+  follows: Int?,  // The number of the tank's previous ticket, when this one was written.
+  void_reason: Words? = none,
+}
+
+pub fn Ticket.is_void(self) -> Bool { @void_reason is not none }
+
+// Whether this ticket is one of the links in a tank's chain.
+pub fn Ticket.stands_for(self, tank: Tank) -> Bool { @run.tank == tank and not @is_void() }
+
+pub type Book { pub readonly tickets: List<Ticket> }
+  // No number is skipped or used twice.
+  claim every at in 0..@tickets.size { @tickets[at].number == first_number + at }
+  claim every at in 0..@tickets.size { is_linked(@tickets, at) }
+
+pub Book is Json
+
+// Whether a ticket names the right predecessor, and accounts for the seal which that one left.
+fn is_linked(tickets: [Ticket], at: Int) -> Bool {
+  require 0 <= at < tickets.size
+
+  ticket = tickets[at]
+  tank = ticket.run.tank
+  number = ticket.follows
+    else return ticket.run.seals.account_for(lease.first_seal(tank))
+      and (ticket.is_void() or every earlier in 0..at { not tickets[earlier].stands_for(tank) })
+
+  if not (first_number <= number < first_number + at) { return false }
+  from = number - first_number
+  is_nearest = tickets[from].stands_for(tank)
+    and every between in from + 1..at { not tickets[between].stands_for(tank) }
+  ticket.run.seals.account_for(tickets[from].run.seals.left_on())
+    and (ticket.is_void() or is_nearest)
+}
+
+pub fn Book.new() -> Book { Book { tickets: [] } }
+
+pub fn Book.ticket(self, number: Int) -> Ticket? {
+  if number < first_number { none } else { @tickets.get(number - first_number) }
+}
+
+// Returns the ticket that this one's readings and seal were checked against.
+pub fn Book.previous(self, ticket: Ticket) -> Ticket? { @ticket(try ticket.follows) }
+
+// Returns the tank's newest ticket that isn't void.
+pub fn Book.latest(self, tank: Tank) -> Ticket? {
+  @tickets[try @tickets.find_last_where(ticket => ticket.stands_for(tank))]
+}
+
+// Returns the seal that a tank's valve should have after this ticket, or before it has had any.
+pub fn seal_after(ticket: Ticket?, tank: Tank) -> Seal {
+  if ticket is some(last) { last.run.seals.left_on() } else { lease.first_seal(tank) }
+}
+
+pub fn Book.last_fitted(self, tank: Tank) -> Seal { seal_after(@latest(tank), tank) }
+
+pub type Refusal = unsound(Fault) | seal_not_explained
+
+// Puts a run on the next ticket, and returns its number.
+pub fn Book.issue(edit self, run: Run) -> Int {
+  claim succeeds == (run.fault() is none and run.seals.account_for(old @last_fitted(run.tank)))
+  claim if fails { identical(self, old self) }
+  claim if succeeds {
+    @tickets
+      == old @tickets + [Ticket { number: result, run, follows: (old @latest(run.tank))?.number }]
+  }
+
+  if run.fault() is some(fault) { fail Refusal.unsound(fault) }
+  previous = @latest(run.tank)
+  if not run.seals.account_for(seal_after(previous, run.tank)) { fail Refusal.seal_not_explained }
+
+  number = first_number + @tickets.size
+  @tickets.push(Ticket { number, run, follows: previous?.number })
+  number
+}
+
+// The buyer never takes a load that's more than 1.00% sediment and water.
+pub proof fn no_wet_load_is_accepted(ticket: Ticket) {
+  claim if ticket.run.outcome is :accepted(_) { ticket.run.sediment.units <= 100 }
+}
+
+// Wherever a seal changed between one of a tank's tickets and its next, the later one says why.
+pub proof fn no_seal_changes_unexplained(book: Book, tank: Tank, earlier: Int, later: Int) {
+  require 0 <= earlier < later < book.tickets.size
+  require book.tickets[earlier].stands_for(tank) and book.tickets[later].stands_for(tank)
+  require every between in earlier + 1..later { not book.tickets[between].stands_for(tank) }
+
+  spec before = book.tickets[earlier].run.seals
+  spec after = book.tickets[later].run.seals
+  claim after.found == (before.fitted else before.found) or after.explanation is not none
+}

@@ -1,0 +1,46 @@
+import ./fixtures { accepted, rejected }
+
+fn explained(take run: Run) -> Run {
+  run.seals.explanation = "The hot oiler resealed it"
+  run
+}
+
+test "tickets are numbered in one series, and each tank has a chain of its own" {
+  var book = Book()
+  expect book.issue(accepted(:north, "48101", "A")) == 1001
+  expect book.issue(accepted(:south, "48103", "B")) == 1002
+  expect book.issue(accepted(:north, "B", "C")) fails Refusal.seal_not_explained
+  expect book.issue(accepted(:north, "A", "C")) == 1003
+  expect book.tickets.map(ticket => ticket.follows else 0) == [0, 0, 1001]
+  expect Tank.all.map(tank => "{book.last_fitted(tank)}") == ["C", "48102", "B"]
+}
+
+test "a different seal needs an explanation, even on the first ticket" {
+  var book = Book()
+  expect book.issue(accepted(:north, "X", "A")) fails Refusal.seal_not_explained
+  expect book.issue(explained(accepted(:north, "X", "A"))) == 1001
+}
+
+test "a rejected load is a link in the chain too" {
+  var book = Book()
+  expect book.issue(rejected(:north, "X")) fails Refusal.seal_not_explained
+  _ = book.issue(explained(rejected(:north, "X")))
+  expect book.last_fitted(:north) == "X"
+}
+
+test "an explanation doesn't excuse a wet load" {
+  var book = Book()
+  wet = Run { ..explained(accepted(:north, "X", "A")), sediment: 1.01 }
+  expect book.issue(wet) fails Refusal.unsound(:over_sediment_limit)
+}
+
+test "a saved book reads back, unless it has been edited to break a rule" {
+  var book = Book()
+  _ = book.issue(accepted(:north, "48101", "A"))
+  _ = book.issue(accepted(:north, "A", "B"))
+  saved = json.encode(book)
+  expect json.try_decode<Book>(saved) == book
+  expect json.try_decode<Book>(saved.replace(`"found":"A"`, `"found":"Z"`)) is none
+  expect json.try_decode<Book>(saved.replace("0.40", "1.40")) is none
+  expect json.try_decode<Book>(saved.replace("1002", "1003")) is none
+}
