@@ -86,6 +86,27 @@ pub fn Book.issue(edit self, run: Run) -> Int {
   number
 }
 
+// Only a tank's latest ticket can be voided, since a later one was checked against its seal.
+pub fn Book.can_void(self, number: Int) -> Bool {
+  ticket = @ticket(number) else return false
+  @latest(ticket.run.tank)?.number == number
+}
+
+// A void ticket keeps its number and its place in the book, but sells nothing and leaves the chain.
+pub fn Book.void(edit self, number: Int, reason: Words) -> Bool {
+  claim result == old @can_void(number)
+  claim @tickets.size == old @tickets.size
+  claim every at in 0..@tickets.size {
+    was = (old @tickets)[at]
+    is_chosen = result and was.number == number
+    @tickets[at] == if is_chosen { Ticket { ..was, void_reason: reason } } else { was }
+  }
+
+  if not @can_void(number) { return false }
+  @tickets[number - first_number].void_reason = reason
+  true
+}
+
 // The buyer never takes a load that's more than 1.00% sediment and water.
 pub proof fn no_wet_load_is_accepted(ticket: Ticket) {
   claim if ticket.run.outcome is :accepted(_) { ticket.run.sediment.units <= 100 }

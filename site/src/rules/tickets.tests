@@ -44,3 +44,40 @@ test "a saved book reads back, unless it has been edited to break a rule" {
   expect json.try_decode<Book>(saved.replace("0.40", "1.40")) is none
   expect json.try_decode<Book>(saved.replace("1002", "1003")) is none
 }
+
+test "voiding a tank's latest ticket takes its chain back one link" {
+  var book = Book()
+  _ = book.issue(accepted(:north, "48101", "A"))
+  _ = book.issue(accepted(:north, "A", "B"))
+  _ = book.issue(accepted(:south, "48103", "C"))
+  expect not book.void(1001, "Too late") and not book.void(7, "No such ticket")
+  expect book.void(1002, "Wrong depth") and not book.void(1002, "Twice")
+  expect book.last_fitted(:north) == "A"
+  expect book.issue(accepted(:north, "A", "B")) == 1004
+}
+
+type Digit = Int where 0 <= it <= 2
+type Step = load(Tank, found: Digit, fitted: Digit, is_explained: Bool) | void_latest(Tank)
+
+test "each tank's chain behaves as a stack of seals" (steps: List<Step>) {
+  var book = Book()
+  var stacks: List<List<Text>> = [["48101"], ["48102"], ["48103"]]
+  for step in steps {
+    match step {
+      :load(tank, found, fitted, is_explained) => {
+        run = accepted(tank, "{found}", "{fitted}")
+        is_allowed = found != fitted and (is_explained or stacks[Int(tank)].last() == "{found}")
+        number = book.issue(if is_explained { explained(run) } else { run }) catch _ { 0 }
+        expect (number > 0) == is_allowed
+        if is_allowed { stacks[Int(tank)].push("{fitted}") }
+      }
+      :void_latest(tank) => {
+        number = book.latest(tank)?.number else continue
+        expect book.void(number, "A slip")
+        _ = stacks[Int(tank)].pop()
+      }
+    }
+
+    expect Tank.all.all(tank => stacks[Int(tank)].last() == book.last_fitted(tank))
+  }
+}
