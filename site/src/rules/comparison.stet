@@ -1,0 +1,115 @@
+// Sets a visit's readings beside those on the tank's previous ticket. An odd reading may still be
+// the truth, so it gets a warning and is never refused here.
+import time { Date }
+import ./correction { Degrees }
+import ./depth { Depth }
+import ./runs { SoundRun }
+import ./seals { Seal }
+import ./volume { Hundredths, Percent }
+
+const usual_swing_in_degrees = 25
+const usual_rise_in_sediment: Hundredths = 0.50
+
+// What the pumper finds on arriving. A half-filled form has only some of it.
+pub data Arrival {
+  day: Date? = none,
+  depth: Depth? = none,
+  temperature: Degrees? = none,
+  sediment: Percent? = none,
+  seal: Seal? = none,
+}
+
+pub fn arrival_of(run: SoundRun) -> Arrival {
+  Arrival {
+    day: run.day,
+    depth: run.opening.depth,
+    temperature: run.opening.temperature,
+    sediment: run.sediment,
+    seal: run.seals.found,
+  }
+}
+
+pub data Change { now: Text, difference: Text, warning: Text? = none }
+pub data Comparison { key label: Text, before: Text, change: Change? }
+
+pub fn compare(previous: SoundRun, now: Arrival) -> List<Comparison> {
+  left = previous.last_gauge()
+  seal = previous.seals.left_on()
+  [
+    row("Date", "{previous.day}", now.day.map(day => day_change(previous.day, day))),
+    row("Depth", "{left.depth}", depth_change(previous, now.depth)),
+    row(
+      "Temperature",
+      "{left.temperature} °F",
+      now.temperature.map(it => swing(left.temperature, it)),
+    ),
+    row(
+      "Sediment",
+      "{previous.sediment}%",
+      now.sediment.map(it => sediment_change(previous.sediment, it)),
+    ),
+    row("Seal", seal, now.seal.map(found => seal_change(seal, found))),
+  ]
+}
+
+fn row(label: Str, before: Str, change: Change?) -> Comparison {
+  Comparison { label, before, change }
+}
+
+fn day_change(before: Date, now: Date) -> Change {
+  days = time.days_between(before, now)
+  span = days.abs().with_noun("day", "days")
+  Change {
+    now: "{now}",
+    difference: if days == 0 {
+      "same day"
+    } else if days > 0 {
+      "{span} later"
+    } else {
+      "{span} earlier"
+    },
+    warning: if days < 0 { "This is dated before the previous ticket." } else { none },
+  }
+}
+
+fn depth_change(previous: SoundRun, depth: Depth?) -> Change? {
+  (tank, now) = (previous.tank, try depth)
+  if not tank.has_entry_for(now) { return none }
+
+  gain = tank.barrels_at(now) - tank.barrels_at(previous.last_gauge().depth)
+  warning = "The tank is lower than it was left. Did it cool, was water drained, or is oil missing?"
+  Change {
+    now: "{now}",
+    difference: "{plus_if(gain > 0)}{gain} bbl",
+    warning: if gain < 0 { warning } else { none },
+  }
+}
+
+fn swing(before: Degrees, now: Degrees) -> Change {
+  rise = now - before
+  warning = "That's a swing of more than {usual_swing_in_degrees} °F. Check the thermometer."
+  Change {
+    now: "{now} °F",
+    difference: "{plus_if(rise > 0)}{rise} °F",
+    warning: if rise.abs() > usual_swing_in_degrees { warning } else { none },
+  }
+}
+
+fn sediment_change(before: Hundredths, now: Hundredths) -> Change {
+  rise = now - before
+  warning = "Sediment is up by more than {usual_rise_in_sediment} points. Check the separator."
+  Change {
+    now: "{now}%",
+    difference: "{plus_if(rise > 0)}{rise} points",
+    warning: if rise > usual_rise_in_sediment { warning } else { none },
+  }
+}
+
+fn seal_change(before: Str, now: Str) -> Change {
+  if now == before { return Change { now, difference: "matches" } }
+  Change { now, difference: "differs", warning: "This isn't the seal that was left on the valve." }
+}
+
+fn plus_if(is_positive: Bool) -> Str {
+  if is_positive { "+" } else { "" }
+}
