@@ -1,0 +1,86 @@
+// A ticket that's being written, kept just as it was typed.
+import json { Json }
+import ../rules/runs { Run }
+import ../rules/tanks { Tank }
+import ../rules/volume { Gauge }
+
+// These are in the order that they have on the form.
+pub type Field =
+  | opening_feet
+  | opening_inches
+  | opening_fraction
+  | opening_temperature
+  | sediment
+  | rejection_reason
+  | closing_feet
+  | closing_inches
+  | closing_fraction
+  | closing_temperature
+  | seal_found
+  | seal_fitted
+  | explanation
+  | day
+  | pumper
+  | driver
+  | remarks
+
+pub data GaugeFields { name: Text, feet: Field, inches: Field, fraction: Field, temperature: Field }
+
+pub const opening = GaugeFields {
+  name: "Opening",
+  feet: :opening_feet,
+  inches: :opening_inches,
+  fraction: :opening_fraction,
+  temperature: :opening_temperature,
+}
+
+pub const closing = GaugeFields {
+  name: "Closing",
+  feet: :closing_feet,
+  inches: :closing_inches,
+  fraction: :closing_fraction,
+  temperature: :closing_temperature,
+}
+
+pub data Draft { tank: Tank = :north, is_rejected: Bool = false, typed: Map<Field, Text> = Map() }
+pub Draft is Json
+
+pub fn Draft.text(self, field: Field) -> Text { @typed.get(field) else "" }
+
+// The pumper's name doesn't count, since it's carried over from the last ticket.
+pub fn Draft.is_blank(self) -> Bool {
+  @typed.all((field, text) => field == :pumper or text.is_blank())
+}
+
+// Returns a fresh form for the same pumper.
+pub fn Draft.next(self) -> Draft {
+  var fresh = Draft { tank: @tank }
+  fresh.typed[:pumper] = @text(:pumper)
+  fresh
+}
+
+pub fn Draft.from_run(run: Run) -> Draft {
+  var draft = Draft { tank: run.tank, is_rejected: run.outcome is :rejected(_) }
+  draft.fill_gauge(opening, run.opening)
+  match run.outcome {
+    :accepted(gauge) => draft.fill_gauge(closing, gauge)
+    :rejected(reason) => draft.typed[:rejection_reason] = reason
+  }
+
+  draft.typed[:sediment] = "{run.sediment}"
+  draft.typed[:seal_found] = run.seals.found
+  if run.seals.fitted is some(fitted) { draft.typed[:seal_fitted] = fitted }
+  if run.seals.explanation is some(explanation) { draft.typed[:explanation] = explanation }
+  draft.typed[:day] = "{run.day}"
+  draft.typed[:pumper] = run.pumper
+  draft.typed[:driver] = run.driver
+  draft.typed[:remarks] = run.remarks
+  draft
+}
+
+fn Draft.fill_gauge(edit self, fields: GaugeFields, gauge: Gauge) {
+  @typed[fields.feet] = "{gauge.depth.feet()}"
+  @typed[fields.inches] = "{gauge.depth.inches()}"
+  @typed[fields.fraction] = gauge.depth.fraction().name
+  @typed[fields.temperature] = "{gauge.temperature}"
+}

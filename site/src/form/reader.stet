@@ -1,0 +1,80 @@
+// Reads a draft one field at a time, and notes what's wrong with each.
+import time { Date }
+import unicode
+import ../rules/correction { Degrees, coldest, hottest }
+import ../rules/depth { Depth, Feet, Fraction, Inches }
+import ../rules/seals { Seal, Words, longest_seal }
+import ../rules/volume { Hundredths, Percent }
+import ./drafts { Draft, Field, GaugeFields }
+
+pub data Reader { draft: Draft, problems: Map<Field, Text> = Map() }
+
+pub fn Reader.text(self, field: Field) -> Text { unicode.trim(@draft.text(field)) }
+
+// Passes a value on, and notes the problem if there isn't one.
+fn Reader.needs<T: Owned>(edit self, field: Field, take value: T?, problem: Str) -> T? {
+  if value is none { @problems[field] = problem }
+  value
+}
+
+pub fn Reader.depth(edit self, fields: GaugeFields) -> Depth? {
+  feet = @needs(
+    fields.feet,
+    parse_feet(@text(fields.feet)),
+    "Enter whole feet, up to {@draft.tank.height_feet}.",
+  )
+  inches = @needs(fields.inches, parse_inches(@text(fields.inches)), "Enter whole inches, 0 to 11.")
+  fraction = Fraction.from_name(@text(fields.fraction)) else :zero
+  measured = Depth(try feet, try inches, fraction: fraction)
+  if @draft.tank.has_entry_for(measured) { return measured }
+
+  @problems[fields.feet] = "{@draft.tank.title()} is only {@draft.tank.height_feet} ft high."
+  none
+}
+
+pub fn Reader.temperature(edit self, field: Field) -> Degrees? {
+  @needs(field, parse_degrees(@text(field)), "Enter whole degrees, {coldest} to {hottest}.")
+}
+
+pub fn Reader.sediment(edit self) -> Percent? {
+  @needs(:sediment, parse_percent(@text(:sediment)), "Enter a percentage, such as 0.35.")
+}
+
+pub fn Reader.seal(edit self, field: Field) -> Seal? {
+  problem = "Enter the seal's number, in up to {longest_seal} letters and digits."
+  @needs(field, seals.read_seal(@text(field)), problem)
+}
+
+pub fn Reader.words(edit self, field: Field, problem: Str) -> Words? {
+  @needs(field, Words.of(@text(field)), problem)
+}
+
+// A ticket is dated today until someone changes that.
+pub fn Reader.day(edit self, today: Date) -> Date? {
+  if not @draft.typed.has(:day) { return today }
+  day = try @needs(:day, Date.parse(@text(:day)), "Enter the date.")
+  if day <= today { return day }
+
+  @problems[:day] = "That day hasn't come yet."
+  none
+}
+
+fn parse_feet(text: Str) -> Feet? { Feet.of(try text.to_int()) }
+fn parse_inches(text: Str) -> Inches? { Inches.of(try text.to_int()) }
+fn parse_degrees(text: Str) -> Degrees? { Degrees.of(try text.to_int()) }
+
+// Takes ".4", "0,4" and "0.4%" alike. It never rounds, which could bring a load under the limit.
+fn parse_percent(text: Str) -> Percent? {
+  number = (text.strip_suffix("%") else text).trim().replace(",", ".")
+  if not number.bytes.any(byte => byte.is_digit()) { return none }
+
+  (whole, decimals) = number.cut('.')
+  Percent.of(try Hundredths.read("0{whole}.{(decimals else "").pad_end(2, fill: '0')}"))
+}
+
+expect [".4", "0,4", "0.40 %", "00.4"].all(text => parse_percent(text) == 0.40)
+expect parse_percent("1.") == 1 and parse_percent("100") == 100
+
+expect ["", ".", "%", "1.004", "-0.1", "100.01", "1.2.3", "1e2"].all(
+  text => parse_percent(text) is none
+)

@@ -1,0 +1,122 @@
+// Works out all that can be said about a draft so far. It asks the same rules as the book does, so
+// that each refusal can be explained beside its field, but the book has the last word.
+import time { Date }
+import ../rules/comparison { Arrival }
+import ../rules/correction { Degrees }
+import ../rules/depth { Depth }
+import ../rules/lease
+import ../rules/runs { Outcome, Run }
+import ../rules/seals { Seal, Seals }
+import ../rules/volume { Gauge, Percent, Sale }
+import ./drafts { Draft, Field }
+import ./reader { Reader }
+
+pub data Review {
+  arrival: Arrival,
+  closing_depth: Depth?,
+  sale: Sale?,  // This is known before the seals and the names are.
+  run: Run?,    // This is none while there's any problem.
+  problems: Map<Field, Text>,
+}
+
+pub fn Review.new(draft: Draft, last_fitted: Str, today: Date) -> Review {
+  var fields = Reader { draft }
+  arrival = read_arrival(edit fields, today)
+  closing_depth = if draft.is_rejected { none } else { fields.depth(drafts.closing) }
+  outcome = read_outcome(edit fields, arrival, closing_depth)
+  valve = read_seals(edit fields, arrival.seal, last_fitted)
+  run = sign(edit fields, arrival, outcome, valve)
+  Review {
+    arrival,
+    closing_depth,
+    sale: sale_of(draft, arrival, outcome),
+    run,
+    problems: fields.problems,
+  }
+}
+
+pub fn Review.first_problem(self) -> Field? { Field.all.first_where(field => @problems.has(field)) }
+
+fn read_arrival(edit fields: Reader, today: Date) -> Arrival {
+  Arrival {
+    day: fields.day(today),
+    depth: fields.depth(drafts.opening),
+    temperature: fields.temperature(:opening_temperature),
+    sediment: fields.sediment(),
+    seal: fields.seal(:seal_found),
+  }
+}
+
+fn gauge_of(level: Depth?, temperature: Degrees?) -> Gauge? {
+  Gauge { depth: try level, temperature: try temperature }
+}
+
+fn read_outcome(edit fields: Reader, arrival: Arrival, closing_depth: Depth?) -> Outcome? {
+  if fields.draft.is_rejected {
+    return :rejected(try fields.words(:rejection_reason, "Say why the load was rejected."))
+  }
+
+  is_too_wet = arrival.sediment is some(sediment) and lease.is_over_limit(sediment)
+  if is_too_wet {
+    fields.problems[:sediment] =
+      "A load above {lease.sediment_limit}% can't be ticketed as accepted."
+  }
+
+  closing = try gauge_of(closing_depth, fields.temperature(:closing_temperature))
+  opening = try gauge_of(arrival.depth, arrival.temperature)
+  if volume.gauge_fault(fields.draft.tank, opening, closing) is some(fault) {
+    fields.problems[:closing_feet] = describe(fault)
+    return none
+  }
+
+  if is_too_wet { none } else { :accepted(closing) }
+}
+
+table describe(fault: volume.GaugeFault) -> Str {
+  :above_the_table    => "That's above the top of the tank."
+  :level_did_not_fall => "The closing depth has to be below the opening depth."
+  :no_oil_at_standard => "Cooling alone explains that drop. Check both depths and temperatures."
+}
+
+fn sale_of(draft: Draft, arrival: Arrival, outcome: Outcome?) -> Sale? {
+  :accepted(closing) = try outcome else return none
+  volume.sale(
+    draft.tank,
+    try gauge_of(arrival.depth, arrival.temperature),
+    closing,
+    try arrival.sediment,
+  )
+}
+
+fn read_seals(edit fields: Reader, found: Seal?, last_fitted: Str) -> Seals? {
+  is_left_shut = fields.draft.is_rejected and fields.text(:seal_fitted).is_empty()
+  fitted = if is_left_shut { none } else { fields.seal(:seal_fitted) }
+  var valve = Seals { found: try found, fitted }
+  if fitted == found {
+    fields.problems[:seal_fitted] = "A seal that was cut can't be fitted again."
+  }
+
+  if not valve.account_for(last_fitted) {
+    valve.explanation = fields.words(:explanation, "Say what happened to seal {last_fitted}.")
+  }
+
+  valve
+}
+
+fn sign(edit fields: Reader, arrival: Arrival, outcome: Outcome?, valve: Seals?) -> Run? {
+  pumper = fields.words(:pumper, "Enter the pumper's name.")
+  driver = fields.words(:driver, "Enter the driver's name.")
+  if not fields.problems.is_empty() { return none }
+
+  Run {
+    tank: fields.draft.tank,
+    day: try arrival.day,
+    opening: try gauge_of(arrival.depth, arrival.temperature),
+    sediment: try arrival.sediment,
+    outcome: try outcome,
+    seals: try valve,
+    pumper: try pumper,
+    driver: try driver,
+    remarks: fields.text(:remarks),
+  }
+}

@@ -1,0 +1,55 @@
+import ../rules/fixtures { accepted, march, rejected }
+import ../rules/tickets { Book }
+
+fn review_with(changes: [(Field, Text)], is_rejected: Bool = false) -> Review {
+  var draft = Draft { ..Draft.from_run(accepted(:south, "48103", "B")), is_rejected }
+  draft.typed[:rejection_reason] = "Too wet"
+  for (field, text) in changes { draft.typed[field] = text }
+  Review(draft, "48103", march(1))
+}
+
+fn problems_with(field: Field, text: Str) -> List<Field> {
+  review_with([(field, text)]).problems.keys()
+}
+
+test "a run that's copied into the form reads back the same" {
+  run = each(accepted(:south, "48103", "B"), rejected(:south, "48103"))
+  expect Review(Draft.from_run(run), "48103", march(9)).run == run
+}
+
+test "each mistake is laid at its own field" {
+  expect problems_with(:opening_feet, each("", "9", "-1", "7.5", "seven")) == [:opening_feet]
+  expect problems_with(:closing_inches, each("", "12", "3.25")) == [:closing_inches]
+  expect problems_with(:opening_temperature, each("-21", "161", "60.5")) == [:opening_temperature]
+  expect problems_with(:closing_feet, "7") == [:closing_feet]
+  expect problems_with(:sediment, "1.01") == [:sediment]
+  expect problems_with(:seal_found, "48104") == [:explanation]
+  expect problems_with(:seal_fitted, each("", "48-103")) == [:seal_fitted]
+  expect problems_with(:day, each("", "2027-03-02")) == [:day]
+  expect problems_with(:driver, " ") == [:driver]
+}
+
+test "fields that no longer apply are left off the ticket" {
+  run = review_with([(:explanation, "A typo"), (:closing_feet, "x")], is_rejected: true).run
+  expect run is some(kept)
+    and kept.seals.explanation is none
+    and kept.outcome == :rejected("Too wet")
+}
+
+const likely_entries: List<Text> = [
+  "", "0", "1", "6", "7", "8", "11", "160", "1.01", "48103", "half", "?",
+]
+
+test "the form either names a problem or gives a run that the book takes" (
+  edits: [(Field, u8); 3],
+  is_rejected: Bool,
+) {
+  changes = edits.map(((field, pick)) => (field, likely_entries[Int(pick) % likely_entries.size]))
+  reviewed = review_with(changes, is_rejected: is_rejected)
+  expect (reviewed.run is none) == (reviewed.first_problem() is not none)
+
+  run = reviewed.run else return
+  var book = Book()
+  expect book.issue(run) == 1001
+  expect reviewed.sale == run.sale()
+}
