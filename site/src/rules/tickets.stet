@@ -17,6 +17,16 @@ pub data Ticket {
 
 pub fn Ticket.is_void(self) -> Bool { @void_reason is not none }
 
+pub table Status | label: Str {
+  accepted       | "Accepted"
+  rejected       | "Rejected"
+  void           | "Void"
+}
+
+pub fn Ticket.status(self) -> Status {
+  if @is_void() { :void } else if @run.outcome is :accepted(_) { :accepted } else { :rejected }
+}
+
 // Whether this ticket is one of the links in a tank's chain.
 pub fn Ticket.stands_for(self, tank: Tank) -> Bool { @run.tank == tank and not @is_void() }
 

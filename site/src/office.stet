@@ -1,0 +1,11 @@
+// Keeps the ticket book in the browser, and the same in every tab.
+import storage
+import ./calendar
+import ./sample
+
+var sample_book = sample.book(calendar.today)
+
+// The area :unsent outlasts a browser that crashes just after a sale.
+live saved = storage.slot("ticket-book", @sample_book, area: :unsent)
+
+pub live book = @saved.value

@@ -1,0 +1,94 @@
+// A ticket as it's printed.
+import locale
+import ../rules/comparison
+import ../rules/lease
+import ../rules/runs { SoundRun }
+import ../rules/tickets { Ticket }
+import ../rules/volume { Gauge }
+import ../rules/worksheet
+import ./comparisons { Comparisons }
+
+pub view Paper(ticket: Ticket, previous: Ticket?) {
+  <article class="paper light">
+    <Heading ticket={ticket}/>
+    <Note label="Voided because" text={ticket.void_reason else ""}/>
+    <Readings run={ticket.run} last_fitted={tickets.seal_after(previous, ticket.run.tank)}/>
+    <Calculation run={ticket.run}/>
+    if previous is some(before) {
+      <h2>"Compared with " <a href="/tickets/{before.number}">"ticket {before.number}"</a></h2>
+      <Comparisons rows={comparison.compare(before.run, comparison.arrival_of(ticket.run))}/>
+    } else {
+      <p class="fine-print">"This tank had no earlier ticket to compare with."</p>
+    }
+    <footer>
+      <p>"Pumper: {ticket.run.pumper}"</p>
+      <p>"Driver: {ticket.run.driver}"</p>
+    </footer>
+  </article>
+}
+
+view Heading(ticket: Ticket) {
+  <header>
+    <h1>"Run ticket " <span class="serial">"{ticket.number}"</span></h1>
+    <strong class="stamp stamp-{ticket.status().name}">{ticket.status().label}</strong>
+  </header>
+  <dl class="boxes">
+    <Entry label="Seller" text={lease.operator}/>
+    <Entry label="Buyer" text={lease.buyer}/>
+    <Entry label="Date" text={locale.date(ticket.run.day)}/>
+    <Entry label="Lease" text={lease.name}/>
+    <Entry label="Tank" text="{ticket.run.tank.number}, {ticket.run.tank.build}"/>
+    <Entry label="Sediment limit" text="{lease.sediment_limit}%"/>
+  </dl>
+}
+
+view Readings(run: SoundRun, last_fitted: Str) {
+  <h2>"Readings and seals"</h2>
+  <dl class="boxes">
+    <Entry label="Opening gauge" text={gauge_text(run.opening)}/>
+    <Entry
+      label="Closing gauge"
+      text={if run.outcome is :accepted(closing) { gauge_text(closing) } else { "Not loaded" }}
+    />
+    <Entry label="Sediment and water" text="{run.sediment}%"/>
+    <Entry label="Seal expected" text={last_fitted}/>
+    <Entry
+      label={if run.seals.fitted is none { "Seal found" } else { "Seal removed" }}
+      text={run.seals.found}
+    />
+    <Entry
+      label="Seal fitted"
+      text={if run.seals.fitted is some(seal) { "{seal}" } else { "None, left uncut" }}
+    />
+  </dl>
+  if run.outcome is :rejected(reason) { <Note label="Rejected because" text={reason}/> }
+  <Note label="Why the seal differs" text={run.seals.explanation else ""}/>
+  <Note label="Remarks" text={run.remarks}/>
+}
+
+fn gauge_text(gauge: Gauge) -> Text { "{gauge.depth} at {gauge.temperature} °F" }
+
+view Calculation(run: SoundRun) {
+  <h2>"Calculation"</h2>
+  <ol class="worksheet">
+    for line in worksheet.lines(run) {
+      <li>
+        <span class="step">{line.label}</span>
+        <span class="working">{line.working}</span>
+        <span class="figure">{line.figure}</span>
+      </li>
+    }
+  </ol>
+  <p class="fine-print">
+    "Barrels are rounded to a hundredth on each line, with halves going up. "
+    "The tables are made up, and aren't for a real sale."
+  </p>
+}
+
+view Entry(label: Str, text: Str) {
+  <div><dt>{label}</dt><dd>{text}</dd></div>
+}
+
+view Note(label: Str, text: Str) {
+  if not text.is_empty() { <p class="note"><b>"{label}: "</b>{text}</p> }
+}

@@ -1,0 +1,60 @@
+import test_tabs { css, open_tab }
+
+with test_tabs
+
+test "a ticket shows every reading, and every step from the depths to the net barrels" {
+  tab = open_tab("/tickets/1006")
+  expect tab.texts(css(".boxes dd")) == [
+    "Tolliver & Daughters Oil", "Meadowlark Crude Co.", "Feb 14, 2027",
+    "Dry Fork Lease", "102, 300 bbl welded", "1.00%",
+    "10 ft 3¾ in at 88 °F", "1 ft 2½ in at 81 °F", "0.40%",
+    "48105", "77310", "48108",
+  ]
+
+  // The table's entries are 288 × 0.4212 + 96 × 0.3960 + 111 × 0.4189, and 58 × 0.4212.
+  expect tab.texts(css(".worksheet li")) == [
+    "Opening barrels 10 × 48 + 3 × 4 + 3 = 495 quarter inches, in table 102 205.82",
+    "Opening factor 88 °F, in the correction table 0.9867",
+    "Opening barrels at 60 °F 205.82 × 0.9867 203.08",
+    "Closing barrels 1 × 48 + 2 × 4 + 2 = 58 quarter inches, in table 102 24.43",
+    "Closing factor 81 °F, in the correction table 0.9901",
+    "Closing barrels at 60 °F 24.43 × 0.9901 24.19",
+    "Gross barrels at 60 °F 203.08 - 24.19 178.89",
+    "Sediment and water 178.89 × 0.40% 0.72",
+    "Net barrels 178.89 - 0.72 178.17",
+  ]
+  expect tab.has_text(css(".note"), "Why the seal differs: The hot oiler cut 48105")
+}
+
+test "a ticket is compared with its own tank's previous one" {
+  tab = open_tab("/tickets/1004")
+  expect tab.attribute(css(".paper h2 a"), "href") == "/tickets/1001"
+  expect tab.texts(css(".comparisons > div")) == [
+    "Date 2027-01-25 → 2027-02-06 12 days later",
+    "Depth 1 ft 4 in → 13 ft 11½ in +176.63 bbl",
+    "Temperature 58 °F → 64 °F +6 °F",
+    "Sediment 0.30% → 0.35% +0.05 points",
+    "Seal 48104 → 48104 matches",
+  ]
+}
+
+test "a rejected ticket gives its reason, and sells nothing" {
+  tab = open_tab("/tickets/1005")
+  expect tab.is_visible(css(".stamp-rejected"))
+  expect tab.texts(css(".note")) == ["Rejected because: Too wet. The tank needs treating."]
+  expect tab.texts(css(".figure")) == ["207.91", "1.0005", "208.01", "0.00"]
+}
+
+test "a number that isn't in the book is explained" {
+  expect open_tab("/tickets/12").texts(css("h1")) == ["There's no ticket 12 in this book"]
+}
+
+test "a printout has just the ticket, and fits a letter sheet" {
+  tab = open_tab("/tickets/1006")
+  tab.resize(725, 965)
+  expect tab.is_visible("Print")
+  tab.set_printing(true)
+  expect not tab.is_visible("Print")
+  sheet = tab.bounding_box(css(".paper"))
+  expect sheet.y + sheet.height <= 965.0
+}
