@@ -1,6 +1,7 @@
 import calls { CallError }
 import ./parts/frame { Frame }
 import ./screens/ticket
+import ./screens/write
 
 view NotFound(error: CallError) at else in Frame {
   <title>"Not found"</title>

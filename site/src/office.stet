@@ -1,6 +1,7 @@
 // Keeps the ticket book in the browser, and the same in every tab.
 import storage
 import ./calendar
+import ./rules/runs { Run }
 import ./sample
 
 var sample_book = sample.book(calendar.today)
@@ -9,3 +10,5 @@ var sample_book = sample.book(calendar.today)
 live saved = storage.slot("ticket-book", @sample_book, area: :unsent)
 
 pub live book = @saved.value
+
+pub fn issue(run: Run) -> Int { @saved.change(book => book.issue(run)) }

@@ -1,5 +1,6 @@
 // A ticket that's being written, kept just as it was typed.
 import json { Json }
+import time { Date }
 import ../rules/runs { Run }
 import ../rules/tanks { Tank }
 import ../rules/volume { Gauge }
@@ -46,6 +47,9 @@ pub data Draft { tank: Tank = :north, is_rejected: Bool = false, typed: Map<Fiel
 pub Draft is Json
 
 pub fn Draft.text(self, field: Field) -> Text { @typed.get(field) else "" }
+
+// A ticket is dated today until someone changes that.
+pub fn Draft.day_text(self, today: Date) -> Text { @typed.get(:day) else "{today}" }
 
 // The pumper's name doesn't count, since it's carried over from the last ticket.
 pub fn Draft.is_blank(self) -> Bool {

@@ -49,10 +49,8 @@ pub fn Reader.words(edit self, field: Field, problem: Str) -> Words? {
   @needs(field, Words.of(@text(field)), problem)
 }
 
-// A ticket is dated today until someone changes that.
 pub fn Reader.day(edit self, today: Date) -> Date? {
-  if not @draft.typed.has(:day) { return today }
-  day = try @needs(:day, Date.parse(@text(:day)), "Enter the date.")
+  day = try @needs(:day, Date.parse(@draft.day_text(today)), "Enter the date.")
   if day <= today { return day }
 
   @problems[:day] = "That day hasn't come yet."

@@ -57,6 +57,8 @@ fn is_linked(tickets: [Ticket], at: Int) -> Bool {
 
 pub fn Book.new() -> Book { Book { tickets: [] } }
 
+pub fn Book.next_number(self) -> Int { first_number + @tickets.size }
+
 pub fn Book.ticket(self, number: Int) -> Ticket? {
   if number < first_number { none } else { @tickets.get(number - first_number) }
 }
@@ -91,7 +93,7 @@ pub fn Book.issue(edit self, run: Run) -> Int {
   previous = @latest(run.tank)
   if not run.seals.account_for(seal_after(previous, run.tank)) { fail Refusal.seal_not_explained }
 
-  number = first_number + @tickets.size
+  number = @next_number()
   @tickets.push(Ticket { number, run, follows: previous?.number })
   number
 }

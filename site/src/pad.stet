@@ -1,0 +1,66 @@
+// The ticket that's being written. Loading a truck takes a while, so the draft is saved at each
+// key. Every tab shares it, and so none is left with a copy that could be issued again.
+import router
+import storage
+import widgets/toasts
+import ./calendar
+import ./form/drafts { Draft, Field }
+import ./form/review { Review }
+import ./office
+import ./rules/lease
+import ./rules/tanks { Tank }
+
+live saved = storage.slot("ticket-draft", Draft {})
+var was_sent = false
+
+pub live draft = @saved.value
+pub live previous = office.book.latest(@draft.tank)
+pub live last_fitted = office.book.last_fitted(@draft.tank)
+pub live reviewed = Review(@draft, @last_fitted, calendar.today)
+pub live is_too_wet = @reviewed.arrival.sediment is some(sediment) and lease.is_over_limit(sediment)
+pub live problems_left = if @was_sent { @reviewed.problems.size } else { 0 }
+
+// The first digits of the right seal aren't called a mismatch while the rest may be coming.
+pub live needs_explanation = @reviewed.arrival.seal is some(found)
+  and found != @last_fitted
+  and (@was_sent or not @last_fitted.starts_with(found))
+
+pub fn shown(field: Field) -> Text {
+  if field == :day { @draft.day_text(calendar.today) } else { @draft.text(field) }
+}
+
+// A blank field isn't a mistake until the pumper tries to issue the ticket.
+pub fn problem(field: Field) -> Text? {
+  if @was_sent or not @draft.text(field).is_blank() { @reviewed.problems.get(field) } else { none }
+}
+
+pub fn enter(field: Field, text: Str) { @saved.change(it => it.typed[field] = text) }
+pub fn choose_tank(tank: Tank) { @saved.change(it => it.tank = tank) }
+pub fn choose_outcome(is_rejected: Bool) { @saved.change(it => it.is_rejected = is_rejected) }
+
+pub fn reject_as_too_wet() {
+  choose_outcome(true)
+  if @draft.text(:rejection_reason).is_blank() {
+    enter(:rejection_reason, "Sediment and water are above the buyer's limit.")
+  }
+
+  Window.focus("field-rejection_reason")
+}
+
+pub fn issue() {
+  @was_sent = true
+  if @reviewed.first_problem() is some(field) { Window.focus("field-{field.name}") }
+  run = @reviewed.run else return
+  number = office.issue(run) catch _ {
+    toasts.show("The book has just changed in another tab. Check the seal again.", kind: :error)
+    return
+  }
+
+  start(@draft.next())
+  router.push("/tickets/{number}")
+}
+
+fn start(fresh: Draft) {
+  @saved.set(fresh)
+  @was_sent = false
+}

@@ -1,0 +1,116 @@
+// The form, in the order that the work is done at the tank.
+import icons { Icon }
+import ../form/drafts
+import ../pad
+import ../rules/lease
+import ./entries { Entry, GaugeEntry }
+
+pub view TicketForm() {
+  <form
+    class="card"
+    on.submit={pad.issue()}
+    on.keydown.enter={
+      // An issued ticket can't be changed, so Enter in a field doesn't issue one.
+      if event.in_text_field { event.prevent_default() }
+    }
+  >
+    <Step title="Gauge the tank" hint="Read the tape to the nearest quarter inch, before loading.">
+      <GaugeEntry fields={drafts.opening}/>
+    </Step>
+    <SedimentStep/>
+    if not pad.draft.is_rejected {
+      <Step title="Load, and gauge again" hint="Read the tape once the valve is shut.">
+        <GaugeEntry fields={drafts.closing}/>
+      </Step>
+    }
+    <SealStep/>
+    <SigningStep/>
+    <footer>
+      <span role="status">
+        if pad.problems_left > 0 {
+          "Not issued: {pad.problems_left.with_noun("entry needs", "entries need")} attention."
+        }
+      </span>
+      <button class="primary"><Icon name={icons.stamp}/>"Issue ticket"</button>
+    </footer>
+  </form>
+}
+
+view Step(title: Str, hint: Str, children: view()) {
+  <section class="step">
+    <hgroup><h2>{title}</h2><p>{hint}</p></hgroup>
+    children()
+  </section>
+}
+
+view SedimentStep() {
+  <Step
+    title="Test the sample"
+    hint="{lease.buyer} takes oil with up to {lease.sediment_limit}% sediment and water."
+  >
+    <div class="fields">
+      <Entry field={:sediment} label="Sediment and water, %" class="reading" inputmode="decimal"/>
+      <fieldset class="outcome">
+        <legend>"This load is"</legend>
+        <OutcomeChoice label="Accepted" is_rejected={false}/>
+        <OutcomeChoice label="Rejected" is_rejected={true}/>
+      </fieldset>
+    </div>
+    if pad.draft.is_rejected {
+      <Entry field={:rejection_reason} label="Why was it rejected?"/>
+    } else if pad.is_too_wet {
+      <button type="button" class="danger" on.click={pad.reject_as_too_wet()}>
+        "Reject this load"
+      </button>
+    }
+  </Step>
+}
+
+view OutcomeChoice(label: Str, is_rejected: Bool) {
+  <label>
+    <input
+      type="radio"
+      name="outcome"
+      checked={pad.draft.is_rejected == is_rejected}
+      on.change={pad.choose_outcome(is_rejected)}
+    />
+    {label}
+  </label>
+}
+
+view SealStep() {
+  (found, fitted) = if pad.draft.is_rejected {
+    ("Seal found", "Seal fitted, if it was cut")
+  } else {
+    ("Seal removed", "Seal fitted")
+  }
+
+  <Step
+    title="Record the seals"
+    hint="Copy each number from the seal itself. The book expects {pad.last_fitted}."
+  >
+    <div class="fields">
+      <Entry field={:seal_found} label={found} class="reading"/>
+      <Entry field={:seal_fitted} label={fitted} class="reading"/>
+    </div>
+    if pad.needs_explanation {
+      <div class="mismatch">
+        <p role="alert">
+          "That isn't seal {pad.last_fitted}, so the valve may have been opened since it was sealed."
+        </p>
+        <Entry field={:explanation} label="Why does the seal differ?"/>
+      </div>
+    }
+  </Step>
+}
+
+view SigningStep() {
+  <Step title="Sign it" hint="Once it's issued, a ticket can't be edited.">
+    <div class="fields">
+      <Entry field={:day} label="Date" type="date"/>
+      <Entry field={:pumper} label="Pumper"/>
+      <Entry field={:driver} label="Driver"/>
+    </div>
+    <Entry field={:remarks} label="Remarks, if any"/>
+  </Step>
+}

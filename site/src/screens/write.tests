@@ -1,0 +1,102 @@
+import test_tabs { css, open_tab, wait }
+import ./steps { fill_in_a_load }
+
+with test_tabs
+
+test "a load is issued once, and the next form follows on from it" {
+  tab = open_tab("/")
+  fill_in_a_load(tab)
+  tab.press_in("Driver", "enter")
+  tab.press_in("Date", "enter")
+  expect tab.address() == "/"
+  tab.double_click("Issue ticket")
+  expect tab.address() == "/tickets/1010"
+  expect tab.texts(css(".figure"))
+    == ["194.84", "0.9905", "192.99", "20.05", "1.0089", "20.23", "172.76", "0.69", "172.07"]
+  expect tab.texts(css(".paper footer p")) == ["Pumper: Ada", "Driver: Bo"]
+
+  tab.visit("/")
+  expect tab.texts(css("h1")) == ["Write run ticket 1011"]
+  expect tab.value("Pumper") == "Ada" and tab.value("Opening feet") == ""
+  expect tab.has_text(css("form"), "The book expects 48111.")
+  expect tab.texts(css(".left-at"))
+    == ["Left at 1 ft 6½ in", "Left at 1 ft 2½ in", "Left at 1 ft 2 in"]
+}
+
+test "an empty form isn't scolded until it's sent" {
+  tab = open_tab("/")
+  expect tab.count(css(".problem")) == 0
+  tab.click("Issue ticket")
+  expect tab.count(css(".problem")) == 11 and tab.is_focused("Opening feet")
+  expect tab.is_visible("Not issued: 11 entries need attention.")
+}
+
+test "a wet load can only be issued as rejected" {
+  tab = open_tab("/")
+  fill_in_a_load(tab)
+  tab.type("Sediment and water, %", "1.01")
+  tab.click("Issue ticket")
+  expect tab.texts(css(".problem")) == ["A load above 1.00% can't be ticketed as accepted."]
+
+  tab.click("Reject this load")
+  tab.click("Accepted")
+  tab.click("Issue ticket")
+  expect tab.address() == "/" and tab.value("Closing inches") == "6"
+
+  tab.click("Rejected")
+  tab.click("Issue ticket")
+  expect tab.is_visible(css(".stamp-rejected")) and tab.texts(css(".figure")).last() == "0.00"
+}
+
+test "a different seal, even the start of the right one, has to be explained" {
+  tab = open_tab("/")
+  fill_in_a_load(tab)
+  tab.type("Seal removed", each("48109", "4811"))
+  tab.click("Issue ticket")
+  expect tab.is_focused("Why does the seal differ?")
+  tab.type("Why does the seal differ?", " . ")
+  tab.click("Issue ticket")
+  expect tab.texts(css(".problem")) == ["Say what happened to seal 48110."]
+
+  tab.type("Why does the seal differ?", "The valve was repacked.")
+  tab.click("Issue ticket")
+  expect tab.texts(css(".note")) == ["Why the seal differs: The valve was repacked."]
+}
+
+test "changing the tank checks the readings against that tank" {
+  tab = open_tab("/")
+  fill_in_a_load(tab)
+  tab.click("Tank 103")
+  expect tab.texts(css(".problem")) == ["Tank 103 is only 8 ft high."]
+  expect tab.has_text(css(".mismatch"), "That isn't seal 48109")
+}
+
+test "a half-filled form outlasts a reload, and its date follows the calendar" {
+  tab = open_tab("/")
+  tab.type("Opening feet", "13")
+  tab.type("Opening fraction", "¾")
+  tab.reload()
+  expect tab.value("Opening feet") == "13" and tab.value("Opening fraction") == "three_quarters"
+  expect tab.value("Date") == "2027-03-01"
+  wait(16h)
+  expect tab.value("Date") == "2027-03-02"
+}
+
+test "two tabs can't issue the same load" {
+  (first, second) = (open_tab("/"), open_tab("/"))
+  fill_in_a_load(first)
+  expect second.value("Seal fitted") == "48111"
+  first.click("Issue ticket")
+  second.click("Issue ticket")
+  expect second.texts(css("h1")) == ["Write run ticket 1011"]
+}
+
+test "a tab that missed another's ticket is refused by the book" {
+  (other, stale) = (open_tab("/", browser: "other"), open_tab("/"))
+  fill_in_a_load(other)
+  fill_in_a_load(stale)
+  other.click("Issue ticket")
+  stale.store(:unsent, "ticket-book", other.stored(:unsent, "ticket-book"), is_heard: false)
+  stale.click("Issue ticket")
+  expect stale.has_text(css(".mismatch"), "That isn't seal 48111")
+}
