@@ -14,7 +14,7 @@
   --caution: light-dark(#92500a, #f2b866);
 }
 
-h1, h2 { font-weight: 700; letter-spacing: 0 }
+h1, h2 { font-family: var(--font-heading); font-weight: 700; letter-spacing: 0 }
 h1 { font-size: 2rem }
 .brand { font: 700 1.2rem var(--font-heading); letter-spacing: 0.06em; text-transform: uppercase }
 .brand svg { color: var(--amber); fill: currentColor }

@@ -6,4 +6,4 @@ dd { margin: 0 }
 .readings span { white-space: nowrap }
 .difference { font-weight: 600; text-align: end }
 .flagged .difference, .caution { color: var(--caution) }
-.caution { grid-column: 1 / -1; display: flex; gap: 0.4rem; align-items: baseline }
+.caution { grid-column: 1 / -1; display: flex; gap: 0.4rem; align-items: center }

@@ -1,6 +1,7 @@
 form { display: block; max-width: none; padding: 0; counter-reset: step }
-.step, footer { margin: 0; padding: 1.1rem clamp(0.8rem, 3vw, 1.5rem) }
-.step { display: grid; gap: 0.75rem; border-bottom: 1px solid var(--border); counter-increment: step }
+.step { display: grid; gap: 0.75rem; margin: 0; padding: 1.1rem clamp(0.8rem, 3vw, 1.5rem); counter-increment: step }
+.step + .step { border-top: 1px solid var(--border) }
+.step > :global(*) { margin: 0 }
 
 hgroup { display: grid; grid-template-columns: auto 1fr; gap: 0 0.75rem; align-items: center }
 hgroup::before { content: counter(step); grid-row: span 2; width: 2.1rem; border-radius: 50%; background: var(--night); color: var(--amber); font: 700 1.1rem/2.1rem var(--font-heading); text-align: center }
@@ -12,12 +13,9 @@ input.reading { font: 600 1.15rem var(--font-figures) }
 
 .outcome { display: flex; flex-flow: row nowrap; gap: 0.5rem; margin: 0; padding: 0; border: 0 }
 .outcome legend { margin-bottom: 0.375rem; padding: 0; font-size: inherit; font-weight: 500 }
-.outcome label { flex: 1; align-items: center; height: 2.75rem; padding-inline: 0.6rem; border: 1px solid var(--input); border-radius: var(--radius); cursor: pointer }
+.outcome label { flex: 1; align-content: center; align-items: center; height: 2.75rem; padding-inline: 0.6rem; border: 1px solid var(--input); border-radius: var(--radius); cursor: pointer }
 .outcome label:has(:checked) { border-color: var(--primary); background: color-mix(in srgb, var(--amber) 16%, transparent) }
 .outcome input { margin-block: 0 }
 
 .mismatch { padding: 0.75rem 1rem 1rem; border-inline-start: 4px solid var(--amber); background: color-mix(in srgb, var(--amber) 14%, transparent) }
 .mismatch > p { margin: 0 0 0.5rem; color: var(--caution); font-weight: 600 }
-
-footer { display: flex; gap: 1rem; align-items: center; justify-content: space-between; color: var(--bad) }
-footer button { height: 3rem; padding-inline: 1.5rem; font-size: 1.05rem }

@@ -1,5 +1,4 @@
 // The form, in the order that the work is done at the tank.
-import icons { Icon }
 import ../form/drafts
 import ../pad
 import ../rules/lease
@@ -7,6 +6,7 @@ import ./entries { Entry, GaugeEntry }
 
 pub view TicketForm() {
   <form
+    id="ticket-form"
     class="card"
     on.submit={pad.issue()}
     on.keydown.enter={
@@ -25,14 +25,6 @@ pub view TicketForm() {
     }
     <SealStep/>
     <SigningStep/>
-    <footer>
-      <span role="status">
-        if pad.problems_left > 0 {
-          "Not issued: {pad.problems_left.with_noun("entry needs", "entries need")} attention."
-        }
-      </span>
-      <button class="primary"><Icon name={icons.stamp}/>"Issue ticket"</button>
-    </footer>
   </form>
 }
 

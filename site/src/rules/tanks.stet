@@ -5,10 +5,10 @@ import ./depth { Depth, Feet, quarters_per_foot }
 
 pub type Barrels = Decimal(2)
 
-pub table Tank | number: Int | height_feet: Feet | build: Str       | quirk: Str {
-  north        | 101         | 15                | "210 bbl welded" | "A heating coil takes up room in the bottom 2 ft."
-  middle       | 102         | 15                | "300 bbl welded" | "A dent narrows it between 6 ft and 8 ft."
-  south        | 103         | 8                 | "250 bbl bolted" | "Its floor bulges upward into the bottom foot."
+pub table Tank | number: Int | height_feet: Feet | width_feet: Feet | build: Str       | quirk: Str {
+  north        | 101         | 15                | 10               | "210 bbl welded" | "A heating coil takes up room in the bottom 2 ft."
+  middle       | 102         | 15                | 12               | "300 bbl welded" | "A dent narrows it between 6 ft and 8 ft."
+  south        | 103         | 8                 | 15               | "250 bbl bolted" | "Its floor bulges upward into the bottom foot."
 }
 
 pub Tank is Json

@@ -1,5 +1,8 @@
+import icons { Icon }
 import ../office
+import ../pad
 import ../parts/frame { Frame }
+import ../parts/running_total { RunningTotal }
 import ../parts/tank_picker { TankPicker }
 import ../parts/ticket_form { TicketForm }
 
@@ -11,5 +14,16 @@ pub view WriteScreen() at "/" in Frame {
       <p>"The truck is here. Choose the tank, and enter what you read."</p>
     </hgroup>
   </header>
-  <div class="stack"><TankPicker/><TicketForm/></div>
+  <div class="workspace">
+    <div class="stack"><TankPicker/><TicketForm/></div>
+    <aside aria-label="The ticket so far"><RunningTotal/></aside>
+    <footer>
+      <span role="status">
+        if pad.problems_left > 0 {
+          "Not issued: {pad.problems_left.with_noun("entry needs", "entries need")} attention."
+        }
+      </span>
+      <button class="primary" form="ticket-form"><Icon name={icons.stamp}/>"Issue ticket"</button>
+    </footer>
+  </div>
 }

@@ -100,3 +100,29 @@ test "a tab that missed another's ticket is refused by the book" {
   stale.click("Issue ticket")
   expect stale.has_text(css(".mismatch"), "That isn't seal 48111")
 }
+
+test "the sum, the drawing and the comparison follow the readings" {
+  tab = open_tab("/")
+  expect tab.texts(css(".level text")) == ["Last left at", "1 ft 4½ in"]
+  fill_in_a_load(tab)
+  expect tab.texts(css(".figures p")) == [
+    "Opening, 194.84 × 0.9905 192.99",
+    "Less closing, 20.05 × 1.0089 20.23",
+    "Less sediment and water, 0.40% 0.69",
+    "Net barrels 172.07",
+  ]
+  expect tab.texts(css(".difference"))
+    == ["11 days later", "+176.95 bbl", "+17 °F", "+0.10 points", "matches"]
+
+  // The drawing has one pixel to the inch.
+  expect tab.attribute(css(".sold"), "height") == "168.25"
+  expect tab.attribute(css(".remaining"), "height") == "18.5"
+  expect tab.texts(css(".level text")) == ["Opening", "14 ft 0¼ in", "Closing", "1 ft 6½ in"]
+
+  tab.type("Closing feet", "15")
+  expect tab.texts(css(".net b")) == ["---.--"]
+  tab.type("Closing feet", "1")
+  tab.click("Rejected")
+  expect tab.texts(css(".net b")) == ["0.00"]
+  expect tab.attribute(css(".remaining"), "height") == "168.25"
+}
