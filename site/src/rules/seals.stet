@@ -32,6 +32,7 @@ pub data Seals { found: Seal, fitted: Seal?, explanation: Words? = none }
 pub Seals is Json
 
 pub fn Seals.left_on(self) -> Seal { @fitted else @found }
+pub fn Seals.include(self, seal: Str) -> Bool { @found == seal or @fitted == seal }
 
 pub fn Seals.account_for(self, last_fitted: Str) -> Bool {
   @found == last_fitted or @explanation is not none

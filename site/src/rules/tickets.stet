@@ -78,6 +78,14 @@ pub fn seal_after(ticket: Ticket?, tank: Tank) -> Seal {
 
 pub fn Book.last_fitted(self, tank: Tank) -> Seal { seal_after(@latest(tank), tank) }
 
+// Returns the tank whose valve has had this seal, if any has.
+pub fn Book.tank_sealed_by(self, seal: Str) -> Tank? {
+  Tank.all.first_where(
+    tank => lease.first_seal(tank) == seal
+      or @tickets.any(ticket => ticket.stands_for(tank) and ticket.run.seals.include(seal))
+  )
+}
+
 pub type Refusal = unsound(Fault) | seal_not_explained
 
 // Puts a run on the next ticket, and returns its number.

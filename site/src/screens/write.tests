@@ -126,3 +126,15 @@ test "the sum, the drawing and the comparison follow the readings" {
   expect tab.texts(css(".net b")) == ["0.00"]
   expect tab.attribute(css(".remaining"), "height") == "168.25"
 }
+
+test "a seal from another tank, or one that has been used, gets a caution" {
+  tab = open_tab("/")
+  fill_in_a_load(tab)
+  expect tab.count(css(".seal-caution")) == 0
+  tab.type("Seal removed", "48108")
+  tab.type("Seal fitted", "48106")
+  expect tab.texts(css(".seal-caution")) == [
+    "That seal was recorded on Tank 102. Is the right tank chosen?",
+    "The new seal's number has already been used on Tank 103.",
+  ]
+}
