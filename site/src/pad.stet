@@ -2,6 +2,7 @@
 // key. Every tab shares it, and so none is left with a copy that could be issued again.
 import router
 import storage
+import widgets/dialog
 import widgets/toasts
 import ./calendar
 import ./form/drafts { Draft, Field }
@@ -58,6 +59,20 @@ pub fn issue() {
 
   start(@draft.next())
   router.push("/tickets/{number}")
+}
+
+// Asks first if that would lose any readings.
+pub action replace_with(fresh: Draft) {
+  skip if running
+
+  if @draft.is_blank()
+      or await dialog.confirm(
+        "Discard the readings that are on the form?",
+        accept: "Discard",
+        is_destructive: true,
+      ) {
+    start(fresh)
+  }
 }
 
 fn start(fresh: Draft) {

@@ -82,7 +82,7 @@ pub fn Draft.from_run(run: Run) -> Draft {
   draft
 }
 
-fn Draft.fill_gauge(edit self, fields: GaugeFields, gauge: Gauge) {
+pub fn Draft.fill_gauge(edit self, fields: GaugeFields, gauge: Gauge) {
   @typed[fields.feet] = "{gauge.depth.feet()}"
   @typed[fields.inches] = "{gauge.depth.inches()}"
   @typed[fields.fraction] = gauge.depth.fraction().name

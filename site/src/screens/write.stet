@@ -1,4 +1,6 @@
 import icons { Icon }
+import widgets/menus
+import ../form/examples { Example }
 import ../office
 import ../pad
 import ../parts/frame { Frame }
@@ -13,6 +15,16 @@ pub view WriteScreen() at "/" in Frame {
       <h1>"Write run ticket {office.book.next_number()}"</h1>
       <p>"The truck is here. Choose the tank, and enter what you read."</p>
     </hgroup>
+    <div class="row">
+      <button
+        class="ghost"
+        disabled={pad.draft.is_blank()}
+        on.click={pad.replace_with(pad.draft.next())}
+      >
+        "Clear the form"
+      </button>
+      <ExampleMenu/>
+    </div>
   </header>
   <div class="workspace">
     <div class="stack"><TankPicker/><TicketForm/></div>
@@ -26,4 +38,15 @@ pub view WriteScreen() at "/" in Frame {
       <button class="primary" form="ticket-form"><Icon name={icons.stamp}/>"Issue ticket"</button>
     </footer>
   </div>
+}
+
+view ExampleMenu() {
+  <menus.Menu>
+    view label() { "Try an example" <Icon name={icons.chevron_down}/> }
+    for example in Example.all {
+      <menus.MenuItem on.click={pad.replace_with(example.draft(office.book, pad.draft.tank))}>
+        {example.label}
+      </menus.MenuItem>
+    }
+  </menus.Menu>
 }

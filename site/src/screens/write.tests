@@ -138,3 +138,31 @@ test "a seal from another tank, or one that has been used, gets a caution" {
     "The new seal's number has already been used on Tank 103.",
   ]
 }
+
+test "each example does what it says, on any tank" {
+  tab = open_tab("/")
+  tab.click(each("Tank 101", "Tank 102", "Tank 103"))
+  (example, result) = each(
+    ("An ordinary load", "Run ticket 1010"),
+    ("A load that's too wet", "can't be ticketed as accepted"),
+    ("A seal that doesn't match", "Say what happened to seal"),
+  )
+  tab.click("Try an example")
+  tab.click(example)
+  tab.click("Issue ticket")
+  expect tab.has_text(css("main"), result)
+}
+
+test "readings aren't discarded without asking" {
+  tab = open_tab("/")
+  tab.type("Opening feet", "9")
+  tab.click("Issue ticket")
+  tab.click("Try an example")
+  tab.click("An ordinary load")
+  tab.click("Cancel")
+  expect tab.value("Opening feet") == "9"
+
+  tab.click("Clear the form")
+  tab.click("Discard")
+  expect tab.value("Opening feet") == "" and tab.count(css(".problem")) == 0
+}
