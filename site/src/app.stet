@@ -1,5 +1,6 @@
 import calls { CallError }
 import ./parts/frame { Frame }
+import ./screens/book
 import ./screens/ticket
 import ./screens/write
 

@@ -6,14 +6,13 @@ import widgets/toasts
 import ../rules/lease
 
 pub view Frame(children: view()) {
-  section = router.segments().first() else ""
-
   <div class="shell">
     <header class="dark">
       <a class="brand" href="/"><Icon name={icons.droplet}/>{lease.name}</a>
       <nav>
-        <a href="/" aria-current={if section == "" { "page" }}>
-          <Icon name={icons.pen_line}/>"New ticket"
+        <a href="/" aria-current={mark_if_in("")}><Icon name={icons.pen_line}/>"New ticket"</a>
+        <a href="/tickets" aria-current={mark_if_in("tickets")}>
+          <Icon name={icons.book_open}/>"Ticket book"
         </a>
       </nav>
     </header>
@@ -21,4 +20,8 @@ pub view Frame(children: view()) {
     <dialog.ConfirmDialog/>
     <toasts.ToastList/>
   </div>
+}
+
+fn mark_if_in(section: Str) -> Literal? {
+  if (router.segments().first() else "") == section { "page" } else { none }
 }

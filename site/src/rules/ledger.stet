@@ -1,0 +1,73 @@
+// The book as the office sees it: a row for each ticket, and the totals.
+import csv
+import fields
+import time { Date }
+import ./tanks { Barrels }
+import ./tickets { Book, Status, Ticket }
+import ./volume { Hundredths }
+
+pub data Row {
+  number: Int,
+  day: Date,
+  tank: Text,
+  status: Status,
+  seal_found: Text,
+  seal_left: Text,
+  driver: Text,
+  sediment: Hundredths,
+  net_barrels: Barrels,
+}
+
+pub Row is fields.Fields
+Row is csv.Csv
+
+fn barrels_sold(ticket: Ticket) -> Barrels {
+  // The buyer owes something for each accepted ticket, and nothing for a rejected or a void one.
+  claim if ticket.void_reason is none and ticket.run.outcome is :accepted(_) {
+    result > 0
+  } else {
+    result == 0
+  }
+
+  if ticket.is_void() { return 0 }
+  ticket.run.sale()?.net else 0
+}
+
+pub fn total_sold(book: Book) -> Barrels { book.tickets.sum(barrels_sold) }
+
+pub fn count(book: Book, status: Status) -> Int {
+  book.tickets.count(ticket => ticket.status() == status)
+}
+
+pub fn seal_breaks(book: Book) -> Int {
+  book.tickets.count(ticket => not ticket.is_void() and ticket.run.seals.explanation is not none)
+}
+
+pub fn rows(book: Book) -> List<Row> { book.tickets.map(row_for) }
+
+fn row_for(ticket: Ticket) -> Row {
+  Row {
+    number: ticket.number,
+    day: ticket.run.day,
+    tank: ticket.run.tank.title(),
+    status: ticket.status(),
+    seal_found: ticket.run.seals.found,
+    seal_left: ticket.run.seals.left_on(),
+    driver: ticket.run.driver,
+    sediment: ticket.run.sediment,
+    net_barrels: barrels_sold(ticket),
+  }
+}
+
+pub fn spreadsheet(book: Book) -> Text {
+  // The seals' columns hold words, or a spreadsheet would drop the zeros from the front of them.
+  var sheet = csv.Writer.for_people(',', columns: [
+    :general, :general, :words, :words, :words, :words, :words,
+  ])
+  sheet.write_header<Row>()
+  for row in rows(book) {
+    sheet.write_record(row) catch _ { panic("a row has only plain cells") }
+  }
+
+  "\u{feff}{sheet.take_text()}"  // Excel needs this mark to read UTF-8.
+}

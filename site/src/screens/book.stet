@@ -1,0 +1,68 @@
+import browser
+import icons { Icon }
+import locale
+import extra/data_table { DataTable, FilterOption }
+import ../office
+import ../parts/frame { Frame }
+import ../rules/ledger
+import ../rules/tickets { Status }
+
+pub view BookScreen() at "/tickets" in Frame {
+  <title>"Ticket book"</title>
+  <header>
+    <hgroup>
+      <h1>"Ticket book"</h1>
+      <p>"Every ticket that's been written. They're kept in this browser alone."</p>
+    </hgroup>
+    <div class="row">
+      <button on.click={Files.download(File([ledger.spreadsheet(office.book)], "run-tickets.csv"))}>
+        <Icon name={icons.download}/>"Download CSV"
+      </button>
+    </div>
+  </header>
+  <dl class="stats">
+    <div>
+      <dt>"Net barrels sold"</dt>
+      <dd>{locale.number(ledger.total_sold(office.book), decimals: 2)}</dd>
+    </div>
+    <div><dt>"Loads accepted"</dt><dd>"{ledger.count(office.book, :accepted)}"</dd></div>
+    <div><dt>"Loads rejected"</dt><dd>"{ledger.count(office.book, :rejected)}"</dd></div>
+    <div><dt>"Seals that differed"</dt><dd>"{ledger.seal_breaks(office.book)}"</dd></div>
+  </dl>
+  <div class="card"><TicketTable/></div>
+}
+
+view TicketTable() {
+  live statuses = Status.all.map(status => FilterOption { value: status.name, label: status.label })
+  live columns = [
+    data_table.column("number", "Ticket"),
+    data_table.column("day", "Date"),
+    data_table.column("tank", "Tank", filter: true),
+    data_table.column("status", "Status", options: @statuses, cell_class: "card-top"),
+    data_table.column("seal_found", "Seal found"),
+    data_table.column("seal_left", "Seal left on"),
+    data_table.column("driver", "Driver", cell_class: "wide-only"),
+    data_table.column("sediment", "Sediment"),
+    data_table.column("net_barrels", "Net barrels"),
+  ]
+  live rows = ledger.rows(office.book)
+  live listing = data_table.table(@rows, row => "{row.number}", @columns, default_sort: "-number")
+
+  <DataTable table={@listing} label="Tickets" empty="No tickets have been written yet.">
+    view cell(row, field) {
+      match field {
+        "number" => <a class="row-link" href="/tickets/{row.number}">"{row.number}"</a>
+        "status" => <span class="badge {tone_of(row.status)}">{row.status.label}</span>
+        "day" => "{locale.date(row.day)}"
+        "sediment" => "{row.sediment}%"
+        else => "{@listing.cell_text(row, field)}"
+      }
+    }
+  </DataTable>
+}
+
+table tone_of(status: Status) -> Literal {
+  :accepted => "success"
+  :rejected => "danger"
+  :void     => "muted"
+}

@@ -1,0 +1,34 @@
+import test_tabs { css, open_tab, wait }
+import ./steps { fill_in_a_load }
+
+with test_tabs
+
+test "the book lists each ticket, and leaves rejected and void ones out of the total" {
+  tab = open_tab("/tickets")
+  expect tab.texts(css("tbody td:last-child"))
+    == ["176.68", "176.64", "0.00", "178.17", "0.00", "175.92", "181.71", "176.71", "172.14"]
+  expect tab.texts(css(".stats dd")) == ["1,237.97", "7", "1", "1"]
+}
+
+test "a ticket can be found by its seal or its number, and opened" {
+  tab = open_tab("/tickets")
+  tab.type("Search", each("77310", "1006"))
+  wait(1s)
+  expect tab.texts(css("tbody tr"))
+    == ["1006 Feb 14, 2027 Tank 102 Accepted 77310 48108 Curtis Boyd 0.40% 178.17"]
+  tab.click("1006")
+  expect tab.address() == "/tickets/1006"
+}
+
+test "the spreadsheet has a new ticket, with its seal's zeros and no formula" {
+  tab = open_tab("/")
+  fill_in_a_load(tab)
+  tab.type("Seal fitted", "007")
+  tab.type("Driver", "=Bo")
+  tab.click("Issue ticket")
+  tab.click("Ticket book")
+  tab.click("Download CSV")
+  sheet = tab.downloads()[0].text().replace(`"`, "")
+  expect sheet.lines().size == 11
+  expect sheet.lines().last() == "1010,2027-03-01,Tank 101,accepted,48110,'007,'=Bo,0.40,172.07"
+}
