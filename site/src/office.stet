@@ -2,6 +2,7 @@
 import storage
 import ./calendar
 import ./rules/runs { Run }
+import ./rules/seals { Words }
 import ./sample
 
 var sample_book = sample.book(calendar.today)
@@ -12,3 +13,5 @@ live saved = storage.slot("ticket-book", @sample_book, area: :unsent)
 pub live book = @saved.value
 
 pub fn issue(run: Run) -> Int { @saved.change(book => book.issue(run)) }
+
+pub fn void(number: Int, reason: Words) -> Bool { @saved.change(book => book.void(number, reason)) }

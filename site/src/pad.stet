@@ -10,6 +10,7 @@ import ./form/review { Review }
 import ./office
 import ./rules/lease
 import ./rules/tanks { Tank }
+import ./rules/runs
 
 live saved = storage.slot("ticket-draft", Draft {})
 var was_sent = false
@@ -61,18 +62,24 @@ pub fn issue() {
   router.push("/tickets/{number}")
 }
 
-// Asks first if that would lose any readings.
 pub action replace_with(fresh: Draft) {
   skip if running
 
-  if @draft.is_blank()
-      or await dialog.confirm(
-        "Discard the readings that are on the form?",
-        accept: "Discard",
-        is_destructive: true,
-      ) {
-    start(fresh)
-  }
+  if await may_discard() { start(fresh) }
+}
+
+pub action write_again(run: runs.Run) {
+  skip if running
+
+  if not await may_discard() { return }
+  start(Draft.from_run(run))
+  router.push("/")
+}
+
+fn may_discard() -> Bool {
+  if @draft.is_blank() { return true }
+  question = "Discard the readings that are on the form?"
+  await dialog.confirm(question, accept: "Discard", is_destructive: true)
 }
 
 fn start(fresh: Draft) {

@@ -117,7 +117,7 @@ fn owner_of(field: Field) -> Tank? {
 }
 
 view SigningStep() {
-  <Step title="Sign it" hint="Once it's issued, a ticket can't be edited.">
+  <Step title="Sign it" hint="Once it's issued, a ticket can be voided but not edited.">
     <div class="fields">
       <Entry field={:day} label="Date" type="date"/>
       <Entry field={:pumper} label="Pumper"/>

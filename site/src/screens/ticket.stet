@@ -1,21 +1,73 @@
 import icons { Icon }
+import unicode
+import widgets/dialog
 import ../office
+import ../pad
 import ../parts/frame { Frame }
 import ../parts/paper { Paper }
+import ../rules/seals { Words }
+import ../rules/tickets { Ticket }
 
 pub view TicketScreen(number: Int) at "/tickets/{number}" in Frame {
   <title>"Run ticket {number}"</title>
   if office.book.ticket(number) is some(ticket) {
     <div class="desk">
-      <div class="row screen-only">
-        <button class="primary" on.click={Window.print()}>
-          <Icon name={icons.printer}/>"Print"
-        </button>
-      </div>
+      <Toolbar ticket={ticket}/>
       <Paper ticket={ticket} previous={office.book.previous(ticket)}/>
     </div>
   } else {
     <h1>"There's no ticket {number} in this book"</h1>
     <p>"Tickets stay in the browser where they were written."</p>
   }
+}
+
+view Toolbar(ticket: Ticket) {
+  var is_voiding = false
+
+  <div class="row screen-only">
+    <button class="primary" on.click={Window.print()}><Icon name={icons.printer}/>"Print"</button>
+    if ticket.is_void() {
+      <button class="end" on.click={pad.write_again(ticket.run)}>"Write it again"</button>
+    } else if office.book.can_void(ticket.number) {
+      <button class="end" on.click={@is_voiding = true}>"Void this ticket"</button>
+    } else {
+      <small class="end muted">"A later ticket follows this one, so it can't be voided."</small>
+    }
+  </div>
+  if @is_voiding {
+    <VoidDialog number={ticket.number} on.close={@is_voiding = false}/>
+  }
+}
+
+view VoidDialog(number: Int, on.close) {
+  var typed = ""
+  var problem = ""
+
+  fn void() {
+    reason = Words.of(unicode.trim(@typed)) else {
+      @problem = "Give a reason, which is printed on the ticket."
+      return
+    }
+
+    if office.void(number, reason) {
+      on.close()
+    } else {
+      @problem = "This is no longer its tank's latest ticket."
+    }
+  }
+
+  <dialog.AlertDialog aria-label="Void ticket {number}" on.close={on.close()}>
+    <form on.submit={void()}>
+      <h2>"Void ticket {number}?"</h2>
+      <p>
+        "It stays in the book, but its barrels and seals no longer count. This can't be undone."
+      </p>
+      <label>"Reason" <input autofocus value={edit @typed}/></label>
+      if not @problem.is_empty() { <p class="danger" role="alert">{@problem}</p> }
+      <footer>
+        <button type="button" on.click={on.close()}>"Keep it"</button>
+        <button class="danger">"Void it"</button>
+      </footer>
+    </form>
+  </dialog.AlertDialog>
 }

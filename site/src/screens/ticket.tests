@@ -1,4 +1,5 @@
 import test_tabs { css, open_tab }
+import ./steps { fill_in_a_load }
 
 with test_tabs
 
@@ -57,4 +58,37 @@ test "a printout has just the ticket, and fits a letter sheet" {
   expect not tab.is_visible("Print")
   sheet = tab.bounding_box(css(".paper"))
   expect sheet.y + sheet.height <= 965.0
+}
+
+test "a slip is mended by voiding the ticket and writing it again" {
+  tab = open_tab("/tickets/1009")
+  tab.click("Void this ticket")
+  tab.click("Void it")
+  expect tab.is_visible("Give a reason, which is printed on the ticket.")
+  tab.type("Reason", "Wrong sediment")
+  tab.click("Void it")
+  expect tab.is_visible(css(".stamp-void"))
+  expect tab.texts(css(".note")) == ["Voided because: Wrong sediment"]
+
+  tab.click("Write it again")
+  expect tab.value("Seal removed") == "48107" and tab.value("Date") == "2027-02-18"
+  tab.type("Sediment and water, %", "1")
+  tab.click("Issue ticket")
+  expect tab.attribute(css(".paper h2 a"), "href") == "/tickets/1004"
+
+  // The deduction from 177.21 barrels has gone from 0.53 to 1.77.
+  tab.click("Ticket book")
+  expect tab.texts(css(".stats dd")) == ["1,236.73", "7", "1", "1"]
+}
+
+test "a ticket can't be voided once another tab has written the next one" {
+  (voiding, writing) = (open_tab("/tickets/1009"), open_tab("/"))
+  voiding.click("Void this ticket")
+  voiding.type("Reason", "A slip")
+  fill_in_a_load(writing)
+  writing.click("Issue ticket")
+  voiding.click("Void it")
+  expect voiding.is_visible("This is no longer its tank's latest ticket.")
+  voiding.click("Keep it")
+  expect voiding.is_visible("A later ticket follows this one, so it can't be voided.")
 }
