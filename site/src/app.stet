@@ -1,6 +1,7 @@
 import calls { CallError }
 import ./parts/frame { Frame }
 import ./screens/book
+import ./screens/chain
 import ./screens/ticket
 import ./screens/write
 

@@ -14,6 +14,9 @@ pub view Frame(children: view()) {
         <a href="/tickets" aria-current={mark_if_in("tickets")}>
           <Icon name={icons.book_open}/>"Ticket book"
         </a>
+        <a href="/seals" aria-current={mark_if_in("seals")}>
+          <Icon name={icons.link}/>"Seal chain"
+        </a>
       </nav>
     </header>
     <main class="flow">children()</main>
