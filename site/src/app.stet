@@ -2,6 +2,7 @@ import calls { CallError }
 import ./parts/frame { Frame }
 import ./screens/book
 import ./screens/chain
+import ./screens/tables
 import ./screens/ticket
 import ./screens/write
 

@@ -17,6 +17,7 @@ pub view Frame(children: view()) {
         <a href="/seals" aria-current={mark_if_in("seals")}>
           <Icon name={icons.link}/>"Seal chain"
         </a>
+        <a href="/tables" aria-current={mark_if_in("tables")}><Icon name={icons.ruler}/>"Tables"</a>
       </nav>
     </header>
     <main class="flow">children()</main>

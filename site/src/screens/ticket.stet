@@ -26,6 +26,12 @@ view Toolbar(ticket: Ticket) {
 
   <div class="row screen-only">
     <button class="primary" on.click={Window.print()}><Icon name={icons.printer}/>"Print"</button>
+    <a
+      class="button"
+      href="/tables?tank={ticket.run.tank.name}&foot={ticket.run.opening.depth.feet()}"
+    >
+      "Look up its tables"
+    </a>
     if ticket.is_void() {
       <button class="end" on.click={pad.write_again(ticket.run)}>"Write it again"</button>
     } else if office.book.can_void(ticket.number) {
