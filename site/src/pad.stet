@@ -10,7 +10,7 @@ import ./form/review { Review }
 import ./office
 import ./rules/lease
 import ./rules/tanks { Tank }
-import ./rules/runs
+import ./rules/runs { Run }
 
 live saved = storage.slot("ticket-draft", Draft {})
 var was_sent = false
@@ -68,7 +68,7 @@ pub action replace_with(fresh: Draft) {
   if await may_discard() { start(fresh) }
 }
 
-pub action write_again(run: runs.Run) {
+pub action write_again(run: Run) {
   skip if running
 
   if not await may_discard() { return }

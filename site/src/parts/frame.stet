@@ -3,6 +3,7 @@ import icons { Icon }
 import router
 import widgets/dialog
 import widgets/toasts
+import ../office
 import ../rules/lease
 
 pub view Frame(children: view()) {
@@ -20,10 +21,26 @@ pub view Frame(children: view()) {
         <a href="/tables" aria-current={mark_if_in("tables")}><Icon name={icons.ruler}/>"Tables"</a>
       </nav>
     </header>
-    <main class="flow">children()</main>
+    <main class="flow">
+      <StorageWarnings/>
+      children()
+    </main>
     <dialog.ConfirmDialog/>
     <toasts.ToastList/>
   </div>
+}
+
+view StorageWarnings() {
+  if office.is_unreadable {
+    <p class="alert danger screen-only" role="alert">
+      "The saved book is damaged or breaks a rule, so the sample tickets are shown in its place."
+    </p>
+  }
+  if office.is_unsaved {
+    <p class="alert danger screen-only" role="alert">
+      "This browser couldn't save the book. Print any new ticket before you close the page."
+    </p>
+  }
 }
 
 fn mark_if_in(section: Str) -> Literal? {

@@ -2,19 +2,28 @@ import browser
 import icons { Icon }
 import locale
 import extra/data_table { DataTable, FilterOption }
+import widgets/menus
+import ../calendar
 import ../office
 import ../parts/frame { Frame }
 import ../rules/ledger
-import ../rules/tickets { Status }
+import ../rules/tickets { Book, Status }
+import ../sample
 
 pub view BookScreen() at "/tickets" in Frame {
   <title>"Ticket book"</title>
   <header>
     <hgroup>
       <h1>"Ticket book"</h1>
-      <p>"Every ticket that's been written. They're kept in this browser alone."</p>
+      <p>
+        if office.is_sample {
+          "These are samples. Add to them, or start over with an empty book. "
+        }
+        "Tickets are kept in this browser alone."
+      </p>
     </hgroup>
     <div class="row">
+      <StartOverMenu/>
       <button on.click={Files.download(File([ledger.spreadsheet(office.book)], "run-tickets.csv"))}>
         <Icon name={icons.download}/>"Download CSV"
       </button>
@@ -30,6 +39,16 @@ pub view BookScreen() at "/tickets" in Frame {
     <div><dt>"Seals that differed"</dt><dd>"{ledger.seal_breaks(office.book)}"</dd></div>
   </dl>
   <div class="card"><TicketTable/></div>
+}
+
+view StartOverMenu() {
+  <menus.Menu class="ghost">
+    view label() { "Start over" <Icon name={icons.chevron_down}/> }
+    <menus.MenuItem on.click={office.start_over(Book())}>"With an empty book"</menus.MenuItem>
+    <menus.MenuItem on.click={office.start_over(sample.book(calendar.today))}>
+      "With the sample tickets"
+    </menus.MenuItem>
+  </menus.Menu>
 }
 
 view TicketTable() {

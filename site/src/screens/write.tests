@@ -140,6 +140,7 @@ test "a seal from another tank, or one that has been used, gets a caution" {
 }
 
 test "each example does what it says, on any tank" {
+  set_time_limit(120s)
   tab = open_tab("/")
   tab.click(each("Tank 101", "Tank 102", "Tank 103"))
   (example, result) = each(

@@ -1,0 +1,49 @@
+import test_tabs { css, open_tab }
+import ./screens/steps { fill_in_a_load }
+
+with test_tabs
+
+test "the book is erased only after asking, and an empty one can be used" {
+  tab = open_tab("/tickets")
+  for (answer, total) in [("Cancel", "1,237.97"), ("Erase", "0.00")] {
+    tab.click("Start over")
+    tab.click("With an empty book")
+    tab.click(answer)
+    tab.reload()
+    expect tab.texts(css(".stats dd"))[0] == total
+  }
+
+  expect tab.is_visible("No tickets have been written yet.")
+  tab.click("Seal chain")
+  expect tab.texts(css(".tag")) == ["48101", "48102", "48103"]
+  tab.click("New ticket")
+  fill_in_a_load(tab)
+  tab.type("Seal removed", "48101")
+  tab.click("Issue ticket")
+  expect tab.address() == "/tickets/1001"
+  expect tab.is_visible("This tank had no earlier ticket to compare with.")
+}
+
+test "a damaged book is reported" {
+  tab = open_tab("/")
+  tab.store(:unsent, "ticket-book", `{"tickets":[{}]}`)
+  tab.reload()
+  expect tab.has_text(css(".alert"), "The saved book is damaged")
+}
+
+test "a ticket that couldn't be saved can be printed, and is saved with the next one" {
+  tab = open_tab("/")
+  tab.set_storage_full(true)
+  fill_in_a_load(tab)
+  tab.click("Issue ticket")
+  expect tab.has_text(css(".alert"), "couldn't save the book")
+  expect tab.texts(css(".figure")).last() == "172.07"
+
+  tab.set_storage_full(false)
+  tab.click("New ticket")
+  tab.click("Try an example")
+  tab.click("An ordinary load")
+  tab.click("Issue ticket")
+  tab.visit("/tickets/1010")
+  expect tab.texts(css(".figure")).last() == "172.07" and tab.count(css(".alert")) == 0
+}
