@@ -19,6 +19,12 @@ h1 { font-size: 2rem }
 .brand { font: 700 1.2rem var(--font-heading); letter-spacing: 0.06em; text-transform: uppercase }
 .brand svg { color: var(--amber); fill: currentColor }
 
+/* The usual gray of a button is lost against the desk. */
+:is(.flow > header, .desk > .row) :is(button, .button):not(.primary, .ghost, [role=menuitem]) {
+  background: var(--card);
+  box-shadow: inset 0 0 0 1px var(--input);
+}
+
 @media screen {
   body, .shell { background: var(--desk) }
   .shell > header { background: var(--night) }

@@ -47,3 +47,22 @@ test "a ticket that couldn't be saved can be printed, and is saved with the next
   tab.visit("/tickets/1010")
   expect tab.texts(css(".figure")).last() == "172.07" and tab.count(css(".alert")) == 0
 }
+
+test "every screen fits a phone" {
+  set_time_limit(120s)
+  tab = open_tab("/")
+  tab.resize(360, 740)
+  fill_in_a_load(tab)
+  for address in ["/", "/tickets", "/tickets/1006", "/seals", "/tables?foot=12"] {
+    tab.visit(address)
+    expect not tab.overflows_horizontally(css("html"))
+    expect not tab.overflows_horizontally(css(".card, .paper, .barrels"))
+  }
+}
+
+test "random use doesn't break the page" {
+  set_time_limit(120s)
+  tab = open_tab("/")
+  fill_in_a_load(tab)
+  tab.run_random_steps(100)
+}

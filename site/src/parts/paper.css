@@ -23,7 +23,7 @@ h2 { margin: 1.2rem 0 0.4rem; font-size: 0.95rem; letter-spacing: 0.08em; text-t
 .boxes { display: grid; grid-template-columns: repeat(3, 1fr); gap: 0; margin: 0; border: solid var(--rule); border-width: 1px 0 0 1px }
 .boxes > div { display: block; padding: 0.3rem 0.5rem; border: solid var(--rule); border-width: 0 1px 1px 0 }
 dt { color: var(--rule); font-size: 0.68rem; letter-spacing: 0.05em; text-transform: uppercase }
-dd { margin: 0; color: var(--pen); font: 600 0.85rem/1.5 var(--font-figures) }
+dd { margin: 0; color: var(--pen); font-size: 0.95rem; font-weight: 600 }
 .note { margin: 0.5rem 0 0; font-size: 0.9rem; white-space: pre-line }
 
 .worksheet { margin: 0; padding: 0; border-top: 1px solid var(--rule); list-style: none; counter-reset: line; font-size: 0.9rem }

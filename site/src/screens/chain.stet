@@ -8,12 +8,14 @@ import ../rules/tickets { Ticket }
 
 pub view ChainScreen() at "/seals" in Frame {
   <title>"Seal chain"</title>
-  <hgroup>
-    <h1>"Seal chain"</h1>
-    <p>
-      "No oil leaves by a valve without its seal being cut. So each ticket should find the seal that the one before it left."
-    </p>
-  </hgroup>
+  <header>
+    <hgroup>
+      <h1>"Seal chain"</h1>
+      <p>
+        "No oil leaves by a valve without its seal being cut. So each ticket should find the seal that the one before it left."
+      </p>
+    </hgroup>
+  </header>
   <div class="chains">
     for tank in Tank.all { <Chain tank={tank}/> }
   </div>

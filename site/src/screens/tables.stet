@@ -17,10 +17,12 @@ pub view TablesScreen(edit tank: Tank = :north, edit foot: Int = 0) at "/tables"
   live shown_foot = @foot.clamp(0, @tank.height_feet)
 
   <title>"Tables"</title>
-  <hgroup>
-    <h1>"Tables"</h1>
-    <p>"Every ticket is worked out from these. They're made up, and aren't for a real sale."</p>
-  </hgroup>
+  <header>
+    <hgroup>
+      <h1>"Tables"</h1>
+      <p>"Every ticket is worked out from these. They're made up, and aren't for a real sale."</p>
+    </hgroup>
+  </header>
   <div class="tables">
     <div class="card stack">
       <tabs.Tabs
