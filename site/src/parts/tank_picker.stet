@@ -14,7 +14,7 @@ pub view TankPicker() {
           on.change={pad.choose_tank(tank)}
         />
         <strong>{tank.title()}</strong>
-        <small>"{tank.build}, {tank.height_feet} ft high"</small>
+        <small>"{tank.build}, {tank.height_feet}\u{a0}ft high"</small>
         <small class="left-at">
           if office.book.latest(tank) is some(ticket) {
             "Left at {ticket.run.last_gauge().depth}"

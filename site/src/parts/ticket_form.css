@@ -17,5 +17,7 @@ input.reading { font: 600 1.15rem var(--font-figures) }
 .outcome label:has(:checked) { border-color: var(--primary); background: color-mix(in srgb, var(--amber) 16%, transparent) }
 .outcome input { margin-block: 0 }
 
+.step > button { justify-self: start }
+.caution { color: var(--caution) }
 .mismatch { padding: 0.75rem 1rem 1rem; border-inline-start: 4px solid var(--amber); background: color-mix(in srgb, var(--amber) 14%, transparent) }
 .mismatch > p { margin: 0 0 0.5rem; color: var(--caution); font-weight: 600 }

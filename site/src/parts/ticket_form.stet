@@ -53,6 +53,11 @@ view SedimentStep() {
     </div>
     if pad.draft.is_rejected {
       <Entry field={:rejection_reason} label="Why was it rejected?"/>
+      if not pad.draft.text(:closing_feet).is_blank() {
+        <p class="caution">
+          "The ticket will say that the oil stayed in the tank, and leave out your closing gauge."
+        </p>
+      }
     } else if pad.is_too_wet {
       <button type="button" class="danger" on.click={pad.reject_as_too_wet()}>
         "Reject this load"
@@ -103,12 +108,12 @@ view SealStep() {
 // These don't stop a ticket, since the slip may have been on an earlier one.
 view SealCautions() {
   if owner_of(:seal_found) is some(tank) and tank != pad.draft.tank and pad.needs_explanation {
-    <p class="seal-caution">
+    <p class="caution">
       "That seal was recorded on {tank.title()}. Is the right tank chosen?"
     </p>
   }
   if owner_of(:seal_fitted) is some(tank) and pad.problem(:seal_fitted) is none {
-    <p class="seal-caution">"The new seal's number has already been used on {tank.title()}."</p>
+    <p class="caution">"The new seal's number has already been used on {tank.title()}."</p>
   }
 }
 

@@ -39,6 +39,7 @@ test "a wet load can only be issued as rejected" {
   expect tab.texts(css(".problem")) == ["A load above 1.00% can't be ticketed as accepted."]
 
   tab.click("Reject this load")
+  expect tab.has_text(css("form .caution"), "leave out your closing gauge")
   tab.click("Accepted")
   tab.click("Issue ticket")
   expect tab.address() == "/" and tab.value("Closing inches") == "6"
@@ -130,10 +131,10 @@ test "the sum, the drawing and the comparison follow the readings" {
 test "a seal from another tank, or one that has been used, gets a caution" {
   tab = open_tab("/")
   fill_in_a_load(tab)
-  expect tab.count(css(".seal-caution")) == 0
+  expect tab.count(css("form .caution")) == 0
   tab.type("Seal removed", "48108")
   tab.type("Seal fitted", "48106")
-  expect tab.texts(css(".seal-caution")) == [
+  expect tab.texts(css("form .caution")) == [
     "That seal was recorded on Tank 102. Is the right tank chosen?",
     "The new seal's number has already been used on Tank 103.",
   ]
