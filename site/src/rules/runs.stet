@@ -60,3 +60,13 @@ pub fn Run.last_gauge(self) -> Gauge {
     :rejected(_) => @opening
   }
 }
+
+// The rules don't turn away a good load. A third of a tank is more than any change of temperature
+// could account for.
+pub proof fn good_load_has_no_fault(run: Run, closing: Gauge) {
+  require run.outcome == :accepted(closing) and run.sediment.units <= 100
+  require run.opening.depth.quarters <= run.tank.height_feet * 48
+  require closing.depth.quarters + run.tank.height_feet * 16 <= run.opening.depth.quarters
+  require run.seals.fitted is some(fitted) and fitted != run.seals.found
+  claim run.fault() is none
+}
