@@ -1,4 +1,7 @@
+import json
 import test_tabs { css, open_tab }
+import ./rules/fixtures
+import ./rules/tickets { Book }
 import ./screens/steps { fill_in_a_load }
 
 with test_tabs
@@ -65,4 +68,24 @@ test "random use doesn't break the page" {
   tab = open_tab("/")
   fill_in_a_load(tab)
   tab.run_random_steps(100)
+}
+
+test "a book with a load a day for five years can still be added to" {
+  set_time_limit(120s)
+  var years = Book()
+  for serial in 0..1825 {
+    _ = years.issue(fixtures.accepted(:middle, years.last_fitted(:middle), "S{serial}"))
+  }
+
+  tab = open_tab("/")
+  tab.store(:unsent, "ticket-book", json.encode(years))
+  fill_in_a_load(tab)
+  tab.type("Seal removed", "48101")
+  tab.click("Issue ticket")
+  tab.click("Ticket book")
+
+  // Each of the old loads is 140.31 - 20.22 - 0.48, and the new one is 172.07.
+  expect tab.texts(css(".stats dd")) == ["218,460.32", "1826", "0", "0"]
+  tab.click("Seal chain")
+  expect tab.texts(css(".tag")) == ["48111", "S1824", "48103"]
 }
