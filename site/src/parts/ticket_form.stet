@@ -108,9 +108,7 @@ view SealStep() {
 // These don't stop a ticket, since the slip may have been on an earlier one.
 view SealCautions() {
   if owner_of(:seal_found) is some(tank) and tank != pad.draft.tank and pad.needs_explanation {
-    <p class="caution">
-      "That seal was recorded on {tank.title()}. Is the right tank chosen?"
-    </p>
+    <p class="caution">"That seal was recorded on {tank.title()}. Is the right tank chosen?"</p>
   }
   if owner_of(:seal_fitted) is some(tank) and pad.problem(:seal_fitted) is none {
     <p class="caution">"The new seal's number has already been used on {tank.title()}."</p>

@@ -44,6 +44,8 @@ test "a rejected ticket gives its reason, and sells nothing" {
   expect tab.is_visible(css(".stamp-rejected"))
   expect tab.texts(css(".note")) == ["Rejected because: Too wet. The tank needs treating."]
   expect tab.texts(css(".figure")) == ["207.91", "1.0005", "208.01", "0.00"]
+  expect tab.texts(css(".boxes > div"))[9..].map(box => box.lower_ascii())
+    == ["seal expected 48105", "seal found 48105", "seal fitted none, left uncut"]
 }
 
 test "a number that isn't in the book is explained" {
@@ -91,4 +93,23 @@ test "a ticket can't be voided once another tab has written the next one" {
   expect voiding.is_visible("This is no longer its tank's latest ticket.")
   voiding.click("Keep it")
   expect voiding.is_visible("A later ticket follows this one, so it can't be voided.")
+}
+
+test "a voided ticket leaves all of the book's totals" {
+  tab = open_tab("/tickets/1006")
+  tab.click("Void this ticket")
+  tab.type("Reason", "Wrong tank")
+  tab.click("Void it")
+  tab.click("Ticket book")
+  expect tab.texts(css(".stats dd")) == ["1,059.80", "6", "1", "0"]
+}
+
+test "writing a ticket again asks before it replaces a half-filled form" {
+  tab = open_tab("/")
+  tab.type("Opening feet", "13")
+  tab.visit("/tickets/1007")
+  tab.click("Write it again")
+  tab.click("Cancel")
+  tab.click("New ticket")
+  expect tab.value("Opening feet") == "13"
 }

@@ -70,6 +70,8 @@ test "changing the tank checks the readings against that tank" {
   tab.click("Tank 103")
   expect tab.texts(css(".problem")) == ["Tank 103 is only 8 ft high."]
   expect tab.has_text(css(".mismatch"), "That isn't seal 48109")
+  expect tab.texts(css("svg .name, svg .seal")).map(it => it.lower_ascii()) == ["tank 103", "48109"]
+  expect tab.texts(css("aside h2")) == ["Compared with ticket 1008"]
 }
 
 test "a half-filled form outlasts a reload, and its date follows the calendar" {
