@@ -53,8 +53,8 @@ The brief leaves these open. This is what the page does for now.
   means a smaller factor, and only 60 °F has a factor of 1.
 - A sale looks up both depths in its own tank's table, corrects each, and then subtracts. Both
   corrections and the deduction are rounded to the nearest hundredth, and net plus deduction is gross.
-- An accepted load comes to more than nothing, and to no more than the tank held. A rejected or a
-  void ticket counts for nothing.
+- An accepted load comes to more than nothing, and to no more than the tank held at 60 °F. A
+  rejected or a void ticket counts for nothing.
 - No accepted ticket is above 1.00% sediment and water.
 - Wherever a seal changes between one of a tank's tickets and its next, leaving out void ones, the
   later ticket has an explanation.
@@ -62,7 +62,8 @@ The brief leaves these open. This is what the page does for now.
   at least a third of the tank's height. Smaller loads are only tested.
 - Ticket numbers have no gaps or repeats. Issuing adds just that ticket, a refusal changes nothing,
   and voiding changes only that ticket's mark.
-- *Start over* only erases the book after a yes. This rests on Stet's experimental model of a page.
+- The function that replaces the whole book only runs after a yes. This rests on Stet's experimental
+  model of a page, and the *Start over* menu itself is only tested.
 
 ## What's only tested
 
