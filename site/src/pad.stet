@@ -22,10 +22,11 @@ pub live reviewed = Review(@draft, @last_fitted, calendar.today)
 pub live is_too_wet = @reviewed.arrival.sediment is some(sediment) and lease.is_over_limit(sediment)
 pub live problems_left = if @was_sent { @reviewed.problems.size } else { 0 }
 
-// The first digits of the right seal aren't called a mismatch while the rest may be coming.
+// The first digits of the right seal aren't called a mismatch while the rest may be coming. But an
+// explanation that's been begun would go on the ticket, so it stays in sight.
 pub live needs_explanation = @reviewed.arrival.seal is some(found)
   and found != @last_fitted
-  and (@was_sent or not @last_fitted.starts_with(found))
+  and (@was_sent or @draft.typed.has(:explanation) or not @last_fitted.starts_with(found))
 
 pub fn shown(field: Field) -> Text {
   if field == :day { @draft.day_text(calendar.today) } else { @draft.text(field) }

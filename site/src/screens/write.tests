@@ -64,6 +64,23 @@ test "a different seal, even the start of the right one, has to be explained" {
   expect tab.texts(css(".note")) == ["Why the seal differs: The valve was repacked."]
 }
 
+test "an explanation that would be printed is never hidden on the form" {
+  tab = open_tab("/")
+  tab.type("Seal removed", "4811")
+  expect tab.count(css(".mismatch")) == 0
+
+  tab.type("Seal removed", "48109")
+  tab.type("Why does the seal differ?", "The valve was repacked.")
+  tab.type("Seal removed", "4811")
+  expect tab.value("Why does the seal differ?") == "The valve was repacked."
+
+  // The field doesn't vanish from under someone who empties it to begin again.
+  tab.type("Why does the seal differ?", "")
+  expect tab.count(css(".mismatch")) == 1
+  tab.type("Seal removed", "48110")
+  expect tab.count(css(".mismatch")) == 0
+}
+
 test "changing the tank checks the readings against that tank" {
   tab = open_tab("/")
   fill_in_a_load(tab)
