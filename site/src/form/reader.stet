@@ -64,10 +64,8 @@ fn parse_degrees(text: Str) -> Degrees? { Degrees.of(try text.to_int()) }
 // Takes ".4", "0,4" and "0.4%" alike. It never rounds, which could bring a load under the limit.
 fn parse_percent(text: Str) -> Percent? {
   number = (text.strip_suffix("%") else text).trim().replace(",", ".")
-  if not number.bytes.any(byte => byte.is_digit()) { return none }
-
-  (whole, decimals) = number.cut('.')
-  Percent.of(try Hundredths.read("0{whole}.{(decimals else "").pad_end(2, fill: '0')}"))
+  if not number.bytes.all(byte => byte is '0'..='9' | '.') { return none }
+  Percent.of(try Hundredths.read(number))
 }
 
 expect [".4", "0,4", "0.40 %", "00.4"].all(text => parse_percent(text) == 0.40)
@@ -76,3 +74,5 @@ expect parse_percent("1.") == 1 and parse_percent("100") == 100
 expect ["", ".", "%", "1.004", "-0.1", "100.01", "1.2.3", "1e2"].all(
   text => parse_percent(text) is none
 )
+
+expect [".e5", "1.e", "1.5e-1"].all(text => parse_percent(text) is none)
