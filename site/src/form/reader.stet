@@ -46,7 +46,7 @@ pub fn Reader.seal(edit self, field: Field) -> Seal? {
 }
 
 pub fn Reader.words(edit self, field: Field, problem: Str) -> Words? {
-  @needs(field, Words.of(@text(field)), problem)
+  @needs(field, seals.read_words(@text(field)), problem)
 }
 
 pub fn Reader.day(edit self, today: Date) -> Date? {

@@ -29,6 +29,11 @@ test "each mistake is laid at its own field" {
   expect problems_with(:driver, " ") == [:driver]
 }
 
+test "an explanation has to have a letter or a digit that can be seen" {
+  blank = each("", " ", "...", "\u{3164}")
+  expect review_with([(:seal_found, "X"), (:explanation, blank)]).problems.keys() == [:explanation]
+}
+
 test "fields that no longer apply are left off the ticket" {
   run = review_with([(:explanation, "A typo"), (:closing_feet, "x")], is_rejected: true).run
   expect run is some(kept)

@@ -18,6 +18,17 @@ pub fn has_words(text: Str) -> Bool {
   false
 }
 
+// Reads an explanation, a reason or a name. Unicode has a few letters that print as nothing, and
+// they don't count. Words itself allows them, so that a book which was saved with one still opens.
+pub fn read_words(typed: Str) -> Words? {
+  for character in typed.chars {
+    if unicode.is_default_ignorable(character) { continue }
+    if has_words("{character}") { return Words.of(typed) }
+  }
+
+  none
+}
+
 // Reads a seal's number without regard to case, spaces or hyphens, since people copy those in
 // different ways. Zeros at the front are part of the number.
 pub fn read_seal(typed: Str) -> Seal? {
@@ -43,3 +54,9 @@ expect read_seal("04817") != read_seal("4817")
 expect ["", " - ", "48#17", "４８", "12345678901234567"].all(typed => read_seal(typed) is none)
 expect ["", " \n", "\u{a0}\u{200b}", "...", "?"].all(text => not has_words(text))
 expect ["Hot oiler", "Válvula", "换阀"].all(text => has_words(text))
+
+expect ["", "...", "\u{3164}", "\u{115f}\u{1160}.", "\u{ffa0}"].all(
+  typed => read_words(typed) is none
+)
+
+expect ["7", "(换阀)", "\u{3164}Cut"].all(typed => read_words(typed) == typed)

@@ -5,7 +5,7 @@ import ../office
 import ../pad
 import ../parts/frame { Frame }
 import ../parts/paper { Paper }
-import ../rules/seals { Words }
+import ../rules/seals
 import ../rules/tickets { Ticket }
 
 pub view TicketScreen(number: Int) at "/tickets/{number}" in Frame {
@@ -50,7 +50,7 @@ view VoidDialog(number: Int, on.close) {
   var problem = ""
 
   fn void() {
-    reason = Words.of(unicode.trim(@typed)) else {
+    reason = seals.read_words(unicode.trim(@typed)) else {
       @problem = "Give a reason, which is printed on the ticket."
       return
     }

@@ -83,6 +83,14 @@ test "a slip is mended by voiding the ticket and writing it again" {
   expect tab.texts(css(".stats dd")) == ["1,236.73", "7", "1", "1"]
 }
 
+test "a reason for voiding has to have a letter or a digit that can be seen" {
+  tab = open_tab("/tickets/1009")
+  tab.click("Void this ticket")
+  tab.type("Reason", each(" . ", "\u{3164}"))
+  tab.click("Void it")
+  expect tab.is_visible("Give a reason, which is printed on the ticket.")
+}
+
 test "a ticket can't be voided once another tab has written the next one" {
   (voiding, writing) = (open_tab("/tickets/1009"), open_tab("/"))
   voiding.click("Void this ticket")
