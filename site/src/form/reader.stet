@@ -6,6 +6,7 @@ import ../rules/depth { Depth, Feet, Fraction, Inches }
 import ../rules/seals { Seal, Words, longest_seal }
 import ../rules/volume { Hundredths, Percent }
 import ./drafts { Draft, Field, GaugeFields }
+import ./meaning
 
 pub data Reader { draft: Draft, problems: Map<Field, Text> = Map() }
 
@@ -18,6 +19,14 @@ fn Reader.needs<T: Owned>(edit self, field: Field, take value: T?, problem: Str)
 }
 
 pub fn Reader.depth(edit self, fields: GaugeFields) -> Depth? {
+  // A depth is read to the very quarter inch that was entered, whenever the tank is that high.
+  spec entered = meaning.quarters(old @draft, fields.feet, fields.inches, fields.fraction)
+  claim if entered is some(quarters) and quarters <= @draft.tank.height_feet * 48 {
+    result is some(level) and level.quarters == quarters
+  } else {
+    result is none
+  }
+
   feet = @needs(
     fields.feet,
     parse_feet(@text(fields.feet)),
@@ -33,10 +42,14 @@ pub fn Reader.depth(edit self, fields: GaugeFields) -> Depth? {
 }
 
 pub fn Reader.temperature(edit self, field: Field) -> Degrees? {
+  claim result == meaning.degrees(@draft, field)
+
   @needs(field, parse_degrees(@text(field)), "Enter whole degrees, {coldest} to {hottest}.")
 }
 
 pub fn Reader.sediment(edit self) -> Percent? {
+  claim result == meaning.sediment(@draft)
+
   @needs(:sediment, parse_percent(@text(:sediment)), "Enter a percentage, such as 0.35.")
 }
 
@@ -63,6 +76,10 @@ fn parse_degrees(text: Str) -> Degrees? { Degrees.of(try text.to_int()) }
 
 // Takes ".4", "0,4" and "0.4%" alike. It never rounds, which could bring a load under the limit.
 fn parse_percent(text: Str) -> Percent? {
+  claim every share: Percent {
+    if text == "{share}" { result == share }
+  }
+
   number = (text.strip_suffix("%") else text).trim().replace(",", ".")
   if not number.bytes.all(byte => byte is '0'..='9' | '.') { return none }
   Percent.of(try Hundredths.read(number))

@@ -17,6 +17,12 @@ test "a run that's copied into the form reads back the same" {
   expect Review(Draft.from_run(run), "48103", march(9)).run == run
 }
 
+test "each fraction of an inch is read as itself, on either gauge" {
+  (name, extra) = each(("", 0), ("zero", 0), ("quarter", 1), ("half", 2), ("three_quarters", 3))
+  expect review_with([(:opening_fraction, name)]).arrival.depth?.quarters == 7 * 48 + extra
+  expect review_with([(:closing_fraction, name)]).closing_depth?.quarters == 48 + extra
+}
+
 test "each mistake is laid at its own field" {
   expect problems_with(:opening_feet, each("", "9", "-1", "7.5", "seven")) == [:opening_feet]
   expect problems_with(:closing_inches, each("", "12", "3.25")) == [:closing_inches]

@@ -33,5 +33,16 @@ pub fn Depth.inches(self) -> Inches { @quarters % quarters_per_foot / quarters_p
 pub fn Depth.fraction(self) -> Fraction { Fraction.all[@quarters % quarters_per_inch] }
 
 pub Depth is Shown {
-  fn text(self) -> Text { "{@feet()} ft {@inches()}{@fraction().mark} in" }
+  fn text(self) -> Text {
+    spec mark = match @quarters % 4 {
+      1 => "¼"
+      2 => "½"
+      3 => "¾"
+      else => ""
+    }
+
+    claim result == "{@quarters / 48} ft {@quarters / 4 % 12}{mark} in"
+
+    "{@feet()} ft {@inches()}{@fraction().mark} in"
+  }
 }
