@@ -10,8 +10,21 @@ pub type Seal = Text where 1 <= it.size <= longest_seal
 // Something that a person has written, which is more than spaces or punctuation.
 pub type Words = Text where has_words(it)
 
+spec fn is_wordy(character: Char) -> Bool { unicode.is_letter(character) or character is '0'..='9' }
+
+spec fn has_visible_words(text: Str) -> Bool {
+  any character in text.chars {
+    is_wordy(character) and not unicode.is_default_ignorable(character)
+  }
+}
+
 pub fn has_words(text: Str) -> Bool {
+  claim result == any character in text.chars { is_wordy(character) }
+
   for character in text.chars {
+    invariant (any other in text.chars { is_wordy(other) })
+      == any other in _rest.chars { is_wordy(other) }
+
     if unicode.is_letter(character) or character.is_digit() { return true }
   }
 
@@ -21,9 +34,13 @@ pub fn has_words(text: Str) -> Bool {
 // Reads an explanation, a reason or a name. Unicode has a few letters that print as nothing, and
 // they don't count. Words itself allows them, so that a book which was saved with one still opens.
 pub fn read_words(typed: Str) -> Words? {
+  claim if has_visible_words(typed) { result == typed } else { result is none }
+
   for character in typed.chars {
+    invariant has_visible_words(typed) == has_visible_words(_rest)
+
     if unicode.is_default_ignorable(character) { continue }
-    if has_words("{character}") { return Words.of(typed) }
+    if unicode.is_letter(character) or character.is_digit() { return Words.of(typed) }
   }
 
   none
@@ -32,9 +49,30 @@ pub fn read_words(typed: Str) -> Words? {
 // Reads a seal's number without regard to case, spaces or hyphens, since people copy those in
 // different ways. Zeros at the front are part of the number.
 pub fn read_seal(typed: Str) -> Seal? {
-  number = unicode.trim(typed).replace(" ", "").replace("-", "").upper_ascii()
+  // Every letter and digit is kept in its place, so two different seals are never read as one.
+  spec kept = unicode.trim(typed).bytes.filter(byte => byte != ' ').filter(byte => byte != '-')
+  spec is_number = 1 <= kept.size <= 16
+    and every byte in kept { byte is '0'..='9' | 'A'..='Z' | 'a'..='z' }
+  claim (result is not none) == is_number
+  claim if result is some(seal) { seal.bytes == kept.map(byte => byte.upper_ascii()) }
+
+  trimmed = unicode.trim(typed)
+  bare = trimmed.replace(" ", "").replace("-", "")
+  proof removing_is_filtering(trimmed, ' ')
+  proof removing_is_filtering(trimmed.replace(" ", ""), '-')
+  prove trimmed.replace(" ", "").bytes == trimmed.bytes.filter(byte => byte != ' ')
+  prove bare.bytes == trimmed.replace(" ", "").bytes.filter(byte => byte != '-')
+  prove bare.bytes == kept
+  number = bare.upper_ascii()
   if not number.bytes.all(byte => byte is '0'..='9' | 'A'..='Z') { return none }
   Seal.of(number)
+}
+
+proof fn removing_is_filtering(bytes: [u8], unwanted: u8) {
+  decreases bytes.size
+  claim bytes.replace([unwanted], []) == bytes.filter(byte => byte != unwanted)
+
+  if bytes.find_bytes([unwanted]) is some(at) { removing_is_filtering(bytes[at + 1..], unwanted) }
 }
 
 // What happened at the valve on one visit. `found` was removed if another was `fitted`, and is
