@@ -9,6 +9,7 @@ import ../rules/runs { Outcome, Run }
 import ../rules/seals { Seal, Seals }
 import ../rules/volume { Gauge, Percent, Sale }
 import ./drafts { Draft, Field }
+import ./meaning
 import ./reader { Reader }
 
 pub data Review {
@@ -19,7 +20,29 @@ pub data Review {
   problems: Map<Field, Text>,
 }
 
+pub spec fn is_in_order(run: Run, last_fitted: Str, today: Date) -> Bool {
+  run.fault() is none and run.seals.account_for(last_fitted) and run.day <= today
+}
+
 pub fn Review.new(draft: Draft, last_fitted: Str, today: Date) -> Review {
+  // The run has all that was entered and nothing else, and it's one that the book will take.
+  claim if result.run is some(run) { meaning.spells(draft, run, last_fitted, today) }
+  claim if result.run is some(run) { is_in_order(run, last_fitted, today) }
+
+  // The sum and the comparison beside the form are the ones that the ticket will have.
+  claim if result.run is some(run) and run.fault() is none {
+    result.sale == run.sale() and result.arrival == comparison.arrival_of(run)
+  }
+
+  // A form that's in order is never refused, and one that's refused is always told why.
+  claim every run: Run {
+    if meaning.spells(draft, run, last_fitted, today) and is_in_order(run, last_fitted, today) {
+      result.run == run
+    }
+  }
+
+  claim (result.run is none) == not result.problems.is_empty()
+
   var fields = Reader { draft }
   arrival = read_arrival(edit fields, today)
   closing_depth = if draft.is_rejected { none } else { fields.depth(drafts.closing) }

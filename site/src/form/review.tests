@@ -40,6 +40,45 @@ test "an explanation has to have a letter or a digit that can be seen" {
   expect review_with([(:seal_found, "X"), (:explanation, blank)]).problems.keys() == [:explanation]
 }
 
+test "a rejected load keeps a new seal, but doesn't need one" {
+  expect review_with([(:seal_fitted, "c-7")], is_rejected: true).run?.seals.fitted == "C7"
+  expect review_with([(:seal_fitted, " ")], is_rejected: true).run is some(run)
+    and run.seals.fitted is none
+  expect review_with([(:seal_fitted, each("#", "-", "48103"))], is_rejected: true).problems.keys()
+    == [:seal_fitted]
+}
+
+test "remarks are kept as they were typed, whatever became of the load" {
+  reviewed = review_with([(:remarks, " Gate <open> & unlocked ")], is_rejected: each(false, true))
+  expect reviewed.run?.remarks == "Gate <open> & unlocked"
+}
+
+test "each problem says what to do about it" {
+  (field, typed, message) = each(
+    (Field.opening_feet, "x", "Enter whole feet, up to 8."),
+    (Field.opening_inches, "12", "Enter whole inches, 0 to 11."),
+    (Field.closing_temperature, "161", "Enter whole degrees, -20 to 160."),
+    (Field.sediment, "1.004", "Enter a percentage, such as 0.35."),
+    (Field.closing_feet, "7", "The closing depth has to be below the opening depth."),
+    (Field.seal_found, "#", "Enter the seal's number, in up to 16 letters and digits."),
+    (Field.seal_fitted, "48103", "A seal that was cut can't be fitted again."),
+    (Field.day, "", "Enter the date."),
+    (Field.day, "2027-03-02", "That day hasn't come yet."),
+    (Field.pumper, "", "Enter the pumper's name."),
+    (Field.driver, "", "Enter the driver's name."),
+    (Field.rejection_reason, "", "Say why the load was rejected."),
+  )
+  reviewed = review_with([(field, typed)], is_rejected: field == :rejection_reason)
+  expect reviewed.problems.get(field) == message
+}
+
+test "a drop that cooling explains is refused, with that reason" {
+  cooled =
+    review_with([(:closing_feet, "6"), (:closing_inches, "11"), (:closing_temperature, "20")])
+  expect cooled.problems.values()
+    == ["Cooling alone explains that drop. Check both depths and temperatures."]
+}
+
 test "fields that no longer apply are left off the ticket" {
   run = review_with([(:explanation, "A typo"), (:closing_feet, "x")], is_rejected: true).run
   expect run is some(kept)
