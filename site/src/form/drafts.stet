@@ -63,7 +63,28 @@ pub fn Draft.next(self) -> Draft {
   fresh
 }
 
+pub spec fn Draft.shows_gauge(self, fields: GaugeFields, gauge: Gauge) -> Bool {
+  @text(fields.feet) == "{gauge.depth.feet()}"
+    and @text(fields.inches) == "{gauge.depth.inches()}"
+    and @text(fields.fraction) == gauge.depth.fraction().name
+    and @text(fields.temperature) == "{gauge.temperature}"
+}
+
 pub fn Draft.from_run(run: Run) -> Draft {
+  // Every part of the run is put back in its own field.
+  claim result.tank == run.tank and result.typed.get(:day) == "{run.day}"
+  claim result.shows_gauge(opening, run.opening) and result.text(:sediment) == "{run.sediment}"
+  claim match run.outcome {
+    :accepted(gauge) => not result.is_rejected and result.shows_gauge(closing, gauge)
+    :rejected(reason) => result.is_rejected and result.text(:rejection_reason) == reason
+  }
+
+  claim result.text(:seal_found) == run.seals.found
+  claim result.typed.get(:seal_fitted) == run.seals.fitted
+  claim result.typed.get(:explanation) == run.seals.explanation
+  claim result.text(:pumper) == run.pumper and result.text(:driver) == run.driver
+  claim result.text(:remarks) == run.remarks
+
   var draft = Draft { tank: run.tank, is_rejected: run.outcome is :rejected(_) }
   draft.fill_gauge(opening, run.opening)
   match run.outcome {
@@ -83,6 +104,17 @@ pub fn Draft.from_run(run: Run) -> Draft {
 }
 
 pub fn Draft.fill_gauge(edit self, fields: GaugeFields, gauge: Gauge) {
+  claim if fields == opening or fields == closing { @shows_gauge(fields, gauge) }
+  claim @tank == old @tank and @is_rejected == old @is_rejected
+  claim every other: Field {
+    if other != fields.feet
+        and other != fields.inches
+        and other != fields.fraction
+        and other != fields.temperature {
+      @typed.get(other) == (old @typed).get(other)
+    }
+  }
+
   @typed[fields.feet] = "{gauge.depth.feet()}"
   @typed[fields.inches] = "{gauge.depth.inches()}"
   @typed[fields.fraction] = gauge.depth.fraction().name

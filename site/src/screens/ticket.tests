@@ -83,6 +83,23 @@ test "a slip is mended by voiding the ticket and writing it again" {
   expect tab.texts(css(".stats dd")) == ["1,236.73", "7", "1", "1"]
 }
 
+test "a ticket that's written again keeps its seal's explanation, and everything else" {
+  tab = open_tab("/tickets/1006")
+  below_heading = css(".paper > :not(header)")
+  first_time = tab.texts(below_heading)
+  tab.click("Void this ticket")
+  tab.type("Reason", "A slip")
+  tab.click("Void it")
+  tab.click("Write it again")
+  explanation = "The hot oiler cut 48105 to treat the tank, and fitted one of his own."
+  expect tab.value("Why does the seal differ?") == explanation
+
+  tab.click("Issue ticket")
+  expect tab.address() == "/tickets/1010"
+  expect tab.texts(below_heading) == first_time
+  expect first_time.has("Why the seal differs: {explanation}")
+}
+
 test "a reason for voiding has to have a letter or a digit that can be seen" {
   tab = open_tab("/tickets/1009")
   tab.click("Void this ticket")
