@@ -10,6 +10,12 @@ import ./volume { Hundredths, Percent }
 const usual_swing_in_degrees = 25
 const usual_rise_in_sediment: Hundredths = 0.50
 
+const swing_warning: Text =
+  "That's a swing of more than {usual_swing_in_degrees} °F. Check the thermometer."
+
+const sediment_warning: Text =
+  "Sediment is up by more than {usual_rise_in_sediment} points. Check the separator."
+
 // What the pumper finds on arriving. A half-filled form has only some of it.
 pub data Arrival {
   day: Date? = none,
@@ -32,7 +38,35 @@ pub fn arrival_of(run: SoundRun) -> Arrival {
 pub data Change { now: Text, difference: Text, warning: Text? = none }
 pub data Comparison { key label: Text, before: Text, change: Change? }
 
+// Whether a row has this warning if its reading is odd, and no warning if it isn't.
+pub spec fn Comparison.warns(self, is_odd: Bool, words: Str) -> Bool {
+  if is_odd { @change?.warning == words } else { @change?.warning is none }
+}
+
 pub fn compare(previous: SoundRun, now: Arrival) -> List<Comparison> {
+  spec last = if previous.outcome is :accepted(closing) { closing } else { previous.opening }
+  claim result.map(it => it.label) == ["Date", "Depth", "Temperature", "Sediment", "Seal"]
+  claim result[0].warns(
+    now.day is some(day) and day < previous.day,
+    "This is dated before the previous ticket.",
+  )
+  claim result[1].warns(
+    now.depth is some(level) and level.quarters < last.depth.quarters,
+    "The tank is lower than it was left. Did it cool, was water drained, or is oil missing?",
+  )
+  claim result[2].warns(
+    now.temperature is some(degrees) and not (-25 <= degrees - last.temperature <= 25),
+    "That's a swing of more than 25 °F. Check the thermometer.",
+  )
+  claim result[3].warns(
+    now.sediment is some(sediment) and sediment.units > previous.sediment.units + 50,
+    "Sediment is up by more than 0.50 points. Check the separator.",
+  )
+  claim result[4].warns(
+    now.seal is some(found) and found != (previous.seals.fitted else previous.seals.found),
+    "This isn't the seal that was left on the valve.",
+  )
+
   left = previous.last_gauge()
   seal = previous.seals.left_on()
   [
@@ -87,21 +121,19 @@ fn depth_change(previous: SoundRun, depth: Depth?) -> Change? {
 
 fn swing(before: Degrees, now: Degrees) -> Change {
   rise = now - before
-  warning = "That's a swing of more than {usual_swing_in_degrees} °F. Check the thermometer."
   Change {
     now: "{now} °F",
     difference: "{plus_if(rise > 0)}{rise} °F",
-    warning: if rise.abs() > usual_swing_in_degrees { warning } else { none },
+    warning: if rise.abs() > usual_swing_in_degrees { swing_warning } else { none },
   }
 }
 
 fn sediment_change(before: Hundredths, now: Hundredths) -> Change {
   rise = now - before
-  warning = "Sediment is up by more than {usual_rise_in_sediment} points. Check the separator."
   Change {
     now: "{now}%",
     difference: "{plus_if(rise > 0)}{rise} points",
-    warning: if rise > usual_rise_in_sediment { warning } else { none },
+    warning: if rise > usual_rise_in_sediment { sediment_warning } else { none },
   }
 }
 

@@ -31,3 +31,21 @@ test "a warning begins just past each usual range" {
   expect warned_of(Arrival { sediment: 0.91 }) == ["Sediment"]
   expect warned_of(Arrival { seal: "A" }) == ["Seal"]
 }
+
+test "a fall has a minus sign, and no change has no sign" {
+  previous = accepted(:middle, "A", "B")
+  lower = Arrival {
+    day: march(1).plus_days(-1),
+    depth: Depth(0, 0),
+    temperature: 59,
+    sediment: 0.10,
+    seal: "A",
+  }
+
+  expect compare(previous, lower).map(it => it.change?.difference else "")
+    == ["1 day earlier", "-20.22 bbl", "-1 °F", "-0.30 points", "differs"]
+
+  level = Arrival { day: march(1), depth: Depth(1, 0), temperature: 60, sediment: 0.40, seal: "B" }
+  expect compare(previous, level).map(it => it.change?.difference else "")
+    == ["same day", "0.00 bbl", "0 °F", "0.00 points", "matches"]
+}

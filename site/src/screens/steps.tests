@@ -17,3 +17,32 @@ pub fn fill_in_a_load(tab: BrowserTab) {
   tab.type("Pumper", "Ada")
   tab.type("Driver", "Bo")
 }
+
+// Every one of these readings is odd beside those on ticket 1009, but none is refused.
+pub fn fill_in_an_odd_load(tab: BrowserTab) {
+  tab.type("Opening feet", "1")
+  tab.type("Opening inches", "3")
+  tab.type("Opening fraction", "¾")
+  tab.type("Opening temp. °F", "-20")
+  tab.type("Sediment and water, %", "0,95")
+  tab.type("Closing feet", "0")
+  tab.type("Closing inches", "5")
+  tab.type("Closing fraction", "¼")
+  tab.type("Closing temp. °F", "41")
+  tab.type("Seal removed", "x-007")
+  tab.type("Seal fitted", "48 111")
+  tab.type("Why does the seal differ?", "The valve was repacked.")
+  tab.type("Date", "2027-02-17")
+  tab.type("Pumper", "Ada")
+  tab.type("Driver", "Bo")
+  tab.type("Remarks, if any", "The gate was <open> & unlocked.")
+}
+
+// The odd load's 63 quarter inches are 17.07 barrels, and the tank was left with 66, or 17.89.
+pub const odd_comparison: List<Text> = [
+  "Date 2027-02-18 → 2027-02-17 1 day earlier This is dated before the previous ticket.",
+  "Depth 1 ft 4½ in → 1 ft 3¾ in -0.82 bbl The tank is lower than it was left. Did it cool, was water drained, or is oil missing?",
+  "Temperature 63 °F → -20 °F -83 °F That's a swing of more than 25 °F. Check the thermometer.",
+  "Sediment 0.30% → 0.95% +0.65 points Sediment is up by more than 0.50 points. Check the separator.",
+  "Seal 48110 → X007 differs This isn't the seal that was left on the valve.",
+]

@@ -1,5 +1,5 @@
 import test_tabs { css, open_tab, wait }
-import ./steps { fill_in_a_load }
+import ./steps { fill_in_a_load, fill_in_an_odd_load, odd_comparison }
 
 with test_tabs
 
@@ -145,6 +145,17 @@ test "the sum, the drawing and the comparison follow the readings" {
   tab.click("Rejected")
   expect tab.texts(css(".net b")) == ["0.00"]
   expect tab.attribute(css(".remaining"), "height") == "168.25"
+}
+
+test "each odd reading is warned of in words, on the form and then on the ticket" {
+  tab = open_tab("/")
+  fill_in_a_load(tab)
+  expect tab.count(css(".comparisons .caution")) == 0
+
+  fill_in_an_odd_load(tab)
+  expect tab.texts(css(".comparisons > div")) == odd_comparison
+  tab.click("Issue ticket")
+  expect tab.texts(css(".paper .comparisons > div")) == odd_comparison
 }
 
 test "a seal from another tank, or one that has been used, gets a caution" {
