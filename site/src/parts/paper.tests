@@ -1,0 +1,105 @@
+// These follow a ticket from the keyboard to the printout, and read it under the print styles.
+import test_tabs { BrowserTab, css, open_tab }
+import ../screens/steps { fill_in_a_load, fill_in_an_odd_load, odd_comparison }
+
+with test_tabs
+
+// A letter sheet inside its margins, in pixels.
+const sheet_width = 725
+const sheet_height = 965
+
+fn print(tab: BrowserTab) {
+  tab.resize(sheet_width, sheet_height)
+  on_screen = tab.texts(css(".paper"))
+  tab.set_printing(true)
+
+  // The printout has all of the ticket and nothing else, on one sheet.
+  expect tab.texts(css("body")) == on_screen
+  paper = tab.bounding_box(css(".paper"))
+  expect paper.y + paper.height <= F64(sheet_height)
+}
+
+test "everything that's entered for an accepted load is printed, with every calculation" {
+  set_time_limit(120s)
+  tab = open_tab("/")
+  fill_in_an_odd_load(tab)
+  tab.click("Issue ticket")
+  print(tab)
+  expect tab.texts(css(".paper header")) == ["Run ticket 1010 Accepted"]
+  expect tab.texts(css(".boxes > div")) == [
+    "Seller Tolliver & Daughters Oil", "Buyer Meadowlark Crude Co.", "Date Feb 17, 2027",
+    "Lease Dry Fork Lease", "Tank 101, 210 bbl welded", "Sediment limit 1.00%",
+    "Opening gauge 1 ft 3¾ in at -20 °F", "Closing gauge 0 ft 5¼ in at 41 °F",
+    "Sediment and water 0.95%",
+    "Seal expected 48110", "Seal removed X007", "Seal fitted 48111",
+  ]
+  expect tab.texts(css(".note"))
+    == ["Why the seal differs: The valve was repacked.", "Remarks: The gate was <open> & unlocked."]
+
+  // The table's entries are 63 × 0.2710 and 21 × 0.2710.
+  expect tab.texts(css(".worksheet li")) == [
+    "Opening barrels 1 × 48 + 3 × 4 + 3 = 63 quarter inches, in table 101 17.07",
+    "Opening factor -20 °F, in the correction table 1.0366",
+    "Opening barrels at 60 °F 17.07 × 1.0366 17.69",
+    "Closing barrels 0 × 48 + 5 × 4 + 1 = 21 quarter inches, in table 101 5.69",
+    "Closing factor 41 °F, in the correction table 1.0089",
+    "Closing barrels at 60 °F 5.69 × 1.0089 5.74",
+    "Gross barrels at 60 °F 17.69 - 5.74 11.95",
+    "Sediment and water 11.95 × 0.95% 0.11",
+    "Net barrels 11.95 - 0.11 11.84",
+  ]
+  expect tab.texts(css(".paper h2"))
+    == ["Readings and seals", "Calculation", "Compared with ticket 1009"]
+  expect tab.texts(css(".comparisons > div")) == odd_comparison
+  expect tab.texts(css(".paper footer p")) == ["Pumper: Ada", "Driver: Bo"]
+}
+
+test "a rejected load's new seal is printed, and is the one that the next ticket expects" {
+  set_time_limit(120s)
+  tab = open_tab("/")
+  fill_in_a_load(tab)
+  tab.click("Tank 102")
+  tab.click("Rejected")
+  tab.type("Why was it rejected?", "It smelled sour.")
+  tab.type("Seal found", "48108")
+  tab.type("Seal fitted, if it was cut", "52000")
+  tab.type("Remarks, if any", "Opened to draw a sample.")
+  tab.click("Issue ticket")
+  print(tab)
+  expect tab.texts(css(".paper header")) == ["Run ticket 1010 Rejected"]
+  expect tab.texts(css(".boxes > div"))[6..] == [
+    "Opening gauge 14 ft 0¼ in at 80 °F", "Closing gauge Not loaded", "Sediment and water 0.40%",
+    "Seal expected 48108", "Seal removed 48108", "Seal fitted 52000",
+  ]
+  expect tab.texts(css(".note"))
+    == ["Rejected because: It smelled sour.", "Remarks: Opened to draw a sample."]
+
+  // The table's entry is 288 × 0.4212 + 96 × 0.3960 + 289 × 0.4189.
+  expect tab.texts(css(".worksheet li")) == [
+    "Opening barrels 14 × 48 + 0 × 4 + 1 = 673 quarter inches, in table 102 280.38",
+    "Opening factor 80 °F, in the correction table 0.9905",
+    "Opening barrels at 60 °F 280.38 × 0.9905 277.72",
+    "Net barrels The load stayed in the tank 0.00",
+  ]
+
+  tab.set_printing(false)
+  tab.click("New ticket")
+  expect tab.has_text(css("form"), "The book expects 52000.") and tab.is_checked("Accepted")
+  tab.type("Seal removed", "48108")
+  expect tab.has_text(css(".mismatch"), "That isn't seal 52000")
+}
+
+test "a void ticket is printed as void, with its reason and all of its notes" {
+  set_time_limit(120s)
+  tab = open_tab("/tickets/1006")
+  tab.click("Void this ticket")
+  tab.type("Reason", "Wrong tank")
+  tab.click("Void it")
+  print(tab)
+  expect tab.texts(css(".paper header")) == ["Run ticket 1006 Void"]
+  expect tab.texts(css(".note")) == [
+    "Voided because: Wrong tank",
+    "Why the seal differs: The hot oiler cut 48105 to treat the tank, and fitted one of his own.",
+    "Remarks: Heated, and water drained off the bottom.",
+  ]
+}
