@@ -32,7 +32,7 @@ h1 { font-size: 2rem }
 
 @media print {
   @page { margin: 12mm }
-  :root { font-size: 14.5px }
+  :root { color-scheme: light; font-size: 14.5px }
   main.flow { padding: 0 }
   .screen-only, .shell > header, .toasts { display: none }
 }
