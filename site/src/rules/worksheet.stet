@@ -8,7 +8,28 @@ pub data Line { key label: Text, working: Text, figure: Text }
 
 fn line(label: Str, working: Str, figure: Str) -> Line { Line { label, working, figure } }
 
+// Whether a line with this label has this figure.
+pub spec fn Line.gives(self, label: Str, figure: [u8]) -> Bool {
+  @label == label and @figure.bytes == figure
+}
+
 pub fn lines(run: SoundRun) -> List<Line> {
+  // No step of a sale is left out, and each has its own figure beside its own label.
+  claim if run.sale() is some(sale) {
+    result.size == 9
+      and result[0].gives("Opening barrels", "{sale.opening.observed}")
+      and result[1].gives("Opening factor", "{sale.opening.factor}")
+      and result[2].gives("Opening barrels at 60 °F", "{sale.opening.standard}")
+      and result[3].gives("Closing barrels", "{sale.closing.observed}")
+      and result[4].gives("Closing factor", "{sale.closing.factor}")
+      and result[5].gives("Closing barrels at 60 °F", "{sale.closing.standard}")
+      and result[6].gives("Gross barrels at 60 °F", "{sale.gross}")
+      and result[7].gives("Sediment and water", "{sale.deduction}")
+      and result[8].gives("Net barrels", "{sale.net}")
+  } else {
+    result.size == 4 and result[3].gives("Net barrels", "0.00")
+  }
+
   sold = run.sale()
     else return stock_lines("Opening", run.tank, volume.stock(run.tank, run.opening))
       + [line("Net barrels", "The load stayed in the tank", "0.00")]
