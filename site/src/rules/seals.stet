@@ -84,6 +84,8 @@ pub fn Seals.left_on(self) -> Seal { @fitted else @found }
 pub fn Seals.include(self, seal: Str) -> Bool { @found == seal or @fitted == seal }
 
 pub fn Seals.account_for(self, last_fitted: Str) -> Bool {
+  claim result == not (@found != last_fitted and @explanation is none)
+
   @found == last_fitted or @explanation is not none
 }
 

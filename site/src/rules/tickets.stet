@@ -24,11 +24,19 @@ pub table Status | label: Str {
 }
 
 pub fn Ticket.status(self) -> Status {
+  claim (result == :void) == (@void_reason is not none)
+  claim (result == :accepted) == (@void_reason is none and @run.outcome is :accepted(_))
+
   if @is_void() { :void } else if @run.outcome is :accepted(_) { :accepted } else { :rejected }
 }
 
 // Whether this ticket is one of the links in a tank's chain.
-pub fn Ticket.stands_for(self, tank: Tank) -> Bool { @run.tank == tank and not @is_void() }
+pub fn Ticket.stands_for(self, tank: Tank) -> Bool {
+  // A rejected load is a link too, since its seal may have been cut.
+  claim result == (@run.tank == tank and @void_reason is none)
+
+  @run.tank == tank and not @is_void()
+}
 
 pub type Book { pub readonly tickets: List<Ticket> }
   // No number is skipped or used twice.
@@ -60,6 +68,11 @@ pub fn Book.new() -> Book { Book { tickets: [] } }
 pub fn Book.next_number(self) -> Int { first_number + @tickets.size }
 
 pub fn Book.ticket(self, number: Int) -> Ticket? {
+  claim if result is some(found) { found.number == number and @tickets.has(found) }
+  claim every ticket in @tickets {
+    if ticket.number == number { result == ticket }
+  }
+
   if number < first_number { none } else { @tickets.get(number - first_number) }
 }
 
@@ -97,6 +110,15 @@ pub fn Book.issue(edit self, run: Run) -> Int {
       == old @tickets + [Ticket { number: result, run, follows: (old @latest(run.tank))?.number }]
   }
 
+  // The tank's next ticket expects the seal that this one left, and other tanks aren't affected.
+  claim if succeeds {
+    @last_fitted(run.tank) == (run.seals.fitted else run.seals.found)
+  }
+
+  claim every other: Tank {
+    other == run.tank or @last_fitted(other) == old @last_fitted(other)
+  }
+
   if run.fault() is some(fault) { fail Refusal.unsound(fault) }
   previous = @latest(run.tank)
   if not run.seals.account_for(seal_after(previous, run.tank)) { fail Refusal.seal_not_explained }
@@ -108,6 +130,12 @@ pub fn Book.issue(edit self, run: Run) -> Int {
 
 // Only a tank's latest ticket can be voided, since a later one was checked against its seal.
 pub fn Book.can_void(self, number: Int) -> Bool {
+  claim result == any ticket in @tickets {
+    ticket.number == number and ticket.void_reason is none and every later in @tickets {
+      later.number <= number or not later.stands_for(ticket.run.tank)
+    }
+  }
+
   ticket = @ticket(number) else return false
   @latest(ticket.run.tank)?.number == number
 }
@@ -130,6 +158,12 @@ pub fn Book.void(edit self, number: Int, reason: Words) -> Bool {
 // The buyer never takes a load that's more than 1.00% sediment and water.
 pub proof fn no_wet_load_is_accepted(ticket: Ticket) {
   claim if ticket.run.outcome is :accepted(_) { ticket.run.sediment.units <= 100 }
+}
+
+// A valve that oil was sold through is never left open, or with the seal that was cut.
+pub proof fn every_sale_is_resealed(ticket: Ticket) {
+  claim if ticket.run.outcome is :accepted(_) { ticket.run.seals.fitted is not none }
+  claim ticket.run.seals.fitted != ticket.run.seals.found
 }
 
 // Wherever a seal changed between one of a tank's tickets and its next, the later one says why.

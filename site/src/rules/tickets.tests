@@ -43,6 +43,7 @@ test "a saved book reads back, unless it has been edited to break a rule" {
   expect json.try_decode<Book>(saved.replace(`"found":"A"`, `"found":"Z"`)) is none
   expect json.try_decode<Book>(saved.replace("0.40", "1.40")) is none
   expect json.try_decode<Book>(saved.replace("1002", "1003")) is none
+  expect json.try_decode<Book>(saved.replace(`"follows":1001`, `"follows":1002`)) is none
 }
 
 test "voiding a tank's latest ticket takes its chain back one link" {
