@@ -27,6 +27,17 @@ pub type Fault = gauges(GaugeFault) | over_sediment_limit | valve_left_unsealed 
 
 // Says why this run can't go on a ticket, whatever came before it.
 pub fn Run.fault(self) -> Fault? {
+  // A run is refused for these reasons and no others, however small the load.
+  claim (result is none)
+    == (@opening.depth.quarters <= @tank.height_feet * 48
+      and @seals.fitted != @seals.found
+      and if @outcome is :accepted(last) {
+        @sediment.units <= 100
+          and @seals.fitted is not none
+          and last.depth.quarters < @opening.depth.quarters
+          and volume.stock(@tank, last).standard < volume.stock(@tank, @opening).standard
+      })
+
   if not @tank.has_entry_for(@opening.depth) { return :gauges(:above_the_table) }
   if @seals.fitted == @seals.found { return :cut_seal_refitted }
 
