@@ -21,7 +21,14 @@ pub data Row {
 pub Row is fields.Fields
 Row is csv.Csv
 
+// The net barrels that are printed on a ticket, in hundredths, or nothing if it's void.
+pub spec fn owed_for(ticket: Ticket) -> Int {
+  if ticket.void_reason is none and ticket.run.sale() is some(sale) { sale.net.units } else { 0 }
+}
+
 fn barrels_sold(ticket: Ticket) -> Barrels {
+  claim result.units == owed_for(ticket)
+
   // The buyer owes something for each accepted ticket, and nothing for a rejected or a void one.
   claim if ticket.void_reason is none and ticket.run.outcome is :accepted(_) {
     result > 0
@@ -33,7 +40,11 @@ fn barrels_sold(ticket: Ticket) -> Barrels {
   ticket.run.sale()?.net else 0
 }
 
-pub fn total_sold(book: Book) -> Barrels { book.tickets.sum(barrels_sold) }
+pub fn total_sold(book: Book) -> Barrels {
+  claim result.units == book.tickets.sum(owed_for)
+
+  book.tickets.sum(barrels_sold)
+}
 
 pub fn count(book: Book, status: Status) -> Int {
   book.tickets.count(ticket => ticket.status() == status)
@@ -43,7 +54,15 @@ pub fn seal_breaks(book: Book) -> Int {
   book.tickets.count(ticket => not ticket.is_void() and ticket.run.seals.explanation is not none)
 }
 
-pub fn rows(book: Book) -> List<Row> { book.tickets.map(row_for) }
+pub fn rows(book: Book) -> List<Row> {
+  claim result.size == book.tickets.size
+  claim every at in 0..result.size {
+    result[at].number == book.tickets[at].number
+      and result[at].net_barrels.units == owed_for(book.tickets[at])
+  }
+
+  book.tickets.map(row_for)
+}
 
 fn row_for(ticket: Ticket) -> Row {
   Row {

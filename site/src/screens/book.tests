@@ -20,6 +20,19 @@ test "a ticket can be found by its seal or its number, and opened" {
   expect tab.address() == "/tickets/1006"
 }
 
+test "the spreadsheet names its columns, and shows what rejected and void tickets sold" {
+  tab = open_tab("/tickets")
+  tab.click("Download CSV")
+  lines = tab.downloads()[0].text().replace(`"`, "").lines()
+  expect tab.downloads()[0].body.starts_with("\u{feff}")
+  expect lines[0] == "number,day,tank,status,seal_found,seal_left,driver,sediment,net_barrels"
+  expect lines[5..8] == [
+    "1005,2027-02-12,Tank 102,rejected,48105,48105,Curtis Boyd,1.80,0.00",
+    "1006,2027-02-14,Tank 102,accepted,77310,48108,Curtis Boyd,0.40,178.17",
+    "1007,2027-02-16,Tank 103,void,48106,48109,Luz Herrera,0.25,0.00",
+  ]
+}
+
 test "the spreadsheet has a new ticket, with its seal's zeros and no formula" {
   tab = open_tab("/")
   fill_in_a_load(tab)
