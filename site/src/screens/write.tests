@@ -1,4 +1,4 @@
-import test_tabs { css, open_tab, wait }
+import test_tabs { css, open_blank_tab, open_tab, wait }
 import ./steps { fill_in_a_load, fill_in_an_odd_load, odd_comparison }
 
 with test_tabs
@@ -21,6 +21,39 @@ test "a load is issued once, and the next form follows on from it" {
   expect tab.has_text(css("form"), "The book expects 48111.")
   expect tab.texts(css(".left-at"))
     == ["Left at 1 ft 6½ in", "Left at 1 ft 2½ in", "Left at 1 ft 2 in"]
+}
+
+test "nothing but the pumper's name is carried over to the next form" {
+  (used, fresh) = (open_tab("/"), open_tab("/", browser: "other"))
+  fill_in_an_odd_load(used)
+  used.click("Issue ticket")
+  used.click("New ticket")
+  fresh.store(:unsent, "ticket-book", used.stored(:unsent, "ticket-book"))
+  fresh.type("Pumper", "Ada")
+
+  // A strange seal brings the explanation's field into view.
+  for tab in [used, fresh] { tab.type("Seal removed", "9") }
+  expect used.screen() == fresh.screen()
+}
+
+test "each fraction that's chosen reaches its own gauge, even when it's changed back to 0" {
+  tab = open_tab("/")
+  fill_in_a_load(tab)
+  for (opening, closing) in [("¾", "0"), ("½", "¼"), ("¼", "½"), ("0", "¾")] {
+    tab.type("Opening fraction", opening)
+    tab.type("Closing fraction", closing)
+    expect tab.texts(css(".level .depth"))
+      == ["14 ft 0{opening.replace("0", "")} in", "1 ft 6{closing.replace("0", "")} in"]
+  }
+}
+
+test "a ticket is dated by the pumper's own calendar" {
+  tab = open_blank_tab()
+  tab.set_time_zone("Pacific/Honolulu")  // It's already March 1 in UTC.
+  tab.visit("/")
+  fill_in_a_load(tab)
+  tab.click("Issue ticket")
+  expect tab.texts(css(".boxes > div"))[2] == "Date Feb 28, 2027"
 }
 
 test "an empty form isn't scolded until it's sent" {
@@ -47,6 +80,20 @@ test "a wet load can only be issued as rejected" {
   tab.click("Rejected")
   tab.click("Issue ticket")
   expect tab.is_visible(css(".stamp-rejected")) and tab.texts(css(".figure")).last() == "0.00"
+}
+
+test "rejecting a wet load fills in the reason, unless one has been typed" {
+  tab = open_tab("/")
+  tab.type("Sediment and water, %", "1.01")
+  expect tab.texts(css(".waiting")) == ["This oil is too wet for the buyer to take."]
+  tab.click("Reject this load")
+  expect tab.texts(css(".waiting")) == ["A rejected load stays in the tank, so nothing is sold."]
+  expect tab.value("Why was it rejected?") == "Sediment and water are above the buyer's limit."
+
+  tab.type("Why was it rejected?", "Wet and sour")
+  tab.click("Accepted")
+  tab.click("Reject this load")
+  expect tab.value("Why was it rejected?") == "Wet and sour"
 }
 
 test "a different seal, even the start of the right one, has to be explained" {
@@ -89,6 +136,8 @@ test "changing the tank checks the readings against that tank" {
   expect tab.has_text(css(".mismatch"), "That isn't seal 48109")
   expect tab.texts(css("svg .name, svg .seal")).map(it => it.lower_ascii()) == ["tank 103", "48109"]
   expect tab.texts(css("aside h2")) == ["Compared with ticket 1008"]
+  tab.reload()
+  expect tab.is_checked("Tank 103")
 }
 
 test "a half-filled form outlasts a reload, and its date follows the calendar" {
@@ -119,6 +168,7 @@ test "a tab that missed another's ticket is refused by the book" {
   stale.store(:unsent, "ticket-book", other.stored(:unsent, "ticket-book"), is_heard: false)
   stale.click("Issue ticket")
   expect stale.has_text(css(".mismatch"), "That isn't seal 48111")
+  expect stale.is_visible("The book has just changed in another tab. Check the seal again.")
 }
 
 test "the sum, the drawing and the comparison follow the readings" {
