@@ -96,6 +96,11 @@ async function checkTicket(send, address) {
   await tab("Page.navigate", { url: address });
   while (!(await evaluate(`document.querySelector(".paper") !== null`))) await sleep(100);
 
+  // A page test can't see the print dialog being asked for, either.
+  await evaluate(`window.print = () => (window.wasPrinted = true)`);
+  await evaluate(`document.querySelector(".desk .primary").click()`);
+  assert(await evaluate("window.wasPrinted"), "the Print button didn't print");
+
   for (const scheme of ["light", "dark"]) {
     const features = [{ name: "prefers-color-scheme", value: scheme }];
     await tab("Emulation.setEmulatedMedia", { media: "print", features });

@@ -25,6 +25,12 @@ test "the book is erased only after asking, and an empty one can be used" {
   tab.click("Issue ticket")
   expect tab.address() == "/tickets/1001"
   expect tab.is_visible("This tank had no earlier ticket to compare with.")
+
+  tab.click("Ticket book")
+  tab.click("Start over")
+  tab.click("With the sample tickets")
+  tab.click("Erase")
+  expect tab.texts(css(".stats dd"))[0] == "1,237.97"
 }
 
 test "a damaged book is reported" {

@@ -17,6 +17,7 @@ fn print(tab: BrowserTab) {
   expect tab.texts(css("body")) == on_screen
   paper = tab.bounding_box(css(".paper"))
   expect paper.y + paper.height <= F64(sheet_height)
+  expect not tab.overflows_horizontally(css("html, .paper"))
 }
 
 test "everything that's entered for an accepted load is printed, with every calculation" {
@@ -102,4 +103,14 @@ test "a void ticket is printed as void, with its reason and all of its notes" {
     "Why the seal differs: The hot oiler cut 48105 to treat the tank, and fitted one of his own.",
     "Remarks: Heated, and water drained off the bottom.",
   ]
+}
+
+test "a long remark with no spaces stays on the sheet" {
+  set_time_limit(120s)
+  tab = open_tab("/")
+  fill_in_a_load(tab)
+  tab.type("Remarks, if any", "48110,".repeat(60))
+  tab.click("Issue ticket")
+  print(tab)
+  expect tab.texts(css(".note")) == ["Remarks: {"48110,".repeat(60)}"]
 }

@@ -6,6 +6,7 @@ test "a ticket's figures can be looked up in the tables" {
   tab = open_tab("/tickets/1006")
   tab.click("Look up its tables")
   expect tab.texts(css(".barrels tbody tr"))[3] == "10 ft 3 in 204.56 204.98 205.40 205.82"
+  expect tab.texts(css(".barrels thead th")) == ["Depth", "Even", "+¼ in", "+½ in", "+¾ in"]
   tab.click("1 ft")
   expect tab.texts(css(".barrels tbody tr"))[2] == "1 ft 2 in 23.59 24.01 24.43 24.85"
   tab.type("Find a temperature", "88")

@@ -1,5 +1,5 @@
 import test_tabs { css, open_tab }
-import ./steps { fill_in_a_load }
+import ./steps { fill_in_a_load, fill_in_an_odd_load }
 
 with test_tabs
 
@@ -94,10 +94,35 @@ test "a ticket that's written again keeps its seal's explanation, and everything
   explanation = "The hot oiler cut 48105 to treat the tank, and fitted one of his own."
   expect tab.value("Why does the seal differ?") == explanation
 
+  // The new seal's number was only ever on the void ticket, so it doesn't count as used.
+  expect tab.count(css("form .caution")) == 0
+
   tab.click("Issue ticket")
   expect tab.address() == "/tickets/1010"
   expect tab.texts(below_heading) == first_time
   expect first_time.has("Why the seal differs: {explanation}")
+}
+
+test "a rejected load is written again as rejected, with its reason and its new seal" {
+  tab = open_tab("/")
+  fill_in_an_odd_load(tab)
+  tab.click("Rejected")
+  tab.type("Why was it rejected?", "It smelled sour.")
+  tab.click("Issue ticket")
+  first_time = tab.texts(css(".paper"))[0]
+  tab.click("Void this ticket")
+  tab.type("Reason", "A slip")
+  tab.click("Void it")
+  tab.click("Write it again")
+  tab.click("Issue ticket")
+  expect tab.texts(css(".paper")) == [first_time.replace("1010", "1011")]
+
+  tab.click("Seal chain")
+  expect tab.texts(css("#chain-101 li:first-child p")) == [
+    "Ticket 1011, rejected Feb 17, 2027",
+    "Removed X007 and fitted 48111.",
+    "Expected 48110. The valve was repacked.",
+  ]
 }
 
 test "a reason for voiding has to have a letter or a digit that can be seen" {
