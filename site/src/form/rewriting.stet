@@ -41,6 +41,7 @@ proof fn gauge_reads_back(draft: Draft, fields: GaugeFields, gauge: Gauge) {
   claim meaning.quarters(draft, fields.feet, fields.inches, fields.fraction) == gauge.depth.quarters
   claim meaning.degrees(draft, fields.temperature) == gauge.temperature
 
+  // None of the four entries has spaces, so each is read just as it was filled in.
   nothing_to_trim(draft.text(fields.feet))
   nothing_to_trim(draft.text(fields.inches))
   nothing_to_trim(draft.text(fields.fraction))

@@ -57,13 +57,9 @@ pub fn read_seal(typed: Str) -> Seal? {
   claim if result is some(seal) { seal.bytes == kept.map(byte => byte.upper_ascii()) }
 
   trimmed = unicode.trim(typed)
-  bare = trimmed.replace(" ", "").replace("-", "")
   proof removing_is_filtering(trimmed, ' ')
   proof removing_is_filtering(trimmed.replace(" ", ""), '-')
-  prove trimmed.replace(" ", "").bytes == trimmed.bytes.filter(byte => byte != ' ')
-  prove bare.bytes == trimmed.replace(" ", "").bytes.filter(byte => byte != '-')
-  prove bare.bytes == kept
-  number = bare.upper_ascii()
+  number = trimmed.replace(" ", "").replace("-", "").upper_ascii()
   if not number.bytes.all(byte => byte is '0'..='9' | 'A'..='Z') { return none }
   Seal.of(number)
 }
