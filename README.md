@@ -7,7 +7,7 @@ sale. It's written in Stet, whose pages are experimental, and has only been trie
 
     stet run --watch    # serves it at http://127.0.0.1:8080, and needs Node 22.15 or later
     stet prove          # proves the claims
-    stet test           # runs the tests, some of which need Chromium
+    stet test           # runs the tests, some of which need Chromium; --scripts adds test/ink.mjs
     stet release        # writes site/dist, for a static host that sends index.html for any path
 
 - **New ticket.** Choose a tank and fill in the form, or use *Try an example*. The drawing, the sum
@@ -37,15 +37,36 @@ The brief leaves these open. This is what the page does for now.
 - Net barrels are the opening barrels at 60 °F, less the closing barrels at 60 °F, less sediment and
   water. Each line is rounded to a hundredth, with halves going up.
 - A load above 1.00% sediment and water can't be accepted. One at exactly 1.00% can.
-- A seal that isn't the one last left on that tank needs an explanation, with at least one letter or
-  digit. Case, spaces and hyphens in a seal's number don't count, but zeros at its front do.
+- A seal that isn't the one last left on that tank needs an explanation, with at least one visible
+  letter or digit. Case, spaces and hyphens in a seal's number don't count, but zeros at its front do.
 - An accepted load needs a new seal. A rejected one needs a reason, and may leave the seal uncut.
+  If it has a new seal, the next ticket expects that one.
+- The printed ticket has all that was entered, every step of the calculation, and each warning. It
+  only leaves out a rejected load's closing gauge, an accepted load's reason for rejection, and the
+  explanation of a seal that turned out to match.
 - Temperatures are whole degrees from -20 to 160 °F, and a ticket can't be dated after today.
 - These get a warning on the form and the ticket, but aren't refused: a tank that's lower than it was
   left, a swing of over 25 °F, sediment that's up by over 0.50 points, and a date before the previous
   ticket's. The form also points out a seal that has been used, or belongs to another tank.
 
 ## What's proved
+
+### From the form's entries to a run
+
+- Each part of a run is what its own field holds: the tank, the date, each depth to the quarter inch,
+  the temperatures, the sediment, the outcome and its reason, both seals, the explanation, the names
+  and the remarks. A new seal is kept on a rejected load too.
+- A seal's number keeps every letter and digit, in order. An explanation, a reason or a name is taken
+  just when it has a visible letter or digit, going by Unicode's tables.
+- The form gives a run just when its entries are in order, and otherwise names a problem. The sum
+  and the readings that it works out along the way are that run's.
+- When a run is put back in the form, as *Write it again* does, it reads back the same, on that day
+  or later, so long as the book expects the same seal.
+
+These begin at the text that's held for each field, and take the expected seal and today's date as
+given. Supplying those three is only tested.
+
+### The run and the book
 
 - A depth in feet, inches and quarters is held as the right number of quarter inches, and reads back
   the same.
@@ -58,19 +79,43 @@ The brief leaves these open. This is what the page does for now.
 - No accepted ticket is above 1.00% sediment and water.
 - Wherever a seal changes between one of a tank's tickets and its next, leaving out void ones, the
   later ticket has an explanation.
-- The book takes a good load: one within the limit and the table, with its seals in order, that draws
-  at least a third of the tank's height. Smaller loads are only tested.
+- Every accepted ticket has a new seal, which isn't the one that was cut. After any ticket is issued,
+  the book expects the seal that it left, and other tanks' seals stay as they were.
+- The book takes every run that keeps the rules on depths, sediment and seals. A load that draws at
+  least a third of the tank's height is never put down to cooling.
+- A ticket can be voided just when it's the latest of its tank's that isn't void.
 - Ticket numbers have no gaps or repeats. Issuing adds just that ticket, a refusal changes nothing,
   and voiding changes only that ticket's mark.
 - The function that replaces the whole book only runs after a yes. This rests on Stet's experimental
   model of a page, and the *Start over* menu itself is only tested.
 
+### From a run to the words and figures
+
+- A depth is written as its own feet, inches and fraction.
+- A sale's calculation has all nine lines, each with the right label and figure, and a rejected
+  load's ends in 0.00. The working beside each figure is only tested.
+- Each of the comparison's five warnings is given just when its rule says, in its exact words. The
+  readings and differences beside them are only tested.
+- Looking up a number finds that ticket, and its status is void, accepted or rejected as it should be.
+- The book's list has every ticket with its net barrels, and the total is their sum.
+
+These end at the text and figures that are handed to a view. No claim says what's drawn or printed.
+
+## What's checked as it runs
+
+A saved book is checked against the rules on numbers, depths, sediment and seals when it's loaded. If
+it breaks one, the page says so, and shows the samples in its place.
+
 ## What's only tested
 
-The tables' actual figures; reading what's typed, including seal numbers and what counts as an
-explanation; the need for a new seal; which ticket may be voided; the comparisons and warnings; the
-totals and the CSV; saving, damaged or full storage, and two tabs at once; and all that's drawn or
-printed. Printing is tested through the print styles, and not on paper.
+- **The controls:** that each fills its own field, that the buttons pass on the right run, and that a
+  new form keeps only the tank and the pumper.
+- **The printout.** Tests issue an accepted load and a rejected one, void another, and read each back
+  under the print styles. test/ink.mjs looks at the pixels of one ticket, in light and dark mode, for
+  text that's pale, clipped or off the sheet. Nothing is tested on paper.
+- **The rest:** the tables' actual figures; the wording of the form's problems; the cautions about
+  used seals; the counts and the CSV; saving, damaged or full storage, and two tabs at once; and all
+  that's drawn.
 
 A browser has no lock on its storage, so if two tabs save within a few milliseconds of each other, one
 change can be lost.
@@ -79,6 +124,8 @@ change can be lost.
 
 In site/src, rules/ has the rules and their claims, and form/ reads what's typed. Neither has any
 state. office.stet keeps the book, pad.stet keeps the form, and screens/ and parts/ draw them.
+form/meaning.stet says what each entry means, for the claims to judge the reader by, so a new field
+belongs there too.
 
 The page uses Stet's look, icons, dialogs, menus, tabs and toasts, and its data_table for the book and
 the tables. It leaves out these parts:
