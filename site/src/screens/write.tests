@@ -23,6 +23,14 @@ test "a load is issued once, and the next form follows on from it" {
     == ["Left at 1 ft 6½ in", "Left at 1 ft 2½ in", "Left at 1 ft 2 in"]
 }
 
+test "Enter on the outcome, or with Shift held, doesn't issue a ticket" {
+  tab = open_tab("/")
+  fill_in_a_load(tab)
+  (control, key) = each(("Accepted", "enter"), ("Driver", "shift+enter"))
+  tab.press_in(control, key)
+  expect tab.address() == "/"
+}
+
 test "nothing but the pumper's name is carried over to the next form" {
   (used, fresh) = (open_tab("/"), open_tab("/", browser: "other"))
   fill_in_an_odd_load(used)
