@@ -31,6 +31,28 @@ test "Enter on the outcome, or with Shift held, doesn't issue a ticket" {
   expect tab.address() == "/"
 }
 
+test "Enter only issues a ticket on the button that says so" {
+  set_time_limit(120s)
+  tab = open_tab("/")
+  fill_in_an_odd_load(tab)
+  tab.click("Rejected")
+  tab.type("Why was it rejected?", "It smelled sour.")
+  tab.click(each("Accepted", "Rejected"))
+
+  tab.focus("Tank 101")
+  while not tab.is_focused("ticket 1009") {
+    for held in ["", "shift+", "ctrl+", "alt+", "meta+"] {
+      tab.press("{held}enter")
+      expect tab.address() == "/"
+    }
+
+    tab.press("tab")
+  }
+
+  tab.press_in("Issue ticket", "enter")
+  expect tab.address() == "/tickets/1010"
+}
+
 test "nothing but the pumper's name is carried over to the next form" {
   (used, fresh) = (open_tab("/"), open_tab("/", browser: "other"))
   fill_in_an_odd_load(used)
@@ -102,6 +124,13 @@ test "rejecting a wet load fills in the reason, unless one has been typed" {
   tab.click("Accepted")
   tab.click("Reject this load")
   expect tab.value("Why was it rejected?") == "Wet and sour"
+}
+
+test "a wet load can be rejected from the keyboard" {
+  tab = open_tab("/")
+  tab.type("Sediment and water, %", "1.01")
+  tab.press_in("Reject this load", "enter")
+  expect tab.is_checked("Rejected") and tab.is_focused("Why was it rejected?")
 }
 
 test "a different seal, even the start of the right one, has to be explained" {
