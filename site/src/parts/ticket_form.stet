@@ -12,9 +12,10 @@ pub view TicketForm() {
     id="ticket-form"
     class="card"
     on.submit={pad.issue()}
-    on.keydown.enter={
-      // An issued ticket can't be changed, so Enter in a field doesn't issue one.
-      if event.in_text_field { event.prevent_default() }
+    on.keydown={
+      // An issued ticket can't be changed, so Enter doesn't issue one, whatever is held with it.
+      // A button in the form stops its keys from coming here, so that Enter still presses it.
+      if event.key == "Enter" { event.prevent_default() }
     }
   >
     <Step title="Gauge the tank" hint="Read the tape to the nearest quarter inch, before loading.">
@@ -59,7 +60,7 @@ view SedimentStep() {
         </p>
       }
     } else if pad.is_too_wet {
-      <button type="button" class="danger" on.click={pad.reject_as_too_wet()}>
+      <button type="button" class="danger" on.click={pad.reject_as_too_wet()} on.keydown={event.stop_propagation()}>
         "Reject this load"
       </button>
     }
