@@ -103,6 +103,21 @@ test "a ticket that's written again keeps its seal's explanation, and everything
   expect first_time.has("Why the seal differs: {explanation}")
 }
 
+test "a ticket that has been written again once isn't sold twice on its old explanation" {
+  tab = open_tab("/tickets/1006")
+  tab.click("Void this ticket")
+  tab.type("Reason", "A slip")
+  tab.click("Void it")
+  for _ in 0..2 {
+    tab.visit("/tickets/1006")
+    tab.click("Write it again")
+    tab.click("Issue ticket")
+  }
+
+  expect tab.address() == "/"
+  expect tab.texts(css(".problem")) == ["Say what happened to seal 48108."]
+}
+
 test "a rejected load is written again as rejected, with its reason and its new seal" {
   tab = open_tab("/")
   fill_in_an_odd_load(tab)
