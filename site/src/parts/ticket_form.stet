@@ -60,7 +60,12 @@ view SedimentStep() {
         </p>
       }
     } else if pad.is_too_wet {
-      <button type="button" class="danger" on.click={pad.reject_as_too_wet()} on.keydown={event.stop_propagation()}>
+      <button
+        type="button"
+        class="danger"
+        on.click={pad.reject_as_too_wet()}
+        on.keydown={event.stop_propagation()}
+      >
         "Reject this load"
       </button>
     }
