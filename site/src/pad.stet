@@ -10,7 +10,7 @@ import ./form/review { Review }
 import ./office
 import ./rules/lease
 import ./rules/tanks { Tank }
-import ./rules/runs { Run }
+import ./rules/tickets { Ticket }
 
 live saved = storage.slot("ticket-draft", Draft {})
 var was_sent = false
@@ -69,11 +69,11 @@ pub action replace_with(fresh: Draft) {
   if await may_discard() { start(fresh) }
 }
 
-pub action write_again(run: Run) {
+pub action write_again(ticket: Ticket) {
   skip if running
 
   if not await may_discard() { return }
-  start(Draft.from_run(run))
+  start(Draft.from_ticket(office.book, ticket))
   router.push("/")
 }
 

@@ -3,6 +3,7 @@ import json { Json }
 import time { Date }
 import ../rules/runs { Run }
 import ../rules/tanks { Tank }
+import ../rules/tickets { Book, Ticket }
 import ../rules/volume { Gauge }
 
 // These are in the order that they have on the form.
@@ -101,6 +102,19 @@ pub fn Draft.from_run(run: Run) -> Draft {
   draft.typed[:driver] = run.driver
   draft.typed[:remarks] = run.remarks
   draft
+}
+
+// Returns the form for writing one of this book's tickets again.
+pub fn Draft.from_ticket(book: Book, ticket: Ticket) -> Draft {
+  // An explanation says what happened to one seal, and is never offered for another.
+  spec was_expected = tickets.seal_after(book.previous(ticket), ticket.run.tank)
+  claim if book.last_fitted(ticket.run.tank) == was_expected {
+    result == Draft.from_run(ticket.run)
+  } else {
+    result.typed.get(:explanation) is none
+  }
+
+  Draft.from_run(ticket.run)
 }
 
 pub fn Draft.fill_gauge(edit self, fields: GaugeFields, gauge: Gauge) {

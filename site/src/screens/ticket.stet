@@ -33,7 +33,7 @@ view Toolbar(ticket: Ticket) {
       "Look up its tables"
     </a>
     if ticket.is_void() {
-      <button class="end" on.click={pad.write_again(ticket.run)}>"Write it again"</button>
+      <button class="end" on.click={pad.write_again(ticket)}>"Write it again"</button>
     } else if office.book.can_void(ticket.number) {
       <button class="end" on.click={@is_voiding = true}>"Void this ticket"</button>
     } else {
