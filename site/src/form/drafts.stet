@@ -114,7 +114,12 @@ pub fn Draft.from_ticket(book: Book, ticket: Ticket) -> Draft {
     result.typed.get(:explanation) is none
   }
 
-  Draft.from_run(ticket.run)
+  var run: Run = ticket.run
+  if book.last_fitted(run.tank) != tickets.seal_after(book.previous(ticket), run.tank) {
+    run.seals.explanation = none
+  }
+
+  Draft.from_run(run)
 }
 
 pub fn Draft.fill_gauge(edit self, fields: GaugeFields, gauge: Gauge) {
