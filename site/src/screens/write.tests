@@ -208,6 +208,16 @@ test "a tab that missed another's ticket is refused by the book" {
   expect stale.is_visible("The book has just changed in another tab. Check the seal again.")
 }
 
+test "a tab that missed another's ticket is refused even if its seal is explained" {
+  (other, stale) = (open_tab("/", browser: "other"), open_tab("/"))
+  fill_in_an_odd_load(other)
+  fill_in_an_odd_load(stale)
+  other.click("Issue ticket")
+  stale.store(:unsent, "ticket-book", other.stored(:unsent, "ticket-book"), is_heard: false)
+  stale.click("Issue ticket")
+  expect stale.address() == "/"
+}
+
 test "the sum, the drawing and the comparison follow the readings" {
   tab = open_tab("/")
   expect tab.texts(css(".level text")) == ["Last left at", "1 ft 4½ in"]
