@@ -1,4 +1,4 @@
-import test_tabs { css, open_blank_tab, open_tab, wait }
+import test_tabs { TabStorageArea, css, open_blank_tab, open_tab, wait }
 import ./steps { fill_in_a_load, fill_in_an_odd_load, odd_comparison }
 
 with test_tabs
@@ -216,6 +216,36 @@ test "a tab that missed another's ticket is refused even if its seal is explaine
   stale.store(:unsent, "ticket-book", other.stored(:unsent, "ticket-book"), is_heard: false)
   stale.click("Issue ticket")
   expect stale.address() == "/"
+}
+
+test "no kind of load gets a second ticket from a tab that missed the first" {
+  set_time_limit(120s)
+  (other, stale) = (open_tab("/", browser: "other"), open_tab("/"))
+  is_explained = each(false, true)
+  (is_rejected, new_seal) = each((false, "48111"), (true, "48111"), (true, ""))
+  for tab in [other, stale] {
+    if is_explained { fill_in_an_odd_load(tab) } else { fill_in_a_load(tab) }
+    tab.type("Seal fitted", new_seal)
+    if is_rejected {
+      tab.click("Rejected")
+      tab.type("Why was it rejected?", "It smelled sour.")
+    }
+  }
+
+  other.click("Issue ticket")
+  for area in TabStorageArea.all {
+    for key in other.stored_keys(area) {
+      stale.store(area, key, other.stored(area, key), is_heard: false)
+    }
+  }
+
+  // Someone who is refused will try again.
+  for _ in 0..2 {
+    stale.click("Issue ticket")
+    expect stale.texts(css("h1")) == ["Write run ticket 1011"]
+  }
+
+  expect stale.value("Opening feet") == ""
 }
 
 test "the sum, the drawing and the comparison follow the readings" {
