@@ -4,7 +4,7 @@ import widgets/dialog
 import ./calendar
 import ./rules/runs { Run }
 import ./rules/seals { Words }
-import ./rules/tickets { Book }
+import ./rules/tickets { Book, Ticket }
 import ./sample
 
 var sample_book = sample.book(calendar.today)
@@ -17,7 +17,9 @@ pub live is_sample = @saved.found is none
 pub live is_unreadable = @saved.is_unreadable
 pub live is_unsaved = @saved.has_failed
 
-pub fn issue(run: Run) -> Int { @saved.change(book => book.issue(run)) }
+pub fn issue_after(previous: Ticket?, run: Run) -> Int {
+  @saved.change(book => book.issue_after(previous, run))
+}
 
 pub fn void(number: Int, reason: Words) -> Bool { @saved.change(book => book.void(number, reason)) }
 

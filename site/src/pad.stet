@@ -54,7 +54,9 @@ pub fn issue() {
   @was_sent = true
   if @reviewed.first_problem() is some(field) { Window.focus("field-{field.name}") }
   run = @reviewed.run else return
-  number = office.issue(run) catch _ {
+  number = office.issue_after(@previous, run) catch _ {
+    // A tab that missed a ticket has probably missed the emptying of this form too.
+    @saved.read_again()
     toasts.show("The book has just changed in another tab. Check the seal again.", kind: :error)
     return
   }

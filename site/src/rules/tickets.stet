@@ -99,7 +99,7 @@ pub fn Book.tank_sealed_by(self, seal: Str) -> Tank? {
   )
 }
 
-pub type Refusal = unsound(Fault) | seal_not_explained
+pub type Refusal = unsound(Fault) | seal_not_explained | tank_has_moved_on
 
 // Puts a run on the next ticket, and returns its number.
 pub fn Book.issue(edit self, run: Run) -> Int {
@@ -126,6 +126,25 @@ pub fn Book.issue(edit self, run: Run) -> Int {
   number = @next_number()
   @tickets.push(Ticket { number, run, follows: previous?.number })
   number
+}
+
+// Issues a run that the pumper has checked against `previous`. An explanation excuses any seal, so
+// the seal alone can't show that his form is up to date.
+pub fn Book.issue_after(edit self, previous: Ticket?, run: Run) -> Int {
+  claim succeeds
+    == (previous == old @latest(run.tank)
+      and run.fault() is none
+      and run.seals.account_for(old @last_fitted(run.tank)))
+  claim if fails { identical(self, old self) }
+  claim if succeeds {
+    @tickets == old @tickets + [Ticket { number: result, run, follows: previous?.number }]
+  }
+
+  // The same form, sent a second time, is refused.
+  claim if succeeds { @latest(run.tank) != previous }
+
+  if @latest(run.tank) != previous { fail Refusal.tank_has_moved_on }
+  @issue(run)
 }
 
 // Only a tank's latest ticket can be voided, since a later one was checked against its seal.
