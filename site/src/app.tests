@@ -1,8 +1,8 @@
 import json
-import test_tabs { css, open_tab }
+import test_tabs { BrowserTab, css, open_tab }
 import ./rules/fixtures
 import ./rules/tickets { Book }
-import ./screens/steps { fill_in_a_load }
+import ./screens/steps { fill_in_a_load, fill_in_an_odd_load }
 
 with test_tabs
 
@@ -55,6 +55,26 @@ test "a ticket that couldn't be saved can be printed, and is saved with the next
   tab.click("Issue ticket")
   tab.visit("/tickets/1010")
   expect tab.texts(css(".figure")).last() == "172.07" and tab.count(css(".alert")) == 0
+}
+
+// A browser that's killed forgets its last minute of saves, other than those in :unsent.
+fn crash_after(tab: BrowserTab, last_minute: fn()) {
+  on_disk = Map.of(tab.stored_keys(:local), key => (key, tab.stored(:local, key)))
+  last_minute()
+  for key in tab.stored_keys(:local) {
+    tab.store(:local, key, on_disk.get(key) else none, is_heard: false)
+  }
+
+  tab.visit("/")
+}
+
+test "a crash neither loses readings nor brings back a form that was issued" {
+  tab = open_tab("/")
+  crash_after(tab, () => fill_in_an_odd_load(tab))
+  expect tab.value("Opening inches") == "3"
+
+  crash_after(tab, () => tab.click("Issue ticket"))
+  expect tab.texts(css("h1")) == ["Write run ticket 1011"] and tab.value("Opening inches") == ""
 }
 
 test "every screen fits a phone" {
