@@ -1,5 +1,5 @@
 import json
-import test_tabs { BrowserTab, css, open_tab }
+import test_tabs { BrowserTab, TabStorageArea, css, open_tab }
 import ./rules/fixtures
 import ./rules/tickets { Book }
 import ./screens/steps { fill_in_a_load, fill_in_an_odd_load }
@@ -75,6 +75,24 @@ test "a crash neither loses readings nor brings back a form that was issued" {
 
   crash_after(tab, () => tab.click("Issue ticket"))
   expect tab.texts(css("h1")) == ["Write run ticket 1011"] and tab.value("Opening inches") == ""
+}
+
+test "all that the page saves is in the area that outlasts a crash" {
+  tab = open_tab("/")
+  always(
+    () => TabStorageArea.all.all(area => area == :unsent or tab.stored_keys(area).is_empty()),
+    () => {
+      fill_in_an_odd_load(tab)
+      tab.click("Issue ticket")
+      tab.click("Void this ticket")
+      tab.type("Reason", "A slip")
+      tab.click("Void it")
+      tab.click("Write it again")
+      tab.click("Tank 102")
+      tab.click("Rejected")
+    },
+  )
+  expect tab.stored_keys(:unsent) == ["ticket-book", "ticket-draft"]
 }
 
 test "every screen fits a phone" {
