@@ -95,6 +95,18 @@ test "all that the page saves is in the area that outlasts a crash" {
   expect tab.stored_keys(:unsent) == ["ticket-book", "ticket-draft"]
 }
 
+test "a form that an earlier build saved is taken up, and doesn't come back once it's issued" {
+  (earlier, tab) = (open_tab("/", browser: "other"), open_tab("/"))
+  fill_in_a_load(earlier)
+  tab.store(:local, "ticket-draft", earlier.stored(:unsent, "ticket-draft"))
+  tab.reload()
+  tab.type("Remarks, if any", "Finished later")
+  tab.click("Issue ticket")
+  expect tab.texts(css(".figure")).last() == "172.07"
+  tab.visit("/")
+  expect tab.value("Opening feet") == ""
+}
+
 test "every screen fits a phone" {
   set_time_limit(120s)
   tab = open_tab("/")

@@ -1,5 +1,6 @@
 // The ticket that's being written. Loading a truck takes a while, so the draft is saved at each
 // key. Every tab shares it, and so none is left with a copy that could be issued again.
+import json
 import router
 import storage
 import widgets/dialog
@@ -12,7 +13,11 @@ import ./rules/lease
 import ./rules/tanks { Tank }
 import ./rules/tickets { Ticket }
 
-live saved = storage.slot("ticket-draft", Draft {})
+// Earlier builds kept the form in :local. One that's there is shown until this slot is first saved.
+var earlier_draft = json.try_decode<Draft>(Storage.get(:local, "ticket-draft") else "")
+  else Draft {}
+
+live saved = storage.slot("ticket-draft", @earlier_draft, area: :unsent)
 var was_sent = false
 
 pub live draft = @saved.value
