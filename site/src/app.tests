@@ -40,6 +40,16 @@ test "a damaged book is reported" {
   expect tab.has_text(css(".alert"), "The saved book is damaged")
 }
 
+test "a new ticket doesn't put the samples in place of a damaged book" {
+  tab = open_tab("/")
+  tab.store(:unsent, "ticket-book", `{"tickets":[{}]}`)
+  fill_in_a_load(tab)
+  tab.click("Issue ticket")
+  expect tab.stored(:unsent, "ticket-book") == `{"tickets":[{}]}`
+  expect tab.has_text(css(".alert"), "The saved book is damaged")
+  expect tab.value("Opening feet") == "14"
+}
+
 test "a ticket that couldn't be saved can be printed, and is saved with the next one" {
   tab = open_tab("/")
   tab.set_storage_full(true)
