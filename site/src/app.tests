@@ -50,6 +50,45 @@ test "a new ticket doesn't put the samples in place of a damaged book" {
   expect tab.value("Opening feet") == "14"
 }
 
+type Change = accept_a_load | reject_a_load | void_a_ticket | decline_to_start_over
+
+fn make(tab: BrowserTab, change: Change) {
+  match change {
+    :accept_a_load => tab.click("Issue ticket")
+    :reject_a_load => {
+      tab.click("Rejected")
+      tab.type("Why was it rejected?", "It smelled sour.")
+      tab.click("Issue ticket")
+    }
+    :void_a_ticket => {
+      tab.click("ticket 1009")
+      tab.click("Void this ticket")
+      tab.type("Reason", "A slip")
+      tab.click("Void it")
+    }
+    :decline_to_start_over => {
+      tab.click("Ticket book")
+      tab.click("Start over")
+      tab.click("With an empty book")
+      tab.click("Cancel")
+    }
+  }
+}
+
+test "without a yes, nothing is saved over a book that can't be read" {
+  set_time_limit(120s)
+  var book = Book()
+  _ = book.issue(fixtures.accepted(:north, "48101", "A"))
+  saved = json.encode(book)
+  damaged = each(saved.first_bytes(50), saved.replace("0.40", "1.40"))
+
+  tab = open_tab("/")
+  fill_in_a_load(tab)
+  tab.store(:unsent, "ticket-book", damaged, is_heard: each(true, false))
+  change = each(Change.all)
+  always(() => tab.stored(:unsent, "ticket-book") == damaged, () => make(tab, change))
+}
+
 test "a ticket that couldn't be saved can be printed, and is saved with the next one" {
   tab = open_tab("/")
   tab.set_storage_full(true)
