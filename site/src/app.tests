@@ -89,6 +89,33 @@ test "without a yes, nothing is saved over a book that can't be read" {
   always(() => tab.stored(:unsent, "ticket-book") == damaged, () => make(tab, change))
 }
 
+test "a damaged book can be downloaded, and after starting over the form can be issued" {
+  tab = open_tab("/")
+  tab.store(:unsent, "ticket-book", `{"tickets":[{}]}`)
+  fill_in_a_load(tab)
+  tab.type("Seal removed", "48101")
+  tab.type("Why does the seal differ?", "These are only samples.")
+  make(tab, :accept_a_load)
+  expect tab.is_visible("No ticket can be issued while the saved book is damaged.")
+  make(tab, :void_a_ticket)
+  expect tab.is_visible("No ticket can be voided while the saved book is damaged.")
+  tab.click("Keep it")
+
+  is_full = each(false, true)
+  tab.set_storage_full(is_full)
+  tab.click("Download the damaged book")
+  expect tab.downloads().map(file => file.text()) == [`{"tickets":[{}]}`]
+  tab.click("Ticket book")
+  tab.click("Start over")
+  tab.click("With an empty book")
+  tab.click("Erase")
+  tab.click("New ticket")
+  tab.click("Issue ticket")
+  expect tab.address() == "/tickets/1001"
+  expect tab.count(css(".alert"), showing: "damaged") == 0
+  expect tab.count(css(".alert"), showing: "couldn't save") == if is_full { 1 } else { 0 }
+}
+
 test "a ticket that couldn't be saved can be printed, and is saved with the next one" {
   tab = open_tab("/")
   tab.set_storage_full(true)

@@ -7,21 +7,35 @@ import ./rules/seals { Words }
 import ./rules/tickets { Book, Ticket }
 import ./sample
 
+const storage_key = "ticket-book"
+
 var sample_book = sample.book(calendar.today)
 
 // The area :unsent outlasts a browser that crashes just after a sale.
-live saved = storage.slot("ticket-book", @sample_book, area: :unsent, shows_notice: false)
+live saved = storage.slot(storage_key, @sample_book, area: :unsent, shows_notice: false)
 
 pub live book = @saved.value
-pub live is_sample = @saved.found is none
+pub live is_sample = @saved.found is none and not @saved.is_unreadable
 pub live is_unreadable = @saved.is_unreadable
 pub live is_unsaved = @saved.has_failed
 
-pub fn issue_after(previous: Ticket?, run: Run) -> Int {
-  @saved.change(book => book.issue_after(previous, run))
+pub data DamagedBook {}
+
+// Every change but starting over comes through here. The samples only stand in for a book that
+// can't be read, and a change to them would be saved in its place.
+fn change<R: Owned, E>(make_change: pure fn(edit Book) -> R fails E) -> R fails E | DamagedBook {
+  @saved.read_again()
+  if @saved.is_unreadable { fail DamagedBook {} }
+  @saved.change(book => make_change(edit book))
 }
 
-pub fn void(number: Int, reason: Words) -> Bool { @saved.change(book => book.void(number, reason)) }
+pub fn issue_after(previous: Ticket?, run: Run) -> Int {
+  change(book => book.issue_after(previous, run))
+}
+
+pub fn void(number: Int, reason: Words) -> Bool { change(book => book.void(number, reason)) }
+
+pub fn saved_text() -> Text { Storage.get(:unsent, storage_key) else "" }
 
 pub action start_over(fresh: Book) {
   skip if running
@@ -33,4 +47,11 @@ pub action start_over(fresh: Book) {
   }
 }
 
-pub fn overwrite(fresh: Book) { @saved.set(fresh) }
+pub fn overwrite(fresh: Book) {
+  @saved.set(fresh)
+  if not @saved.is_unreadable { return }
+
+  // The slot only saves over a damaged book if it has room to keep a copy.
+  _ = Storage.set(:unsent, storage_key, none)
+  @saved.set(fresh)
+}

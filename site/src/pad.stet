@@ -8,7 +8,7 @@ import widgets/toasts
 import ./calendar
 import ./form/drafts { Draft, Field }
 import ./form/review { Review }
-import ./office
+import ./office { DamagedBook }
 import ./rules/lease
 import ./rules/tanks { Tank }
 import ./rules/tickets { Ticket }
@@ -59,7 +59,12 @@ pub fn issue() {
   @was_sent = true
   if @reviewed.first_problem() is some(field) { Window.focus("field-{field.name}") }
   run = @reviewed.run else return
-  number = office.issue_after(@previous, run) catch _ {
+  number = office.issue_after(@previous, run) catch refusal {
+    if refusal is DamagedBook(_) {
+      toasts.show("No ticket can be issued while the saved book is damaged.", kind: :error)
+      return
+    }
+
     // A tab that missed a ticket has probably missed the emptying of this form too.
     @saved.read_again()
     toasts.show("The book has just changed in another tab. Check the seal again.", kind: :error)

@@ -1,4 +1,5 @@
 // What surrounds every screen.
+import browser
 import icons { Icon }
 import router
 import widgets/dialog
@@ -32,9 +33,15 @@ pub view Frame(children: view()) {
 
 view StorageWarnings() {
   if office.is_unreadable {
-    <p class="alert danger screen-only" role="alert">
-      "The saved book is damaged or breaks a rule, so the sample tickets are shown in its place."
-    </p>
+    <div class="alert danger screen-only" role="alert" style.flex-wrap="wrap">
+      <p>
+        "The saved book is damaged or breaks a rule, so the sample tickets are shown in its place. "
+        "To write tickets again, download it for mending, and choose Start over in the ticket book."
+      </p>
+      <button on.click={Files.download(File([office.saved_text()], "damaged-book.json"))}>
+        "Download the damaged book"
+      </button>
+    </div>
   }
   if office.is_unsaved {
     <p class="alert danger screen-only" role="alert">

@@ -55,11 +55,12 @@ view VoidDialog(number: Int, on.close) {
       return
     }
 
-    if office.void(number, reason) {
-      on.close()
-    } else {
-      @problem = "This is no longer its tank's latest ticket."
+    is_voided = office.void(number, reason) catch _ {
+      @problem = "No ticket can be voided while the saved book is damaged."
+      return
     }
+
+    if is_voided { on.close() } else { @problem = "This is no longer its tank's latest ticket." }
   }
 
   <dialog.AlertDialog aria-label="Void ticket {number}" on.close={on.close()}>
