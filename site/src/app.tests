@@ -133,6 +133,15 @@ test "a ticket that couldn't be saved can be printed, and is saved with the next
   expect tab.texts(css(".figure")).last() == "172.07" and tab.count(css(".alert")) == 0
 }
 
+test "the browser asks before it drops a ticket that couldn't be saved" {
+  tab = open_tab("/")
+  fill_in_a_load(tab)
+  tab.set_storage_full(true)
+  tab.click("Issue ticket")
+  tab.reload()
+  expect tab.browser_messages() == ["Leave site?"]
+}
+
 // A browser that's killed forgets its last minute of saves, other than those in :unsent.
 fn crash_after(tab: BrowserTab, last_minute: fn()) {
   on_disk = Map.of(tab.stored_keys(:local), key => (key, tab.stored(:local, key)))
