@@ -142,6 +142,32 @@ test "the browser asks before it drops a ticket that couldn't be saved" {
   expect tab.browser_messages() == ["Leave site?"]
 }
 
+test "the browser asks before leaving just when that would lose something" {
+  set_time_limit(120s)
+  tab = open_tab("/")
+  tab.set_storage_full(each(false, true))
+  match each("readings", "a void", "a ticket") {
+    "readings" => fill_in_a_load(tab)
+    "a void" => make(tab, :void_a_ticket)
+    else => {
+      fill_in_a_load(tab)
+      make(tab, :accept_a_load)
+    }
+  }
+
+  // Moving about the page loses nothing, and is never held up.
+  tab.click("Seal chain")
+  tab.click("New ticket")
+  tab.back()
+  expect tab.address() == "/seals" and tab.browser_messages().is_empty()
+
+  tab.forward()
+  shown = tab.texts(css("h1, form, aside"))
+  tab.reload()
+  is_lost = tab.texts(css("h1, form, aside")) != shown
+  expect tab.browser_messages() == if is_lost { ["Leave site?"] } else { List<Text>() }
+}
+
 // A browser that's killed forgets its last minute of saves, other than those in :unsent.
 fn crash_after(tab: BrowserTab, last_minute: fn()) {
   on_disk = Map.of(tab.stored_keys(:local), key => (key, tab.stored(:local, key)))
