@@ -21,6 +21,7 @@ live saved = storage.slot("ticket-draft", @earlier_draft, area: :unsent)
 var was_sent = false
 
 pub live draft = @saved.value
+pub live is_unsaved = @saved.has_failed
 pub live previous = office.book.latest(@draft.tank)
 pub live last_fitted = office.book.last_fitted(@draft.tank)
 pub live reviewed = Review(@draft, @last_fitted, calendar.today)

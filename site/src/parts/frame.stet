@@ -5,6 +5,7 @@ import router
 import widgets/dialog
 import widgets/toasts
 import ../office
+import ../pad
 import ../rules/lease
 
 pub view Frame(children: view()) {
@@ -32,6 +33,16 @@ pub view Frame(children: view()) {
 }
 
 view StorageWarnings() {
+  // The browser asks before a tab goes with what it couldn't save. Another screen is no danger.
+  live leaving =
+    router.hold_before_leaving(office.is_unsaved or pad.is_unsaved, "Leave without saving?")
+
+  task allow_other_screens {
+    run while @leaving.is_held
+
+    @leaving.go_on()
+  }
+
   if office.is_unreadable {
     <div class="alert danger screen-only" role="alert" style.flex-wrap="wrap">
       <p>
