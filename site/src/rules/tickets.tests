@@ -1,4 +1,6 @@
+import time { Date }
 import ./fixtures { accepted, rejected }
+import ./volume { Percent }
 
 fn explained(take run: Run) -> Run {
   run.seals.explanation = "The hot oiler resealed it"
@@ -44,6 +46,22 @@ test "a saved book reads back, unless it has been edited to break a rule" {
   expect json.try_decode<Book>(saved.replace("0.40", "1.40")) is none
   expect json.try_decode<Book>(saved.replace("1002", "1003")) is none
   expect json.try_decode<Book>(saved.replace(`"follows":1001`, `"follows":1002`)) is none
+}
+
+test "no entry makes a book that can't be opened again" (text: Text, day: Date, sediment: Percent) {
+  words: Words = "a{text}"
+  var book = Book()
+  _ = book.issue(Run { ..accepted(:north, "48101", "007"), day, pumper: words, remarks: text })
+  var refused = Run {
+    ..rejected(:north, "1E5"),
+    sediment,
+    outcome: :rejected(words),
+    driver: words,
+  }
+
+  refused.seals.explanation = words
+  expect book.void(book.issue(refused), words)
+  expect json.try_decode<Book>(json.encode(book)) == book
 }
 
 test "voiding a tank's latest ticket takes its chain back one link" {
