@@ -17,19 +17,35 @@ sale. It's written in Stet, whose pages are experimental, and has only been trie
 - **Seal chain** follows each valve's seals from ticket to ticket.
 - **Tables** has every entry of the tank tables and the correction table.
 
-There's no server. Tickets and a half-filled form are kept in the browser, and go if its data is
-cleared. The CSV is a summary, and can't be loaded back.
+There's no server. Tickets and a half-filled form are kept in the browser. They outlast a crash, and
+go if its data is cleared. The CSV is a summary, and can't be loaded back. If something can't be
+saved, the page says so, and has the browser ask before the tab is closed, which a phone may not do.
 
 ## Open questions
 
-The brief leaves these open. This is what the page does for now.
+The brief leaves these open. This is what the page does for now. The first four can cost money or
+records, so they need the owner's answer before anyone relies on the page.
 
+- **Should a seal's number that has been used be refused?** The form cautions, and the ticket doesn't.
+  So a load that's entered twice is sold twice, if the second time has an explanation. Refusing it
+  would stop that, but also a true ticket that follows a miscopied one.
+- **Should the two temperatures be compared?** Only the opening one is checked, against the previous
+  ticket. In tank 102, a fall of ¼ inch from 14 ft, at 60 °F and then a mistyped 160 °F, sells 13.97
+  barrels before sediment, with no warning. It could warn of a swing during loading too.
+- **Should a real ticket join the samples?** It does, and they then lose their label and stay in the
+  totals. The book could begin empty, or ask at the first ticket.
+- **Does the book need a backup?** It has none but paper, and *Start over* uses the numbers again from
+  1001. It could be saved to a file and loaded from one.
 - **Can a load be rejected after it's on the truck?** The page assumes not. The sample is tested
-  first, so a rejected ticket has no closing gauge and sells nothing.
+  first, so a rejected ticket has no closing gauge and sells nothing. If oil had been loaded, the
+  ticket would still say that it stayed in the tank.
 - **How are two temperatures used?** Each gauge is corrected by its own. A small drop in a tank that
   has cooled could then come to no barrels, or fewer, so such a ticket is refused.
 - **How is a slip mended?** A tank's latest ticket can be voided, with a reason, and written again.
-  It stays in the book, but leaves the totals and the chain of seals.
+  It stays in the book, but leaves the totals and the chain of seals, along with any break that it
+  recorded.
+- **Must a ticket fit one sheet?** Long notes can push the signatures onto a second one, which
+  doesn't have the ticket's number. The notes could be limited, or the number repeated.
 
 ## The rules
 
@@ -39,6 +55,7 @@ The brief leaves these open. This is what the page does for now.
 - A load above 1.00% sediment and water can't be accepted. One at exactly 1.00% can.
 - A seal that isn't the one last left on that tank needs an explanation, with at least one visible
   letter or digit. Case, spaces and hyphens in a seal's number don't count, but zeros at its front do.
+- *Write it again* brings back the explanation only if the book expects the same seal as it did then.
 - An accepted load needs a new seal. A rejected one needs a reason, and may leave the seal uncut.
   If it has a new seal, the next ticket expects that one.
 - The printed ticket has all that was entered, every step of the calculation, and each warning. It
@@ -61,7 +78,8 @@ The brief leaves these open. This is what the page does for now.
 - The form gives a run just when its entries are in order, and otherwise names a problem. The sum
   and the readings that it works out along the way are that run's.
 - When a run is put back in the form, as *Write it again* does, it reads back the same, on that day
-  or later, so long as the book expects the same seal.
+  or later, so long as the book expects the same seal. If it expects another, the form has no
+  explanation.
 
 These begin at the text that's held for each field, and take the expected seal and today's date as
 given. Supplying those three is only tested.
@@ -79,15 +97,18 @@ given. Supplying those three is only tested.
 - No accepted ticket is above 1.00% sediment and water.
 - Wherever a seal changes between one of a tank's tickets and its next, leaving out void ones, the
   later ticket has an explanation.
-- Every accepted ticket has a new seal, which isn't the one that was cut. After any ticket is issued,
-  the book expects the seal that it left, and other tanks' seals stay as they were.
-- The book takes every run that keeps the rules on depths, sediment and seals. A load that draws at
-  least a third of the tank's height is never put down to cooling.
+- Every accepted ticket has a seal fitted, which isn't the one that it removed, though it may be one
+  from an earlier ticket. After any ticket is issued, the book expects the seal that it left, and
+  other tanks' seals stay as they were. Which seal it expects after a void is only tested.
+- The book takes a run just when it keeps the rules on depths, sediment and seals, and was checked
+  against its tank's latest ticket. Telling it which ticket the form showed is only tested.
+- A load that draws at least a third of the tank's height is never put down to cooling.
 - A ticket can be voided just when it's the latest of its tank's that isn't void.
 - Ticket numbers have no gaps or repeats. Issuing adds just that ticket, a refusal changes nothing,
   and voiding changes only that ticket's mark.
 - The function that replaces the whole book only runs after a yes. This rests on Stet's experimental
-  model of a page, and the *Start over* menu itself is only tested.
+  model of a page. The *Start over* menu itself, and that nothing else saves over a damaged book, are
+  only tested.
 
 ### From a run to the words and figures
 
@@ -104,21 +125,22 @@ These end at the text and figures that are handed to a view. No claim says what'
 ## What's checked as it runs
 
 A saved book is checked against the rules on numbers, depths, sediment and seals when it's loaded. If
-it breaks one, the page says so, and shows the samples in its place.
+it breaks one, the page says so, shows the samples in its place, and offers it for download. Nothing
+can be issued or voided until *Start over* is chosen.
 
 ## What's only tested
 
-- **The controls:** that each fills its own field, that the buttons pass on the right run, and that a
-  new form keeps only the tank and the pumper.
+- **The controls:** that each fills its own field, that the buttons pass on the right run, that
+  Enter only issues a ticket on its button, and that a new form keeps only the tank and the pumper.
 - **The printout.** Tests issue an accepted load and a rejected one, void another, and read each back
   under the print styles. test/ink.mjs looks at the pixels of one ticket, in light and dark mode, for
   text that's pale, clipped or off the sheet. Nothing is tested on paper.
 - **The rest:** the tables' actual figures; the wording of the form's problems; the cautions about
-  used seals; the counts and the CSV; saving, damaged or full storage, and two tabs at once; and all
-  that's drawn.
+  used seals; the counts and the CSV; saving, damaged or full storage, a simulated crash, and two
+  tabs at once; and all that's drawn.
 
 A browser has no lock on its storage, so if two tabs save within a few milliseconds of each other, one
-change can be lost.
+change can be lost. In Chromium that happened at 5 ms apart, and not at 10.
 
 ## The code
 
