@@ -10,61 +10,75 @@ sale. It's written in Stet, whose pages are experimental, and has only been trie
     stet test           # runs the tests, some of which need Chromium; --scripts adds test/ink.mjs
     stet release        # writes site/dist, for a static host that sends index.html for any path
 
-- **New ticket.** Choose a tank and fill in the form, or use *Try an example*. The drawing, the sum
-  and the comparison with the previous ticket follow as you type.
-- **Ticket book.** Open a ticket to print or void it, or download a list of them as CSV. The book
-  begins with nine samples, and *Start over* empties it.
+- **New ticket.** Choose a tank and fill in the form, or in a practice book use *Try an example*. The
+  drawing, the sum and the comparison with the previous ticket follow as you type.
+- **Ticket book.** Open a ticket to print or void it, save or load a backup, or download a list of the
+  tickets as CSV. A first visit opens a practice book of nine samples, and *Start over* replaces it.
 - **Seal chain** follows each valve's seals from ticket to ticket.
 - **Tables** has every entry of the tank tables and the correction table.
 
 There's no server. Tickets and a half-filled form are kept in the browser. They outlast a crash, and
-go if its data is cleared. The CSV is a summary, and can't be loaded back. If something can't be
-saved, the page says so, and has the browser ask before the tab is closed, which a phone may not do.
-
-## Open questions
-
-The brief leaves these open. This is what the page does for now. The first four can cost money or
-records, so they need the owner's answer before anyone relies on the page.
-
-- **Should a seal's number that has been used be refused?** The form cautions, and the ticket doesn't.
-  So a load that's entered twice is sold twice, if the second time has an explanation. Refusing it
-  would stop that, but also a true ticket that follows a miscopied one.
-- **Should the two temperatures be compared?** Only the opening one is checked, against the previous
-  ticket. In tank 102, a fall of ¼ inch from 14 ft, at 60 °F and then a mistyped 160 °F, sells 13.97
-  barrels before sediment, with no warning. It could warn of a swing during loading too.
-- **Should a real ticket join the samples?** It does, and they then lose their label and stay in the
-  totals. The book could begin empty, or ask at the first ticket.
-- **Does the book need a backup?** It has none but paper, and *Start over* uses the numbers again from
-  1001. It could be saved to a file and loaded from one.
-- **Can a load be rejected after it's on the truck?** The page assumes not. The sample is tested
-  first, so a rejected ticket has no closing gauge and sells nothing. If oil had been loaded, the
-  ticket would still say that it stayed in the tank.
-- **How are two temperatures used?** Each gauge is corrected by its own. A small drop in a tank that
-  has cooled could then come to no barrels, or fewer, so such a ticket is refused.
-- **How is a slip mended?** A tank's latest ticket can be voided, with a reason, and written again.
-  It stays in the book, but leaves the totals and the chain of seals, along with any break that it
-  recorded.
-- **Must a ticket fit one sheet?** Long notes can push the signatures onto a second one, which
-  doesn't have the ticket's number. The notes could be limited, or the number repeated.
+go if its data is cleared, so save a backup. The CSV is a summary, and can't be loaded back. If
+something can't be saved, the page says so, and has the browser ask before the tab is closed, which a
+phone may not do.
 
 ## The rules
+
+The owner has settled these. Three must always hold:
+
+- No ticket is issued that fits a seal which the book already counts as used.
+- Loading a backup gives back exactly the book that was saved, and a refused or declined load changes
+  nothing.
+- A practice ticket never passes for a real one.
+
+### Tickets
 
 - Depths are whole quarter inches. Each goes through its own tank's table before any subtraction.
 - Net barrels are the opening barrels at 60 °F, less the closing barrels at 60 °F, less sediment and
   water. Each line is rounded to a hundredth, with halves going up.
+- Each gauge is corrected by its own temperature. A small drop in a tank that has cooled could then
+  come to no barrels, or fewer, so such a ticket is refused.
+- A rejected load stays in the tank, so its ticket has no closing gauge and sells nothing.
 - A load above 1.00% sediment and water can't be accepted. One at exactly 1.00% can.
 - A seal that isn't the one last left on that tank needs an explanation, with at least one visible
   letter or digit. Case, spaces and hyphens in a seal's number don't count, but zeros at its front do.
 - *Write it again* brings back the explanation only if the book expects the same seal as it did then.
 - An accepted load needs a new seal. A rejected one needs a reason, and may leave the seal uncut.
   If it has a new seal, the next ticket expects that one.
+- A seal is fitted only once, whether the load is accepted or rejected. The three first seals count as
+  used, and so does any that a ticket which isn't void has as found or fitted, on any tank. The form
+  names the earliest such ticket, or else the tank. Any seal may still be found, with an explanation.
+- **A load that's entered twice with different seals isn't caught.**
+- Only a tank's latest ticket can be voided, with a reason. It stays in the book, and can be written
+  again, but leaves the totals and the chain of seals, along with any break that it recorded.
 - The printed ticket has all that was entered, every step of the calculation, and each warning. It
   only leaves out a rejected load's closing gauge, an accepted load's reason for rejection, and the
   explanation of a seal that turned out to match.
+- Notes have no limit, so a ticket may run to more than one sheet. Its number, and a practice ticket's
+  mark, are printed with the signatures, on their sheet.
 - Temperatures are whole degrees from -20 to 160 °F, and a ticket can't be dated after today.
 - These get a warning on the form and the ticket, but aren't refused: a tank that's lower than it was
   left, a swing of over 25 °F, sediment that's up by over 0.50 points, and a date before the previous
-  ticket's. The form also points out a seal that has been used, or belongs to another tank.
+  ticket's. The form also points out a found seal that belongs to another tank.
+- An accepted load whose two temperatures differ by more than 10 °F, either way, gets a warning on the
+  form and the ticket, even if it's the tank's first. It isn't refused, and no figure changes.
+
+### The book
+
+- A book that begins with the samples is a practice book, whatever is added to it. Every screen says
+  so, and offers to start an empty one. Each of its tickets prints "Practice ticket, not a sale".
+- A book that begins empty is real. It has neither mark, and doesn't offer *Try an example*.
+- *Start over* asks first, and numbers from 1001 again.
+- A backup is one file with the whole book, including its voids and whether it's for practice. One
+  that's damaged, breaks a rule or isn't a book is refused. Otherwise the page asks, giving how many
+  tickets the book and the file each have, and whether the file is a practice book. A yes replaces the
+  book, and the form keeps its readings. Books are never merged.
+- While the saved book is damaged, a backup can be loaded, which ends that, but can't be saved.
+- A book that was saved before there were practice books counts as real. It opens, and can be backed
+  up and loaded, with the same figures, even if it reuses a seal. Its tickets may now show the warning
+  about their two temperatures.
+- A browser has no lock on its storage, so if two tabs save within a few milliseconds of each other,
+  one change can be lost. In Chromium that happened at 5 ms apart, and not at 10.
 
 ## What's proved
 
@@ -138,9 +152,6 @@ can be issued or voided until *Start over* is chosen.
 - **The rest:** the tables' actual figures; the wording of the form's problems; the cautions about
   used seals; the counts and the CSV; saving, damaged or full storage, a simulated crash, and two
   tabs at once; and all that's drawn.
-
-A browser has no lock on its storage, so if two tabs save within a few milliseconds of each other, one
-change can be lost. In Chromium that happened at 5 ms apart, and not at 10.
 
 ## The code
 
