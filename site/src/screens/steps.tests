@@ -1,5 +1,5 @@
 // Steps that several of the page's tests take.
-import test_tabs { BrowserTab }
+import test_tabs { BrowserTab, css }
 
 // On tank 101 this is 194.84 × 0.9905, which is 192.99, less 20.05 × 1.0089, which is 20.23.
 pub fn fill_in_a_load(tab: BrowserTab) {
@@ -46,3 +46,32 @@ pub const odd_comparison: List<Text> = [
   "Sediment 0.30% → 0.95% +0.65 points Sediment is up by more than 0.50 points. Check the separator.",
   "Seal 48110 → X007 differs This isn't the seal that was left on the valve.",
 ]
+
+// In the sample book, this is "An ordinary load" on tank 101, which comes to 154.63 barrels.
+pub fn fill_in_the_ordinary_load(tab: BrowserTab) {
+  tab.type("Opening feet", "12")
+  tab.type("Opening inches", "7")
+  tab.type("Opening fraction", "¼")
+  tab.type("Opening temp. °F", "72")
+  tab.type("Sediment and water, %", "0.35")
+  tab.type("Closing feet", "1")
+  tab.type("Closing inches", "5")
+  tab.type("Closing fraction", "½")
+  tab.type("Closing temp. °F", "68")
+  tab.type("Seal removed", "48110")
+  tab.type("Seal fitted", "48111")
+  tab.type("Pumper", "Ada")
+  tab.type("Driver", "Bo")
+}
+
+// Opens the ticket book, and returns its net barrels.
+pub fn total_sold(tab: BrowserTab) -> Text {
+  tab.click("Ticket book")
+  tab.texts(css(".stats dd"))[0]
+}
+
+pub fn void_this_ticket(tab: BrowserTab, reason: Str) {
+  tab.click("Void this ticket")
+  tab.type("Reason", reason)
+  tab.click("Void it")
+}

@@ -1,5 +1,5 @@
 import test_tabs { TabStorageArea, css, open_blank_tab, open_tab, wait }
-import ./steps { fill_in_a_load, fill_in_an_odd_load, odd_comparison }
+import ./steps { fill_in_a_load, fill_in_an_odd_load, fill_in_the_ordinary_load, odd_comparison }
 
 with test_tabs
 
@@ -295,6 +295,31 @@ test "a seal from another tank, or one that has been used, gets a caution" {
     "That seal was recorded on Tank 102. Is the right tank chosen?",
     "The new seal's number has already been used on Tank 103.",
   ]
+}
+
+test "a load that's entered again is refused at its seal, until the first ticket is void" {
+  tab = open_tab("/")
+  fill_in_the_ordinary_load(tab)
+  tab.click("Issue ticket")
+  expect tab.address() == "/tickets/1010" and tab.texts(css(".figure")).last() == "154.63"
+
+  tab.click("New ticket")
+  fill_in_the_ordinary_load(tab)
+  tab.type("Why does the seal differ?", "Same truck")
+  tab.click("Issue ticket")
+  expect tab.address() == "/" and tab.is_focused("Seal fitted")
+  expect tab.texts(css("#problem-seal_fitted"))
+    == ["A seal is fitted only once, and 48111 is already on ticket 1010."]
+  expect steps.total_sold(tab) == "1,392.60"
+
+  tab.click("1010")
+  steps.void_this_ticket(tab, "A slip")
+  tab.click("Write it again")
+  tab.click("Discard")
+  tab.click("Issue ticket")
+  expect tab.address() == "/tickets/1011"
+  expect tab.texts(css(".boxes > div")).last() == "Seal fitted 48111"
+  expect steps.total_sold(tab) == "1,392.60"
 }
 
 test "each example does what it says, on any tank" {
