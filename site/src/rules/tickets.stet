@@ -91,6 +91,18 @@ pub fn seal_after(ticket: Ticket?, tank: Tank) -> Seal {
 
 pub fn Book.last_fitted(self, tank: Tank) -> Seal { seal_after(@latest(tank), tank) }
 
+// Whether this seal has been on a valve, as far as the book knows.
+pub spec fn Book.has_used(self, seal: Str) -> Bool {
+  seal == "48101"
+    or seal == "48102"
+    or seal == "48103"
+    or any ticket in @tickets { ticket.has_seal(seal) }
+}
+
+spec fn Ticket.has_seal(self, seal: Str) -> Bool {
+  @void_reason is none and (@run.seals.found == seal or @run.seals.fitted == seal)
+}
+
 // Returns the tank whose valve has had this seal, if any has.
 pub fn Book.tank_sealed_by(self, seal: Str) -> Tank? {
   Tank.all.first_where(
@@ -108,6 +120,18 @@ pub fn Book.issue(edit self, run: Run) -> Int {
   claim if succeeds {
     @tickets
       == old @tickets + [Ticket { number: result, run, follows: (old @latest(run.tank))?.number }]
+  }
+
+  // A seal is fitted only once.
+  claim if succeeds and run.seals.fitted is some(seal) { not (old self).has_used(seal) }
+
+  // The buyer isn't billed for a load with the very seals of one that he has to pay for already.
+  claim if succeeds and run.outcome is :accepted(_) {
+    every earlier in old @tickets {
+      earlier.is_void()
+        or earlier.run.seals.found != run.seals.found
+        or earlier.run.seals.fitted != run.seals.fitted
+    }
   }
 
   // The tank's next ticket expects the seal that this one left, and other tanks aren't affected.
