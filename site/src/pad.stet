@@ -24,7 +24,7 @@ pub live draft = @saved.value
 pub live is_unsaved = @saved.has_failed
 pub live previous = office.book.latest(@draft.tank)
 pub live last_fitted = office.book.last_fitted(@draft.tank)
-pub live reviewed = Review(@draft, @last_fitted, calendar.today)
+pub live reviewed = Review(@draft, office.book, calendar.today)
 pub live is_too_wet = @reviewed.arrival.sediment is some(sediment) and lease.is_over_limit(sediment)
 pub live problems_left = if @was_sent { @reviewed.problems.size } else { 0 }
 

@@ -7,6 +7,7 @@ import ../rules/depth { Depth }
 import ../rules/lease
 import ../rules/runs { Outcome, Run }
 import ../rules/seals { Seal, Seals }
+import ../rules/tickets { Book, SealUse }
 import ../rules/volume { Gauge, Percent, Sale }
 import ./drafts { Draft, Field }
 import ./meaning
@@ -20,14 +21,16 @@ pub data Review {
   problems: Map<Field, Text>,
 }
 
-pub spec fn is_in_order(run: Run, last_fitted: Str, today: Date) -> Bool {
-  run.fault() is none and run.seals.account_for(last_fitted) and run.day <= today
+pub spec fn is_in_order(run: Run, book: Book, today: Date) -> Bool {
+  book.takes(run) and run.day <= today
 }
 
-pub fn Review.new(draft: Draft, last_fitted: Str, today: Date) -> Review {
+pub fn Review.new(draft: Draft, book: Book, today: Date) -> Review {
+  spec last_fitted = book.last_fitted(draft.tank)
+
   // The run has all that was entered and nothing else, and it's one that the book will take.
   claim if result.run is some(run) { meaning.spells(draft, run, last_fitted, today) }
-  claim if result.run is some(run) { is_in_order(run, last_fitted, today) }
+  claim if result.run is some(run) { is_in_order(run, book, today) }
 
   // The sum and the comparison beside the form are the ones that the ticket will have.
   claim if result.run is some(run) and run.fault() is none {
@@ -36,7 +39,7 @@ pub fn Review.new(draft: Draft, last_fitted: Str, today: Date) -> Review {
 
   // A form that's in order is never refused, and one that's refused is always told why.
   claim every run: Run {
-    if meaning.spells(draft, run, last_fitted, today) and is_in_order(run, last_fitted, today) {
+    if meaning.spells(draft, run, last_fitted, today) and is_in_order(run, book, today) {
       result.run == run
     }
   }
@@ -47,7 +50,7 @@ pub fn Review.new(draft: Draft, last_fitted: Str, today: Date) -> Review {
   arrival = read_arrival(edit fields, today)
   closing_depth = if draft.is_rejected { none } else { fields.depth(drafts.closing) }
   outcome = read_outcome(edit fields, arrival, closing_depth)
-  valve = read_seals(edit fields, arrival.seal, last_fitted)
+  valve = read_seals(edit fields, arrival.seal, book)
   run = sign(edit fields, arrival, outcome, valve)
   Review {
     arrival,
@@ -111,19 +114,29 @@ fn sale_of(draft: Draft, arrival: Arrival, outcome: Outcome?) -> Sale? {
   )
 }
 
-fn read_seals(edit fields: Reader, found: Seal?, last_fitted: Str) -> Seals? {
+fn read_seals(edit fields: Reader, found: Seal?, book: Book) -> Seals? {
   is_left_shut = fields.draft.is_rejected and fields.text(:seal_fitted).is_empty()
   fitted = if is_left_shut { none } else { fields.seal(:seal_fitted) }
-  var valve = Seals { found: try found, fitted }
-  if fitted == found {
+  if fitted is some(seal) and book.first_use_of(seal) is some(earlier) {
+    fields.problems[:seal_fitted] = describe_reuse(seal, earlier)
+  } else if fitted is not none and fitted == found {
     fields.problems[:seal_fitted] = "A seal that was cut can't be fitted again."
   }
 
+  var valve = Seals { found: try found, fitted }
+  last_fitted = book.last_fitted(fields.draft.tank)
   if not valve.account_for(last_fitted) {
     valve.explanation = fields.words(:explanation, "Say what happened to seal {last_fitted}.")
   }
 
   valve
+}
+
+fn describe_reuse(seal: Str, earlier: SealUse) -> Text {
+  match earlier {
+    :on_ticket(number) => "A seal is fitted only once, and {seal} is already on ticket {number}."
+    :first_on(tank) => "A seal is fitted only once, and {seal} was the first on {tank.title()}."
+  }
 }
 
 fn sign(edit fields: Reader, arrival: Arrival, outcome: Outcome?, valve: Seals?) -> Run? {

@@ -5,7 +5,7 @@ fn review_with(changes: [(Field, Text)], is_rejected: Bool = false) -> Review {
   var draft = Draft { ..Draft.from_run(accepted(:south, "48103", "B")), is_rejected }
   draft.typed[:rejection_reason] = "Too wet"
   for (field, text) in changes { draft.typed[field] = text }
-  Review(draft, "48103", march(1))
+  Review(draft, Book(), march(1))
 }
 
 fn problems_with(field: Field, text: Str) -> List<Field> {
@@ -14,7 +14,7 @@ fn problems_with(field: Field, text: Str) -> List<Field> {
 
 test "a run that's copied into the form reads back the same" {
   run = each(accepted(:south, "48103", "B"), rejected(:south, "48103"))
-  expect Review(Draft.from_run(run), "48103", march(9)).run == run
+  expect Review(Draft.from_run(run), Book(), march(9)).run == run
 }
 
 test "each fraction of an inch is read as itself, on either gauge" {
@@ -61,7 +61,11 @@ test "each problem says what to do about it" {
     (Field.sediment, "1.004", "Enter a percentage, such as 0.35."),
     (Field.closing_feet, "7", "The closing depth has to be below the opening depth."),
     (Field.seal_found, "#", "Enter the seal's number, in up to 16 letters and digits."),
-    (Field.seal_fitted, "48103", "A seal that was cut can't be fitted again."),
+    (
+      Field.seal_fitted,
+      "48103",
+      "A seal is fitted only once, and 48103 was the first on Tank 103.",
+    ),
     (Field.day, "", "Enter the date."),
     (Field.day, "2027-03-02", "That day hasn't come yet."),
     (Field.pumper, "", "Enter the pumper's name."),
@@ -70,6 +74,16 @@ test "each problem says what to do about it" {
   )
   reviewed = review_with([(field, typed)], is_rejected: field == :rejection_reason)
   expect reviewed.problems.get(field) == message
+}
+
+test "a seal that the book doesn't know can't be both removed and fitted" {
+  reviewed = review_with([(:seal_found, "X"), (:explanation, "Repacked"), (:seal_fitted, "x")])
+  expect reviewed.problems.values() == ["A seal that was cut can't be fitted again."]
+}
+
+test "a used seal is pointed out before the found one has been entered" {
+  expect review_with([(:seal_found, ""), (:seal_fitted, "48101")]).problems.keys()
+    == [:seal_found, :seal_fitted]
 }
 
 test "a drop that cooling explains is refused, with that reason" {

@@ -3,22 +3,28 @@ import time { Date }
 import unicode
 import ../rules/runs { Run }
 import ../rules/seals { Seal }
+import ../rules/tickets { Book }
 import ../rules/volume { Gauge, Percent }
 import ./drafts { Draft, GaugeFields }
 import ./meaning
 import ./review { Review }
 
-// Unless it's edited, the form gives the same run as it did the first time, on that day or later.
+// Unless it's edited, the form gives the same run as it did the first time, on that day or later,
+// so long as the book expects the same seal and doesn't count the new one as used.
 pub proof fn written_again_is_the_same(
   first: Draft,
   run: Run,
-  last_fitted: Str,
+  book: Book,
+  later_book: Book,
   today: Date,
   later: Date,
 ) {
-  require Review(first, last_fitted, today).run == run and today <= later
-  claim Review(Draft.from_run(run), last_fitted, later).run == run
+  require Review(first, book, today).run == run and today <= later
+  require later_book.last_fitted(run.tank) == book.last_fitted(run.tank)
+  require if run.seals.fitted is some(seal) { not later_book.has_used(seal) }
+  claim Review(Draft.from_run(run), later_book, later).run == run
 
+  last_fitted = book.last_fitted(run.tank)
   again = Draft.from_run(run)
   prove meaning.day(again, later) == run.day
   gauge_reads_back(again, drafts.opening, run.opening)

@@ -1,10 +1,8 @@
 // The form, in the order that the work is done at the tank.
-import ../form/drafts { Field }
+import ../form/drafts
 import ../office
 import ../pad
 import ../rules/lease
-import ../rules/seals
-import ../rules/tanks { Tank }
 import ./entries { Entry, GaugeEntry }
 
 pub view TicketForm() {
@@ -99,7 +97,7 @@ view SealStep() {
       <Entry field={:seal_found} label={found} class="reading"/>
       <Entry field={:seal_fitted} label={fitted} class="reading"/>
     </div>
-    <SealCautions/>
+    <OtherTankCaution/>
     if pad.needs_explanation {
       <div class="mismatch">
         <p role="alert">
@@ -111,18 +109,14 @@ view SealStep() {
   </Step>
 }
 
-// These don't stop a ticket, since the slip may have been on an earlier one.
-view SealCautions() {
-  if owner_of(:seal_found) is some(tank) and tank != pad.draft.tank and pad.needs_explanation {
+// This doesn't stop a ticket, since any seal may be found.
+view OtherTankCaution() {
+  found = pad.reviewed.arrival.seal else return
+  tank = office.book.tank_sealed_by(found) else return
+
+  if tank != pad.draft.tank and pad.needs_explanation {
     <p class="caution">"That seal was recorded on {tank.title()}. Is the right tank chosen?"</p>
   }
-  if owner_of(:seal_fitted) is some(tank) and pad.problem(:seal_fitted) is none {
-    <p class="caution">"The new seal's number has already been used on {tank.title()}."</p>
-  }
-}
-
-fn owner_of(field: Field) -> Tank? {
-  office.book.tank_sealed_by(try seals.read_seal(pad.draft.text(field)))
 }
 
 view SigningStep() {

@@ -103,6 +103,28 @@ spec fn Ticket.has_seal(self, seal: Str) -> Bool {
   @void_reason is none and (@run.seals.found == seal or @run.seals.fitted == seal)
 }
 
+pub type SealUse = on_ticket(number: Int) | first_on(Tank)
+
+// Finds the earliest ticket that has this seal and isn't void, or else the tank that began with it.
+pub fn Book.first_use_of(self, seal: Str) -> SealUse? {
+  claim (result is not none) == @has_used(seal)
+  claim if result is some(:on_ticket(number)) {
+    any ticket in @tickets { ticket.number == number and ticket.has_seal(seal) }
+  }
+
+  claim every ticket in @tickets {
+    if ticket.has_seal(seal) {
+      result is some(:on_ticket(number)) and number <= ticket.number
+    }
+  }
+
+  claim if result is some(:first_on(tank)) { lease.first_seal(tank) == seal }
+
+  earliest = @tickets.first_where(ticket => not ticket.is_void() and ticket.run.seals.include(seal))
+  if earliest is some(ticket) { return :on_ticket(ticket.number) }
+  :first_on(try Tank.all.first_where(tank => lease.first_seal(tank) == seal))
+}
+
 // Returns the tank whose valve has had this seal, if any has.
 pub fn Book.tank_sealed_by(self, seal: Str) -> Tank? {
   Tank.all.first_where(
@@ -111,11 +133,19 @@ pub fn Book.tank_sealed_by(self, seal: Str) -> Tank? {
   )
 }
 
-pub type Refusal = unsound(Fault) | seal_not_explained | tank_has_moved_on
+pub type Refusal = unsound(Fault) | seal_not_explained | seal_already_used | tank_has_moved_on
+
+// Whether this run could go on the next ticket. That its new seal is unused isn't a claim of Book,
+// since a book that was saved before that rule may break it, and still has to open.
+pub spec fn Book.takes(self, run: Run) -> Bool {
+  run.fault() is none
+    and run.seals.account_for(@last_fitted(run.tank))
+    and if run.seals.fitted is some(seal) { not @has_used(seal) }
+}
 
 // Puts a run on the next ticket, and returns its number.
 pub fn Book.issue(edit self, run: Run) -> Int {
-  claim succeeds == (run.fault() is none and run.seals.account_for(old @last_fitted(run.tank)))
+  claim succeeds == old @takes(run)
   claim if fails { identical(self, old self) }
   claim if succeeds {
     @tickets
@@ -146,6 +176,9 @@ pub fn Book.issue(edit self, run: Run) -> Int {
   if run.fault() is some(fault) { fail Refusal.unsound(fault) }
   previous = @latest(run.tank)
   if not run.seals.account_for(seal_after(previous, run.tank)) { fail Refusal.seal_not_explained }
+  if run.seals.fitted is some(seal) and @first_use_of(seal) is not none {
+    fail Refusal.seal_already_used
+  }
 
   number = @next_number()
   @tickets.push(Ticket { number, run, follows: previous?.number })
@@ -155,10 +188,7 @@ pub fn Book.issue(edit self, run: Run) -> Int {
 // Issues a run that the pumper has checked against `previous`. An explanation excuses any seal, so
 // the seal alone can't show that his form is up to date.
 pub fn Book.issue_after(edit self, previous: Ticket?, run: Run) -> Int {
-  claim succeeds
-    == (previous == old @latest(run.tank)
-      and run.fault() is none
-      and run.seals.account_for(old @last_fitted(run.tank)))
+  claim succeeds == (previous == old @latest(run.tank) and old @takes(run))
   claim if fails { identical(self, old self) }
   claim if succeeds {
     @tickets == old @tickets + [Ticket { number: result, run, follows: previous?.number }]

@@ -75,20 +75,38 @@ test "voiding a tank's latest ticket takes its chain back one link" {
   expect book.issue(accepted(:north, "A", "B")) == 1004
 }
 
-type Digit = Int where 0 <= it <= 2
-type Step = load(Tank, found: Digit, fitted: Digit, is_explained: Bool) | void_latest(Tank)
-
-test "each tank's chain behaves as a stack of seals" (steps: List<Step>) {
+test "a seal is laid to the earliest ticket that has it and isn't void, or else to its tank" {
   var book = Book()
-  var stacks: List<List<Text>> = [["48101"], ["48102"], ["48103"]]
+  expect book.first_use_of("48101") == :first_on(:north) and book.first_use_of("A") is none
+  _ = book.issue(accepted(:north, "48101", "A"))
+  _ = book.issue(explained(rejected(:south, "A")))
+  expect ["48101", "A"].all(seal => book.first_use_of(seal) == :on_ticket(1001))
+
+  expect book.void(1001, "A slip")
+  expect book.first_use_of("48101") == :first_on(:north)
+  expect book.first_use_of("A") == :on_ticket(1002)
+  expect book.issue(accepted(:north, "48101", "A")) fails Refusal.seal_already_used
+}
+
+// The first three of these are the tanks' first seals.
+type Serial = Int where 48_101 <= it <= 48_112
+type Step = load(Tank, found: Serial, fitted: Serial, is_explained: Bool) | void_latest(Tank)
+
+test "each tank's chain behaves as a stack of seals, and none is fitted twice" (steps: List<Step>) {
+  var book = Book()
+
+  // Each link has the seal that was found, and then the one that was fitted.
+  var stacks: List<List<(Int, Int)>> = [[(0, 48_101)], [(0, 48_102)], [(0, 48_103)]]
   for step in steps {
     match step {
       :load(tank, found, fitted, is_explained) => {
         run = accepted(tank, "{found}", "{fitted}")
-        is_allowed = found != fitted and (is_explained or stacks[Int(tank)].last() == "{found}")
+        is_used = stacks.any(stack => stack.any(link => link.0 == fitted or link.1 == fitted))
+        is_expected = stacks[Int(tank)].last()?.1 == found
+        is_allowed = found != fitted and not is_used and (is_explained or is_expected)
         number = book.issue(if is_explained { explained(run) } else { run }) catch _ { 0 }
         expect (number > 0) == is_allowed
-        if is_allowed { stacks[Int(tank)].push("{fitted}") }
+        if is_allowed { stacks[Int(tank)].push((found, fitted)) }
       }
       :void_latest(tank) => {
         number = book.latest(tank)?.number else continue
@@ -97,6 +115,6 @@ test "each tank's chain behaves as a stack of seals" (steps: List<Step>) {
       }
     }
 
-    expect Tank.all.all(tank => stacks[Int(tank)].last() == book.last_fitted(tank))
+    expect Tank.all.all(tank => stacks[Int(tank)].last()?.1 == book.last_fitted(tank).to_int())
   }
 }

@@ -70,6 +70,13 @@ pub fn total_sold(tab: BrowserTab) -> Text {
   tab.texts(css(".stats dd"))[0]
 }
 
+pub fn start_an_empty_book(tab: BrowserTab) {
+  tab.click("Ticket book")
+  tab.click("Start over")
+  tab.click("With an empty book")
+  tab.click("Erase")
+}
+
 pub fn void_this_ticket(tab: BrowserTab, reason: Str) {
   tab.click("Void this ticket")
   tab.type("Reason", reason)

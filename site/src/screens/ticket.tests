@@ -95,7 +95,7 @@ test "a ticket that's written again keeps its seal's explanation, and everything
   expect tab.value("Why does the seal differ?") == explanation
 
   // The new seal's number was only ever on the void ticket, so it doesn't count as used.
-  expect tab.count(css("form .caution")) == 0
+  expect tab.count(css("form .caution, .problem")) == 0
 
   tab.click("Issue ticket")
   expect tab.address() == "/tickets/1010"
@@ -115,7 +115,10 @@ test "a ticket that has been written again once isn't sold twice on its old expl
   }
 
   expect tab.address() == "/"
-  expect tab.texts(css(".problem")) == ["Say what happened to seal 48108."]
+  expect tab.texts(css(".problem")) == [
+    "A seal is fitted only once, and 48108 is already on ticket 1010.",
+    "Say what happened to seal 48108.",
+  ]
 }
 
 test "a rejected load is written again as rejected, with its reason and its new seal" {

@@ -285,16 +285,62 @@ test "each odd reading is warned of in words, on the form and then on the ticket
   expect tab.texts(css(".paper .comparisons > div")) == odd_comparison
 }
 
-test "a seal from another tank, or one that has been used, gets a caution" {
+test "a found seal from another tank gets a caution" {
   tab = open_tab("/")
   fill_in_a_load(tab)
   expect tab.count(css("form .caution")) == 0
   tab.type("Seal removed", "48108")
-  tab.type("Seal fitted", "48106")
-  expect tab.texts(css("form .caution")) == [
-    "That seal was recorded on Tank 102. Is the right tank chosen?",
-    "The new seal's number has already been used on Tank 103.",
-  ]
+  expect tab.texts(css("form .caution"))
+    == ["That seal was recorded on Tank 102. Is the right tank chosen?"]
+}
+
+test "a seal that a ticket found or fitted, on any tank, can't be fitted on any load" {
+  set_time_limit(120s)
+  tab = open_tab("/")
+  fill_in_the_ordinary_load(tab)
+  tab.click("Tank 102")
+  tab.type("Seal removed", "48108")
+  if each(false, true) {
+    tab.click("Rejected")
+    tab.type("Why was it rejected?", "It smelled sour.")
+  }
+
+  for (typed, seal, number) in [("4810-7", "48107", 1004), ("77310", "77310", 1006)] {
+    tab.type(css("#field-seal_fitted"), typed)
+    tab.click("Issue ticket")
+    expect tab.texts(css(".problem"))
+      == ["A seal is fitted only once, and {seal} is already on ticket {number}."]
+  }
+
+  tab.click("Accepted")
+  tab.type("Seal fitted", "048107")
+  tab.click("Issue ticket")
+  expect tab.address() == "/tickets/1010" and tab.texts(css(".figure")).last() == "220.32"
+}
+
+test "a tank's first seal can't be fitted, even in an empty book" {
+  tab = open_tab("/")
+  steps.start_an_empty_book(tab)
+  tab.click("New ticket")
+  fill_in_the_ordinary_load(tab)
+  tab.type("Seal removed", "48101")
+  tab.type("Seal fitted", "48103")
+  tab.click("Issue ticket")
+  expect tab.texts(css(".problem"))
+    == ["A seal is fitted only once, and 48103 was the first on Tank 103."]
+}
+
+test "a tab that missed a ticket on another tank can't fit the same seal" {
+  (other, stale) = (open_tab("/", browser: "other"), open_tab("/"))
+  fill_in_the_ordinary_load(other)
+  other.click("Issue ticket")
+  fill_in_the_ordinary_load(stale)
+  stale.click("Tank 102")
+  stale.type("Seal removed", "48108")
+  stale.store(:unsent, "ticket-book", other.stored(:unsent, "ticket-book"), is_heard: false)
+  stale.click("Issue ticket")
+  expect stale.texts(css(".problem"))
+    == ["A seal is fitted only once, and 48111 is already on ticket 1010."]
 }
 
 test "a load that's entered again is refused at its seal, until the first ticket is void" {
