@@ -114,3 +114,28 @@ test "a long remark with no spaces stays on the sheet" {
   print(tab)
   expect tab.texts(css(".note")) == ["Remarks: {"48110,".repeat(60)}"]
 }
+
+test "a mistyped closing temperature is warned of, even on a tank's first ticket" {
+  set_time_limit(120s)
+  tab = open_tab("/")
+  steps.start_an_empty_book(tab)
+  tab.click("New ticket")
+  steps.fill_in_the_ordinary_load(tab)
+  tab.click("Tank 102")
+  tab.type("Opening feet", "14")
+  tab.type("Opening inches", "0")
+  tab.type("Opening fraction", "0")
+  tab.type("Opening temp. °F", "60")
+  tab.type("Closing feet", "13")
+  tab.type("Closing inches", "11")
+  tab.type("Closing fraction", "¾")
+  tab.type("Closing temp. °F", "160")
+  tab.type("Seal removed", "48102")
+  tab.type("Seal fitted", "48104")
+  expect tab.texts(css(".caution")) == [steps.temperature_warning]
+
+  tab.click("Issue ticket")
+  print(tab)
+  expect tab.address() == "/tickets/1001" and tab.texts(css(".figure")).last() == "13.92"
+  expect tab.texts(css(".caution")) == [steps.temperature_warning]
+}

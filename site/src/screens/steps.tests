@@ -82,3 +82,6 @@ pub fn void_this_ticket(tab: BrowserTab, reason: Str) {
   tab.type("Reason", reason)
   tab.click("Void it")
 }
+
+pub const temperature_warning =
+  "The temperature changed by more than 10 °F during loading. Check both readings."
