@@ -285,6 +285,47 @@ test "each odd reading is warned of in words, on the form and then on the ticket
   expect tab.texts(css(".paper .comparisons > div")) == odd_comparison
 }
 
+test "the form warns just when a load's temperatures are over 10 °F apart" {
+  set_time_limit(120s)
+  tab = open_tab("/")
+  if each(false, true) { steps.start_an_empty_book(tab) }
+  tab.click("New ticket")
+  temperatures = [-20, -10, -9, 61, 71, 72, 160]
+  for opening in temperatures {
+    tab.type("Opening temp. °F", "{opening}")
+    for closing in temperatures {
+      tab.type("Closing temp. °F", "{closing}")
+      is_odd = closing > opening + 10 or opening > closing + 10
+      expect tab.is_visible(steps.temperature_warning) == is_odd
+    }
+  }
+}
+
+test "the ticket has that warning just when the form did, and the same figures either way" {
+  set_time_limit(120s)
+  tab = open_tab("/")
+  fill_in_the_ordinary_load(tab)
+  (closing, net, is_odd) =
+    each((62, "154.58", false), (82, "154.76", false), (61, "154.57", true), (83, "154.77", true))
+  tab.type("Closing temp. °F", "{closing}")
+  expect tab.is_visible(steps.temperature_warning) == is_odd
+  tab.click("Issue ticket")
+  expect tab.texts(css(".figure")).last() == net
+  expect tab.is_visible(steps.temperature_warning) == is_odd
+}
+
+test "a closing temperature that's left on a rejected load isn't warned of" {
+  tab = open_tab("/")
+  fill_in_the_ordinary_load(tab)
+  tab.type("Closing temp. °F", "6")
+  expect tab.is_visible(steps.temperature_warning)
+  tab.click("Rejected")
+  tab.type("Why was it rejected?", "It smelled sour.")
+  expect not tab.is_visible(steps.temperature_warning)
+  tab.click("Issue ticket")
+  expect tab.address() == "/tickets/1010" and not tab.is_visible(steps.temperature_warning)
+}
+
 test "a found seal from another tank gets a caution" {
   tab = open_tab("/")
   fill_in_a_load(tab)
