@@ -16,6 +16,7 @@ import ./reader { Reader }
 pub data Review {
   arrival: Arrival,
   closing_depth: Depth?,
+  loading_warning: Text?,
   sale: Sale?,  // This is known before the seals and the names are.
   run: Run?,    // This is none while there's any problem.
   problems: Map<Field, Text>,
@@ -37,6 +38,11 @@ pub fn Review.new(draft: Draft, book: Book, today: Date) -> Review {
     result.sale == run.sale() and result.arrival == comparison.arrival_of(run)
   }
 
+  // So is the warning about its two temperatures.
+  claim if result.run is some(run) and run.fault() is none {
+    result.loading_warning == comparison.loading_warning_of(run)
+  }
+
   // A form that's in order is never refused, and one that's refused is always told why.
   claim every run: Run {
     if meaning.spells(draft, run, last_fitted, today) and is_in_order(run, book, today) {
@@ -49,12 +55,19 @@ pub fn Review.new(draft: Draft, book: Book, today: Date) -> Review {
   var fields = Reader { draft }
   arrival = read_arrival(edit fields, today)
   closing_depth = if draft.is_rejected { none } else { fields.depth(drafts.closing) }
-  outcome = read_outcome(edit fields, arrival, closing_depth)
+  closing_temperature = if draft.is_rejected {
+    none
+  } else {
+    fields.temperature(:closing_temperature)
+  }
+
+  outcome = read_outcome(edit fields, arrival, gauge_of(closing_depth, closing_temperature))
   valve = read_seals(edit fields, arrival.seal, book)
   run = sign(edit fields, arrival, outcome, valve)
   Review {
     arrival,
     closing_depth,
+    loading_warning: warning_about(arrival.temperature, closing_temperature),
     sale: sale_of(draft, arrival, outcome),
     run,
     problems: fields.problems,
@@ -77,7 +90,11 @@ fn gauge_of(level: Depth?, temperature: Degrees?) -> Gauge? {
   Gauge { depth: try level, temperature: try temperature }
 }
 
-fn read_outcome(edit fields: Reader, arrival: Arrival, closing_depth: Depth?) -> Outcome? {
+fn warning_about(opening: Degrees?, closing: Degrees?) -> Text? {
+  comparison.loading_warning(try opening, try closing)
+}
+
+fn read_outcome(edit fields: Reader, arrival: Arrival, closing_gauge: Gauge?) -> Outcome? {
   if fields.draft.is_rejected {
     return :rejected(try fields.words(:rejection_reason, "Say why the load was rejected."))
   }
@@ -88,7 +105,7 @@ fn read_outcome(edit fields: Reader, arrival: Arrival, closing_depth: Depth?) ->
       "A load above {lease.sediment_limit}% can't be ticketed as accepted."
   }
 
-  closing = try gauge_of(closing_depth, fields.temperature(:closing_temperature))
+  closing = try closing_gauge
   opening = try gauge_of(arrival.depth, arrival.temperature)
   if volume.gauge_fault(fields.draft.tank, opening, closing) is some(fault) {
     fields.problems[:closing_feet] = describe(fault)

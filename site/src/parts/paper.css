@@ -25,6 +25,7 @@ h2 { margin: 1.2rem 0 0.4rem; font-size: 0.95rem; letter-spacing: 0.08em; text-t
 dt { color: var(--rule); font-size: 0.68rem; letter-spacing: 0.05em; text-transform: uppercase }
 dd { margin: 0; color: var(--pen); font-size: 0.95rem; font-weight: 600 }
 .note { margin: 0.5rem 0 0; font-size: 0.9rem; white-space: pre-line }
+.caution { display: flex; gap: 0.4rem; align-items: center; max-width: none; margin: 0.5rem 0 0; color: var(--caution); font-size: 0.9rem; font-weight: 600 }
 
 .worksheet { margin: 0; padding: 0; border-top: 1px solid var(--rule); list-style: none; counter-reset: line; font-size: 0.9rem }
 .worksheet li { display: grid; grid-template-columns: 1rem 11.5rem 1fr auto; gap: 0 0.5rem; align-items: baseline; margin: 0; padding: 0.25rem 0; border-bottom: 1px dotted #b9b09c; counter-increment: line }

@@ -1,4 +1,5 @@
 // A ticket as it's printed.
+import icons { Icon }
 import locale
 import ../rules/comparison
 import ../rules/lease
@@ -61,6 +62,9 @@ view Readings(run: SoundRun, last_fitted: Str) {
       text={if run.seals.fitted is some(seal) { "{seal}" } else { "None, left uncut" }}
     />
   </dl>
+  if comparison.loading_warning_of(run) is some(warning) {
+    <p class="caution"><Icon name={icons.triangle_alert}/>{warning}</p>
+  }
   if run.outcome is :rejected(reason) { <Note label="Rejected because" text={reason}/> }
   <Note label="Why the seal differs" text={run.seals.explanation else ""}/>
   <Note label="Remarks" text={run.remarks}/>

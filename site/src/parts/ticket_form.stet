@@ -23,6 +23,7 @@ pub view TicketForm() {
     if not pad.draft.is_rejected {
       <Step title="Load, and gauge again" hint="Read the tape once the valve is shut.">
         <GaugeEntry fields={drafts.closing}/>
+        if pad.reviewed.loading_warning is some(warning) { <p class="caution">{warning}</p> }
       </Step>
     }
     <SealStep/>

@@ -1,13 +1,15 @@
-// Sets a visit's readings beside those on the tank's previous ticket. An odd reading may still be
-// the truth, so it gets a warning and is never refused here.
+// Sets a visit's readings beside those on the tank's previous ticket, and its two temperatures
+// beside each other. An odd reading may still be the truth, so it gets a warning and isn't refused.
 import time { Date }
 import ./correction { Degrees }
 import ./depth { Depth }
 import ./runs { SoundRun }
 import ./seals { Seal }
-import ./volume { Hundredths, Percent }
+import ./tanks { Tank }
+import ./volume { Gauge, Hundredths, Percent }
 
 const usual_swing_in_degrees = 25
+const usual_change_while_loading = 10
 const usual_rise_in_sediment: Hundredths = 0.50
 
 const swing_warning: Text =
@@ -144,4 +146,36 @@ fn seal_change(before: Str, now: Str) -> Change {
 
 fn plus_if(is_positive: Bool) -> Str {
   if is_positive { "+" } else { "" }
+}
+
+pub fn loading_warning(opening: Degrees, closing: Degrees) -> Text? {
+  claim if opening - 10 <= closing <= opening + 10 {
+    result is none
+  } else {
+    result == "The temperature changed by more than 10 °F during loading. Check both readings."
+  }
+
+  if (closing - opening).abs() <= usual_change_while_loading { return none }
+  "The temperature changed by more than {usual_change_while_loading} °F during loading."
+    + " Check both readings."
+}
+
+pub fn loading_warning_of(run: SoundRun) -> Text? {
+  claim match run.outcome {
+    :accepted(closing) => result == loading_warning(run.opening.temperature, closing.temperature)
+    :rejected(_) => result is none
+  }
+
+  :accepted(closing) = run.outcome else return none
+  loading_warning(run.opening.temperature, closing.temperature)
+}
+
+// With no warning, a change of temperature never passes for as much as 2 barrels of oil, bought or
+// given away.
+pub proof fn unnoticed_change_is_small(tank: Tank, opening: Gauge, closing: Gauge) {
+  require tank.has_entry_for(closing.depth)
+  require loading_warning(opening.temperature, closing.temperature) is none
+
+  spec unchanged = Gauge { depth: closing.depth, temperature: opening.temperature }
+  claim -2 < volume.stock(tank, unchanged).standard - volume.stock(tank, closing).standard < 2
 }

@@ -328,7 +328,7 @@ test "a closing temperature that's left on a rejected load isn't warned of" {
 
 test "a found seal from another tank gets a caution" {
   tab = open_tab("/")
-  fill_in_a_load(tab)
+  fill_in_the_ordinary_load(tab)
   expect tab.count(css("form .caution")) == 0
   tab.type("Seal removed", "48108")
   expect tab.texts(css("form .caution"))
