@@ -33,6 +33,23 @@ test "the book is erased only after asking, and an empty one can be used" {
   expect tab.texts(css(".stats dd"))[0] == "1,237.97"
 }
 
+test "the samples are still a practice book after a ticket is added" {
+  tab = open_tab("/")
+  steps.fill_in_the_ordinary_load(tab)
+  tab.click("Issue ticket")
+  tab.reload()
+  for screen in ["New ticket", "Ticket book", "Seal chain", "Tables"] {
+    tab.click(screen)
+    expect tab.is_visible(steps.practice_notice)
+  }
+
+  for number in [1001, 1010] {
+    tab.visit("/tickets/{number}")
+    tab.set_printing(true)
+    expect tab.has_text(css(".paper header"), steps.practice_mark)
+  }
+}
+
 test "a damaged book is reported" {
   tab = open_tab("/")
   tab.store(:unsent, "ticket-book", `{"tickets":[{}]}`)

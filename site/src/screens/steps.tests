@@ -85,3 +85,6 @@ pub fn void_this_ticket(tab: BrowserTab, reason: Str) {
 
 pub const temperature_warning =
   "The temperature changed by more than 10 °F during loading. Check both readings."
+
+pub const practice_notice = "This is a practice book. Its tickets aren't sales."
+pub const practice_mark = "Practice ticket, not a sale"
