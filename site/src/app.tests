@@ -92,6 +92,48 @@ fn make(tab: BrowserTab, change: Change) {
   }
 }
 
+type Beginning = first_visit | samples_again | empty
+
+// Reads every screen, a ticket and the spreadsheet.
+fn expect_marks(tab: BrowserTab, is_practice: Bool) {
+  for address in ["/tickets/1001", "/tickets/12", "/seals", "/tables", "/nowhere", "/"] {
+    tab.visit(address)
+    expect tab.is_visible(steps.practice_notice) == is_practice
+    expect tab.is_visible("Start an empty book") == is_practice
+    expect tab.screen().lower_ascii().contains("practice") == is_practice
+  }
+
+  expect tab.is_visible("Try an example") == is_practice
+  tab.click("Ticket book")
+  expect tab.is_visible(steps.practice_notice) == is_practice
+  tab.click("Download CSV")
+  sheet = tab.downloads().last() else panic("nothing was downloaded")
+  expect sheet.name.contains("practice") == is_practice
+  expect sheet.text().lines()[1..].all(row => row.contains(steps.practice_mark) == is_practice)
+
+  tab.click(css("tbody tr:first-child a"))
+  expect tab.has_text(css(".paper header"), steps.practice_mark) == is_practice
+}
+
+test "all that a book shows is marked as practice just when it began with the samples" {
+  set_time_limit(120s)
+  tab = open_tab("/")
+  beginning = each(Beginning.all)
+  if beginning != :first_visit { steps.start_an_empty_book(tab) }
+  if beginning == :samples_again {
+    tab.click("Start over")
+    tab.click("With the sample tickets")
+    tab.click("Erase")
+  }
+
+  tab.click("New ticket")
+  fill_in_an_odd_load(tab)
+  make(tab, each(Change.accept_a_load, Change.reject_a_load))
+  expect_marks(tab, beginning != :empty)
+  steps.void_this_ticket(tab, "A slip")
+  expect_marks(tab, beginning != :empty)
+}
+
 test "without a yes, nothing is saved over a book that can't be read" {
   set_time_limit(120s)
   var book = Book()
