@@ -25,6 +25,8 @@ h1 { font-size: 2rem }
   box-shadow: inset 0 0 0 1px var(--input);
 }
 
+.practice-notice { flex-wrap: wrap; align-items: center; justify-content: space-between }
+
 @media screen {
   body, .shell { background: var(--desk) }
   .shell > header { background: var(--night) }
@@ -35,4 +37,7 @@ h1 { font-size: 2rem }
   :root { color-scheme: light; font-size: 14.5px }
   main.flow { padding: 0 }
   .screen-only, .shell > header, .toasts { display: none }
+
+  /* A ticket has a mark of its own. Any other screen is printed with the notice. */
+  main:has(.paper) > .practice-notice { display: none }
 }

@@ -50,11 +50,31 @@ test "the samples are still a practice book after a ticket is added" {
   }
 }
 
-test "a damaged book is reported" {
-  tab = open_tab("/")
+test "a practice book gives way to a real one from any screen, after a yes" {
+  tab = open_tab("/seals")
+  for (answer, is_practice) in [("Cancel", true), ("Erase", false)] {
+    tab.click("Start an empty book")
+    expect tab.is_visible("Erase every ticket in this book?")
+    tab.click(answer)
+    tab.reload()
+    expect tab.is_visible(steps.practice_notice) == is_practice
+  }
+
+  expect steps.total_sold(tab) == "0.00"
+}
+
+test "a practice book's totals and seals aren't printed without the notice" {
+  tab = open_tab(each("/tickets", "/seals"))
+  tab.set_printing(true)
+  expect tab.is_visible(steps.practice_notice) and not tab.is_visible("Start an empty book")
+}
+
+test "a damaged book is reported, and the samples in its place are marked as practice" {
+  tab = open_tab("/tickets/1001")
   tab.store(:unsent, "ticket-book", `{"tickets":[{}]}`)
   tab.reload()
   expect tab.has_text(css(".alert"), "The saved book is damaged")
+  expect tab.has_text(css(".paper header"), steps.practice_mark)
 }
 
 test "a new ticket doesn't put the samples in place of a damaged book" {
@@ -128,10 +148,16 @@ test "all that a book shows is marked as practice just when it began with the sa
 
   tab.click("New ticket")
   fill_in_an_odd_load(tab)
-  make(tab, each(Change.accept_a_load, Change.reject_a_load))
-  expect_marks(tab, beginning != :empty)
-  steps.void_this_ticket(tab, "A slip")
-  expect_marks(tab, beginning != :empty)
+  is_practice = beginning != :empty
+  for change in [Change.accept_a_load, Change.reject_a_load] {
+    make(tab, change)
+    expect tab.has_text(css(".paper header"), steps.practice_mark) == is_practice
+    steps.void_this_ticket(tab, "A slip")
+    expect tab.has_text(css(".paper header"), steps.practice_mark) == is_practice
+    tab.click("Write it again")
+  }
+
+  expect_marks(tab, is_practice)
 }
 
 test "without a yes, nothing is saved over a book that can't be read" {
@@ -189,7 +215,7 @@ test "a ticket that couldn't be saved can be printed, and is saved with the next
   tab.click("An ordinary load")
   tab.click("Issue ticket")
   tab.visit("/tickets/1010")
-  expect tab.texts(css(".figure")).last() == "172.07" and tab.count(css(".alert")) == 0
+  expect tab.texts(css(".figure")).last() == "172.07" and tab.count(css(".alert.danger")) == 0
 }
 
 test "the browser asks before it drops a ticket that couldn't be saved" {

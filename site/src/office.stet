@@ -15,7 +15,6 @@ var sample_book = sample.book(calendar.today)
 live saved = storage.slot(storage_key, @sample_book, area: :unsent, shows_notice: false)
 
 pub live book = @saved.value
-pub live is_sample = @saved.found is none and not @saved.is_unreadable
 pub live is_unreadable = @saved.is_unreadable
 pub live is_unsaved = @saved.has_failed
 

@@ -25,7 +25,9 @@ pub fn gauge(feet: Int, inches: Int, quarters: Int, temperature: Int) -> Gauge {
 }
 
 pub fn book(today: Date) -> Book {
-  var filled = Book()
+  claim result.is_practice
+
+  var filled = Book(is_practice: true)
   for visit in Visit.all {
     run = run_for(visit, filled.last_fitted(visit.tank), today)
     number = filled.issue(run) catch _ { panic("a sample ticket breaks a rule") }

@@ -7,6 +7,7 @@ import widgets/toasts
 import ../office
 import ../pad
 import ../rules/lease
+import ../rules/tickets { Book }
 
 pub view Frame(children: view()) {
   <div class="shell">
@@ -25,6 +26,7 @@ pub view Frame(children: view()) {
     </header>
     <main class="flow">
       <StorageWarnings/>
+      if office.book.is_practice { <PracticeNotice/> }
       children()
     </main>
     <dialog.ConfirmDialog/>
@@ -59,6 +61,13 @@ view StorageWarnings() {
       "This browser couldn't save the book. Print any new ticket before you close the page."
     </p>
   }
+}
+
+view PracticeNotice() {
+  <div class="alert warning practice-notice">
+    <p>"This is a practice book. Its tickets aren't sales."</p>
+    <button class="screen-only" on.click={office.start_over(Book())}>"Start an empty book"</button>
+  </div>
 }
 
 fn mark_if_in(section: Str) -> Literal? {

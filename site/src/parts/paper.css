@@ -14,6 +14,7 @@ h1 { margin: 0; font-size: 2rem; text-transform: uppercase }
 h2 { margin: 1.2rem 0 0.4rem; font-size: 0.95rem; letter-spacing: 0.08em; text-transform: uppercase }
 .serial { color: #b3261e; font-family: var(--font-figures) }
 
+.practice-mark { padding: 0.2rem 0.6rem; border: 2px dashed; color: #b3261e; font-size: 1.1rem }
 .stamp { padding: 0.1rem 0.8rem; border: 4px double; border-radius: 6px; font: 700 1.3rem var(--font-heading); letter-spacing: 0.12em; text-transform: uppercase; rotate: -4deg }
 .stamp-accepted { color: #1f6b3a }
 .stamp-rejected { color: #b3261e }

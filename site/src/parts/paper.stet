@@ -9,9 +9,9 @@ import ../rules/volume { Gauge }
 import ../rules/worksheet
 import ./comparisons { Comparisons }
 
-pub view Paper(ticket: Ticket, previous: Ticket?) {
+pub view Paper(ticket: Ticket, previous: Ticket?, is_practice: Bool) {
   <article class="paper light">
-    <Heading ticket={ticket}/>
+    <Heading ticket={ticket} is_practice={is_practice}/>
     <Note label="Voided because" text={ticket.void_reason else ""}/>
     <Readings run={ticket.run} last_fitted={tickets.seal_after(previous, ticket.run.tank)}/>
     <Calculation run={ticket.run}/>
@@ -28,9 +28,12 @@ pub view Paper(ticket: Ticket, previous: Ticket?) {
   </article>
 }
 
-view Heading(ticket: Ticket) {
+view Heading(ticket: Ticket, is_practice: Bool) {
   <header>
     <h1>"Run ticket " <span class="serial">"{ticket.number}"</span></h1>
+    if is_practice {
+      <strong class="practice-mark">{tickets.practice_mark}</strong>
+    }
     <strong class="stamp stamp-{ticket.status().name}">{ticket.status().label}</strong>
   </header>
   <dl class="boxes">

@@ -26,7 +26,7 @@ test "everything that's entered for an accepted load is printed, with every calc
   fill_in_an_odd_load(tab)
   tab.click("Issue ticket")
   print(tab)
-  expect tab.texts(css(".paper header")) == ["Run ticket 1010 Accepted"]
+  expect tab.texts(css(".paper header")) == ["Run ticket 1010 {steps.practice_mark} Accepted"]
   expect tab.texts(css(".boxes > div")) == [
     "Seller Tolliver & Daughters Oil", "Buyer Meadowlark Crude Co.", "Date Feb 17, 2027",
     "Lease Dry Fork Lease", "Tank 101, 210 bbl welded", "Sediment limit 1.00%",
@@ -67,7 +67,7 @@ test "a rejected load's new seal is printed, and is the one that the next ticket
   tab.type("Remarks, if any", "Opened to draw a sample.")
   tab.click("Issue ticket")
   print(tab)
-  expect tab.texts(css(".paper header")) == ["Run ticket 1010 Rejected"]
+  expect tab.texts(css(".paper header")) == ["Run ticket 1010 {steps.practice_mark} Rejected"]
   expect tab.texts(css(".boxes > div"))[6..] == [
     "Opening gauge 14 ft 0¼ in at 80 °F", "Closing gauge Not loaded", "Sediment and water 0.40%",
     "Seal expected 48108", "Seal removed 48108", "Seal fitted 52000",
@@ -97,7 +97,7 @@ test "a void ticket is printed as void, with its reason and all of its notes" {
   tab.type("Reason", "Wrong tank")
   tab.click("Void it")
   print(tab)
-  expect tab.texts(css(".paper header")) == ["Run ticket 1006 Void"]
+  expect tab.texts(css(".paper header")) == ["Run ticket 1006 {steps.practice_mark} Void"]
   expect tab.texts(css(".note")) == [
     "Voided because: Wrong tank",
     "Why the seal differs: The hot oiler cut 48105 to treat the tank, and fitted one of his own.",
@@ -138,4 +138,5 @@ test "a mistyped closing temperature is warned of, even on a tank's first ticket
   print(tab)
   expect tab.address() == "/tickets/1001" and tab.texts(css(".figure")).last() == "13.92"
   expect tab.texts(css(".caution")) == [steps.temperature_warning]
+  expect tab.texts(css(".paper header")) == ["Run ticket 1001 Accepted"]
 }

@@ -1,6 +1,7 @@
 // The book as the office sees it: a row for each ticket, and the totals.
 import csv
 import fields
+import format { Flat }
 import time { Date }
 import ./tanks { Barrels }
 import ./tickets { Book, Status, Ticket }
@@ -20,6 +21,10 @@ pub data Row {
 
 pub Row is fields.Fields
 Row is csv.Csv
+
+// A row can be copied out of its spreadsheet, so each of a practice book's has the mark.
+data PracticeRow { row: Flat<Row>, note: Text }
+PracticeRow is csv.Csv
 
 // The net barrels that are printed on a ticket, in hundredths, or nothing if it's void.
 pub spec fn owed_for(ticket: Ticket) -> Int {
@@ -79,13 +84,18 @@ fn row_for(ticket: Ticket) -> Row {
 }
 
 pub fn spreadsheet(book: Book) -> Text {
+  if not book.is_practice { return sheet_of(rows(book)) }
+  sheet_of(rows(book).map(row => PracticeRow { row: Flat(row), note: tickets.practice_mark }))
+}
+
+fn sheet_of<Record: csv.Csv>(records: [Record]) -> Text {
   // The seals' columns hold words, or a spreadsheet would drop the zeros from the front of them.
   var sheet = csv.Writer.for_people(',', columns: [
     :general, :general, :words, :words, :words, :words, :words,
   ])
-  sheet.write_header<Row>()
-  for row in rows(book) {
-    sheet.write_record(row) catch _ { panic("a row has only plain cells") }
+  sheet.write_header<Record>()
+  for record in records {
+    sheet.write_record(record) catch _ { panic("a row has only plain cells") }
   }
 
   "\u{feff}{sheet.take_text()}"  // Excel needs this mark to read UTF-8.

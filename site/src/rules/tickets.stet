@@ -7,6 +7,7 @@ import ./seals { Seal, Words }
 import ./tanks { Tank }
 
 pub const first_number = 1001
+pub const practice_mark = "Practice ticket, not a sale"
 
 pub data Ticket {
   key number: Int,
@@ -38,7 +39,8 @@ pub fn Ticket.stands_for(self, tank: Tank) -> Bool {
   @run.tank == tank and not @is_void()
 }
 
-pub type Book { pub readonly tickets: List<Ticket> }
+// A book that was saved before there were practice books is real.
+pub type Book { pub readonly tickets: List<Ticket>, pub readonly is_practice: Bool = false }
   // No number is skipped or used twice.
   claim every at in 0..@tickets.size { @tickets[at].number == first_number + at }
   claim every at in 0..@tickets.size { is_linked(@tickets, at) }
@@ -63,7 +65,11 @@ fn is_linked(tickets: [Ticket], at: Int) -> Bool {
     and (ticket.is_void() or is_nearest)
 }
 
-pub fn Book.new() -> Book { Book { tickets: [] } }
+pub fn Book.new(is_practice: Bool = false) -> Book {
+  claim result.tickets.is_empty() and result.is_practice == is_practice
+
+  Book { tickets: [], is_practice }
+}
 
 pub fn Book.next_number(self) -> Int { first_number + @tickets.size }
 
@@ -147,6 +153,7 @@ pub spec fn Book.takes(self, run: Run) -> Bool {
 pub fn Book.issue(edit self, run: Run) -> Int {
   claim succeeds == old @takes(run)
   claim if fails { identical(self, old self) }
+  claim @is_practice == old @is_practice
   claim if succeeds {
     @tickets
       == old @tickets + [Ticket { number: result, run, follows: (old @latest(run.tank))?.number }]
@@ -190,6 +197,7 @@ pub fn Book.issue(edit self, run: Run) -> Int {
 pub fn Book.issue_after(edit self, previous: Ticket?, run: Run) -> Int {
   claim succeeds == (previous == old @latest(run.tank) and old @takes(run))
   claim if fails { identical(self, old self) }
+  claim @is_practice == old @is_practice
   claim if succeeds {
     @tickets == old @tickets + [Ticket { number: result, run, follows: previous?.number }]
   }
@@ -216,7 +224,7 @@ pub fn Book.can_void(self, number: Int) -> Bool {
 // A void ticket keeps its number and its place in the book, but sells nothing and leaves the chain.
 pub fn Book.void(edit self, number: Int, reason: Words) -> Bool {
   claim result == old @can_void(number)
-  claim @tickets.size == old @tickets.size
+  claim @tickets.size == old @tickets.size and @is_practice == old @is_practice
   claim every at in 0..@tickets.size {
     was = (old @tickets)[at]
     is_chosen = result and was.number == number

@@ -15,16 +15,11 @@ pub view BookScreen() at "/tickets" in Frame {
   <header>
     <hgroup>
       <h1>"Ticket book"</h1>
-      <p>
-        if office.is_sample {
-          "These are samples. Add to them, or start over with an empty book. "
-        }
-        "Tickets are kept in this browser alone."
-      </p>
+      <p>"Tickets are kept in this browser alone."</p>
     </hgroup>
     <div class="row">
       <StartOverMenu/>
-      <button on.click={Files.download(File([ledger.spreadsheet(office.book)], "run-tickets.csv"))}>
+      <button on.click={download(ledger.spreadsheet(office.book), "run-tickets.csv")}>
         <Icon name={icons.download}/>"Download CSV"
       </button>
     </div>
@@ -39,6 +34,10 @@ pub view BookScreen() at "/tickets" in Frame {
     <div><dt>"Seals that differed"</dt><dd>"{ledger.seal_breaks(office.book)}"</dd></div>
   </dl>
   <div class="card"><TicketTable/></div>
+}
+
+fn download(text: Str, name: Str) {
+  Files.download(File([text], if office.book.is_practice { "practice-{name}" } else { name }))
 }
 
 view StartOverMenu() {

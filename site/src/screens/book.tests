@@ -25,23 +25,36 @@ test "the spreadsheet names its columns, and shows what rejected and void ticket
   tab.click("Download CSV")
   lines = tab.downloads()[0].text().replace(`"`, "").lines()
   expect tab.downloads()[0].body.starts_with("\u{feff}")
-  expect lines[0] == "number,day,tank,status,seal_found,seal_left,driver,sediment,net_barrels"
+  expect lines[0] == "number,day,tank,status,seal_found,seal_left,driver,sediment,net_barrels,note"
   expect lines[5..8] == [
-    "1005,2027-02-12,Tank 102,rejected,48105,48105,Curtis Boyd,1.80,0.00",
-    "1006,2027-02-14,Tank 102,accepted,77310,48108,Curtis Boyd,0.40,178.17",
-    "1007,2027-02-16,Tank 103,void,48106,48109,Luz Herrera,0.25,0.00",
+    "1005,2027-02-12,Tank 102,rejected,48105,48105,Curtis Boyd,1.80,0.00,{steps.practice_mark}",
+    "1006,2027-02-14,Tank 102,accepted,77310,48108,Curtis Boyd,0.40,178.17,{steps.practice_mark}",
+    "1007,2027-02-16,Tank 103,void,48106,48109,Luz Herrera,0.25,0.00,{steps.practice_mark}",
   ]
 }
 
 test "the spreadsheet has a new ticket, with its seal's zeros and no formula" {
   tab = open_tab("/")
+  is_real = each(false, true)
+  if is_real { steps.start_an_empty_book(tab) }
+  tab.click("New ticket")
   fill_in_a_load(tab)
+  if is_real { tab.type("Seal removed", "48101") }
   tab.type("Seal fitted", "007")
   tab.type("Driver", "=Bo")
   tab.click("Issue ticket")
   tab.click("Ticket book")
   tab.click("Download CSV")
   sheet = tab.downloads()[0].text().replace(`"`, "")
-  expect sheet.lines().size == 11
-  expect sheet.lines().last() == "1010,2027-03-01,Tank 101,accepted,48110,'007,'=Bo,0.40,172.07"
+  if is_real {
+    expect tab.downloads()[0].name == "run-tickets.csv"
+    expect sheet.lines() == [
+      "number,day,tank,status,seal_found,seal_left,driver,sediment,net_barrels",
+      "1001,2027-03-01,Tank 101,accepted,48101,'007,'=Bo,0.40,172.07",
+    ]
+  } else {
+    expect sheet.lines().size == 11
+    expect sheet.lines().last()
+      == "1010,2027-03-01,Tank 101,accepted,48110,'007,'=Bo,0.40,172.07,{steps.practice_mark}"
+  }
 }

@@ -13,7 +13,11 @@ pub view TicketScreen(number: Int) at "/tickets/{number}" in Frame {
   if office.book.ticket(number) is some(ticket) {
     <div class="desk">
       <Toolbar ticket={ticket}/>
-      <Paper ticket={ticket} previous={office.book.previous(ticket)}/>
+      <Paper
+        ticket={ticket}
+        previous={office.book.previous(ticket)}
+        is_practice={office.book.is_practice}
+      />
     </div>
   } else {
     <h1>"There's no ticket {number} in this book"</h1>

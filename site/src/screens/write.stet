@@ -23,7 +23,7 @@ pub view WriteScreen() at "/" in Frame {
       >
         "Clear the form"
       </button>
-      <ExampleMenu/>
+      if office.book.is_practice { <ExampleMenu/> }
     </div>
   </header>
   <div class="workspace">
