@@ -34,6 +34,12 @@ pub fn issue_after(previous: Ticket?, run: Run) -> Int {
 
 pub fn void(number: Int, reason: Words) -> Bool { change(book => book.void(number, reason)) }
 
+// Returns the book as it's saved now, even if this tab has missed a change, or none if it's damaged.
+pub fn read_afresh() -> Book? {
+  @saved.read_again()
+  if @saved.is_unreadable { none } else { @book }
+}
+
 pub fn saved_text() -> Text { Storage.get(:unsent, storage_key) else "" }
 
 pub action start_over(fresh: Book) {

@@ -6,6 +6,7 @@ import widgets/menus
 import ../calendar
 import ../office
 import ../parts/frame { Frame }
+import ../rules/backup
 import ../rules/ledger
 import ../rules/tickets { Book, Status }
 import ../sample
@@ -15,10 +16,13 @@ pub view BookScreen() at "/tickets" in Frame {
   <header>
     <hgroup>
       <h1>"Ticket book"</h1>
-      <p>"Tickets are kept in this browser alone."</p>
+      <p>"Tickets are kept in this browser alone, so save a backup."</p>
     </hgroup>
     <div class="row">
       <StartOverMenu/>
+      if not office.is_unreadable {
+        <button on.click={save_backup()}><Icon name={icons.save}/>"Save a backup"</button>
+      }
       <button on.click={download(ledger.spreadsheet(office.book), "run-tickets.csv")}>
         <Icon name={icons.download}/>"Download CSV"
       </button>
@@ -34,6 +38,11 @@ pub view BookScreen() at "/tickets" in Frame {
     <div><dt>"Seals that differed"</dt><dd>"{ledger.seal_breaks(office.book)}"</dd></div>
   </dl>
   <div class="card"><TicketTable/></div>
+}
+
+fn save_backup() {
+  book = office.read_afresh() else return
+  download(backup.text_of(book), "ticket-book-{calendar.today}.json")
 }
 
 fn download(text: Str, name: Str) {

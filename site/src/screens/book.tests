@@ -58,3 +58,32 @@ test "the spreadsheet has a new ticket, with its seal's zeros and no formula" {
       == "1010,2027-03-01,Tank 101,accepted,48110,'007,'=Bo,0.40,172.07,{steps.practice_mark}"
   }
 }
+
+test "a backup has a ticket that this tab hadn't heard of" {
+  (other, stale) = (open_tab("/", browser: "other"), open_tab("/tickets"))
+  fill_in_a_load(other)
+  other.click("Issue ticket")
+  saved = other.stored(:unsent, "ticket-book")
+  stale.store(:unsent, "ticket-book", saved, is_heard: false)
+  stale.click("Save a backup")
+  expect stale.downloads().map(file => file.name) == ["practice-ticket-book-2027-03-01.json"]
+  expect stale.downloads()[0].text() == saved
+}
+
+test "a backup has a ticket that the browser couldn't save" {
+  tab = open_tab("/")
+  tab.set_storage_full(true)
+  fill_in_a_load(tab)
+  tab.click("Issue ticket")
+  tab.click("Ticket book")
+  tab.click("Save a backup")
+  expect backup.book_in(tab.downloads()[0].body)?.tickets.size == 10
+}
+
+test "the samples aren't saved as the backup of a damaged book" {
+  tab = open_tab("/tickets")
+  is_heard = each(true, false)
+  tab.store(:unsent, "ticket-book", `{"tickets":[{}]}`, is_heard: is_heard)
+  if not is_heard { tab.click("Save a backup") }
+  expect not tab.is_visible("Save a backup") and tab.downloads().is_empty()
+}
