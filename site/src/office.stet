@@ -1,7 +1,9 @@
 // Keeps the ticket book in the browser, and the same in every tab.
 import storage
 import widgets/dialog
+import widgets/toasts
 import ./calendar
+import ./rules/backup
 import ./rules/runs { Run }
 import ./rules/seals { Words }
 import ./rules/tickets { Book, Ticket }
@@ -20,7 +22,7 @@ pub live is_unsaved = @saved.has_failed
 
 pub data DamagedBook {}
 
-// Every change but starting over comes through here. The samples only stand in for a book that
+// Every change but replacing the book comes through here. The samples only stand in for a book that
 // can't be read, and a change to them would be saved in its place.
 fn change<R: Owned, E>(make_change: pure fn(edit Book) -> R fails E) -> R fails E | DamagedBook {
   @saved.read_again()
@@ -34,7 +36,7 @@ pub fn issue_after(previous: Ticket?, run: Run) -> Int {
 
 pub fn void(number: Int, reason: Words) -> Bool { change(book => book.void(number, reason)) }
 
-// Returns the book as it's saved now, even if this tab has missed a change, or none if it's damaged.
+// Returns the book with any change that this tab has missed, or none if it's damaged.
 pub fn read_afresh() -> Book? {
   @saved.read_again()
   if @saved.is_unreadable { none } else { @book }
@@ -50,6 +52,38 @@ pub action start_over(fresh: Book) {
   if await dialog.confirm(question, detail: detail, accept: "Erase", is_destructive: true) {
     overwrite(fresh)
   }
+}
+
+pub action load_backup(file: File) {
+  skip if running
+
+  // Nothing is saved on the way, so a file that's refused or declined changes nothing.
+  claim never uses Storage.set except [overwrite]
+
+  bytes = await Files.read_bytes(file) else {
+    toasts.show("That file couldn't be read, so nothing has changed.", kind: :error)
+    return
+  }
+
+  loaded = backup.book_in(bytes) else {
+    problem = "That file is damaged, breaks a rule or isn't a ticket book, so nothing has changed."
+    toasts.show(problem, kind: :error)
+    return
+  }
+
+  // If another tab changes the book before the yes, the question is out of date and is put again.
+  loop {
+    current = read_afresh()
+    question = "Replace this book with the backup?"
+    detail = backup.describe(current, loaded)
+    if not await dialog.confirm(question, detail: detail, accept: "Replace", is_destructive: true) {
+      return
+    }
+
+    if read_afresh() == current { break }
+  }
+
+  overwrite(loaded)
 }
 
 pub fn overwrite(fresh: Book) {

@@ -49,7 +49,7 @@ view StorageWarnings() {
     <div class="alert danger screen-only" role="alert" style.flex-wrap="wrap">
       <p>
         "The saved book is damaged or breaks a rule, so the sample tickets are shown in its place. "
-        "To write tickets again, download it for mending, and choose Start over in the ticket book."
+        "To write tickets again, download it for mending, and then load a backup or start over in the ticket book."
       </p>
       <button on.click={Files.download(File([office.saved_text()], "damaged-book.json"))}>
         "Download the damaged book"

@@ -14,3 +14,24 @@ pub fn text_of(book: Book) -> Text {
 pub fn book_in(file: [u8]) -> Book? {
   json.decode_saved<Book>(file) catch _ { none }
 }
+
+// Says what would be lost and gained by loading a backup. `current` is none if it's damaged.
+pub fn describe(current: Book?, loaded: Book) -> Text {
+  held = if current is some(book) {
+    "has {size_of(book)}"
+  } else {
+    "is damaged, so its tickets can't be counted"
+  }
+
+  kind = if loaded.is_practice { "a practice book" } else { "a real book" }
+  "This book {held}. The file has {size_of(loaded)}, and is {kind}. "
+    + "The two aren't merged, and this can't be undone."
+}
+
+fn size_of(book: Book) -> Text {
+  if book.tickets.is_empty() {
+    "no tickets"
+  } else {
+    book.tickets.size.with_noun("ticket", "tickets")
+  }
+}

@@ -1,6 +1,7 @@
 import browser
 import icons { Icon }
 import locale
+import uploads
 import extra/data_table { DataTable, FilterOption }
 import widgets/menus
 import ../calendar
@@ -23,6 +24,12 @@ pub view BookScreen() at "/tickets" in Frame {
       if not office.is_unreadable {
         <button on.click={save_backup()}><Icon name={icons.save}/>"Save a backup"</button>
       }
+      <uploads.FileButton
+        multiple={false}
+        on.files={for file in value { office.load_backup(file) }}
+      >
+        <Icon name={icons.upload}/>"Load a backup"
+      </uploads.FileButton>
       <button on.click={download(ledger.spreadsheet(office.book), "run-tickets.csv")}>
         <Icon name={icons.download}/>"Download CSV"
       </button>

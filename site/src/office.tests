@@ -1,0 +1,124 @@
+// Saving a backup and loading it, as the pumper does.
+import test_tabs { BrowserTab, css, open_tab }
+import ./screens/steps { fill_in_the_ordinary_load, total_sold }
+
+with test_tabs
+
+fn save(tab: BrowserTab, button: Str = "Save a backup") -> Text {
+  tab.click("Ticket book")
+  tab.click(button)
+  tab.downloads().last()?.text() else panic("nothing was downloaded")
+}
+
+fn load(tab: BrowserTab, file: Str) {
+  tab.click("Ticket book")
+  tab.add_file("backup.json", "application/json", file.bytes)
+  tab.type(css("input[type=file]"), "backup.json")
+}
+
+fn asks(tab: BrowserTab, words: Str) -> Bool { tab.has_text(css("dialog"), words) }
+
+// The samples, and the ordinary load as a void ticket.
+fn save_ten_tickets(tab: BrowserTab) -> Text {
+  fill_in_the_ordinary_load(tab)
+  tab.click("Issue ticket")
+  steps.void_this_ticket(tab, "Wrong tank")
+  save(tab)
+}
+
+test "a backup replaces the book only after a yes, and brings back all of it" {
+  set_time_limit(120s)
+  tab = open_tab("/")
+  file = save_ten_tickets(tab)
+  before = tab.stored(:unsent, "ticket-book")
+  steps.start_an_empty_book(tab)
+  empty = tab.stored(:unsent, "ticket-book")
+
+  load(tab, file)
+  expect asks(tab, "This book has no tickets. The file has 10 tickets, and is a practice book.")
+  if each(false, true) { tab.click("Cancel") } else { tab.press("escape") }
+  expect tab.stored(:unsent, "ticket-book") == empty
+  expect tab.is_visible("No tickets have been written yet.")
+  expect not tab.is_visible(steps.practice_notice)
+
+  load(tab, file)
+  tab.click("Replace")
+  tab.reload()
+  expect tab.stored(:unsent, "ticket-book") == before
+  expect tab.is_visible(steps.practice_notice) and total_sold(tab) == "1,237.97"
+  tab.click("1010")
+  expect tab.texts(css(".note")) == ["Voided because: Wrong tank"]
+  tab.click("New ticket")
+  expect tab.has_text(css("form"), "The book expects 48110.")
+  expect tab.texts(css("h1")) == ["Write run ticket 1011"]
+}
+
+test "a file that's damaged, breaks a rule or isn't a book is refused, and changes nothing" {
+  set_time_limit(120s)
+  tab = open_tab("/")
+  file = save_ten_tickets(tab)
+  sheet = save(tab, button: "Download CSV")
+  too_wet = file.replace(`"sediment":0.40`, `"sediment":1.40`)
+  expect file.split_text(`"sediment":0.40`).list().size == 2  // Only ticket 1006 has that figure.
+
+  before = tab.stored(:unsent, "ticket-book")
+  refusal = "That file is damaged, breaks a rule or isn't a ticket book, so nothing has changed."
+  for bad in [file.first_bytes(file.size / 2), "", sheet, too_wet] {
+    load(tab, bad)
+    expect tab.is_visible(refusal) and tab.count(css("dialog")) == 0
+    expect tab.stored(:unsent, "ticket-book") == before and total_sold(tab) == "1,237.97"
+    tab.reload()
+  }
+}
+
+test "a backup ends the damage to a saved book, but only after a yes" {
+  set_time_limit(120s)
+  tab = open_tab("/")
+  file = if each(true, false) { save_ten_tickets(tab) } else { save(tab) }
+  tab.store(:unsent, "ticket-book", `{"tickets":[{}]}`, is_heard: each(true, false))
+  load(tab, file)
+  expect asks(tab, "This book is damaged, so its tickets can't be counted.")
+  tab.click("Cancel")
+  expect tab.stored(:unsent, "ticket-book") == `{"tickets":[{}]}`
+  expect tab.count(css(".alert"), showing: "damaged") == 1
+
+  load(tab, file)
+  tab.click("Replace")
+  expect tab.count(css(".alert"), showing: "damaged") == 0 and save(tab) == file
+  tab.click("New ticket")
+  fill_in_the_ordinary_load(tab)
+  tab.click("Issue ticket")
+  expect total_sold(tab) == "1,392.60"
+}
+
+test "a real book's backup makes a practice book real, and the form keeps its readings" {
+  (real, tab) = (open_tab("/", browser: "other"), open_tab("/"))
+  steps.start_an_empty_book(real)
+  real.click("New ticket")
+  fill_in_the_ordinary_load(real)
+  real.type("Seal removed", "48101")
+  real.click("Issue ticket")
+
+  steps.fill_in_an_odd_load(tab)
+  form = tab.stored(:unsent, "ticket-draft")
+  load(tab, save(real))
+  expect asks(tab, "This book has 9 tickets. The file has 1 ticket, and is a real book.")
+  tab.click("Replace")
+  expect total_sold(tab) == "154.63" and not tab.is_visible(steps.practice_notice)
+  tab.click("New ticket")
+  expect tab.value("Opening inches") == "3" and tab.stored(:unsent, "ticket-draft") == form
+}
+
+test "if another tab issues a ticket while the question is open, it's asked again" {
+  (loading, writing) = (open_tab("/"), open_tab("/"))
+  load(loading, save(loading))
+  expect asks(loading, "This book has 9 tickets.")
+  fill_in_the_ordinary_load(writing)
+  writing.click("Issue ticket")
+  loading.click("Replace")
+  expect asks(loading, "This book has 10 tickets. The file has 9 tickets")
+  expect total_sold(writing) == "1,392.60"
+  (answer, total) = each(("Cancel", "1,392.60"), ("Replace", "1,237.97"))
+  loading.click(answer)
+  expect total_sold(writing) == total
+}
