@@ -322,7 +322,7 @@ test "random use doesn't break the page" {
   tab.run_random_steps(100)
 }
 
-test "a book with a load a day for five years can still be added to" {
+test "a book with a load a day for five years can still be added to, backed up and loaded" {
   set_time_limit(120s)
   var years = Book()
   for serial in 0..1825 {
@@ -335,6 +335,11 @@ test "a book with a load a day for five years can still be added to" {
   tab.type("Seal removed", "48101")
   tab.click("Issue ticket")
   tab.click("Ticket book")
+  tab.click("Save a backup")
+  steps.start_an_empty_book(tab)
+  tab.add_file("years.json", "application/json", tab.downloads()[0].body)
+  tab.type(css("input[type=file]"), "years.json")
+  tab.click("Replace")
 
   // Each of the old loads is 140.31 - 20.22 - 0.48, and the new one is 172.07.
   expect tab.texts(css(".stats dd")) == ["218,460.32", "1826", "0", "0"]

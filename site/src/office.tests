@@ -122,3 +122,36 @@ test "if another tab issues a ticket while the question is open, it's asked agai
   loading.click(answer)
   expect total_sold(writing) == total
 }
+
+// An earlier build saved this, and showed a total of 309.40. It fits seal 48104 twice.
+const earlier_book: Text = `{"tickets":[{"number":1001,"run":{"tank":"north","day":"2027-03-01",`
+  + `"opening":{"depth":{"quarters":605},"temperature":72},"sediment":0.35,`
+  + `"outcome":{"accepted":{"depth":{"quarters":70},"temperature":68}},`
+  + `"seals":{"found":"48101","fitted":"48104"},`
+  + `"pumper":"Wade Tolliver","driver":"Luz Herrera","remarks":""}},`
+  + `{"number":1002,"run":{"tank":"north","day":"2027-03-01",`
+  + `"opening":{"depth":{"quarters":605},"temperature":72},"sediment":0.35,`
+  + `"outcome":{"accepted":{"depth":{"quarters":70},"temperature":83}},`
+  + `"seals":{"found":"48101","fitted":"48104","explanation":"Same truck"},`
+  + `"pumper":"Wade Tolliver","driver":"Luz Herrera","remarks":""},"follows":1001}]}`
+
+test "an earlier build's book is real, and outlasts a backup though it reuses a seal" {
+  set_time_limit(120s)
+  (first, second) = (open_tab("/", browser: "other"), open_tab("/"))
+  first.store(:unsent, "ticket-book", earlier_book)
+  load(second, save(first))
+  second.click("Replace")
+  for tab in [first, second] {
+    tab.reload()
+    expect total_sold(tab) == "309.40" and tab.count(css(".alert")) == 0
+    tab.click("1002")
+    expect tab.texts(css(".paper header")) == ["Run ticket 1002 Accepted"]
+    expect tab.is_visible(steps.temperature_warning)
+
+    tab.click("New ticket")
+    fill_in_the_ordinary_load(tab)
+    tab.type("Seal removed", "48104")
+    tab.click("Issue ticket")
+    expect total_sold(tab) == "464.03"
+  }
+}
