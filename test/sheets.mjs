@@ -6,6 +6,7 @@ import { inChromium } from "./support/chromium.mjs";
 import { sheetsOf } from "./support/pdf.mjs";
 
 const letter = { paperWidth: 8.5, paperHeight: 11 };
+const a4 = { paperWidth: 8.27, paperHeight: 11.69 };
 const mark = "Practiceticket,notasale";
 
 // These are the ordinary load's, to the nearest inch.
@@ -38,14 +39,43 @@ await inChromium(async ({ tab, evaluate, waitFor, visit }) => {
     return sheetsOf(Buffer.from(data, "base64"));
   }
 
+  // Issues a book's next tickets, with longer and longer notes, so that the foot of a sheet falls
+  // at each line in turn.
+  async function checkBook({ number, seal, isPractice }, notes) {
+    let wereAlone = false;
+    for (const note of notes) {
+      await issue({ seal_found: seal, seal_fitted: (seal = `S${number}`), ...note });
+      for (const paper of [letter, a4]) {
+        const sheets = await print(paper);
+        const name = `ticket ${number}, on paper ${paper.paperHeight} in long`;
+        for (const text of Object.values(note)) {
+          assert(sheets.join("").includes(text.replaceAll(" ", "")), `${name}, has lost some notes`);
+        }
+
+        const signed = sheets.find((sheet) => sheet.includes("Pumper:"));
+        assert(signed.includes("Driver:"), `${name}, has its signatures on two sheets`);
+        assert.match(signed, new RegExp(`Runticket${number}`, "i"), `${name}, is signed without its number`);
+        assert.equal(signed.includes(mark), isPractice, `${name}, is signed with the wrong mark`);
+        wereAlone ||= !/Seal|Netbarrels|earlierticket/.test(signed);
+      }
+      await evaluate(`document.querySelector("nav a").click()`);
+      number += 1;
+    }
+    assert(wereAlone, "no signatures were pushed onto a sheet of their own");
+  }
+
+  const notes = [{ remarks: words(3000) }, { remarks: words(12_000) }, { driver: words(6000) }];
+  for (let length = 100; length <= 1500; length += 70) notes.push({ remarks: words(length) });
+
   await visit("/tickets/1006");
   await waitFor(".paper");
   assert.equal((await print(letter)).length, 1, "sample 1006 doesn't fit one sheet");
 
   await visit("/");
-  await issue({ seal_found: "48110", seal_fitted: "48111", remarks: words(3000) });
-  const sheets = await print(letter);
-  assert(sheets.join("").includes(words(3000).replaceAll(" ", "")), "some remarks are missing");
-  const signed = sheets.find((sheet) => sheet.includes("Pumper:Ada"));
-  assert(signed.includes("1010") && signed.includes(mark), `the signed sheet only has: ${signed}`);
+  await checkBook({ number: 1010, seal: "48110", isPractice: true }, notes);
+  await evaluate(`document.querySelector(".practice-notice button").click()`);
+  await waitFor("dialog .danger");
+  await evaluate(`document.querySelector("dialog .danger").click()`);
+  await waitFor("main:not(:has(.practice-notice))");
+  await checkBook({ number: 1001, seal: "48101", isPractice: false }, notes);
 });
