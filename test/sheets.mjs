@@ -48,8 +48,11 @@ await inChromium(async ({ tab, evaluate, waitFor, visit }) => {
       for (const paper of [letter, a4]) {
         const sheets = await print(paper);
         const name = `ticket ${number}, on paper ${paper.paperHeight} in long`;
+
+        // The stamp is tilted, so it's drawn last, and comes between the first two sheets' text.
+        const all = sheets.join("").replace("ACCEPTED", "");
         for (const text of Object.values(note)) {
-          assert(sheets.join("").includes(text.replaceAll(" ", "")), `${name}, has lost some notes`);
+          assert(all.includes(text.replaceAll(" ", "")), `${name}, has lost some notes`);
         }
 
         const signed = sheets.find((sheet) => sheet.includes("Pumper:"));

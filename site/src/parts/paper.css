@@ -14,7 +14,8 @@ h1 { margin: 0; font-size: 2rem; text-transform: uppercase }
 h2 { margin: 1.2rem 0 0.4rem; font-size: 0.95rem; letter-spacing: 0.08em; text-transform: uppercase }
 .serial { color: #b3261e; font-family: var(--font-figures) }
 
-.practice-mark { padding: 0.2rem 0.6rem; border: 2px dashed; color: #b3261e; font-size: 1.1rem }
+.practice-mark { color: #b3261e }
+header .practice-mark { padding: 0.2rem 0.6rem; border: 2px dashed; font-size: 1.1rem }
 .stamp { padding: 0.1rem 0.8rem; border: 4px double; border-radius: 6px; font: 700 1.3rem var(--font-heading); letter-spacing: 0.12em; text-transform: uppercase; rotate: -4deg }
 .stamp-accepted { color: #1f6b3a }
 .stamp-rejected { color: #b3261e }
@@ -38,7 +39,8 @@ dd { margin: 0; color: var(--pen); font-size: 0.95rem; font-weight: 600 }
 .figure { color: var(--pen); font-family: var(--font-figures); font-weight: 600 }
 
 .fine-print { margin: 0.5rem 0 0; color: var(--rule); font-size: 0.75rem }
-footer { display: grid; grid-template-columns: 1fr 1fr; gap: 2rem; padding-top: 3rem; break-inside: avoid }
+footer { display: grid; grid-template-columns: 1fr 1fr; gap: 2.2rem 2rem; padding-top: 0.6rem; break-inside: avoid }
+.signed-for { grid-column: 1 / -1; display: flex; flex-wrap: wrap; gap: 0 1rem; justify-content: space-between; font-size: 0.9rem }
 footer p { margin: 0; padding-top: 0.2rem; border-top: 1px solid var(--rule); font-size: 0.85rem }
 
 @media screen and (width < 44rem) {
@@ -49,4 +51,6 @@ footer p { margin: 0; padding-top: 0.2rem; border-top: 1px solid var(--rule); fo
 
 @media print {
   .paper { padding: 0.5rem; border: 0; line-height: 1.25; background: none; box-shadow: none }
+  h2 { margin-top: 0.7rem }
+  .fine-print { max-width: none }
 }

@@ -21,7 +21,14 @@ pub view Paper(ticket: Ticket, previous: Ticket?, is_practice: Bool) {
     } else {
       <p class="fine-print">"This tank had no earlier ticket to compare with."</p>
     }
+    // Long notes can push the signatures onto a sheet of their own, so this says what's signed.
     <footer>
+      <div class="signed-for">
+        <strong>"Run ticket " <span class="serial">"{ticket.number}"</span></strong>
+        if is_practice {
+          <strong class="practice-mark">{tickets.practice_mark}</strong>
+        }
+      </div>
       <p>"Pumper: {ticket.run.pumper}"</p>
       <p>"Driver: {ticket.run.driver}"</p>
     </footer>

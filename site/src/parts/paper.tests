@@ -52,7 +52,8 @@ test "everything that's entered for an accepted load is printed, with every calc
   expect tab.texts(css(".paper h2"))
     == ["Readings and seals", "Calculation", "Compared with ticket 1009"]
   expect tab.texts(css(".comparisons > div")) == odd_comparison
-  expect tab.texts(css(".paper footer p")) == ["Pumper: Ada", "Driver: Bo"]
+  expect tab.texts(css(".paper footer > *"))
+    == ["Run ticket 1010 {steps.practice_mark}", "Pumper: Ada", "Driver: Bo"]
 }
 
 test "a rejected load's new seal is printed, and is the one that the next ticket expects" {
@@ -139,4 +140,5 @@ test "a mistyped closing temperature is warned of, even on a tank's first ticket
   expect tab.address() == "/tickets/1001" and tab.texts(css(".figure")).last() == "13.92"
   expect tab.texts(css(".caution")) == [steps.temperature_warning]
   expect tab.texts(css(".paper header")) == ["Run ticket 1001 Accepted"]
+  expect tab.texts(css(".signed-for")) == ["Run ticket 1001"]
 }

@@ -99,7 +99,8 @@ test "a ticket that's written again keeps its seal's explanation, and everything
 
   tab.click("Issue ticket")
   expect tab.address() == "/tickets/1010"
-  expect tab.texts(below_heading) == first_time
+  expect tab.texts(below_heading)
+    == first_time.map(text => text.replace("ticket 1006", "ticket 1010"))
   expect first_time.has("Why the seal differs: {explanation}")
 }
 
