@@ -7,7 +7,7 @@ sale. It's written in Stet, whose pages are experimental, and has only been trie
 
     stet run --watch    # serves it at http://127.0.0.1:8080, and needs Node 22.15 or later
     stet prove          # proves the claims
-    stet test           # runs the tests, some of which need Chromium; --scripts adds test/ink.mjs
+    stet test           # runs the tests, some of which need Chromium; --scripts adds those in test/
     stet release        # writes site/dist, for a static host that sends index.html for any path
 
 - **New ticket.** Choose a tank and fill in the form, or in a practice book use *Try an example*. The
@@ -67,12 +67,14 @@ The owner has settled these. Three must always hold:
 
 - A book that begins with the samples is a practice book, whatever is added to it. Every screen says
   so, and offers to start an empty one. Each of its tickets prints "Practice ticket, not a sale".
+  Each row of its CSV says that too, and the names of its CSV and its backup begin with "practice-".
 - A book that begins empty is real. It has neither mark, and doesn't offer *Try an example*.
-- *Start over* asks first, and numbers from 1001 again.
+- *Start over* asks first, and numbers from 1001 again. The form keeps its readings.
 - A backup is one file with the whole book, including its voids and whether it's for practice. One
   that's damaged, breaks a rule or isn't a book is refused. Otherwise the page asks, giving how many
   tickets the book and the file each have, and whether the file is a practice book. A yes replaces the
-  book, and the form keeps its readings. Books are never merged.
+  book, and the form keeps its readings. Books are never merged. If another tab changes the book while
+  the question is open, it's asked again.
 - While the saved book is damaged, a backup can be loaded, which ends that, but can't be saved.
 - A book that was saved before there were practice books counts as real. It opens, and can be backed
   up and loaded, with the same figures, even if it reuses a seal. Its tickets may now show the warning
@@ -89,14 +91,15 @@ The owner has settled these. Three must always hold:
   and the remarks. A new seal is kept on a rejected load too.
 - A seal's number keeps every letter and digit, in order. An explanation, a reason or a name is taken
   just when it has a visible letter or digit, going by Unicode's tables.
-- The form gives a run just when its entries are in order, and otherwise names a problem. The sum
-  and the readings that it works out along the way are that run's.
+- The form gives a run just when the book would take it and it isn't dated after today, and otherwise
+  names a problem. The sum, the readings and the warning about the two temperatures are then that
+  run's. What a form shows while it's unfinished is only tested.
 - When a run is put back in the form, as *Write it again* does, it reads back the same, on that day
-  or later, so long as the book expects the same seal. If it expects another, the form has no
-  explanation.
+  or later, so long as the book expects the same seal and doesn't count the new one as used. If it
+  expects another, the form has no explanation.
 
-These begin at the text that's held for each field, and take the expected seal and today's date as
-given. Supplying those three is only tested.
+These begin at the text that's held for each field, and take the book and today's date as given.
+Supplying those three is only tested.
 
 ### The run and the book
 
@@ -111,18 +114,26 @@ given. Supplying those three is only tested.
 - No accepted ticket is above 1.00% sediment and water.
 - Wherever a seal changes between one of a tank's tickets and its next, leaving out void ones, the
   later ticket has an explanation.
-- Every accepted ticket has a seal fitted, which isn't the one that it removed, though it may be one
-  from an earlier ticket. After any ticket is issued, the book expects the seal that it left, and
-  other tanks' seals stay as they were. Which seal it expects after a void is only tested.
+- Every accepted ticket has a seal fitted, which isn't the one that it removed. After any ticket is
+  issued, the book expects the seal that it left, and other tanks' seals stay as they were. Which seal
+  it expects after a void is only tested.
+- No ticket is issued that fits a used seal, so no load is sold with the same two seals as a ticket
+  that isn't void. This is about issuing, and a book that's opened or loaded may already reuse one.
+- Looking up a used seal finds the earliest ticket that has it and isn't void, or else its tank.
 - The book takes a run just when it keeps the rules on depths, sediment and seals, and was checked
   against its tank's latest ticket. Telling it which ticket the form showed is only tested.
 - A load that draws at least a third of the tank's height is never put down to cooling.
 - A ticket can be voided just when it's the latest of its tank's that isn't void.
 - Ticket numbers have no gaps or repeats. Issuing adds just that ticket, a refusal changes nothing,
   and voiding changes only that ticket's mark.
-- The function that replaces the whole book only runs after a yes. This rests on Stet's experimental
-  model of a page. The *Start over* menu itself, and that nothing else saves over a damaged book, are
-  only tested.
+- The samples make a practice book, and neither issuing nor voiding changes which kind a book is.
+  Showing and printing the marks is only tested.
+- A backup's text reads back as exactly the book that it was written from, if the browser parses JSON
+  as Stet does. Downloading it, choosing the file and putting that book in place are only tested.
+- The function that replaces the whole book only runs after a yes, and loading a backup saves nothing
+  in any other way. This rests on Stet's experimental model of a page. The *Start over* menu itself,
+  the wording of the questions, asking a second time, and that nothing else saves over a damaged book,
+  are only tested.
 
 ### From a run to the words and figures
 
@@ -131,6 +142,8 @@ given. Supplying those three is only tested.
   load's ends in 0.00. The working beside each figure is only tested.
 - Each of the comparison's five warnings is given just when its rule says, in its exact words. The
   readings and differences beside them are only tested.
+- The warning about a load's two temperatures is given just when it's accepted and they're over 10 °F
+  apart, in its exact words. A change that gets no warning moves the closing barrels by less than 2.
 - Looking up a number finds that ticket, and its status is void, accepted or rejected as it should be.
 - The book's list has every ticket with its net barrels, and the total is their sum.
 
@@ -140,7 +153,11 @@ These end at the text and figures that are handed to a view. No claim says what'
 
 A saved book is checked against the rules on numbers, depths, sediment and seals when it's loaded. If
 it breaks one, the page says so, shows the samples in its place, and offers it for download. Nothing
-can be issued or voided until *Start over* is chosen.
+can be issued or voided until a backup is loaded or *Start over* is chosen.
+
+A backup is checked against the same rules, and is also refused if it has a field that a book doesn't,
+since a damaged name could otherwise drop a void or the practice mark. Neither check asks whether a
+seal is reused, or notices an edit that keeps the rules.
 
 ## What's only tested
 
@@ -148,10 +165,11 @@ can be issued or voided until *Start over* is chosen.
   Enter only issues a ticket on its button, and that a new form keeps only the tank and the pumper.
 - **The printout.** Tests issue an accepted load and a rejected one, void another, and read each back
   under the print styles. test/ink.mjs looks at the pixels of one ticket, in light and dark mode, for
-  text that's pale, clipped or off the sheet. Nothing is tested on paper.
-- **The rest:** the tables' actual figures; the wording of the form's problems; the cautions about
-  used seals; the counts and the CSV; saving, damaged or full storage, a simulated crash, and two
-  tabs at once; and all that's drawn.
+  text that's pale, clipped or off the sheet. test/sheets.mjs prints tickets with notes of many lengths
+  to PDF, on letter and A4, and reads the sheet that's signed. Nothing is tested on paper.
+- **The rest:** the tables' actual figures; the wording of the form's problems; the caution about
+  another tank's seal; the counts and the CSV; saving, damaged or full storage, refusing a bad backup,
+  an earlier build's book, a simulated crash, and two tabs at once; and all that's drawn.
 
 ## The code
 
@@ -160,10 +178,11 @@ state. office.stet keeps the book, pad.stet keeps the form, and screens/ and par
 form/meaning.stet says what each entry means, for the claims to judge the reader by, so a new field
 belongs there too.
 
-The page uses Stet's look, icons, dialogs, menus, tabs and toasts, and its data_table for the book and
-the tables. It leaves out these parts:
+The page uses Stet's look, icons, dialogs, menus, tabs and toasts, the file button from uploads, and
+its data_table for the book and the tables. It leaves out these parts:
 
 - data_table for the calculation and the comparison, which are a few fixed lines of a printed document
   that mustn't be sorted or turned into cards.
 - combobox for seals, since a suggested number could be picked without looking at the seal.
+- uploads' drop zone and queue, since a backup is one file that's read in the browser and never sent.
 - tooltips, since the hints have to show on a phone.
