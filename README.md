@@ -24,12 +24,16 @@ phone may not do.
 
 ## The rules
 
-The owner has settled these. Three must always hold:
+The owner has settled these. Six must always hold:
 
 - No ticket is issued that fits a seal which the book already counts as used.
 - Loading a backup gives back exactly the book that was saved, and a refused or declined load changes
   nothing.
 - A practice ticket never passes for a real one.
+- While a month stays closed, nothing on its statement changes.
+- Every ticket is on exactly one month's statement, so the months' net barrels add up to the book's
+  total.
+- Each closed month after the first opens with exactly the stock that the one before closed with.
 
 ### Tickets
 
@@ -63,6 +67,33 @@ The owner has settled these. Three must always hold:
 - An accepted load whose two temperatures differ by more than 10 °F, either way, gets a warning on the
   form and the ticket, even if it's the tank's first. It isn't refused, and no figure changes.
 
+### Months
+
+- Any calendar month up to this one has a statement. It lists each tank's tickets that are dated in
+  the month, by date and then number, and adds up their printed gross barrels, sediment and water, and
+  net barrels. Rejected and void ones count as 0.00. Until it's closed, that's all, marked "Not closed".
+- A later month has a statement only if the book has a ticket or a close in it, as it may after a clock
+  was wrong. Otherwise that ticket would be on none.
+- A month that's over is closed with each tank's depth and temperature at its end, within a ticket's
+  limits. A tank may be empty. While no month is closed, any that's over may be the first, and also
+  needs the gauges at its start. After that only the next can be closed, even if it has no tickets.
+- The figures are shown, and the month is closed only after a yes. If another tab changes its
+  statement or its gauges meanwhile, the question is asked again.
+- A closed statement adds each tank's opening and closing stock at 60 °F, worked and rounded as on a
+  ticket. Barrels produced are closing stock plus net barrels sold, less opening stock, and may be
+  negative. The lease's figures are the sums of the tanks'.
+- If a tank's closing stock plus its gross barrels is less than its opening stock, the question and
+  the statement warn that oil is unaccounted for. It isn't refused.
+- A month's gauges don't affect any ticket's comparison, or the seals.
+- No ticket dated in or before a closed month can be issued or voided, whether it's accepted or
+  rejected. The form and the ticket's screen say so, and name the latest closed month.
+- Only the latest closed month can be reopened, with a reason, as for a void. Its gauges are then
+  offered again. If it's no longer the first, it opens with the stock of the month before, as any does.
+  When it's closed again, its statement says "Revision 2", then 3 and so on, with every reason in order.
+- Half-entered gauges are kept for each month, and outlast a reload. Like the form's readings, they
+  also outlast *Start over* and loading a backup. They go when their month is closed or reopened.
+- A practice book's statements print "Practice statement, not for reporting" at the top and the end.
+
 ### The book
 
 - A book that begins with the samples is a practice book, whatever is added to it. Every screen says
@@ -75,7 +106,12 @@ The owner has settled these. Three must always hold:
   tickets the book and the file each have, and whether the file is a practice book. A yes replaces the
   book, and the form keeps its readings. Books are never merged. If another tab changes the book while
   the question is open, it's asked again.
-- While the saved book is damaged, a backup can be loaded, which ends that, but can't be saved.
+- Closes and reopenings are kept with the book, go into its backup, and are erased by *Start over*.
+  Both questions say how many months this book has closed, if any, and are asked again if that changes.
+  A gap between closed months, or an impossible gauge, breaks a rule. The samples, and books and
+  backups from before there were months, have none closed.
+- While the saved book is damaged, a backup can be loaded, which ends that, but can't be saved. No
+  month can be closed or reopened.
 - A book that was saved before there were practice books counts as real. It opens, and can be backed
   up and loaded, with the same figures, even if it reuses a seal. Its tickets may now show the warning
   about their two temperatures.
