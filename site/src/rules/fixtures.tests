@@ -1,5 +1,5 @@
 // Runs for the rules' tests to start from.
-import time { Date }
+import time { Date, YearMonth }
 import ./depth { Depth }
 import ./runs { Run }
 import ./seals { Seals }
@@ -7,6 +7,10 @@ import ./tanks { Tank }
 import ./volume { Gauge }
 
 pub fn march(day: Int) -> Date { Date.of(2027, 3, day) else panic("March has no day {day}") }
+
+pub const december = YearMonth { year: 2026, month: 12 }
+pub const january = YearMonth { year: 2027, month: 1 }
+pub const february = YearMonth { year: 2027, month: 2 }
 
 pub fn gauge(feet: Int, inches: Int, temperature: Int) -> Gauge {
   Gauge { depth: Depth(feet, inches), temperature }

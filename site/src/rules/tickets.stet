@@ -1,6 +1,7 @@
 // The ticket book. Other files can only change it through `issue` and `void`, so its claims hold
 // whatever the page does.
 import json { Json }
+import time { YearMonth }
 import ./lease
 import ./runs { Fault, Run, SoundRun }
 import ./seals { Seal, Words }
@@ -80,6 +81,10 @@ pub fn Book.ticket(self, number: Int) -> Ticket? {
   }
 
   if number < first_number { none } else { @tickets.get(number - first_number) }
+}
+
+pub fn Book.tickets_in(self, month: YearMonth) -> List<Ticket> {
+  @tickets.filter(ticket => ticket.run.day.year_month() == month)
 }
 
 // Returns the ticket that this one's readings and seal were checked against.

@@ -1,0 +1,39 @@
+import ../sample
+import ./fixtures { accepted, february, january, march }
+
+fn net_barrels(statement: Statement) -> List<Barrels> {
+  statement.tanks.map(part => part.sold.net) + [statement.sold.net]
+}
+
+fn numbers(statement: Statement) -> List<List<Int>> {
+  statement.tanks.map(part => part.lines.map(line => line.number))
+}
+
+fn sell_on(edit book: Book, day: Str) {
+  var run = accepted(:north, book.last_fitted(:north), "S{book.next_number()}")
+  run.day = Date.parse(day) else panic("{day} isn't a date")
+  _ = book.issue(run) catch _ { panic("the fixture is refused") }
+}
+
+test "the samples' statements add up each tank, and count rejected and void tickets as nothing" {
+  book = sample.book(march(1))
+  expect numbers(Statement(book, january)) == [[1001], [1002], []]
+  expect net_barrels(Statement(book, january)) == [172.14, 176.71, 0, 348.85]
+
+  statement = Statement(book, february)
+  expect numbers(statement) == [[1004, 1009], [1005, 1006], [1003, 1007, 1008]]
+  expect net_barrels(statement) == [352.60, 178.17, 358.35, 889.12]
+  expect statement.sold == Sold { gross: 891.79, deduction: 2.67, net: 889.12 }
+  (wet, misread) = (statement.tanks[1].lines[0], statement.tanks[2].lines[1])
+  expect (wet.status, wet.sold) == (:rejected, Sold {})
+  expect (misread.status, misread.sold) == (:void, Sold {})
+}
+
+test "a month has the tickets from its first day to its last, by date and then by number" {
+  var book = Book()
+  for day in ["2027-02-28", "2027-03-01", "2027-02-01", "2027-01-31", "2027-02-28", "2026-02-10"] {
+    sell_on(edit book, day)
+  }
+
+  expect numbers(Statement(book, february)) == [[1003, 1001, 1005], [], []]
+}
