@@ -1,5 +1,4 @@
 // A ticket as it's printed.
-import icons { Icon }
 import locale
 import ../rules/comparison
 import ../rules/lease
@@ -8,10 +7,13 @@ import ../rules/tickets { Ticket }
 import ../rules/volume { Gauge }
 import ../rules/worksheet
 import ./comparisons { Comparisons }
+import ./sheet { Boxes, Caution, Entry, FinePrint, Masthead, Note, RunningTitle, Sheet, Stamp }
 
 pub view Paper(ticket: Ticket, previous: Ticket?, is_practice: Bool) {
-  <article class="paper light">
-    <Heading ticket={ticket} is_practice={is_practice}/>
+  mark = if is_practice { tickets.practice_mark } else { "" }
+
+  <Sheet>
+    <Heading ticket={ticket} mark={mark}/>
     <Note label="Voided because" text={ticket.void_reason else ""}/>
     <Readings run={ticket.run} last_fitted={tickets.seal_after(previous, ticket.run.tank)}/>
     <Calculation run={ticket.run}/>
@@ -19,43 +21,34 @@ pub view Paper(ticket: Ticket, previous: Ticket?, is_practice: Bool) {
       <h2>"Compared with " <a href="/tickets/{before.number}">"ticket {before.number}"</a></h2>
       <Comparisons rows={comparison.compare(before.run, comparison.arrival_of(ticket.run))}/>
     } else {
-      <p class="fine-print">"This tank had no earlier ticket to compare with."</p>
+      <FinePrint>"This tank had no earlier ticket to compare with."</FinePrint>
     }
     // Long notes can push the signatures onto a sheet of their own, so this says what's signed.
     <footer>
-      <div class="signed-for">
-        <strong>"Run ticket " <span class="serial">"{ticket.number}"</span></strong>
-        if is_practice {
-          <strong class="practice-mark">{tickets.practice_mark}</strong>
-        }
-      </div>
+      <RunningTitle class="signed-for" kind="Run ticket" serial="{ticket.number}" mark={mark}/>
       <p>"Pumper: {ticket.run.pumper}"</p>
       <p>"Driver: {ticket.run.driver}"</p>
     </footer>
-  </article>
+  </Sheet>
 }
 
-view Heading(ticket: Ticket, is_practice: Bool) {
-  <header>
-    <h1>"Run ticket " <span class="serial">"{ticket.number}"</span></h1>
-    if is_practice {
-      <strong class="practice-mark">{tickets.practice_mark}</strong>
-    }
-    <strong class="stamp stamp-{ticket.status().name}">{ticket.status().label}</strong>
-  </header>
-  <dl class="boxes">
+view Heading(ticket: Ticket, mark: Str) {
+  <Masthead kind="Run ticket" serial="{ticket.number}" mark={mark}>
+    <Stamp label={ticket.status().label} name={ticket.status().name}/>
+  </Masthead>
+  <Boxes>
     <Entry label="Seller" text={lease.operator}/>
     <Entry label="Buyer" text={lease.buyer}/>
     <Entry label="Date" text={locale.date(ticket.run.day)}/>
     <Entry label="Lease" text={lease.name}/>
     <Entry label="Tank" text="{ticket.run.tank.number}, {ticket.run.tank.build}"/>
     <Entry label="Sediment limit" text="{lease.sediment_limit}%"/>
-  </dl>
+  </Boxes>
 }
 
 view Readings(run: SoundRun, last_fitted: Str) {
   <h2>"Readings and seals"</h2>
-  <dl class="boxes">
+  <Boxes>
     <Entry label="Opening gauge" text={gauge_text(run.opening)}/>
     <Entry
       label="Closing gauge"
@@ -71,9 +64,9 @@ view Readings(run: SoundRun, last_fitted: Str) {
       label="Seal fitted"
       text={if run.seals.fitted is some(seal) { "{seal}" } else { "None, left uncut" }}
     />
-  </dl>
+  </Boxes>
   if comparison.loading_warning_of(run) is some(warning) {
-    <p class="caution"><Icon name={icons.triangle_alert}/>{warning}</p>
+    <Caution text={warning}/>
   }
   if run.outcome is :rejected(reason) { <Note label="Rejected because" text={reason}/> }
   <Note label="Why the seal differs" text={run.seals.explanation else ""}/>
@@ -93,16 +86,8 @@ view Calculation(run: SoundRun) {
       </li>
     }
   </ol>
-  <p class="fine-print">
+  <FinePrint>
     "Barrels are rounded to a hundredth on each line, with halves going up. "
     "The tables are made up, and aren't for a real sale."
-  </p>
-}
-
-view Entry(label: Str, text: Str) {
-  <div><dt>{label}</dt><dd>{text}</dd></div>
-}
-
-view Note(label: Str, text: Str) {
-  if not text.is_empty() { <p class="note"><b>"{label}: "</b>{text}</p> }
+  </FinePrint>
 }
