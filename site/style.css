@@ -25,6 +25,9 @@ h1 { font-size: 2rem }
   box-shadow: inset 0 0 0 1px var(--input);
 }
 
+/* A printed document, under its buttons. */
+.desk { display: grid; gap: 1rem; width: min(100%, 50rem); margin-inline: auto }
+
 .practice-notice { flex-wrap: wrap; align-items: center; justify-content: space-between }
 
 @media screen {
@@ -38,6 +41,6 @@ h1 { font-size: 2rem }
   main.flow { padding: 0 }
   .screen-only, .shell > header, .toasts { display: none }
 
-  /* A ticket has a mark of its own. Any other screen is printed with the notice. */
+  /* A ticket or a statement has its own mark. Any other screen is printed with the notice. */
   main:has(.paper) > .practice-notice { display: none }
 }

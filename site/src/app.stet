@@ -4,6 +4,8 @@ import ./office
 import ./parts/frame { Frame }
 import ./screens/book
 import ./screens/chain
+import ./screens/month
+import ./screens/month_list
 import ./screens/tables
 import ./screens/ticket
 import ./screens/write

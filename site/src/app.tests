@@ -38,7 +38,7 @@ test "the samples are still a practice book after a ticket is added" {
   steps.fill_in_the_ordinary_load(tab)
   tab.click("Issue ticket")
   tab.reload()
-  for screen in ["New ticket", "Ticket book", "Seal chain", "Tables"] {
+  for screen in ["New ticket", "Ticket book", "Months", "Seal chain", "Tables"] {
     tab.click(screen)
     expect tab.is_visible(steps.practice_notice)
   }
@@ -64,7 +64,7 @@ test "a practice book gives way to a real one from any screen, after a yes" {
 }
 
 test "a practice book's totals and seals aren't printed without the notice" {
-  tab = open_tab(each("/tickets", "/seals"))
+  tab = open_tab(each("/tickets", "/months", "/seals"))
   tab.set_printing(true)
   expect tab.is_visible(steps.practice_notice) and not tab.is_visible("Start an empty book")
 }
@@ -116,7 +116,10 @@ type Beginning = first_visit | samples_again | empty
 
 // Reads every screen, a ticket and the spreadsheet.
 fn expect_marks(tab: BrowserTab, is_practice: Bool) {
-  for address in ["/tickets/1001", "/tickets/12", "/seals", "/tables", "/nowhere", "/"] {
+  for address in [
+    "/tickets/1001", "/tickets/12", "/months", "/months/2027-02", "/seals", "/tables", "/nowhere",
+    "/",
+  ] {
     tab.visit(address)
     expect tab.is_visible(steps.practice_notice) == is_practice
     expect tab.is_visible("Start an empty book") == is_practice
@@ -308,7 +311,7 @@ test "every screen fits a phone" {
   tab = open_tab("/")
   tab.resize(360, 740)
   fill_in_a_load(tab)
-  for address in ["/", "/tickets", "/tickets/1006", "/seals", "/tables?foot=12"] {
+  for address in ["/", "/tickets", "/tickets/1006", "/months", "/seals", "/tables?foot=12"] {
     tab.visit(address)
     expect not tab.overflows_horizontally(css("html"))
     expect not tab.overflows_horizontally(css(".card, .paper, .barrels"))

@@ -18,6 +18,9 @@ pub view Frame(children: view()) {
         <a href="/tickets" aria-current={mark_if_in("tickets")}>
           <Icon name={icons.book_open}/>"Ticket book"
         </a>
+        <a href="/months" aria-current={mark_if_in("months")}>
+          <Icon name={icons.calendar}/>"Months"
+        </a>
         <a href="/seals" aria-current={mark_if_in("seals")}>
           <Icon name={icons.link}/>"Seal chain"
         </a>

@@ -19,6 +19,7 @@ header .practice-mark { padding: 0.2rem 0.6rem; border: 2px dashed; font-size: 1
 .stamp { padding: 0.1rem 0.8rem; border: 4px double; border-radius: 6px; font: 700 1.3rem var(--font-heading); letter-spacing: 0.12em; text-transform: uppercase; rotate: -4deg }
 .stamp-accepted { color: #1f6b3a }
 .stamp-rejected { color: #b3261e }
+.stamp-open { color: #92500a }
 .stamp-void { color: #555 }
 
 .boxes { display: grid; grid-template-columns: repeat(3, 1fr); gap: 0; margin: 0; border: solid var(--rule); border-width: 1px 0 0 1px }

@@ -3,6 +3,8 @@ import time { Date, YearMonth }
 import ./tanks { Barrels, Tank }
 import ./tickets { Book, Status, Ticket }
 
+pub const practice_mark = "Practice statement, not for reporting"
+
 // The barrels that are printed on a ticket, or those of several added up.
 pub data Sold { gross: Barrels = 0, deduction: Barrels = 0, net: Barrels = 0 }
 
@@ -48,4 +50,22 @@ fn total(parts: [Sold]) -> Sold {
     deduction: parts.sum(part => part.deduction),
     net: parts.sum(part => part.net),
   }
+}
+
+pub fn figure(barrels: Barrels) -> Text { "{barrels}".with_commas() }
+
+expect figure(1043.75) == "1,043.75" and figure(-0.54) == "-0.54" and figure(0) == "0.00"
+
+// The months that are worth listing: this one, the last, and any that has a ticket.
+pub fn listed_months(book: Book, today: Date) -> List<YearMonth> {
+  var listed = Set.of(book.tickets.map(ticket => ticket.run.day.year_month()))
+  listed.add(today.year_month())
+  if today.year_month().plus_months(-1) is some(last) { listed.add(last) }
+  listed.keys()
+}
+
+// A clock that was wrong can leave a ticket in a month that's still to come, and it has to be on a
+// statement too.
+pub fn has_statement(book: Book, month: YearMonth, today: Date) -> Bool {
+  month <= today.year_month() or listed_months(book, today).has(month)
 }

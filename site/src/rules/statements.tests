@@ -1,5 +1,6 @@
 import ../sample
 import ./fixtures { accepted, february, january, march }
+import ./ledger
 
 fn net_barrels(statement: Statement) -> List<Barrels> {
   statement.tanks.map(part => part.sold.net) + [statement.sold.net]
@@ -36,4 +37,23 @@ test "a month has the tickets from its first day to its last, by date and then b
   }
 
   expect numbers(Statement(book, february)) == [[1003, 1001, 1005], [], []]
+}
+
+type Recent = Int where 0 <= it < 120
+
+test "each ticket is on one listed month's statement, whatever its date" (
+  far: List<Date>,
+  near: List<Recent>,
+) {
+  var book = sample.book(march(1))
+  for day in far + near.filter_map(days => march(31).plus_days(-days)) {
+    sell_on(edit book, "{day}")
+  }
+
+  listed = listed_months(book, march(1))
+  all = listed.map(month => Statement(book, month))
+  expect listed.all(month => has_statement(book, month, march(1)))
+  expect all.flat_map(statement => numbers(statement).flat_map(part => copy part)).sorted()
+    == book.tickets.map(ticket => ticket.number)
+  expect all.sum(statement => statement.sold.net) == ledger.total_sold(book)
 }

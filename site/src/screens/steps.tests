@@ -83,8 +83,17 @@ pub fn void_this_ticket(tab: BrowserTab, reason: Str) {
   tab.click("Void it")
 }
 
+// Issues the ordinary load, or tries to.
+pub fn issue_the_ordinary_load(tab: BrowserTab, day: Str) {
+  tab.click("New ticket")
+  fill_in_the_ordinary_load(tab)
+  tab.type("Date", day)
+  tab.click("Issue ticket")
+}
+
 pub const temperature_warning =
   "The temperature changed by more than 10 °F during loading. Check both readings."
 
 pub const practice_notice = "This is a practice book. Its tickets aren't sales."
 pub const practice_mark = "Practice ticket, not a sale"
+pub const practice_statement = "Practice statement, not for reporting"

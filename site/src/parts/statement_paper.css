@@ -1,0 +1,24 @@
+table { width: 100%; border-collapse: collapse; font-size: 0.9rem }
+tr { border: 0; background: none; break-inside: avoid }
+th, td { height: auto; padding: 0.2rem 0 0.2rem 0.6rem; border: 0; background: none; color: inherit; font-size: inherit; text-align: start; white-space: normal; overflow-wrap: normal }
+th:first-child, td:first-child { padding-inline-start: 0 }
+thead th { border-bottom: 1px solid var(--rule); color: var(--rule); font-size: 0.72rem; font-weight: 400; vertical-align: bottom }
+tbody th { font-weight: 700 }
+.figure { text-align: end }
+td.figure { color: var(--pen); font-family: var(--font-figures); white-space: nowrap }
+
+.tank { break-after: avoid }
+.total > * { border-top: 1px dotted #b9b09c; border-bottom: 1px solid var(--rule); font-weight: 700 }
+.lease > * { border-bottom: 4px double var(--rule); font-size: 1.1em; font-weight: 700 }
+
+footer { display: grid; gap: 0.5rem; break-inside: avoid }
+
+@media screen and (width < 44rem) {
+  .parties.parties { grid-template-columns: 1fr }
+  table { font-size: 0.72rem }
+  th, td { padding-inline-start: 0.3rem }
+}
+
+@media print {
+  th, td { padding-block: 0.12rem }
+}

@@ -1,0 +1,27 @@
+import icons { Icon }
+import time { YearMonth }
+import ../calendar
+import ../office
+import ../parts/frame { Frame }
+import ../parts/statement_paper { StatementPaper }
+import ../rules/months
+import ../rules/statements { Statement }
+
+pub view MonthScreen(month: YearMonth) at "/months/{month}" in Frame {
+  <title>"Statement for {months.title(month)}"</title>
+  if statements.has_statement(office.book, month, calendar.today) {
+    <div class="desk">
+      <Toolbar/>
+      <StatementPaper statement={Statement(office.book, month)}/>
+    </div>
+  } else {
+    <h1>"{months.title(month)} hasn't begun"</h1>
+    <p><a href="/months">"Choose another month"</a></p>
+  }
+}
+
+view Toolbar() {
+  <div class="row screen-only">
+    <button class="primary" on.click={Window.print()}><Icon name={icons.printer}/>"Print"</button>
+  </div>
+}

@@ -1,0 +1,62 @@
+import test_tabs { BrowserTab, css, open_tab }
+import ./steps { issue_the_ordinary_load }
+
+with test_tabs
+
+fn sales(tab: BrowserTab) -> List<Text> { tab.texts(css(".sales tbody tr")) }
+
+test "a month that isn't closed lists and totals its tickets, and has no stock" {
+  tab = open_tab("/months/2027-01")
+  expect tab.texts(css(".boxes > div"))
+    == ["Lease Dry Fork Lease", "Seller Tolliver & Daughters Oil", "Buyer Meadowlark Crude Co."]
+  expect sales(tab) == [
+    "Tank 101",
+    "1001 Jan 25 Accepted 172.66 0.52 172.14",
+    "Tank 101 total 172.66 0.52 172.14",
+    "Tank 102",
+    "1002 Jan 28 Accepted 177.51 0.80 176.71",
+    "Tank 102 total 177.51 0.80 176.71",
+    "Tank 103",
+    "No tickets",
+    "Tank 103 total 0.00 0.00 0.00",
+    "Lease total 350.17 1.32 348.85",
+  ]
+
+  tab.visit("/months/2027-02")
+  expect sales(tab) == [
+    "Tank 101",
+    "1004 Feb 6 Accepted 176.54 0.62 175.92",
+    "1009 Feb 18 Accepted 177.21 0.53 176.68",
+    "Tank 101 total 353.75 1.15 352.60",
+    "Tank 102",
+    "1005 Feb 12 Rejected 0.00 0.00 0.00",
+    "1006 Feb 14 Accepted 178.89 0.72 178.17",
+    "Tank 102 total 178.89 0.72 178.17",
+    "Tank 103",
+    "1003 Feb 1 Accepted 182.07 0.36 181.71",
+    "1007 Feb 16 Void 0.00 0.00 0.00",
+    "1008 Feb 16 Accepted 177.08 0.44 176.64",
+    "Tank 103 total 359.15 0.80 358.35",
+    "Lease total 891.79 2.67 889.12",
+  ]
+
+  for (month, title) in [("2027-01", "January 2027"), ("2027-02", "February 2027")] {
+    tab.visit("/months/{month}")
+    expect tab.texts(css(".paper header"))
+      == ["Statement for {title} {steps.practice_statement} Not closed"]
+    expect tab.texts(css(".paper h2")) == ["Oil sold"]
+  }
+}
+
+test "a late ticket takes its place by date in a month that isn't closed" {
+  tab = open_tab("/")
+  issue_the_ordinary_load(tab, "2027-02-01")
+  tab.visit("/months/2027-02")
+  expect sales(tab)[1..5] == [
+    "1010 Feb 1 Accepted 155.17 0.54 154.63",
+    "1004 Feb 6 Accepted 176.54 0.62 175.92",
+    "1009 Feb 18 Accepted 177.21 0.53 176.68",
+    "Tank 101 total 508.92 1.69 507.23",
+  ]
+  expect sales(tab).last() == "Lease total 1,046.96 3.21 1,043.75"
+}

@@ -1,0 +1,25 @@
+import test_tabs { css, open_tab }
+
+with test_tabs
+
+test "the months are listed with what each sold, the newest first" {
+  tab = open_tab("/")
+  tab.click("Months")
+  expect tab.texts(css("tbody tr"))
+    == ["March 2027 0.00", "February 2027 889.12", "January 2027 348.85"]
+  tab.click("February 2027")
+  expect tab.texts(css("h1")) == ["Statement for February 2027"]
+}
+
+test "any month up to this one can be opened, though it has no tickets" {
+  tab = open_tab("/months")
+  (month, year, heading) = each(
+    ("December", "1999", "Statement for December 1999"),
+    ("March", "2027", "Statement for March 2027"),
+    ("April", "2027", "April 2027 hasn't begun"),
+  )
+  tab.type("Another month", month)
+  tab.type("Year", year)
+  tab.click("Open its statement")
+  expect tab.texts(css("h1")) == [heading]
+}
