@@ -10,8 +10,9 @@ import ./form/drafts { Draft, Field }
 import ./form/review { Review }
 import ./office { DamagedBook }
 import ./rules/lease
+import ./rules/months
 import ./rules/tanks { Tank }
-import ./rules/tickets { Ticket }
+import ./rules/tickets { Refusal, Ticket }
 
 // Earlier builds kept the form in :local. One that's there is shown until this slot is first saved.
 var earlier_draft = json.try_decode<Draft>(Storage.get(:local, "ticket-draft") else "")
@@ -40,7 +41,7 @@ pub fn shown(field: Field) -> Text {
 
 // A blank field isn't a mistake until the pumper tries to issue the ticket.
 pub fn problem(field: Field) -> Text? {
-  if @was_sent or not @draft.text(field).is_blank() { @reviewed.problems.get(field) } else { none }
+  if @was_sent or not shown(field).is_blank() { @reviewed.problems.get(field) } else { none }
 }
 
 pub fn enter(field: Field, text: Str) { @saved.change(it => it.typed[field] = text) }
@@ -63,6 +64,11 @@ pub fn issue() {
   number = office.issue_after(@previous, run) catch refusal {
     if refusal is DamagedBook(_) {
       toasts.show("No ticket can be issued while the saved book is damaged.", kind: :error)
+      return
+    }
+
+    if refusal is Refusal(:month_is_closed(latest)) {
+      toasts.show(months.describe_lock(latest), kind: :error)
       return
     }
 

@@ -10,7 +10,8 @@ import ./meaning
 import ./review { Review }
 
 // Unless it's edited, the form gives the same run as it did the first time, on that day or later,
-// so long as the book expects the same seal and doesn't count the new one as used.
+// so long as the book expects the same seal, doesn't count the new one as used, and hasn't closed
+// its month.
 pub proof fn written_again_is_the_same(
   first: Draft,
   run: Run,
@@ -22,6 +23,7 @@ pub proof fn written_again_is_the_same(
   require Review(first, book, today).run == run and today <= later
   require later_book.last_fitted(run.tank) == book.last_fitted(run.tank)
   require if run.seals.fitted is some(seal) { not later_book.has_used(seal) }
+  require later_book.months.lock_on(run.day) is none
   claim Review(Draft.from_run(run), later_book, later).run == run
 
   last_fitted = book.last_fitted(run.tank)

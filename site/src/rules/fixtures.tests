@@ -1,9 +1,12 @@
-// Runs for the rules' tests to start from.
+// Runs and months for the tests to start from.
 import time { Date, YearMonth }
+import ../sample
 import ./depth { Depth }
+import ./months { Close, Gauges }
 import ./runs { Run }
 import ./seals { Seals }
 import ./tanks { Tank }
+import ./tickets { Book }
 import ./volume { Gauge }
 
 pub fn march(day: Int) -> Date { Date.of(2027, 3, day) else panic("March has no day {day}") }
@@ -36,4 +39,43 @@ pub fn rejected(tank: Tank, found: Str) -> Run {
     outcome: :rejected("Too wet"),
     seals: Seals { found, fitted: none },
   }
+}
+
+pub const start_of_january = Gauges {
+  north: sample.gauge(4, 2, 0, 50),
+  middle: sample.gauge(3, 0, 1, 48),
+  south: sample.gauge(2, 6, 2, 45),
+}
+
+pub const end_of_january = Gauges {
+  north: sample.gauge(7, 1, 3, 55),
+  middle: sample.gauge(2, 11, 0, 60),
+  south: sample.gauge(6, 9, 1, 56),
+}
+
+pub const end_of_february = Gauges {
+  north: sample.gauge(11, 10, 2, 70),
+  middle: sample.gauge(6, 4, 1, 66),
+  south: sample.gauge(4, 0, 3, 58),
+}
+
+pub const january_close = Close {
+  month: january,
+  opening: start_of_january,
+  closing: end_of_january,
+}
+
+pub const february_close = Close {
+  month: february,
+  opening: end_of_january,
+  closing: end_of_february,
+}
+
+pub fn samples_with(closes: [Close]) -> Book {
+  var book = sample.book(march(1))
+  for close in closes {
+    if not book.close_month(close, march(1)) { panic("{close.month} can't be closed") }
+  }
+
+  book
 }

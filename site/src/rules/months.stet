@@ -1,4 +1,69 @@
-// The calendar's months, as the book knows them.
-import time { YearMonth }
+// Which months are closed, and the gauges that each was closed with.
+import json { Json }
+import time { Date, YearMonth }
+import ./tanks { Tank }
+import ./volume { Gauge }
 
 pub fn title(month: YearMonth) -> Text { "{time.month_names[month.month - 1]} {month.year}" }
+
+// How all three tanks stood at one moment.
+pub data Gauges { north: Gauge, middle: Gauge, south: Gauge }
+  where Tank.north.has_entry_for(north.depth)
+    and Tank.middle.has_entry_for(middle.depth)
+    and Tank.south.has_entry_for(south.depth)
+
+pub Gauges is Json
+
+pub fn Gauges.at(self, tank: Tank) -> Gauge {
+  match tank {
+    :north => @north
+    :middle => @middle
+    :south => @south
+  }
+}
+
+pub data Close { month: YearMonth, opening: Gauges, closing: Gauges }
+pub Close is Json
+
+pub type Months { pub readonly closed: List<Close> }
+  // There's no gap between closed months, and none is closed twice.
+  claim every at in 0..@closed.size { @closed[0].month.months_until(@closed[at].month) == at }
+  claim every at in 1..@closed.size { @closed[at].opening == @closed[at - 1].closing }
+
+pub Months is Json
+
+pub fn Months.new() -> Months { Months { closed: [] } }
+
+pub fn Months.latest(self) -> Close? { @closed.last() }
+
+// Returns none for a month that isn't closed.
+pub fn Months.close_of(self, month: YearMonth) -> Close? {
+  @closed.first_where(close => close.month == month)
+}
+
+// Returns the latest closed month, if this day is in it or before it.
+pub fn Months.lock_on(self, day: Date) -> YearMonth? {
+  latest = (try @latest()).month
+  if day.year_month() <= latest { latest } else { none }
+}
+
+pub type Obstacle = not_over | already_closed | not_next(latest: YearMonth)
+
+// Says why a month can't be closed.
+pub fn Months.obstacle_to(self, month: YearMonth, today: Date) -> Obstacle? {
+  if @close_of(month) is not none { return :already_closed }
+  if month >= today.year_month() { return :not_over }
+  latest = (try @latest()).month
+  if latest.months_until(month) == 1 { none } else { :not_next(latest) }
+}
+
+pub fn Months.close(edit self, close: Close, today: Date) -> Bool {
+  if @obstacle_to(close.month, today) is not none { return false }
+  if @latest() is some(before) and before.closing != close.opening { return false }
+  @closed.push(close)
+  true
+}
+
+pub fn describe_lock(latest: YearMonth) -> Text {
+  "{title(latest)} is closed, so no ticket dated in or before it can be issued or voided."
+}

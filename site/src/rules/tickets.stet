@@ -1,8 +1,9 @@
-// The ticket book. Other files can only change it through `issue` and `void`, so its claims hold
+// The ticket book. Other files can only change it through the methods here, so its claims hold
 // whatever the page does.
 import json { Json }
-import time { YearMonth }
+import time { Date, YearMonth }
 import ./lease
+import ./months { Close, Months }
 import ./runs { Fault, Run, SoundRun }
 import ./seals { Seal, Words }
 import ./tanks { Tank }
@@ -40,8 +41,13 @@ pub fn Ticket.stands_for(self, tank: Tank) -> Bool {
   @run.tank == tank and not @is_void()
 }
 
-// A book that was saved before there were practice books is real.
-pub type Book { pub readonly tickets: List<Ticket>, pub readonly is_practice: Bool = false }
+// A book that was saved before there were practice books is real, and one from before there were
+// months has none closed.
+pub type Book {
+  pub readonly tickets: List<Ticket>,
+  pub readonly is_practice: Bool = false,
+  pub readonly months: Months = Months(),
+}
   // No number is skipped or used twice.
   claim every at in 0..@tickets.size { @tickets[at].number == first_number + at }
   claim every at in 0..@tickets.size { is_linked(@tickets, at) }
@@ -144,12 +150,18 @@ pub fn Book.tank_sealed_by(self, seal: Str) -> Tank? {
   )
 }
 
-pub type Refusal = unsound(Fault) | seal_not_explained | seal_already_used | tank_has_moved_on
+pub type Refusal =
+  | unsound(Fault)
+  | month_is_closed(latest: YearMonth)
+  | seal_not_explained
+  | seal_already_used
+  | tank_has_moved_on
 
 // Whether this run could go on the next ticket. That its new seal is unused isn't a claim of Book,
 // since a book that was saved before that rule may break it, and still has to open.
 pub spec fn Book.takes(self, run: Run) -> Bool {
   run.fault() is none
+    and @months.lock_on(run.day) is none
     and run.seals.account_for(@last_fitted(run.tank))
     and if run.seals.fitted is some(seal) { not @has_used(seal) }
 }
@@ -186,6 +198,7 @@ pub fn Book.issue(edit self, run: Run) -> Int {
   }
 
   if run.fault() is some(fault) { fail Refusal.unsound(fault) }
+  if @months.lock_on(run.day) is some(latest) { fail Refusal.month_is_closed(latest) }
   previous = @latest(run.tank)
   if not run.seals.account_for(seal_after(previous, run.tank)) { fail Refusal.seal_not_explained }
   if run.seals.fitted is some(seal) and @first_use_of(seal) is not none {
@@ -217,13 +230,16 @@ pub fn Book.issue_after(edit self, previous: Ticket?, run: Run) -> Int {
 // Only a tank's latest ticket can be voided, since a later one was checked against its seal.
 pub fn Book.can_void(self, number: Int) -> Bool {
   claim result == any ticket in @tickets {
-    ticket.number == number and ticket.void_reason is none and every later in @tickets {
-      later.number <= number or not later.stands_for(ticket.run.tank)
-    }
+    ticket.number == number
+      and ticket.void_reason is none
+      and @months.lock_on(ticket.run.day) is none
+      and every later in @tickets {
+        later.number <= number or not later.stands_for(ticket.run.tank)
+      }
   }
 
   ticket = @ticket(number) else return false
-  @latest(ticket.run.tank)?.number == number
+  @latest(ticket.run.tank)?.number == number and @months.lock_on(ticket.run.day) is none
 }
 
 // A void ticket keeps its number and its place in the book, but sells nothing and leaves the chain.
@@ -239,6 +255,10 @@ pub fn Book.void(edit self, number: Int, reason: Words) -> Bool {
   if not @can_void(number) { return false }
   @tickets[number - first_number].void_reason = reason
   true
+}
+
+pub fn Book.close_month(edit self, close: Close, today: Date) -> Bool {
+  @months.close(close, today)
 }
 
 // The buyer never takes a load that's more than 1.00% sediment and water.

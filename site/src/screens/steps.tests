@@ -1,5 +1,8 @@
 // Steps that several of the page's tests take.
+import json
 import test_tabs { BrowserTab, css }
+import ../rules/fixtures
+import ../rules/months { Close }
 
 // On tank 101 this is 194.84 × 0.9905, which is 192.99, less 20.05 × 1.0089, which is 20.23.
 pub fn fill_in_a_load(tab: BrowserTab) {
@@ -90,6 +93,14 @@ pub fn issue_the_ordinary_load(tab: BrowserTab, day: Str) {
   tab.type("Date", day)
   tab.click("Issue ticket")
 }
+
+// Saves the samples with these months closed, as another tab would.
+pub fn store_closes(tab: BrowserTab, closes: [Close], is_heard: Bool = true) {
+  tab.store(:unsent, "ticket-book", json.encode(fixtures.samples_with(closes)), is_heard: is_heard)
+}
+
+pub const february_lock =
+  "February 2027 is closed, so no ticket dated in or before it can be issued or voided."
 
 pub const temperature_warning =
   "The temperature changed by more than 10 °F during loading. Check both readings."

@@ -5,6 +5,7 @@ import ../office
 import ../pad
 import ../parts/frame { Frame }
 import ../parts/paper { Paper }
+import ../rules/months
 import ../rules/seals
 import ../rules/tickets { Ticket }
 
@@ -40,16 +41,21 @@ view Toolbar(ticket: Ticket) {
       <button class="end" on.click={pad.write_again(ticket)}>"Write it again"</button>
     } else if office.book.can_void(ticket.number) {
       <button class="end" on.click={@is_voiding = true}>"Void this ticket"</button>
-    } else {
+    } else if lock_notice(ticket) is none {
       <small class="end muted">"A later ticket follows this one, so it can't be voided."</small>
     }
   </div>
+  if lock_notice(ticket) is some(notice) { <p class="alert screen-only">{notice}</p> }
   if @is_voiding {
-    <VoidDialog number={ticket.number} on.close={@is_voiding = false}/>
+    <VoidDialog ticket={ticket} on.close={@is_voiding = false}/>
   }
 }
 
-view VoidDialog(number: Int, on.close) {
+fn lock_notice(ticket: Ticket) -> Text? {
+  months.describe_lock(try office.book.months.lock_on(ticket.run.day))
+}
+
+view VoidDialog(ticket: Ticket, on.close) {
   var typed = ""
   var problem = ""
 
@@ -59,17 +65,18 @@ view VoidDialog(number: Int, on.close) {
       return
     }
 
-    is_voided = office.void(number, reason) catch _ {
+    is_voided = office.void(ticket.number, reason) catch _ {
       @problem = "No ticket can be voided while the saved book is damaged."
       return
     }
 
-    if is_voided { on.close() } else { @problem = "This is no longer its tank's latest ticket." }
+    if is_voided { return on.close() }
+    @problem = lock_notice(ticket) else "This is no longer its tank's latest ticket."
   }
 
-  <dialog.AlertDialog aria-label="Void ticket {number}" on.close={on.close()}>
+  <dialog.AlertDialog aria-label="Void ticket {ticket.number}" on.close={on.close()}>
     <form on.submit={void()}>
-      <h2>"Void ticket {number}?"</h2>
+      <h2>"Void ticket {ticket.number}?"</h2>
       <p>
         "It stays in the book, but its barrels and seals no longer count. This can't be undone."
       </p>
