@@ -4,7 +4,6 @@ import ../rules/comparison
 import ../rules/lease
 import ../rules/runs { SoundRun }
 import ../rules/tickets { Ticket }
-import ../rules/volume { Gauge }
 import ../rules/worksheet
 import ./comparisons { Comparisons }
 import ./sheet { Boxes, Caution, Entry, FinePrint, Masthead, Note, RunningTitle, Sheet, Stamp }
@@ -49,10 +48,10 @@ view Heading(ticket: Ticket, mark: Str) {
 view Readings(run: SoundRun, last_fitted: Str) {
   <h2>"Readings and seals"</h2>
   <Boxes>
-    <Entry label="Opening gauge" text={gauge_text(run.opening)}/>
+    <Entry label="Opening gauge" text="{run.opening}"/>
     <Entry
       label="Closing gauge"
-      text={if run.outcome is :accepted(closing) { gauge_text(closing) } else { "Not loaded" }}
+      text={if run.outcome is :accepted(closing) { "{closing}" } else { "Not loaded" }}
     />
     <Entry label="Sediment and water" text="{run.sediment}%"/>
     <Entry label="Seal expected" text={last_fitted}/>
@@ -72,8 +71,6 @@ view Readings(run: SoundRun, last_fitted: Str) {
   <Note label="Why the seal differs" text={run.seals.explanation else ""}/>
   <Note label="Remarks" text={run.remarks}/>
 }
-
-fn gauge_text(gauge: Gauge) -> Text { "{gauge.depth} at {gauge.temperature} °F" }
 
 view Calculation(run: SoundRun) {
   <h2>"Calculation"</h2>

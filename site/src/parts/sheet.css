@@ -17,7 +17,7 @@ h1 { margin: 0; font-size: 2rem; text-transform: uppercase }
 .practice-mark { color: #b3261e }
 header .practice-mark { padding: 0.2rem 0.6rem; border: 2px dashed; font-size: 1.1rem }
 .stamp { padding: 0.1rem 0.8rem; border: 4px double; border-radius: 6px; font: 700 1.3rem var(--font-heading); letter-spacing: 0.12em; text-transform: uppercase; rotate: -4deg }
-.stamp-accepted { color: #1f6b3a }
+.stamp-accepted, .stamp-closed { color: #1f6b3a }
 .stamp-rejected { color: #b3261e }
 .stamp-open { color: #92500a }
 .stamp-void { color: #555 }

@@ -1,4 +1,4 @@
-table { width: 100%; border-collapse: collapse; font-size: 0.9rem }
+table { width: 100%; margin: 0; border-collapse: collapse; font-size: 0.9rem }
 tr { border: 0; background: none; break-inside: avoid }
 th, td { height: auto; padding: 0.2rem 0 0.2rem 0.6rem; border: 0; background: none; color: inherit; font-size: inherit; text-align: start; white-space: normal; overflow-wrap: normal }
 th:first-child, td:first-child { padding-inline-start: 0 }
@@ -9,13 +9,16 @@ td.figure { color: var(--pen); font-family: var(--font-figures); white-space: no
 
 .tank { break-after: avoid }
 .total > * { border-top: 1px dotted #b9b09c; border-bottom: 1px solid var(--rule); font-weight: 700 }
-.lease > * { border-bottom: 4px double var(--rule); font-size: 1.1em; font-weight: 700 }
+.stocks tbody tr:nth-child(2n) > * { border-bottom: 1px dotted #b9b09c }
+.stocks, .balances { break-inside: avoid }
+.lease > * { border-top: 1px solid var(--rule); border-bottom: 4px double var(--rule); font-size: 1.1em; font-weight: 700 }
 
 footer { display: grid; gap: 0.5rem; break-inside: avoid }
 
 @media screen and (width < 44rem) {
   .parties.parties { grid-template-columns: 1fr }
   table { font-size: 0.72rem }
+  .lease > * { font-size: inherit }
   th, td { padding-inline-start: 0.3rem }
 }
 

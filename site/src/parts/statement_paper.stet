@@ -2,9 +2,10 @@
 import locale
 import ../rules/lease
 import ../rules/months
-import ../rules/statements { Sold, Statement, TankSales }
+import ../rules/statements { Balance, Production, Sold, Statement, TankSales }
 import ../rules/tanks { Barrels }
-import ./sheet { Boxes, Entry, FinePrint, Masthead, RunningTitle, Sheet, Stamp }
+import ../rules/volume { Stock }
+import ./sheet { Boxes, Caution, Entry, FinePrint, Masthead, RunningTitle, Sheet, Stamp }
 
 pub view StatementPaper(statement: Statement) {
   mark = if statement.is_practice { statements.practice_mark } else { "" }
@@ -12,7 +13,11 @@ pub view StatementPaper(statement: Statement) {
 
   <Sheet>
     <Masthead kind="Statement for" serial={month} mark={mark}>
-      <Stamp label="Not closed" name="open"/>
+      if statement.production is none {
+        <Stamp label="Not closed" name="open"/>
+      } else {
+        <Stamp label="Closed" name="closed"/>
+      }
     </Masthead>
     <Boxes class="parties">
       <Entry label="Lease" text={lease.name}/>
@@ -20,6 +25,11 @@ pub view StatementPaper(statement: Statement) {
       <Entry label="Buyer" text={lease.buyer}/>
     </Boxes>
     <Sales statement={statement}/>
+    if statement.production is some(production) {
+      <Stocks production={production}/>
+      <h2>"Oil produced"</h2>
+      <Balances production={production}/>
+    }
     <footer>
       <FinePrint>
         "Barrels are at 60 °F. Each total adds up the printed figures, and rejected and void tickets count as 0.00. "
@@ -77,6 +87,65 @@ view SoldCells(sold: Sold) {
   <Figure barrels={sold.gross}/>
   <Figure barrels={sold.deduction}/>
   <Figure barrels={sold.net}/>
+}
+
+view Stocks(production: Production) {
+  <h2>"Stock at 60 °F"</h2>
+  <table class="stocks" aria-label="Stock at 60 °F">
+    <thead>
+      <tr>
+        <th>"Stock"</th>
+        <th>"Gauge"</th>
+        <th class="figure">"Tank's table × factor"</th>
+        <th class="figure">"Barrels"</th>
+      </tr>
+    </thead>
+    <tbody>
+      for part in production.tanks {
+        <StockRow label="{part.tank.title()} opening" stock={part.opening}/>
+        <StockRow label="{part.tank.title()} closing" stock={part.closing}/>
+      }
+    </tbody>
+  </table>
+}
+
+view StockRow(label: Str, stock: Stock) {
+  <tr>
+    <td>{label}</td>
+    <td>"{stock.gauge}"</td>
+    <td class="figure">"{stock.observed} × {stock.factor}"</td>
+    <Figure barrels={stock.standard}/>
+  </tr>
+}
+
+pub view Balances(production: Production) {
+  <table class="balances" aria-label="Oil produced">
+    <thead>
+      <tr>
+        <th>"Tank"</th>
+        <th class="figure">"Closing stock"</th>
+        <th class="figure">"Plus net barrels sold"</th>
+        <th class="figure">"Less opening stock"</th>
+        <th class="figure">"Barrels produced"</th>
+      </tr>
+    </thead>
+    <tbody>
+      for part in production.tanks {
+        <tr><td>{part.tank.title()}</td><BalanceCells balance={part.balance}/></tr>
+      }
+      <tr class="lease"><td>"Lease"</td><BalanceCells balance={production.balance}/></tr>
+    </tbody>
+  </table>
+  for part in production.tanks {
+    if part.warning is some(warning) { <Caution text={warning}/> }
+  }
+}
+
+view BalanceCells(balance: Balance) {
+  <Figure barrels={balance.closing}/>
+  <Figure barrels={balance.sold}/>
+  <Figure barrels={balance.opening}/>
+  <Figure barrels={balance.produced}/>
 }
 
 view Figure(barrels: Barrels) {

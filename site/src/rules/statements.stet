@@ -1,7 +1,9 @@
 // A month's statement, with all that's printed on it.
 import time { Date, YearMonth }
+import ./months { Close }
 import ./tanks { Barrels, Tank }
 import ./tickets { Book, Status, Ticket }
+import ./volume { Stock }
 
 pub const practice_mark = "Practice statement, not for reporting"
 
@@ -10,15 +12,40 @@ pub data Sold { gross: Barrels = 0, deduction: Barrels = 0, net: Barrels = 0 }
 
 pub data Line { key number: Int, day: Date, status: Status, sold: Sold }
 pub data TankSales { key tank: Tank, lines: List<Line>, sold: Sold }
-pub data Statement { month: YearMonth, is_practice: Bool, tanks: List<TankSales>, sold: Sold }
+
+// Barrels at 60 °F, for one tank or for the lease.
+pub data Balance { opening: Barrels, closing: Barrels, sold: Barrels, produced: Barrels }
+
+pub data TankStock {
+  key tank: Tank,
+  opening: Stock,
+  closing: Stock,
+  balance: Balance,
+  warning: Text?,
+}
+
+pub data Production { tanks: List<TankStock>, balance: Balance }
+
+pub data Statement {
+  month: YearMonth,
+  is_practice: Bool,
+  tanks: List<TankSales>,
+  sold: Sold,
+  production: Production?,  // This is none unless the month is closed.
+}
 
 pub fn Statement.new(book: Book, month: YearMonth) -> Statement {
+  draw_up(book, month, book.months.close_of(month))
+}
+
+fn draw_up(book: Book, month: YearMonth, close: Close?) -> Statement {
   dated = book.tickets_in(month)
   sales = Tank.all.map(tank => sales_of(tank, dated))
   Statement {
     month,
     is_practice: book.is_practice,
     sold: total(sales.map(part => part.sold)),
+    production: close.map(gauges => production_of(gauges, sales)),
     tanks: sales,
   }
 }
@@ -52,15 +79,51 @@ fn total(parts: [Sold]) -> Sold {
   }
 }
 
+fn production_of(close: Close, sales: [TankSales]) -> Production {
+  stocks = sales.map(part => stock_of(part.tank, close, part.sold))
+  balance = balance_of(
+    stocks.sum(part => part.balance.opening),
+    stocks.sum(part => part.balance.closing),
+    stocks.sum(part => part.balance.sold),
+  )
+  Production { tanks: stocks, balance }
+}
+
+fn stock_of(tank: Tank, close: Close, sold: Sold) -> TankStock {
+  opening = volume.stock(tank, close.opening.at(tank))
+  closing = volume.stock(tank, close.closing.at(tank))
+
+  // Sediment and water left the tank with the oil, so this goes by gross barrels.
+  is_short = closing.standard + sold.gross < opening.standard
+  warning = "Oil is unaccounted for in {tank.title()}. Check its gauges and tickets."
+  TankStock {
+    tank,
+    opening,
+    closing,
+    balance: balance_of(opening.standard, closing.standard, sold.net),
+    warning: if is_short { warning } else { none },
+  }
+}
+
+fn balance_of(opening: Barrels, closing: Barrels, sold: Barrels) -> Balance {
+  Balance { opening, closing, sold, produced: closing + sold - opening }
+}
+
 pub fn figure(barrels: Barrels) -> Text { "{barrels}".with_commas() }
 
 expect figure(1043.75) == "1,043.75" and figure(-0.54) == "-0.54" and figure(0) == "0.00"
 
-// The months that are worth listing: this one, the last, and any that has a ticket.
+// The months that are worth listing: this one, the last, any that has a ticket or is closed, and
+// the next to close.
 pub fn listed_months(book: Book, today: Date) -> List<YearMonth> {
   var listed = Set.of(book.tickets.map(ticket => ticket.run.day.year_month()))
   listed.add(today.year_month())
   if today.year_month().plus_months(-1) is some(last) { listed.add(last) }
+  for close in book.months.closed { listed.add(close.month) }
+  if book.months.latest()?.month.plus_months(1) is some(next) and next < today.year_month() {
+    listed.add(next)
+  }
+
   listed.keys()
 }
 

@@ -1,6 +1,7 @@
 import ../sample
-import ./fixtures { accepted, february, january, march }
+import ./fixtures { accepted, february, gauge, january, march }
 import ./ledger
+import ./months { Gauges }
 
 fn net_barrels(statement: Statement) -> List<Barrels> {
   statement.tanks.map(part => part.sold.net) + [statement.sold.net]
@@ -56,4 +57,26 @@ test "each ticket is on one listed month's statement, whatever its date" (
   expect all.flat_map(statement => numbers(statement).flat_map(part => copy part)).sorted()
     == book.tickets.map(ticket => ticket.number)
   expect all.sum(statement => statement.sold.net) == ledger.total_sold(book)
+}
+
+test "oil is unaccounted for from a hundredth short, and sediment doesn't count as short" {
+  level = Gauges { north: gauge(7, 0, 60), middle: gauge(0, 0, 60), south: gauge(0, 0, 60) }
+  close = Close {
+    month: january,
+    opening: level,
+    closing: Gauges { ..level, north: gauge(1, 0, 60) },
+  }
+
+  // The tank fell from 96.46 barrels to 13.01.
+  (gross, is_warned) = each((Barrels.units(8345), false), (Barrels.units(8344), true))
+  stock = stock_of(:north, close, Sold { gross, deduction: 0.33, net: gross - 0.33 })
+  expect (stock.warning is not none) == is_warned and stock.balance.produced < 0
+}
+
+test "closed months are listed though they have no tickets, and so is the next to close" {
+  var book = Book()
+  june = YearMonth { year: 2026, month: 6 }
+  expect book.close_month(Close { ..fixtures.january_close, month: june }, march(1))
+  expect listed_months(book, march(1)).sorted().map(month => "{month}")
+    == ["2026-06", "2026-07", "2027-02", "2027-03"]
 }

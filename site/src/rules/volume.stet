@@ -14,6 +14,10 @@ pub type Percent = Hundredths where 0 <= it <= 100
 pub data Gauge { depth: Depth, temperature: Degrees }
 pub Gauge is Json
 
+pub Gauge is Shown {
+  fn text(self) -> Text { "{@depth} at {@temperature} °F" }
+}
+
 // The oil in a tank: `observed` comes from the tank's table, and `standard` is that at 60 °F.
 pub data Stock { gauge: Gauge, observed: Barrels, factor: Factor, standard: Barrels }
 

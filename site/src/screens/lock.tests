@@ -1,7 +1,7 @@
 // What a closed month does to the form and to its tickets.
 import test_tabs { css, open_tab }
 import ../rules/fixtures { february_close, january_close }
-import ./steps { february_lock, issue_the_ordinary_load, store_closes }
+import ./steps { february_lock, issue_the_ordinary_load, statements, store_closes }
 
 with test_tabs
 
@@ -36,14 +36,18 @@ test "every ticket in or before a closed month says why it can't be voided" {
 test "a ticket after the closed months follows their last, and can be voided" {
   tab = open_tab("/")
   store_closes(tab, [january_close, february_close])
+  closed = statements(tab)
   issue_the_ordinary_load(tab, "2027-03-01")
   expect tab.address() == "/tickets/1010" and tab.texts(css(".figure")).last() == "154.63"
   expect tab.has_text(css(".comparisons"), "1 ft 4½ in → 12 ft 7¼ in")
+  expect statements(tab) == closed
+  tab.visit("/tickets/1010")
   steps.void_this_ticket(tab, "A slip")
   expect tab.is_visible(css(".stamp-void"))
 
   tab.click("ticket 1009")
   expect tab.is_visible(february_lock) and not tab.is_visible("Void this ticket")
+  expect statements(tab) == closed
 }
 
 test "a tab that missed a close can't issue a ticket in that month" {

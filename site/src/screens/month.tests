@@ -1,5 +1,6 @@
 import test_tabs { BrowserTab, css, open_tab }
-import ./steps { issue_the_ordinary_load }
+import ../rules/fixtures { february_close, january_close }
+import ./steps { balances, issue_the_ordinary_load, store_closes }
 
 with test_tabs
 
@@ -59,4 +60,39 @@ test "a late ticket takes its place by date in a month that isn't closed" {
     "Tank 101 total 508.92 1.69 507.23",
   ]
   expect sales(tab).last() == "Lease total 1,046.96 3.21 1,043.75"
+}
+
+test "a closed month adds each tank's stock with its working, and what it produced" {
+  tab = open_tab("/months/2027-01")
+  sold = sales(tab)
+  store_closes(tab, [january_close, february_close])
+  expect sales(tab) == sold and balances(tab) == steps.january_balances
+  expect tab.texts(css(".stocks tbody tr")) == [
+    "Tank 101 opening 4 ft 2 in at 50 °F 56.54 × 1.0047 56.81",
+    "Tank 101 closing 7 ft 1¾ in at 55 °F 98.51 × 1.0023 98.74",
+    "Tank 102 opening 3 ft 0¼ in at 48 °F 61.07 × 1.0056 61.41",
+    "Tank 102 closing 2 ft 11 in at 60 °F 58.97 × 1.0000 58.97",
+    "Tank 103 opening 2 ft 6½ in at 45 °F 77.42 × 1.0070 77.96",
+    "Tank 103 closing 6 ft 9¼ in at 56 °F 210.57 × 1.0019 210.97",
+  ]
+
+  tab.visit("/months/2027-02")
+  expect balances(tab) == steps.february_balances
+}
+
+test "a closed statement is printed alone on a letter sheet, with the practice mark at both ends" {
+  set_time_limit(120s)
+  (month, title) = each(("2027-01", "January 2027"), ("2027-02", "February 2027"))
+  tab = open_tab("/months/{month}")
+  store_closes(tab, [january_close, february_close])
+  tab.resize(725, 965)
+  on_screen = tab.texts(css(".paper"))
+  tab.set_printing(true)
+  expect tab.texts(css("body")) == on_screen
+  paper = tab.bounding_box(css(".paper"))
+  expect paper.y + paper.height <= 965.0 and not tab.overflows_horizontally(css("html, .paper"))
+
+  marked = "Statement for {title} {steps.practice_statement}"
+  expect tab.texts(css(".paper header")) == ["{marked} Closed"] and on_screen[0].ends_with(marked)
+  expect tab.count(css(".caution, .note")) == 0
 }

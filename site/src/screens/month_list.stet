@@ -27,7 +27,9 @@ view MonthTable() {
   live rows = statements.listed_months(office.book, calendar.today).map(month => MonthRow { month })
   live columns = [
     data_table.column("month", "Month"),
-    data_table.column("sold", "Net barrels sold", numeric: true, has_data: false),
+    data_table.column("status", "Status", has_data: false),
+    data_table.column("sold", "Sold", numeric: true, has_data: false),
+    data_table.column("produced", "Produced", numeric: true, has_data: false),
   ]
   live listing = data_table.table(@rows, row => "{row.month}", @columns, default_sort: "-month")
 
@@ -35,11 +37,21 @@ view MonthTable() {
     view cell(row, field) {
       match field {
         "month" => <a class="row-link" href="/months/{row.month}">{months.title(row.month)}</a>
-        else => "{statements.figure(Statement(office.book, row.month).sold.net)}"
+        else => <StatementCell statement={Statement(office.book, row.month)} field={field}/>
       }
     }
   </data_table.Table>
   <data_table.Footer table={@listing}/>
+}
+
+view StatementCell(statement: Statement, field: Str) {
+  match (field, statement.production) {
+    ("status", none) => <span class="badge">"Not closed"</span>
+    ("status", _) => <span class="badge success">"Closed"</span>
+    ("sold", _) => "{statements.figure(statement.sold.net)}"
+    (_, some(production)) => "{statements.figure(production.balance.produced)}"
+    (_, none) => {}
+  }
 }
 
 view MonthPicker() {

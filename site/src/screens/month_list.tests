@@ -1,12 +1,18 @@
 import test_tabs { css, open_tab }
+import ../rules/fixtures
+import ./steps
 
 with test_tabs
 
-test "the months are listed with what each sold, the newest first" {
+test "the months are listed with what each sold and produced, the newest first" {
   tab = open_tab("/")
+  steps.store_closes(tab, [fixtures.january_close])
   tab.click("Months")
-  expect tab.texts(css("tbody tr"))
-    == ["March 2027 0.00", "February 2027 889.12", "January 2027 348.85"]
+  expect tab.texts(css("tbody tr")) == [
+    "March 2027 Not closed 0.00",
+    "February 2027 Not closed 889.12",
+    "January 2027 Closed 348.85 521.35",
+  ]
   tab.click("February 2027")
   expect tab.texts(css("h1")) == ["Statement for February 2027"]
 }

@@ -108,3 +108,29 @@ pub const temperature_warning =
 pub const practice_notice = "This is a practice book. Its tickets aren't sales."
 pub const practice_mark = "Practice ticket, not a sale"
 pub const practice_statement = "Practice statement, not for reporting"
+
+// Each row has the closing stock, the net barrels sold, the opening stock, and what was produced.
+pub fn balances(tab: BrowserTab) -> List<Text> { tab.texts(css(".balances tbody tr")) }
+
+pub const january_balances: List<Text> = [
+  "Tank 101 98.74 172.14 56.81 214.07",
+  "Tank 102 58.97 176.71 61.41 174.27",
+  "Tank 103 210.97 0.00 77.96 133.01",
+  "Lease 368.68 348.85 196.18 521.35",
+]
+
+pub const february_balances: List<Text> = [
+  "Tank 101 164.12 352.60 98.74 417.98",
+  "Tank 102 127.68 178.17 58.97 246.88",
+  "Tank 103 125.57 358.35 210.97 272.95",
+  "Lease 417.37 889.12 368.68 937.81",
+]
+
+// Returns all that January's and February's statements say.
+pub fn statements(tab: BrowserTab) -> List<Text> {
+  ["January 2027", "February 2027"].map(month => {
+    tab.click("Months")
+    tab.click(month)
+    tab.texts(css(".paper"))[0]
+  })
+}
