@@ -311,7 +311,9 @@ test "every screen fits a phone" {
   tab = open_tab("/")
   tab.resize(360, 740)
   fill_in_a_load(tab)
-  for address in ["/", "/tickets", "/tickets/1006", "/months", "/seals", "/tables?foot=12"] {
+  for address in [
+    "/", "/tickets", "/tickets/1006", "/months", "/months/2027-02", "/seals", "/tables?foot=12",
+  ] {
     tab.visit(address)
     expect not tab.overflows_horizontally(css("html"))
     expect not tab.overflows_horizontally(css(".card, .paper, .barrels"))

@@ -4,8 +4,10 @@ import widgets/dialog
 import widgets/toasts
 import ./calendar
 import ./rules/backup
+import ./rules/months { Close }
 import ./rules/runs { Run }
 import ./rules/seals { Words }
+import ./rules/statements { Statement }
 import ./rules/tickets { Book, Ticket }
 import ./sample
 
@@ -35,6 +37,11 @@ pub fn issue_after(previous: Ticket?, run: Run) -> Int {
 }
 
 pub fn void(number: Int, reason: Words) -> Bool { change(book => book.void(number, reason)) }
+
+pub fn close_month(close: Close, agreed: Statement) -> Bool {
+  today = calendar.today
+  change(book => statements.close_as_agreed(edit book, close, agreed, today))
+}
 
 // Returns the book with any change that this tab has missed, or none if it's damaged.
 pub fn read_afresh() -> Book? {

@@ -4,7 +4,7 @@ import unicode
 import ../rules/correction { Degrees, coldest, hottest }
 import ../rules/depth { Depth, Feet, Fraction, Inches }
 import ../rules/seals { Seal, Words, longest_seal }
-import ../rules/volume { Hundredths, Percent }
+import ../rules/volume { Gauge, Hundredths, Percent }
 import ./drafts { Draft, Field, GaugeFields }
 import ./meaning
 
@@ -68,6 +68,10 @@ pub fn Reader.day(edit self, today: Date) -> Date? {
 
   @problems[:day] = "That day hasn't come yet."
   none
+}
+
+pub fn gauge_of(level: Depth?, temperature: Degrees?) -> Gauge? {
+  Gauge { depth: try level, temperature: try temperature }
 }
 
 fn parse_feet(text: Str) -> Feet? { Feet.of(try text.to_int()) }

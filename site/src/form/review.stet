@@ -12,7 +12,7 @@ import ../rules/tickets { Book, SealUse }
 import ../rules/volume { Gauge, Percent, Sale }
 import ./drafts { Draft, Field }
 import ./meaning
-import ./reader { Reader }
+import ./reader { Reader, gauge_of }
 
 pub data Review {
   arrival: Arrival,
@@ -89,10 +89,6 @@ fn read_arrival(edit fields: Reader, today: Date) -> Arrival {
     sediment: fields.sediment(),
     seal: fields.seal(:seal_found),
   }
-}
-
-fn gauge_of(level: Depth?, temperature: Degrees?) -> Gauge? {
-  Gauge { depth: try level, temperature: try temperature }
 }
 
 fn warning_about(opening: Degrees?, closing: Degrees?) -> Text? {

@@ -1,23 +1,64 @@
-// The form's controls, each of which is tied to a field of the draft.
+// The controls that are tied to a field of a draft, whether it's a ticket's or a month's.
+import time { YearMonth }
+import ../closing
 import ../form/drafts { Field, GaugeFields }
+import ../form/gaugings
 import ../pad
 import ../rules/depth { Fraction }
+import ../rules/tanks { Tank }
 
-pub view Input(field: Field, ...input) {
+pub type Form = ticket | closing(YearMonth, Tank)
+
+fn Form.shown(self, field: Field) -> Text {
+  match self {
+    :ticket => pad.shown(field)
+    :closing(month, tank) => closing.draft(month, tank).text(field)
+  }
+}
+
+fn Form.problem(self, field: Field) -> Text? {
+  match self {
+    :ticket => pad.problem(field)
+    :closing(month, tank) => closing.problem(month, tank, field)
+  }
+}
+
+fn Form.enter(self, field: Field, text: Str) {
+  match self {
+    :ticket => pad.enter(field, text)
+    :closing(month, tank) => closing.enter(month, tank, field, text)
+  }
+}
+
+fn Form.id(self, field: Field) -> Text {
+  match self {
+    :ticket => "{field.name}"
+    :closing(_, tank) => "{tank.name}-{field.name}"
+  }
+}
+
+fn Form.name_of(self, fields: GaugeFields) -> Text {
+  match self {
+    :ticket => fields.name
+    :closing(_, tank) => "{tank.title()} {gaugings.moment_of(fields)}"
+  }
+}
+
+pub view Input(field: Field, form: Form = :ticket, ...input) {
   <input
-    id="field-{field.name}"
+    id="field-{form.id(field)}"
     autocomplete="off"
-    value={pad.shown(field)}
-    on.input={pad.enter(field, value)}
-    aria-invalid={pad.problem(field) is not none}
-    aria-describedby="problem-{field.name}"
+    value={form.shown(field)}
+    on.input={form.enter(field, value)}
+    aria-invalid={form.problem(field) is not none}
+    aria-describedby="problem-{form.id(field)}"
     ...
   />
 }
 
-pub view Problem(field: Field) {
-  if pad.problem(field) is some(problem) {
-    <p class="problem" id="problem-{field.name}">{problem}</p>
+pub view Problem(field: Field, form: Form = :ticket) {
+  if form.problem(field) is some(problem) {
+    <p class="problem" id="problem-{form.id(field)}">{problem}</p>
   }
 }
 
@@ -28,22 +69,24 @@ pub view Entry(field: Field, label: Str, ...Input) {
   </div>
 }
 
-pub view GaugeEntry(fields: GaugeFields) {
+pub view GaugeEntry(fields: GaugeFields, form: Form = :ticket) {
+  name = form.name_of(fields)
+
   <div>
     <div class="gauge">
       <label>
-        "Feet" <Input field={fields.feet} aria-label="{fields.name} feet" inputmode="numeric"/>
+        "Feet" <Input field={fields.feet} form={form} aria-label="{name} feet" inputmode="numeric"/>
       </label>
       <label>
         "Inches"
-        <Input field={fields.inches} aria-label="{fields.name} inches" inputmode="numeric"/>
+        <Input field={fields.inches} form={form} aria-label="{name} inches" inputmode="numeric"/>
       </label>
       <label>
         "Fraction"
         <select
-          aria-label="{fields.name} fraction"
-          value={Fraction.from_name(pad.draft.text(fields.fraction)) else Fraction.zero}
-          on.change={pad.enter(fields.fraction, value.name)}
+          aria-label="{name} fraction"
+          value={Fraction.from_name(form.shown(fields.fraction)) else Fraction.zero}
+          on.change={form.enter(fields.fraction, value.name)}
         >
           for fraction in Fraction.all {
             <option value={fraction.name}>
@@ -54,9 +97,11 @@ pub view GaugeEntry(fields: GaugeFields) {
       </label>
       // This has no inputmode, since some phones' number pads have no minus sign.
       <label>
-        "Temp. °F" <Input field={fields.temperature} aria-label="{fields.name} temp. °F"/>
+        "Temp. °F" <Input field={fields.temperature} form={form} aria-label="{name} temp. °F"/>
       </label>
     </div>
-    for field in [fields.feet, fields.inches, fields.temperature] { <Problem field={field}/> }
+    for field in [fields.feet, fields.inches, fields.temperature] {
+      <Problem field={field} form={form}/>
+    }
   </div>
 }

@@ -4,6 +4,7 @@ import icons { Icon }
 import router
 import widgets/dialog
 import widgets/toasts
+import ../closing
 import ../office
 import ../pad
 import ../rules/lease
@@ -39,8 +40,8 @@ pub view Frame(children: view()) {
 
 view StorageWarnings() {
   // The browser asks before a tab goes with what it couldn't save. Another screen is no danger.
-  live leaving =
-    router.hold_before_leaving(office.is_unsaved or pad.is_unsaved, "Leave without saving?")
+  live is_unsaved = office.is_unsaved or pad.is_unsaved or closing.is_unsaved
+  live leaving = router.hold_before_leaving(@is_unsaved, "Leave without saving?")
 
   task allow_other_screens {
     run while @leaving.is_held

@@ -64,6 +64,15 @@ pub fn Months.close(edit self, close: Close, today: Date) -> Bool {
   true
 }
 
+pub fn describe_obstacle(month: YearMonth, obstacle: Obstacle) -> Text {
+  match obstacle {
+    :not_over => "{title(month)} isn't over, so it can't be closed yet."
+    :already_closed => "{title(month)} is already closed."
+    :not_next(latest) =>
+      "{title(month)} can't be closed, since only the month after {title(latest)} can."
+  }
+}
+
 pub fn describe_lock(latest: YearMonth) -> Text {
   "{title(latest)} is closed, so no ticket dated in or before it can be issued or voided."
 }

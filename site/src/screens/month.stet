@@ -2,6 +2,7 @@ import icons { Icon }
 import time { YearMonth }
 import ../calendar
 import ../office
+import ../parts/closing_form { ClosingForm }
 import ../parts/frame { Frame }
 import ../parts/statement_paper { StatementPaper }
 import ../rules/months
@@ -12,6 +13,13 @@ pub view MonthScreen(month: YearMonth) at "/months/{month}" in Frame {
   if statements.has_statement(office.book, month, calendar.today) {
     <div class="desk">
       <Toolbar/>
+      match office.book.months.obstacle_to(month, calendar.today) {
+        none => <ClosingForm month={month}/>
+        some(:already_closed) => {}
+        some(obstacle) => <p class="alert screen-only">
+          {months.describe_obstacle(month, obstacle)}
+        </p>
+      }
       <StatementPaper statement={Statement(office.book, month)}/>
     </div>
   } else {

@@ -27,13 +27,13 @@ view MonthTable() {
   live rows = statements.listed_months(office.book, calendar.today).map(month => MonthRow { month })
   live columns = [
     data_table.column("month", "Month"),
-    data_table.column("status", "Status", has_data: false),
-    data_table.column("sold", "Sold", numeric: true, has_data: false),
-    data_table.column("produced", "Produced", numeric: true, has_data: false),
+    data_table.column("status", "Status", cell_class: "card-top", has_data: false),
+    data_table.column("sold", "Net barrels sold", numeric: true, has_data: false),
+    data_table.column("produced", "Barrels produced", numeric: true, has_data: false),
   ]
   live listing = data_table.table(@rows, row => "{row.month}", @columns, default_sort: "-month")
 
-  <data_table.Table table={@listing} label="Months" cards={false}>
+  <data_table.Table table={@listing} label="Months">
     view cell(row, field) {
       match field {
         "month" => <a class="row-link" href="/months/{row.month}">{months.title(row.month)}</a>

@@ -2,7 +2,8 @@
 import json
 import test_tabs { BrowserTab, css }
 import ../rules/fixtures
-import ../rules/months { Close }
+import ../rules/months { Close, Gauges }
+import ../rules/tanks { Tank }
 
 // On tank 101 this is 194.84 × 0.9905, which is 192.99, less 20.05 × 1.0089, which is 20.23.
 pub fn fill_in_a_load(tab: BrowserTab) {
@@ -129,8 +130,23 @@ pub const february_balances: List<Text> = [
 // Returns all that January's and February's statements say.
 pub fn statements(tab: BrowserTab) -> List<Text> {
   ["January 2027", "February 2027"].map(month => {
-    tab.click("Months")
-    tab.click(month)
+    open_month(tab, month)
     tab.texts(css(".paper"))[0]
   })
+}
+
+pub fn open_month(tab: BrowserTab, month: Str) {
+  tab.click("Months")
+  tab.click(month)
+}
+
+// `moment` is "start" or "end".
+pub fn fill_in_gauges(tab: BrowserTab, moment: Str, gauges: Gauges) {
+  for tank in Tank.all {
+    (name, gauge) = ("{tank.title()} {moment}", gauges.at(tank))
+    tab.type("{name} feet", "{gauge.depth.feet()}")
+    tab.type("{name} inches", "{gauge.depth.inches()}")
+    tab.type("{name} fraction", ["0", "¼", "½", "¾"][gauge.depth.quarters % 4])
+    tab.type("{name} temp. °F", "{gauge.temperature}")
+  }
 }

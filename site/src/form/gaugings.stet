@@ -1,0 +1,51 @@
+// The gauges that are being entered to close a month, kept just as they were typed. A tank's two
+// are held and read as a ticket's opening and closing gauges are, so they have the same limits.
+import json { Json }
+import time { YearMonth }
+import ../rules/months { Close, Gauges, Months }
+import ../rules/tanks { Tank }
+import ../rules/volume { Gauge }
+import ./drafts { Draft, Field, GaugeFields }
+import ./reader { Reader }
+
+pub data Gaugings { typed: Map<(YearMonth, Tank), Map<Field, Text>> = Map() }
+pub Gaugings is Json
+
+pub fn Gaugings.enter(edit self, month: YearMonth, tank: Tank, field: Field, text: Str) {
+  @typed.get_or_insert((month, tank), Map())[field] = text
+}
+
+pub fn Gaugings.forget(edit self, month: YearMonth) {
+  @typed.retain((place, _) => place.0 != month)
+}
+
+pub fn Gaugings.draft(self, month: YearMonth, tank: Tank) -> Draft {
+  Draft { tank, typed: @typed.get((month, tank)) else Map() }
+}
+
+// Returns none while any gauge that the month needs has a problem.
+pub fn Gaugings.close(self, month: YearMonth, book_months: Months) -> Close? {
+  tanks = (@draft(month, :north), @draft(month, :middle), @draft(month, :south))
+  opening = book_months.latest()?.closing else try read_gauges(tanks, drafts.opening)
+  Close { month, opening, closing: try read_gauges(tanks, drafts.closing) }
+}
+
+fn read_gauges(tanks: (Draft, Draft, Draft), fields: GaugeFields) -> Gauges? {
+  Gauges {
+    north: try read_gauge(tanks.0, fields).gauge,
+    middle: try read_gauge(tanks.1, fields).gauge,
+    south: try read_gauge(tanks.2, fields).gauge,
+  }
+}
+
+pub fn moment_of(fields: GaugeFields) -> Text {
+  if fields == drafts.opening { "start" } else { "end" }
+}
+
+pub data Reading { gauge: Gauge?, problems: Map<Field, Text> }
+
+pub fn read_gauge(draft: Draft, fields: GaugeFields) -> Reading {
+  var entries = Reader { draft }
+  gauge = reader.gauge_of(entries.depth(fields), entries.temperature(fields.temperature))
+  Reading { gauge, problems: entries.problems }
+}

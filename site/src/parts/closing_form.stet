@@ -1,0 +1,65 @@
+// The gauges for closing a month, and the question that follows them.
+import time { YearMonth }
+import widgets/dialog
+import ../closing
+import ../form/gaugings
+import ../rules/months
+import ../rules/statements { Statement }
+import ../rules/tanks { Tank }
+import ./entries { GaugeEntry }
+import ./statement_paper { Balances }
+
+pub view ClosingForm(month: YearMonth) {
+  // This holds still while the question is open, so that a yes is to the figures that were read.
+  var asked: Statement? = none
+  var times_asked = 0
+
+  fn ask(times: Int) {
+    @asked = closing.propose(month)
+    @times_asked = times
+  }
+
+  <form class="card screen-only" on.submit={ask(1)}>
+    for fields in closing.needed key fields.name {
+      <h2>"Gauges at the {gaugings.moment_of(fields)} of {months.title(month)}"</h2>
+      for tank in Tank.all {
+        <div class="tank">
+          <h3>{tank.title()}</h3>
+          <GaugeEntry fields={fields} form={:closing(month, tank)}/>
+        </div>
+      }
+    }
+    <footer><button class="primary">"Close {months.title(month)}"</button></footer>
+  </form>
+  if @asked is some(statement) {
+    <Question
+      key={@times_asked}
+      statement={statement}
+      is_repeated={@times_asked > 1}
+      on.yes={if closing.close_as(statement) { @asked = none } else { ask(@times_asked + 1) }}
+      on.no={@asked = none}
+    />
+  }
+}
+
+view Question(statement: Statement, is_repeated: Bool, on.yes, on.no) {
+  month = months.title(statement.month)
+
+  <dialog.AlertDialog class="question" aria-label="Close {month}?" on.close={on.no()}>
+    <h2>"Close {month}?"</h2>
+    if is_repeated {
+      <p class="alert warning" role="alert">
+        "Another tab changed this month, so it wasn't closed. Check the figures again."
+      </p>
+    }
+    if statement.production is some(production) { <Balances production={production}/> }
+    <p>"No ticket dated in or before {month} can be issued or voided while it's closed."</p>
+    <footer>
+      <button autofocus on.click={on.no()}>"Not yet"</button>
+      // The second half of a double click isn't a yes to figures that the first half brought up.
+      <button class="primary" on.click={if event.click_count < 2 { on.yes() }}>
+        "Close it"
+      </button>
+    </footer>
+  </dialog.AlertDialog>
+}
