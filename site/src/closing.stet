@@ -7,6 +7,7 @@ import ./form/drafts { Draft, Field, GaugeFields }
 import ./form/gaugings { Gaugings }
 import ./office
 import ./rules/months
+import ./rules/seals { Words }
 import ./rules/statements { Statement }
 import ./rules/tanks { Tank }
 
@@ -22,7 +23,9 @@ pub live needed: List<GaugeFields> = if office.book.months.closed.is_empty() {
   [drafts.closing]
 }
 
-pub fn draft(month: YearMonth, tank: Tank) -> Draft { @saved.value.draft(month, tank) }
+pub fn draft(month: YearMonth, tank: Tank) -> Draft {
+  @saved.value.draft(month, tank, office.book.months)
+}
 
 pub fn enter(month: YearMonth, tank: Tank, field: Field, text: Str) {
   @saved.change(it => it.enter(month, tank, field, text))
@@ -77,6 +80,14 @@ pub fn close_as(agreed: Statement) -> Bool {
   is_closed = office.close_month(close, agreed) catch _ { false }
   if is_closed { forget(month) }
   is_closed
+}
+
+pub fn reopen(month: YearMonth, reason: Words) -> Bool {
+  is_reopened = office.reopen_month(month, reason)
+
+  // What was typed before a backup was loaded mustn't hide the gauges that are now offered.
+  if is_reopened { forget(month) }
+  is_reopened
 }
 
 fn forget(month: YearMonth) {

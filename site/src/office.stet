@@ -1,5 +1,6 @@
 // Keeps the ticket book in the browser, and the same in every tab.
 import storage
+import time { YearMonth }
 import widgets/dialog
 import widgets/toasts
 import ./calendar
@@ -41,6 +42,10 @@ pub fn void(number: Int, reason: Words) -> Bool { change(book => book.void(numbe
 pub fn close_month(close: Close, agreed: Statement) -> Bool {
   today = calendar.today
   change(book => statements.close_as_agreed(edit book, close, agreed, today))
+}
+
+pub fn reopen_month(month: YearMonth, reason: Words) -> Bool {
+  change(book => book.reopen_month(month, reason))
 }
 
 // Returns the book with any change that this tab has missed, or none if it's damaged.

@@ -19,13 +19,28 @@ pub fn Gaugings.forget(edit self, month: YearMonth) {
   @typed.retain((place, _) => place.0 != month)
 }
 
-pub fn Gaugings.draft(self, month: YearMonth, tank: Tank) -> Draft {
-  Draft { tank, typed: @typed.get((month, tank)) else Map() }
+// A month that was reopened has the gauges that it was last closed with, until they're typed over.
+pub fn Gaugings.draft(self, month: YearMonth, tank: Tank, book_months: Months) -> Draft {
+  var entries = Draft { tank }
+  if book_months.reopenings_of(month).last() is some(reopening) {
+    entries.fill_gauge(drafts.opening, reopening.close.opening.at(tank))
+    entries.fill_gauge(drafts.closing, reopening.close.closing.at(tank))
+  }
+
+  if @typed.get((month, tank)) is some(changes) {
+    for field, text in changes { entries.typed[field] = text }
+  }
+
+  entries
 }
 
 // Returns none while any gauge that the month needs has a problem.
 pub fn Gaugings.close(self, month: YearMonth, book_months: Months) -> Close? {
-  tanks = (@draft(month, :north), @draft(month, :middle), @draft(month, :south))
+  tanks = (
+    @draft(month, :north, book_months),
+    @draft(month, :middle, book_months),
+    @draft(month, :south, book_months),
+  )
   opening = book_months.latest()?.closing else try read_gauges(tanks, drafts.opening)
   Close { month, opening, closing: try read_gauges(tanks, drafts.closing) }
 }

@@ -13,6 +13,7 @@ td.figure { color: var(--pen); font-family: var(--font-figures); white-space: no
 .stocks, .balances { break-inside: avoid }
 .lease > * { border-top: 1px solid var(--rule); border-bottom: 4px double var(--rule); font-size: 1.1em; font-weight: 700 }
 
+.revision { font-size: 1.1rem }
 footer { display: grid; gap: 0.5rem; break-inside: avoid }
 
 @media screen and (width < 44rem) {

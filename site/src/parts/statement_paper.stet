@@ -5,7 +5,7 @@ import ../rules/months
 import ../rules/statements { Balance, Production, Sold, Statement, TankSales }
 import ../rules/tanks { Barrels }
 import ../rules/volume { Stock }
-import ./sheet { Boxes, Caution, Entry, FinePrint, Masthead, RunningTitle, Sheet, Stamp }
+import ./sheet { Boxes, Caution, Entry, FinePrint, Masthead, Note, RunningTitle, Sheet, Stamp }
 
 pub view StatementPaper(statement: Statement) {
   mark = if statement.is_practice { statements.practice_mark } else { "" }
@@ -13,6 +13,9 @@ pub view StatementPaper(statement: Statement) {
 
   <Sheet>
     <Masthead kind="Statement for" serial={month} mark={mark}>
+      if statement.revision() > 1 {
+        <strong class="revision">"Revision {statement.revision()}"</strong>
+      }
       if statement.production is none {
         <Stamp label="Not closed" name="open"/>
       } else {
@@ -29,6 +32,12 @@ pub view StatementPaper(statement: Statement) {
       <Stocks production={production}/>
       <h2>"Oil produced"</h2>
       <Balances production={production}/>
+    }
+    if statement.revision() > 1 {
+      <h2>"Why it was reopened"</h2>
+      for at, reason in statement.reasons key at {
+        <Note label="For revision {at + 2}" text={reason}/>
+      }
     }
     <footer>
       <FinePrint>

@@ -1,6 +1,7 @@
-// Which months are closed, and the gauges that each was closed with.
+// Which months are closed, the gauges that each was closed with, and why any was reopened.
 import json { Json }
 import time { Date, YearMonth }
+import ./seals { Words }
 import ./tanks { Tank }
 import ./volume { Gauge }
 
@@ -25,14 +26,18 @@ pub fn Gauges.at(self, tank: Tank) -> Gauge {
 pub data Close { month: YearMonth, opening: Gauges, closing: Gauges }
 pub Close is Json
 
-pub type Months { pub readonly closed: List<Close> }
+// A close that was undone. It's kept for good, since the month's next statement counts it.
+pub data Reopening { close: Close, reason: Words }
+pub Reopening is Json
+
+pub type Months { pub readonly closed: List<Close>, pub readonly reopenings: List<Reopening> }
   // There's no gap between closed months, and none is closed twice.
   claim every at in 0..@closed.size { @closed[0].month.months_until(@closed[at].month) == at }
   claim every at in 1..@closed.size { @closed[at].opening == @closed[at - 1].closing }
 
 pub Months is Json
 
-pub fn Months.new() -> Months { Months { closed: [] } }
+pub fn Months.new() -> Months { Months { closed: [], reopenings: [] } }
 
 pub fn Months.latest(self) -> Close? { @closed.last() }
 
@@ -62,6 +67,20 @@ pub fn Months.close(edit self, close: Close, today: Date) -> Bool {
   if @latest() is some(before) and before.closing != close.opening { return false }
   @closed.push(close)
   true
+}
+
+pub fn Months.can_reopen(self, month: YearMonth) -> Bool { @latest()?.month == month }
+
+pub fn Months.reopen(edit self, month: YearMonth, reason: Words) -> Bool {
+  if not @can_reopen(month) { return false }
+  close = @closed.pop() else panic("a month that can be reopened is closed")
+  @reopenings.push(Reopening { close, reason })
+  true
+}
+
+// Returns a month's reopenings, the earliest first.
+pub fn Months.reopenings_of(self, month: YearMonth) -> List<Reopening> {
+  @reopenings.filter(reopening => reopening.close.month == month)
 }
 
 pub fn describe_obstacle(month: YearMonth, obstacle: Obstacle) -> Text {

@@ -1,6 +1,7 @@
 // A month's statement, with all that's printed on it.
 import time { Date, YearMonth }
 import ./months { Close }
+import ./seals { Words }
 import ./tanks { Barrels, Tank }
 import ./tickets { Book, Status, Ticket }
 import ./volume { Stock }
@@ -32,7 +33,10 @@ pub data Statement {
   tanks: List<TankSales>,
   sold: Sold,
   production: Production?,  // This is none unless the month is closed.
+  reasons: List<Words>,     // Why it was reopened, which only a closed month gives.
 }
+
+pub fn Statement.revision(self) -> Int { @reasons.size + 1 }
 
 pub fn Statement.new(book: Book, month: YearMonth) -> Statement {
   draw_up(book, month, book.months.close_of(month))
@@ -49,11 +53,13 @@ pub fn close_as_agreed(edit book: Book, close: Close, agreed: Statement, today: 
 fn draw_up(book: Book, month: YearMonth, close: Close?) -> Statement {
   dated = book.tickets_in(month)
   sales = Tank.all.map(tank => sales_of(tank, dated))
+  reasons = book.months.reopenings_of(month).map(reopening => reopening.reason)
   Statement {
     month,
     is_practice: book.is_practice,
     sold: total(sales.map(part => part.sold)),
     production: close.map(gauges => production_of(gauges, sales)),
+    reasons: if close is none { [] } else { reasons },
     tanks: sales,
   }
 }
@@ -121,13 +127,14 @@ pub fn figure(barrels: Barrels) -> Text { "{barrels}".with_commas() }
 
 expect figure(1043.75) == "1,043.75" and figure(-0.54) == "-0.54" and figure(0) == "0.00"
 
-// The months that are worth listing: this one, the last, any that has a ticket or is closed, and
-// the next to close.
+// The months that are worth listing: this one, the last, any that has a ticket or was ever closed,
+// and the next to close.
 pub fn listed_months(book: Book, today: Date) -> List<YearMonth> {
   var listed = Set.of(book.tickets.map(ticket => ticket.run.day.year_month()))
   listed.add(today.year_month())
   if today.year_month().plus_months(-1) is some(last) { listed.add(last) }
   for close in book.months.closed { listed.add(close.month) }
+  for reopening in book.months.reopenings { listed.add(reopening.close.month) }
   if book.months.latest()?.month.plus_months(1) is some(next) and next < today.year_month() {
     listed.add(next)
   }

@@ -261,6 +261,10 @@ pub fn Book.close_month(edit self, close: Close, today: Date) -> Bool {
   @months.close(close, today)
 }
 
+pub fn Book.reopen_month(edit self, month: YearMonth, reason: Words) -> Bool {
+  @months.reopen(month, reason)
+}
+
 // The buyer never takes a load that's more than 1.00% sediment and water.
 pub proof fn no_wet_load_is_accepted(ticket: Ticket) {
   claim if ticket.run.outcome is :accepted(_) { ticket.run.sediment.units <= 100 }

@@ -1,18 +1,21 @@
 import icons { Icon }
 import time { YearMonth }
 import ../calendar
+import ../closing
 import ../office
 import ../parts/closing_form { ClosingForm }
 import ../parts/frame { Frame }
+import ../parts/reason_dialog { ReasonDialog }
 import ../parts/statement_paper { StatementPaper }
 import ../rules/months
+import ../rules/seals { Words }
 import ../rules/statements { Statement }
 
 pub view MonthScreen(month: YearMonth) at "/months/{month}" in Frame {
   <title>"Statement for {months.title(month)}"</title>
   if statements.has_statement(office.book, month, calendar.today) {
     <div class="desk">
-      <Toolbar/>
+      <Toolbar month={month}/>
       match office.book.months.obstacle_to(month, calendar.today) {
         none => <ClosingForm month={month}/>
         some(:already_closed) => {}
@@ -28,8 +31,41 @@ pub view MonthScreen(month: YearMonth) at "/months/{month}" in Frame {
   }
 }
 
-view Toolbar() {
+view Toolbar(month: YearMonth) {
+  var is_reopening = false
+
   <div class="row screen-only">
     <button class="primary" on.click={Window.print()}><Icon name={icons.printer}/>"Print"</button>
+    if office.book.months.can_reopen(month) {
+      <button class="end" on.click={@is_reopening = true}>"Reopen this month"</button>
+    } else if office.book.months.close_of(month) is not none {
+      <small class="end muted">"A later month is closed, so this one can't be reopened."</small>
+    }
   </div>
+  if @is_reopening {
+    <ReopenDialog month={month} on.close={@is_reopening = false}/>
+  }
+}
+
+view ReopenDialog(month: YearMonth, on.close) {
+  var problem = ""
+
+  fn reopen(reason: Words) {
+    is_reopened = closing.reopen(month, reason) catch _ {
+      @problem = "No month can be reopened while the saved book is damaged."
+      return
+    }
+
+    if is_reopened { on.close() } else { @problem = "This is no longer the latest closed month." }
+  }
+
+  <ReasonDialog
+    title="Reopen {months.title(month)}"
+    detail="Its tickets can then change. When it's closed again, its statement is marked as a revision."
+    printed_on="statement"
+    accept="Reopen it"
+    problem={edit @problem}
+    on.reason={reopen(value)}
+    on.close={on.close()}
+  />
 }

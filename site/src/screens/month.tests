@@ -1,6 +1,6 @@
 import test_tabs { BrowserTab, css, open_tab }
 import ../rules/fixtures { february_close, january_close }
-import ./steps { balances, issue_the_ordinary_load, store_closes }
+import ./steps { balances, close, issue_the_ordinary_load, open_month, reopen, store_closes }
 
 with test_tabs
 
@@ -95,4 +95,103 @@ test "a closed statement is printed alone on a letter sheet, with the practice m
   marked = "Statement for {title} {steps.practice_statement}"
   expect tab.texts(css(".paper header")) == ["{marked} Closed"] and on_screen[0].ends_with(marked)
   expect tab.count(css(".caution, .note")) == 0
+}
+
+fn open_closed_february() -> BrowserTab {
+  tab = open_tab("/months/2027-02")
+  store_closes(tab, [january_close, february_close])
+  tab
+}
+
+test "only the latest closed month can be reopened, and it needs a reason" {
+  tab = open_closed_february()
+  before = tab.stored(:unsent, "ticket-book")
+  open_month(tab, "January 2027")
+  expect tab.is_visible("A later month is closed, so this one can't be reopened.")
+  expect not tab.is_visible("Reopen this month")
+
+  reopen(tab, "February 2027", each("?", "", "\u{3164}"))
+  expect tab.is_visible("Give a reason, which is printed on the statement.")
+  expect tab.stored(:unsent, "ticket-book") == before
+}
+
+test "a month that's reopened and mended is closed again as a revision" {
+  set_time_limit(120s)
+  tab = open_closed_february()
+  january = steps.statements(tab)[0]
+  steps.revise_february(tab)
+  expect tab.texts(css(".revision")) == ["Revision 2"]
+  expect tab.texts(css(".note")) == ["For revision 2: Buyer's test on 1009"]
+  expect sales(tab)[1..5] == [
+    "1004 Feb 6 Accepted 176.54 0.62 175.92",
+    "1009 Feb 18 Void 0.00 0.00 0.00",
+    "1010 Feb 18 Accepted 177.21 0.89 176.32",
+    "Tank 101 total 353.75 1.51 352.24",
+  ]
+  expect balances(tab)[0] == "Tank 101 164.12 352.24 98.74 417.62"
+  expect balances(tab)[3] == "Lease 417.37 888.76 368.68 937.45"
+  expect steps.statements(tab)[0] == january and steps.total_sold(tab) == "1,237.61"
+}
+
+test "each month counts its own revisions, and follows a change to the month before" {
+  set_time_limit(120s)
+  tab = open_closed_february()
+  reopen(tab, "February 2027", "First")
+  expect tab.texts(css(".paper h2, .stamp, .revision, .note")) == ["Not closed", "Oil sold"]
+  tab.type("Tank 103 end temp. °F", "60")
+  close(tab, "February 2027")
+  reopen(tab, "February 2027", "Second")
+  expect tab.value("Tank 103 end temp. °F") == "60"
+
+  reopen(tab, "January 2027", "Misread")
+  expect tab.value("Tank 101 start feet") == "4" and tab.value("Tank 101 end feet") == "7"
+  tab.type("Tank 101 end temp. °F", "60")
+  tab.reload()
+  close(tab, "January 2027")
+  expect tab.texts(css(".revision, .note")) == ["Revision 2", "For revision 2: Misread"]
+  expect balances(tab)[0] == "Tank 101 98.51 172.14 56.81 213.84"
+
+  close(tab, "February 2027")
+  expect tab.texts(css(".revision, .note"))
+    == ["Revision 3", "For revision 2: First", "For revision 3: Second"]
+  expect balances(tab)[0] == "Tank 101 164.12 352.60 98.51 418.21"
+}
+
+test "a first month that's reopened opens with the stock of one that's then closed before it" {
+  set_time_limit(120s)
+  tab = open_tab("/")
+  store_closes(tab, [february_close])
+  reopen(tab, "February 2027", "January was missed")
+  open_month(tab, "January 2027")
+  steps.fill_in_gauges(tab, "start", fixtures.start_of_january)
+  steps.fill_in_gauges(tab, "end", fixtures.start_of_january)
+  close(tab, "January 2027")
+  close(tab, "February 2027")
+  expect balances(tab).last() == "Lease 417.37 889.12 196.18 1,110.31"
+  expect tab.texts(css(".revision")) == ["Revision 2"]
+}
+
+test "a month is offered the gauges that it was closed with, over any that were typed before" {
+  tab = open_tab("/months/2027-02")
+  tab.type("Tank 101 end feet", "3")
+  store_closes(tab, [january_close, february_close])
+  reopen(tab, "February 2027", "A slip")
+  expect tab.value("Tank 101 end feet") == "11"
+}
+
+test "a reopening that was begun is refused if another tab gets there first, or the book is damaged" {
+  tab = open_closed_february()
+  tab.click("Reopen this month")
+  tab.type("Reason", "A slip")
+  problem = if each(true, false) {
+    reopen(open_tab("/"), "February 2027", "The same slip")
+    "This is no longer the latest closed month."
+  } else {
+    tab.store(:unsent, "ticket-book", `{"tickets":[{}]}`, is_heard: each(true, false))
+    "No month can be reopened while the saved book is damaged."
+  }
+
+  before = tab.stored(:unsent, "ticket-book")
+  tab.click("Reopen it")
+  expect tab.is_visible(problem) and tab.stored(:unsent, "ticket-book") == before
 }

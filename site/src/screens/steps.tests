@@ -150,3 +150,28 @@ pub fn fill_in_gauges(tab: BrowserTab, moment: Str, gauges: Gauges) {
     tab.type("{name} temp. °F", "{gauge.temperature}")
   }
 }
+
+pub fn reopen(tab: BrowserTab, month: Str, reason: Str) {
+  open_month(tab, month)
+  tab.click("Reopen this month")
+  tab.type("Reason", reason)
+  tab.click("Reopen it")
+}
+
+// Closes a month with the gauges that its form has.
+pub fn close(tab: BrowserTab, month: Str) {
+  open_month(tab, month)
+  tab.click("Close {month}")
+  tab.click("Close it")
+}
+
+// Reopens February to write ticket 1009 again with 0.50% sediment, and closes it again.
+pub fn revise_february(tab: BrowserTab) {
+  reopen(tab, "February 2027", "Buyer's test on 1009")
+  tab.click("1009")
+  void_this_ticket(tab, "Wrong sediment")
+  tab.click("Write it again")
+  tab.type("Sediment and water, %", "0.50")
+  tab.click("Issue ticket")
+  close(tab, "February 2027")
+}

@@ -1,12 +1,11 @@
 import icons { Icon }
-import unicode
-import widgets/dialog
 import ../office
 import ../pad
 import ../parts/frame { Frame }
 import ../parts/paper { Paper }
+import ../parts/reason_dialog { ReasonDialog }
 import ../rules/months
-import ../rules/seals
+import ../rules/seals { Words }
 import ../rules/tickets { Ticket }
 
 pub view TicketScreen(number: Int) at "/tickets/{number}" in Frame {
@@ -56,15 +55,9 @@ fn lock_notice(ticket: Ticket) -> Text? {
 }
 
 view VoidDialog(ticket: Ticket, on.close) {
-  var typed = ""
   var problem = ""
 
-  fn void() {
-    reason = seals.read_words(unicode.trim(@typed)) else {
-      @problem = "Give a reason, which is printed on the ticket."
-      return
-    }
-
+  fn void(reason: Words) {
     is_voided = office.void(ticket.number, reason) catch _ {
       @problem = "No ticket can be voided while the saved book is damaged."
       return
@@ -74,18 +67,13 @@ view VoidDialog(ticket: Ticket, on.close) {
     @problem = lock_notice(ticket) else "This is no longer its tank's latest ticket."
   }
 
-  <dialog.AlertDialog aria-label="Void ticket {ticket.number}" on.close={on.close()}>
-    <form on.submit={void()}>
-      <h2>"Void ticket {ticket.number}?"</h2>
-      <p>
-        "It stays in the book, but its barrels and seals no longer count. This can't be undone."
-      </p>
-      <label>"Reason" <input autofocus value={edit @typed}/></label>
-      if not @problem.is_empty() { <p class="danger" role="alert">{@problem}</p> }
-      <footer>
-        <button type="button" on.click={on.close()}>"Keep it"</button>
-        <button class="danger">"Void it"</button>
-      </footer>
-    </form>
-  </dialog.AlertDialog>
+  <ReasonDialog
+    title="Void ticket {ticket.number}"
+    detail="It stays in the book, but its barrels and seals no longer count. This can't be undone."
+    printed_on="ticket"
+    accept="Void it"
+    problem={edit @problem}
+    on.reason={void(value)}
+    on.close={on.close()}
+  />
 }
