@@ -59,11 +59,19 @@ pub fn saved_text() -> Text { Storage.get(:unsent, storage_key) else "" }
 pub action start_over(fresh: Book) {
   skip if running
 
-  question = "Erase every ticket in this book?"
-  detail = "This can't be undone. Print or download whatever you need first."
-  if await dialog.confirm(question, detail: detail, accept: "Erase", is_destructive: true) {
-    overwrite(fresh)
+  // If another tab closes or reopens a month before the yes, the question is put again.
+  loop {
+    closed = backup.describe_months(read_afresh())
+    question = "Erase every ticket in this book?"
+    detail = "{closed}This can't be undone. Print or download whatever you need first."
+    if not await dialog.confirm(question, detail: detail, accept: "Erase", is_destructive: true) {
+      return
+    }
+
+    if backup.describe_months(read_afresh()) == closed { break }
   }
+
+  overwrite(fresh)
 }
 
 pub action load_backup(file: File) {

@@ -1,6 +1,7 @@
 // Saving a backup and loading it, as the pumper does.
 import test_tabs { BrowserTab, css, open_tab }
-import ./screens/steps { fill_in_the_ordinary_load, total_sold }
+import ./rules/fixtures { february_close, january_close }
+import ./screens/steps { fill_in_the_ordinary_load, store_closes, total_sold }
 
 with test_tabs
 
@@ -154,4 +155,65 @@ test "an earlier build's book is real, and outlasts a backup though it reuses a 
     tab.click("Issue ticket")
     expect total_sold(tab) == "464.03"
   }
+}
+
+test "closed months are erased by starting over, and come back with a backup" {
+  set_time_limit(120s)
+  tab = open_tab("/")
+  store_closes(tab, [january_close, february_close])
+  steps.revise_february(tab)
+  before = steps.statements(tab)
+  expect before[1].contains("Revision 2") and before[1].contains("Buyer's test on 1009")
+  file = save(tab)
+  tab.click("Start over")
+  tab.click("With an empty book")
+  expect asks(tab, "2 months are closed in this book.")
+  tab.click("Erase")
+  steps.open_month(tab, "February 2027")
+  expect tab.is_visible("Not closed") and tab.value("Tank 101 end feet") == ""
+
+  // Tank 103 ended January, and so began February, at 325 quarter inches. This makes that 9 ft.
+  load(tab, file.replace(`"quarters":325},"temperature":56`, `"quarters":432},"temperature":56`))
+  expect tab.has_text(css(".toast"), "breaks a rule") and tab.count(css("dialog")) == 0
+
+  load(tab, file)
+  expect not asks(tab, "closed")
+  tab.click("Replace")
+  tab.reload()
+  expect steps.statements(tab) == before
+  tab.click("1010")
+  expect tab.is_visible(steps.february_lock) and not tab.is_visible("Void this ticket")
+}
+
+test "a backup from before there were months loads with none closed" {
+  tab = open_tab("/")
+  store_closes(tab, [january_close])
+  load(tab, earlier_book.replace(`"follows":1001}]`, `"follows":1001}],"is_practice":true`))
+  expect asks(
+    tab,
+    "This book has 9 tickets. 1 month is closed in this book. The file has 2 tickets",
+  )
+  tab.click("Replace")
+  tab.click("Months")
+  expect tab.texts(css("tbody tr"))
+    == ["March 2027 Not closed 309.40", "February 2027 Not closed 0.00"]
+}
+
+test "if another tab closes a month while starting over is asked about, it's asked again" {
+  tab = open_tab("/")
+  tab.click("Start an empty book")
+  expect not asks(tab, "closed")
+  store_closes(tab, [january_close], is_heard: each(true, false))
+  tab.click("Erase")
+  expect asks(tab, "1 month is closed in this book.")
+  tab.click("Cancel")
+  expect total_sold(tab) == "1,237.97"
+}
+
+test "a saved book with a gap between its closed months is damaged" {
+  tab = open_tab("/")
+  store_closes(tab, [january_close, february_close])
+  text = tab.stored(:unsent, "ticket-book") else panic("nothing was saved")
+  tab.store(:unsent, "ticket-book", text.replace(`"month":"2027-01"`, `"month":"2026-12"`))
+  expect tab.count(css(".alert"), showing: "damaged") == 1
 }

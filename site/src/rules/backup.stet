@@ -3,14 +3,15 @@ import json
 import ./tickets { Book }
 
 pub fn text_of(book: Book) -> Text {
-  // Nothing is lost, whether it's a ticket, a void or that the book is for practice.
+  // Nothing is lost, whether it's a ticket, a void, a month's close or that the book is for
+  // practice.
   claim book_in(result.bytes) == book
 
   json.encode(book)
 }
 
 // Returns none for a file that's damaged, breaks a rule or isn't a book. A name that a book doesn't
-// have counts as damage. Skipping it could turn a practice book real, or bring back a void ticket.
+// have counts as damage. Skipping it could turn a practice book real, or undo a void or a close.
 pub fn book_in(file: [u8]) -> Book? {
   json.decode_saved<Book>(file) catch _ { none }
 }
@@ -24,8 +25,15 @@ pub fn describe(current: Book?, loaded: Book) -> Text {
   }
 
   kind = if loaded.is_practice { "a practice book" } else { "a real book" }
-  "This book {held}. The file has {size_of(loaded)}, and is {kind}. "
+  "This book {held}. {describe_months(current)}The file has {size_of(loaded)}, and is {kind}. "
     + "The two aren't merged, and this can't be undone."
+}
+
+// A sentence to go before another, or nothing if the book is damaged or has closed no month.
+pub fn describe_months(current: Book?) -> Text {
+  book = current else return ""
+  if book.months.closed.is_empty() { return "" }
+  "{book.months.closed.size.with_noun("month is", "months are")} closed in this book. "
 }
 
 fn size_of(book: Book) -> Text {

@@ -1,4 +1,5 @@
-import ./fixtures { accepted }
+import ./fixtures { accepted, february, february_close, january_close, march }
+import ./months
 
 fn practice_book() -> Book {
   var book = Book(is_practice: true)
@@ -26,6 +27,58 @@ test "no damage to one bit turns a practice book real, or brings back a void tic
       damaged[at] = damaged[at] ^ (u8(1) << bit)
       book = book_in(damaged) else continue
       expect book.is_practice and book.tickets.map(ticket => ticket.is_void()) == [true]
+    }
+  }
+}
+
+// It has December, January and February closed, and February has been reopened once.
+fn closed_book() -> Book {
+  var book = Book()
+  december = months.Close {
+    ..january_close,
+    month: fixtures.december,
+    closing: january_close.opening,
+  }
+
+  for close in [december, january_close, february_close] { _ = book.close_month(close, march(1)) }
+  _ = book.reopen_month(february, "A slip")
+  _ = book.close_month(february_close, march(1))
+  book
+}
+
+test "a gap between closed months, an impossible gauge or a break in the stock is refused" {
+  file = text_of(closed_book())
+  expect book_in(file) == closed_book() and closed_book().months.closed.size == 3
+
+  (good, bad) = each(
+    ("2026-12", "2026-11"),
+    ("2027-02", "2027-03"),
+    ("2027-02", "2027-01"),
+    (`"quarters":195`, `"quarters":385`),  // Tank 103 is 384 high.
+    (`"quarters":570`, `"quarters":721`),
+    (`"quarters":305`, `"quarters":-1`),
+    (`"temperature":70`, `"temperature":161`),
+    (
+      `"closing":{"north":{"depth":{"quarters":343}`,
+      `"closing":{"north":{"depth":{"quarters":344}`,
+    ),
+    ("A slip", "?"),
+  )
+  expect file.contains(good)
+  expect book_in(file.replace(good, bad)) is none
+  expect json.try_decode<Book>(file.replace(good, bad)) is none
+}
+
+test "no damage to one bit opens a closed month, or drops a reopening" {
+  set_time_limit(120s)
+  file = text_of(closed_book()).bytes
+  for at in 0..file.size {
+    for bit in 0..8 {
+      var damaged: List<u8> = copy file
+      damaged[at] = damaged[at] ^ (u8(1) << bit)
+      book = book_in(damaged) else continue
+      expect book.months.closed.size == 3 and book.months.latest()?.month == february
+      expect book.months.reopenings.size == 1
     }
   }
 }
