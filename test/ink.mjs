@@ -1,8 +1,9 @@
 #!/usr/bin/env node
-// Checks that every word of a printed ticket is dark ink on white paper. A page test can't, since
-// it still reads text that's white, transparent, clipped or off the sheet. So this opens the built
-// site in Chromium, and looks at the pixels.
+// Checks that every word of a printed ticket or statement is dark ink on white paper. A page test
+// can't, since it still reads text that's white, transparent, clipped or off the sheet. So this opens
+// the built site in Chromium, and looks at the pixels.
 import assert from "node:assert/strict";
+import { bookOf, openStatement } from "./support/books.mjs";
 import { inChromium } from "./support/chromium.mjs";
 
 // This sample has a full calculation, a seal's explanation, remarks and a warning.
@@ -11,7 +12,7 @@ const ticket = "/tickets/1006";
 // A letter sheet inside its margins.
 const sheet = { width: 725, height: 965, deviceScaleFactor: 2, mobile: false };
 
-// This runs in the page. It returns each of the ticket's texts, with what's wrong with it if any.
+// This runs in the page. It returns each of the paper's texts, with what's wrong with it if any.
 async function inspect(screenshot) {
   const bytes = Uint8Array.from(atob(screenshot), (character) => character.charCodeAt(0));
   const picture = await createImageBitmap(new Blob([bytes]));
@@ -47,11 +48,7 @@ async function inspect(screenshot) {
   return texts;
 }
 
-await inChromium(async ({ tab, evaluate, waitFor, visit }) => {
-  await tab("Emulation.setDeviceMetricsOverride", sheet);
-  await visit(ticket);
-  await waitFor(".paper");
-
+async function checkPrintout({ tab, evaluate }, netBarrels) {
   // A page test can't see the print dialog being asked for, either.
   await evaluate(`window.print = () => (window.wasPrinted = true)`);
   await evaluate(`document.querySelector(".desk .primary").click()`);
@@ -62,8 +59,20 @@ await inChromium(async ({ tab, evaluate, waitFor, visit }) => {
     await tab("Emulation.setEmulatedMedia", { media: "print", features });
     const { data } = await tab("Page.captureScreenshot");
     const texts = await evaluate(`(${inspect})("${data}")`);
-    assert(texts.some(({ text }) => text === "178.17"), "the net barrels weren't inspected");
+    assert(texts.some(({ text }) => text === netBarrels), "the net barrels weren't inspected");
     const faulty = texts.filter(({ fault }) => fault);
     assert.deepEqual(faulty.map(({ text, fault }) => `in ${scheme} mode, "${text}" ${fault}`), []);
   }
+  await tab("Emulation.setEmulatedMedia", { media: "" });
+}
+
+await inChromium(async (browser) => {
+  await browser.tab("Emulation.setDeviceMetricsOverride", sheet);
+  await browser.visit(ticket);
+  await browser.waitFor(".paper");
+  await checkPrintout(browser, "178.17");
+
+  // This one load is 96.46 - 13.01 - 0.33.
+  await openStatement(browser, bookOf({ size: 1, isPractice: true, reasons: ["A slip"] }));
+  await checkPrintout(browser, "83.12");
 });

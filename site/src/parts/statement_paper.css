@@ -17,6 +17,7 @@ td.figure { color: var(--pen); font-family: var(--font-figures); white-space: no
 footer { display: grid; gap: 0.5rem; break-inside: avoid }
 
 @media screen and (width < 44rem) {
+  :global(.paper:has(.sales)) { overflow-x: auto }
   .parties.parties { grid-template-columns: 1fr }
   table { font-size: 0.72rem }
   .lease > * { font-size: inherit }
