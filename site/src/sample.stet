@@ -25,7 +25,7 @@ pub fn gauge(feet: Int, inches: Int, quarters: Int, temperature: Int) -> Gauge {
 }
 
 pub fn book(today: Date) -> Book {
-  claim result.is_practice
+  claim result.is_practice and result.months.closed.is_empty()
 
   var filled = Book(is_practice: true)
   for visit in Visit.all {

@@ -6,6 +6,7 @@ import ../rules/months { Close, Gauges, Months }
 import ../rules/tanks { Tank }
 import ../rules/volume { Gauge }
 import ./drafts { Draft, Field, GaugeFields }
+import ./meaning
 import ./reader { Reader }
 
 pub data Gaugings { typed: Map<(YearMonth, Tank), Map<Field, Text>> = Map() }
@@ -21,6 +22,8 @@ pub fn Gaugings.forget(edit self, month: YearMonth) {
 
 // A month that was reopened has the gauges that it was last closed with, until they're typed over.
 pub fn Gaugings.draft(self, month: YearMonth, tank: Tank, book_months: Months) -> Draft {
+  claim result.tank == tank
+
   var entries = Draft { tank }
   if book_months.reopenings_of(month).last() is some(reopening) {
     entries.fill_gauge(drafts.opening, reopening.close.opening.at(tank))
@@ -36,6 +39,19 @@ pub fn Gaugings.draft(self, month: YearMonth, tank: Tank, book_months: Months) -
 
 // Returns none while any gauge that the month needs has a problem.
 pub fn Gaugings.close(self, month: YearMonth, book_months: Months) -> Close? {
+  // Each tank has the gauges from its own fields, unless it opens as the month before closed.
+  claim if result is some(close) {
+    close.month == month and every tank: Tank {
+      entries = @draft(month, tank, book_months)
+      spells(entries, drafts.closing, close.closing.at(tank))
+        and if book_months.latest() is some(before) {
+          close.opening == before.closing
+        } else {
+          spells(entries, drafts.opening, close.opening.at(tank))
+        }
+    }
+  }
+
   tanks = (
     @draft(month, :north, book_months),
     @draft(month, :middle, book_months),
@@ -57,9 +73,19 @@ pub fn moment_of(fields: GaugeFields) -> Text {
   if fields == drafts.opening { "start" } else { "end" }
 }
 
+// Whether this gauge is what was entered, and is one that the tank could have.
+spec fn spells(draft: Draft, fields: GaugeFields, gauge: Gauge) -> Bool {
+  meaning.quarters(draft, fields.feet, fields.inches, fields.fraction) == gauge.depth.quarters
+    and gauge.depth.quarters <= draft.tank.height_feet * 48
+    and meaning.degrees(draft, fields.temperature) == gauge.temperature
+}
+
 pub data Reading { gauge: Gauge?, problems: Map<Field, Text> }
 
 pub fn read_gauge(draft: Draft, fields: GaugeFields) -> Reading {
+  claim every gauge: Gauge { (result.gauge == gauge) == spells(draft, fields, gauge) }
+  claim (result.gauge is none) == not result.problems.is_empty()
+
   var entries = Reader { draft }
   gauge = reader.gauge_of(entries.depth(fields), entries.temperature(fields.temperature))
   Reading { gauge, problems: entries.problems }

@@ -37,17 +37,34 @@ pub type Months { pub readonly closed: List<Close>, pub readonly reopenings: Lis
 
 pub Months is Json
 
-pub fn Months.new() -> Months { Months { closed: [], reopenings: [] } }
+pub fn Months.new() -> Months {
+  claim result.closed.is_empty() and result.reopenings.is_empty()
+
+  Months { closed: [], reopenings: [] }
+}
 
 pub fn Months.latest(self) -> Close? { @closed.last() }
 
 // Returns none for a month that isn't closed.
 pub fn Months.close_of(self, month: YearMonth) -> Close? {
+  claim if result is some(found) { found.month == month and @closed.has(found) }
+  claim every close in @closed {
+    if close.month == month { result == close }
+  }
+
   @closed.first_where(close => close.month == month)
 }
 
 // Returns the latest closed month, if this day is in it or before it.
 pub fn Months.lock_on(self, day: Date) -> YearMonth? {
+  claim (result is not none) == any close in @closed {
+    (day.year, day.month) <= (close.month.year, close.month.month)
+  }
+
+  claim if result is some(named) {
+    @close_of(named) is not none and every close in @closed { close.month <= named }
+  }
+
   latest = (try @latest()).month
   if day.year_month() <= latest { latest } else { none }
 }
@@ -56,6 +73,10 @@ pub type Obstacle = not_over | already_closed | not_next(latest: YearMonth)
 
 // Says why a month can't be closed.
 pub fn Months.obstacle_to(self, month: YearMonth, today: Date) -> Obstacle? {
+  spec is_over = (month.year, month.month) < (today.year, today.month)
+  claim (result is none)
+    == (is_over and if @closed.last() is some(last) { last.month.months_until(month) == 1 })
+
   if @close_of(month) is not none { return :already_closed }
   if month >= today.year_month() { return :not_over }
   latest = (try @latest()).month
@@ -63,6 +84,11 @@ pub fn Months.obstacle_to(self, month: YearMonth, today: Date) -> Obstacle? {
 }
 
 pub fn Months.close(edit self, close: Close, today: Date) -> Bool {
+  spec is_carried_over = if (old @closed).last() is some(last) { last.closing == close.opening }
+  claim result == (old @obstacle_to(close.month, today) is none and is_carried_over)
+  claim @closed == if result { old @closed + [close] } else { old @closed }
+  claim @reopenings == old @reopenings
+
   if @obstacle_to(close.month, today) is not none { return false }
   if @latest() is some(before) and before.closing != close.opening { return false }
   @closed.push(close)
@@ -72,6 +98,19 @@ pub fn Months.close(edit self, close: Close, today: Date) -> Bool {
 pub fn Months.can_reopen(self, month: YearMonth) -> Bool { @latest()?.month == month }
 
 pub fn Months.reopen(edit self, month: YearMonth, reason: Words) -> Bool {
+  claim result == any close in old @closed {
+    close.month == month and every other in old @closed { other.month <= month }
+  }
+
+  // The month's gauges and the reason are kept, after those of any earlier reopening.
+  claim if result {
+    old @close_of(month) is some(undone)
+      and @closed + [undone] == old @closed
+      and @reopenings == old @reopenings + [Reopening { close: undone, reason }]
+  } else {
+    identical(self, old self)
+  }
+
   if not @can_reopen(month) { return false }
   close = @closed.pop() else panic("a month that can be reopened is closed")
   @reopenings.push(Reopening { close, reason })

@@ -1,5 +1,6 @@
 // A month's statement, with all that's printed on it.
 import time { Date, YearMonth }
+import ./ledger
 import ./months { Close }
 import ./seals { Words }
 import ./tanks { Barrels, Tank }
@@ -39,6 +40,16 @@ pub data Statement {
 pub fn Statement.revision(self) -> Int { @reasons.size + 1 }
 
 pub fn Statement.new(book: Book, month: YearMonth) -> Statement {
+  claim result.month == month and result.is_practice == book.is_practice
+  claim result.sold.net.units == book.tickets_in(month).sum(ledger.owed_for)
+  claim (result.production is none) == (book.months.close_of(month) is none)
+  claim result.reasons
+    == if result.production is none {
+      List<Words>()
+    } else {
+      book.months.reopenings_of(month).map(reopening => reopening.reason)
+    }
+
   draw_up(book, month, book.months.close_of(month))
 }
 
@@ -47,6 +58,8 @@ pub fn preview(book: Book, close: Close) -> Statement { draw_up(book, close.mont
 
 // Another tab may have changed the book since the pumper agreed to its figures.
 pub fn close_as_agreed(edit book: Book, close: Close, agreed: Statement, today: Date) -> Bool {
+  claim if result { Statement(book, close.month) == agreed } else { identical(book, old book) }
+
   preview(book, close) == agreed and book.close_month(close, today)
 }
 
@@ -65,12 +78,32 @@ fn draw_up(book: Book, month: YearMonth, close: Close?) -> Statement {
 }
 
 fn sales_of(tank: Tank, dated: [Ticket]) -> TankSales {
+  spec own = dated.filter(ticket => ticket.run.tank == tank)
+  claim result.tank == tank and is_permutation(result.lines, own.map(line_for))
+  claim every at in 1..result.lines.size {
+    (before, after) = (result.lines[at - 1], result.lines[at])
+    before.day < after.day or (before.day == after.day and before.number <= after.number)
+  }
+
+  claim every number: Int {
+    result.lines.count(line => line.number == number)
+      == dated.count(ticket => ticket.run.tank == tank and ticket.number == number)
+  }
+
+  claim result.sold.gross == result.lines.sum(line => line.sold.gross)
+  claim result.sold.deduction == result.lines.sum(line => line.sold.deduction)
+  claim result.sold.net == result.lines.sum(line => line.sold.net)
+  claim result.sold.net.units == own.sum(ledger.owed_for)
+
   var lines = dated.filter(ticket => ticket.run.tank == tank).map(line_for)
   lines.sort_by(line => (line.day, line.number))
   TankSales { tank, sold: total(lines.map(line => line.sold)), lines }
 }
 
 fn line_for(ticket: Ticket) -> Line {
+  claim result.number == ticket.number and result.day == ticket.run.day
+  claim result.status == ticket.status() and result.sold == sold_on(ticket)
+
   Line {
     number: ticket.number,
     day: ticket.run.day,
@@ -80,6 +113,12 @@ fn line_for(ticket: Ticket) -> Line {
 }
 
 fn sold_on(ticket: Ticket) -> Sold {
+  claim if ticket.void_reason is none and ticket.run.sale() is some(sale) {
+    result.gross == sale.gross and result.deduction == sale.deduction and result.net == sale.net
+  } else {
+    result.gross == 0 and result.deduction == 0 and result.net == 0
+  }
+
   if ticket.is_void() { return Sold {} }
   sale = ticket.run.sale() else return Sold {}
   Sold { gross: sale.gross, deduction: sale.deduction, net: sale.net }
@@ -94,6 +133,12 @@ fn total(parts: [Sold]) -> Sold {
 }
 
 fn production_of(close: Close, sales: [TankSales]) -> Production {
+  claim result.tanks == sales.map(part => stock_of(part.tank, close, part.sold))
+  claim result.balance.opening == result.tanks.sum(part => part.balance.opening)
+  claim result.balance.closing == result.tanks.sum(part => part.balance.closing)
+  claim result.balance.sold == sales.sum(part => part.sold.net)
+  claim result.balance.produced == result.tanks.sum(part => part.balance.produced)
+
   stocks = sales.map(part => stock_of(part.tank, close, part.sold))
   balance = balance_of(
     stocks.sum(part => part.balance.opening),
@@ -130,16 +175,22 @@ expect figure(1043.75) == "1,043.75" and figure(-0.54) == "-0.54" and figure(0) 
 // The months that are worth listing: this one, the last, any that has a ticket or was ever closed,
 // and the next to close.
 pub fn listed_months(book: Book, today: Date) -> List<YearMonth> {
-  var listed = Set.of(book.tickets.map(ticket => ticket.run.day.year_month()))
-  listed.add(today.year_month())
-  if today.year_month().plus_months(-1) is some(last) { listed.add(last) }
-  for close in book.months.closed { listed.add(close.month) }
-  for reopening in book.months.reopenings { listed.add(reopening.close.month) }
-  if book.months.latest()?.month.plus_months(1) is some(next) and next < today.year_month() {
-    listed.add(next)
+  claim every ticket in book.tickets { result.has(ticket.run.day.year_month()) }
+  claim every later in 0..result.size {
+    every earlier in 0..later { result[earlier] != result[later] }
   }
 
-  listed.keys()
+  this_month = today.year_month()
+  var wanted = book.tickets.map(ticket => ticket.run.day.year_month())
+    + book.months.closed.map(close => close.month)
+    + book.months.reopenings.map(reopening => reopening.close.month)
+    + [this_month]
+  if this_month.plus_months(-1) is some(last) { wanted.push(last) }
+  if book.months.latest()?.month.plus_months(1) is some(next) and next < this_month {
+    wanted.push(next)
+  }
+
+  Set.of(wanted).keys()
 }
 
 // A clock that was wrong can leave a ticket in a month that's still to come, and it has to be on a

@@ -1,6 +1,5 @@
 import ../sample
 import ./fixtures { accepted, february, gauge, january, march }
-import ./ledger
 import ./months { Gauges }
 
 fn net_barrels(statement: Statement) -> List<Barrels> {

@@ -51,8 +51,20 @@ pub type Book {
   // No number is skipped or used twice.
   claim every at in 0..@tickets.size { @tickets[at].number == first_number + at }
   claim every at in 0..@tickets.size { is_linked(@tickets, at) }
+  claim every method { keeps_closed_months(old self, self) }
 
 pub Book is Json
+
+// Whether each month that's closed before and after a change has all that it had.
+pub spec fn keeps_closed_months(was: Book, now: Book) -> Bool {
+  was.is_practice == now.is_practice and every month: YearMonth {
+    if was.months.close_of(month) is not none and now.months.close_of(month) is not none {
+      now.months.close_of(month) == was.months.close_of(month)
+        and now.months.reopenings_of(month) == was.months.reopenings_of(month)
+        and now.tickets_in(month) == was.tickets_in(month)
+    }
+  }
+}
 
 // Whether a ticket names the right predecessor, and accounts for the seal which that one left.
 fn is_linked(tickets: [Ticket], at: Int) -> Bool {
@@ -74,6 +86,7 @@ fn is_linked(tickets: [Ticket], at: Int) -> Bool {
 
 pub fn Book.new(is_practice: Bool = false) -> Book {
   claim result.tickets.is_empty() and result.is_practice == is_practice
+  claim result.months.closed.is_empty() and result.months.reopenings.is_empty()
 
   Book { tickets: [], is_practice }
 }
@@ -170,7 +183,7 @@ pub spec fn Book.takes(self, run: Run) -> Bool {
 pub fn Book.issue(edit self, run: Run) -> Int {
   claim succeeds == old @takes(run)
   claim if fails { identical(self, old self) }
-  claim @is_practice == old @is_practice
+  claim @is_practice == old @is_practice and @months == old @months
   claim if succeeds {
     @tickets
       == old @tickets + [Ticket { number: result, run, follows: (old @latest(run.tank))?.number }]
@@ -215,7 +228,7 @@ pub fn Book.issue(edit self, run: Run) -> Int {
 pub fn Book.issue_after(edit self, previous: Ticket?, run: Run) -> Int {
   claim succeeds == (previous == old @latest(run.tank) and old @takes(run))
   claim if fails { identical(self, old self) }
-  claim @is_practice == old @is_practice
+  claim @is_practice == old @is_practice and @months == old @months
   claim if succeeds {
     @tickets == old @tickets + [Ticket { number: result, run, follows: previous?.number }]
   }
@@ -246,6 +259,7 @@ pub fn Book.can_void(self, number: Int) -> Bool {
 pub fn Book.void(edit self, number: Int, reason: Words) -> Bool {
   claim result == old @can_void(number)
   claim @tickets.size == old @tickets.size and @is_practice == old @is_practice
+  claim @months == old @months
   claim every at in 0..@tickets.size {
     was = (old @tickets)[at]
     is_chosen = result and was.number == number
@@ -258,10 +272,15 @@ pub fn Book.void(edit self, number: Int, reason: Words) -> Bool {
 }
 
 pub fn Book.close_month(edit self, close: Close, today: Date) -> Bool {
+  // A month's gauges are no part of any ticket's comparison, or of the chain of seals.
+  claim @tickets == old @tickets
+
   @months.close(close, today)
 }
 
 pub fn Book.reopen_month(edit self, month: YearMonth, reason: Words) -> Bool {
+  claim @tickets == old @tickets
+
   @months.reopen(month, reason)
 }
 
