@@ -28,9 +28,7 @@ pub proof fn ticket_is_on_one_statement(book: Book, ticket: Ticket, month: YearM
   dated = book.tickets_in(month)
   prove part.lines.count(line => line.number == ticket.number)
     == dated.count(other => other.run.tank == tank and other.number == ticket.number)
-  prove every other in book.tickets { (other.number == ticket.number) == identical(other, ticket) }
   prove book.tickets.count(other => other.number == ticket.number) == 1
-  prove book.tickets.count_of(ticket) == 1
   prove dated.count(other => other.run.tank == tank and other.number == ticket.number)
     == book.tickets.count(other => belongs and other.number == ticket.number)
 }
@@ -46,7 +44,6 @@ pub proof fn months_add_up_to_the_book(book: Book, today: Date, printed: [Statem
 
   listed = listed_months(book, today)
   months_share_out(book, listed)
-  prove every statement in printed { statement.sold.net.units == sold_in(book, statement.month) }
   sum_same(
     printed,
     statement => statement.sold.net.units,
@@ -54,7 +51,6 @@ pub proof fn months_add_up_to_the_book(book: Book, today: Date, printed: [Statem
   )
   prove printed.sum(statement => sold_in(book, statement.month))
     == listed.sum(month => sold_in(book, month))
-  sum_same(book.tickets, ticket => owed_in(listed, ticket), owed_for)
 }
 
 spec fn sold_in(book: Book, month: YearMonth) -> Int {
