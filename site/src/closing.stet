@@ -78,7 +78,9 @@ pub fn close_as(agreed: Statement) -> Bool {
   month = agreed.month
   close = @saved.value.close(month, office.book.months) else return false
   is_closed = office.close_month(close, agreed) catch _ { false }
-  if is_closed { forget(month) }
+
+  // If the close couldn't be saved, the gauges will be wanted again after a reload.
+  if is_closed and not office.is_unsaved { forget(month) }
   is_closed
 }
 

@@ -124,6 +124,15 @@ test "the browser asks before it drops gauges that couldn't be saved" {
   expect tab.browser_messages() == ["Leave site?"]
 }
 
+test "a close that couldn't be saved leaves its gauges for another try" {
+  tab = ask_about_february()
+  tab.set_storage_full(true)
+  tab.click("Close it")
+  expect stamp(tab) == "Closed" and tab.has_text(css(".alert.danger"), "couldn't save the book")
+  tab.reload()
+  expect stamp(tab) == "Not closed" and tab.value("Tank 101 end feet") == "11"
+}
+
 test "missing oil is warned of before the yes and on the statement, but isn't refused" {
   set_time_limit(120s)
   tab = open_tab("/")
@@ -227,4 +236,11 @@ test "no month is closed while the saved book is damaged" {
   tab.click(if is_asked_first { "Close it" } else { "Close January 2027" })
   expect tab.is_visible("No month can be closed while the saved book is damaged.")
   expect tab.stored(:unsent, "ticket-book") == `{"tickets":[{}]}` and tab.count(css("dialog")) == 0
+}
+
+test "random use of a month's screen doesn't break the page" {
+  set_time_limit(120s)
+  tab = ask_about_february()
+  tab.click(each("Not yet", "Close it"))
+  tab.run_random_steps(30)
 }

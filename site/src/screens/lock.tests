@@ -1,6 +1,9 @@
 // What a closed month does to the form and to its tickets.
+import json
 import test_tabs { css, open_tab }
+import time
 import ../rules/fixtures { february_close, january_close }
+import ../rules/months
 import ./steps { february_lock, issue_the_ordinary_load, statements, store_closes }
 
 with test_tabs
@@ -68,4 +71,15 @@ test "a void that was begun before a close is refused" {
   expect tab.has_text(css("dialog"), february_lock)
   tab.click("Keep it")
   expect steps.total_sold(tab) == "1,237.97"
+}
+
+test "a month that was closed by a clock that ran ahead has its statement, and locks today" {
+  var book = fixtures.samples_with([])
+  april = months.Close { ..january_close, month: time.YearMonth { year: 2027, month: 4 } }
+  expect book.close_month(april, time.Date { year: 2027, month: 5, day: 1 })
+  tab = open_tab("/")
+  tab.store(:unsent, "ticket-book", json.encode(book))
+  expect tab.has_text(css("#problem-day"), "April 2027 is closed")
+  steps.open_month(tab, "April 2027")
+  expect tab.is_visible("Reopen this month")
 }
