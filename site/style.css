@@ -27,6 +27,7 @@ h1 { font-size: 2rem }
 
 /* A printed document, under its buttons. */
 .desk { display: grid; gap: 1rem; width: min(100%, 50rem); margin-inline: auto }
+.desk > .alert { max-width: none }
 
 .practice-notice { flex-wrap: wrap; align-items: center; justify-content: space-between }
 

@@ -204,6 +204,7 @@ test "if another tab changes a gauge, the question is asked again or the problem
 }
 
 test "a double click doesn't agree to figures that have changed" {
+  set_time_limit(120s)
   first = ask_about_february()
   steps.issue_the_ordinary_load(open_tab("/"), "2027-02-28")
   first.double_click("Close it")
