@@ -2,8 +2,9 @@
 
 When a truck collects oil from a small lease, the pumper writes a run ticket. This page turns his
 readings into net barrels, checks the chain of valve seals, and prints the ticket with every
-calculation shown. The lease, its three tanks and all the tables are made up, so it isn't for a real
-sale. It's written in Stet, whose pages are experimental, and has only been tried in Chromium.
+calculation shown. It also closes each month, with a statement of the oil sold and produced. The lease,
+its three tanks and all the tables are made up, so it isn't for a real sale. It's written in Stet,
+whose pages are experimental, and has only been tried in Chromium.
 
     stet run --watch    # serves it at http://127.0.0.1:8080, and needs Node 22.15 or later
     stet prove          # proves the claims
@@ -14,11 +15,12 @@ sale. It's written in Stet, whose pages are experimental, and has only been trie
   drawing, the sum and the comparison with the previous ticket follow as you type.
 - **Ticket book.** Open a ticket to print or void it, save or load a backup, or download a list of the
   tickets as CSV. A first visit opens a practice book of nine samples, and *Start over* replaces it.
+- **Months.** Open a month to print its statement, close it with the tanks' gauges, or reopen it.
 - **Seal chain** follows each valve's seals from ticket to ticket.
 - **Tables** has every entry of the tank tables and the correction table.
 
-There's no server. Tickets and a half-filled form are kept in the browser. They outlast a crash, and
-go if its data is cleared, so save a backup. The CSV is a summary, and can't be loaded back. If
+There's no server. The book and any half-filled forms are kept in the browser. They outlast a crash,
+and go if its data is cleared, so save a backup. The CSV is a summary, and can't be loaded back. If
 something can't be saved, the page says so, and has the browser ask before the tab is closed, which a
 phone may not do.
 
@@ -72,8 +74,8 @@ The owner has settled these. Six must always hold:
 - Any calendar month up to this one has a statement. It lists each tank's tickets that are dated in
   the month, by date and then number, and adds up their printed gross barrels, sediment and water, and
   net barrels. Rejected and void ones count as 0.00. Until it's closed, that's all, marked "Not closed".
-- A later month has a statement only if the book has a ticket or a close in it, as it may after a clock
-  was wrong. Otherwise that ticket would be on none.
+- A later month has a statement only if the book has a ticket in it or has ever closed it, as it may
+  after a clock was wrong. That ticket would otherwise be on none.
 - A month that's over is closed with each tank's depth and temperature at its end, within a ticket's
   limits. A tank may be empty. While no month is closed, any that's over may be the first, and also
   needs the gauges at its start. After that only the next can be closed, even if it has no tickets.
@@ -91,7 +93,8 @@ The owner has settled these. Six must always hold:
   offered again. If it's no longer the first, it opens with the stock of the month before, as any does.
   When it's closed again, its statement says "Revision 2", then 3 and so on, with every reason in order.
 - Half-entered gauges are kept for each month, and outlast a reload. Like the form's readings, they
-  also outlast *Start over* and loading a backup. They go when their month is closed or reopened.
+  also outlast *Start over* and loading a backup. They go when their month is reopened, or when its
+  close is saved.
 - A practice book's statements print "Practice statement, not for reporting" at the top and the end.
 
 ### The book
@@ -131,8 +134,8 @@ The owner has settled these. Six must always hold:
   names a problem. The sum, the readings and the warning about the two temperatures are then that
   run's. What a form shows while it's unfinished is only tested.
 - When a run is put back in the form, as *Write it again* does, it reads back the same, on that day
-  or later, so long as the book expects the same seal and doesn't count the new one as used. If it
-  expects another, the form has no explanation.
+  or later, so long as the book expects the same seal, doesn't count the new one as used, and hasn't
+  locked its date. If it expects another seal, the form has no explanation.
 
 These begin at the text that's held for each field, and take the book and today's date as given.
 Supplying those three is only tested.
@@ -156,19 +159,44 @@ Supplying those three is only tested.
 - No ticket is issued that fits a used seal, so no load is sold with the same two seals as a ticket
   that isn't void. This is about issuing, and a book that's opened or loaded may already reuse one.
 - Looking up a used seal finds the earliest ticket that has it and isn't void, or else its tank.
-- The book takes a run just when it keeps the rules on depths, sediment and seals, and was checked
-  against its tank's latest ticket. Telling it which ticket the form showed is only tested.
+- The book takes a run just when it keeps the rules on depths, sediment and seals, isn't dated in or
+  before a closed month, and was checked against its tank's latest ticket. Telling it which ticket the
+  form showed is only tested.
 - A load that draws at least a third of the tank's height is never put down to cooling.
-- A ticket can be voided just when it's the latest of its tank's that isn't void.
+- A ticket can be voided just when it's the latest of its tank's that isn't void, and isn't dated in
+  or before a closed month.
 - Ticket numbers have no gaps or repeats. Issuing adds just that ticket, a refusal changes nothing,
   and voiding changes only that ticket's mark.
-- The samples make a practice book, and neither issuing nor voiding changes which kind a book is.
-  Showing and printing the marks is only tested.
+- The samples make a practice book with no month closed, and no ticket, void, close or reopening changes
+  which kind a book is. Showing and printing the marks is only tested.
 - A backup's text reads back as exactly the book that it was written from, if the browser parses JSON
   as Stet does. Downloading it, choosing the file and putting that book in place are only tested.
 - The function that replaces the whole book only runs after a yes, and loading a backup saves nothing
   in any other way. This rests on Stet's experimental model of a page. The *Start over* menu itself,
   the wording of the questions, asking a second time, and that nothing else saves over a damaged book,
+  are only tested.
+
+### Months
+
+- No ticket, void, close or reopening changes anything on the statement of a month that stays closed.
+  *Start over* and loading a backup replace the whole book, and aren't covered.
+- Each ticket is listed once, on its own month's statement and under its own tank, and on no other.
+  The statements of the months in the list add up to the book's total.
+- A tank's tickets are in order of date and then number, each with its status and its own figures, or
+  0.00 if it's rejected or void. A tank's totals add those up, and the lease's add up the tanks'.
+- Closed months have no gap, and each after the first opens with exactly the stock that the one before
+  closed with, in each tank and for the lease.
+- A statement has stock and production just when its month is closed. Each tank's stock is worked from
+  its own gauges as on a ticket. What it produced, and when it's warned of, are as the rules say. The
+  warning's words are only tested.
+- A month can be closed just when it's over, and is the first or the next with its stock carried over.
+  It can be reopened just when it's the latest closed one. Neither changes any ticket.
+- Each reopening keeps its reason, and a closed statement has all of its month's, in order. The
+  revision's number, and offering the gauges again, are only tested.
+- A gauge is read just as it was entered, and is refused just when it's outside a ticket's limits. A
+  close has each tank's own gauges. Holding what's typed for each month is only tested.
+- Given the statement that was agreed to, the book either closes the month with exactly that statement
+  or doesn't change. That it's the one which the question showed, waiting for the yes, and asking again
   are only tested.
 
 ### From a run to the words and figures
@@ -187,38 +215,43 @@ These end at the text and figures that are handed to a view. No claim says what'
 
 ## What's checked as it runs
 
-A saved book is checked against the rules on numbers, depths, sediment and seals when it's loaded. If
-it breaks one, the page says so, shows the samples in its place, and offers it for download. Nothing
-can be issued or voided until a backup is loaded or *Start over* is chosen.
+A saved book is checked against the rules on numbers, depths, sediment and seals when it's loaded. So
+are its closed months, for a gap, an impossible gauge, or stock that isn't carried over. If it breaks
+a rule, the page says so, shows the samples in its place, and offers it for download. Nothing can be
+issued, voided, closed or reopened until a backup is loaded or *Start over* is chosen.
 
 A backup is checked against the same rules, and is also refused if it has a field that a book doesn't,
-since a damaged name could otherwise drop a void or the practice mark. Neither check asks whether a
-seal is reused, or notices an edit that keeps the rules.
+since a damaged name could otherwise drop a void, a close or the practice mark. Neither check asks
+whether a seal is reused, or notices an edit that keeps the rules.
 
 ## What's only tested
 
 - **The controls:** that each fills its own field, that the buttons pass on the right run, that
   Enter only issues a ticket on its button, and that a new form keeps only the tank and the pumper.
 - **The printout.** Tests issue an accepted load and a rejected one, void another, and read each back
-  under the print styles. test/ink.mjs looks at the pixels of one ticket, in light and dark mode, for
-  text that's pale, clipped or off the sheet. test/sheets.mjs prints tickets with notes of many lengths
-  to PDF, on letter and A4, and reads the sheet that's signed. Nothing is tested on paper.
-- **The rest:** the tables' actual figures; the wording of the form's problems; the caution about
-  another tank's seal; the counts and the CSV; saving, damaged or full storage, refusing a bad backup,
-  an earlier build's book, a simulated crash, and two tabs at once; and all that's drawn.
+  under the print styles. test/ink.mjs looks at the pixels of one ticket and one statement, in light
+  and dark mode, for text that's pale, clipped or off the sheet. test/sheets.mjs prints tickets with
+  notes of many lengths to PDF, on letter and A4, and reads the sheet that's signed.
+  test/statements.mjs prints statements of up to 1,000 tickets on letter, and reads their rows and
+  marks. Nothing is tested on paper.
+- **The rest:** the tables' actual figures; the wording of the forms' problems and of the lock; the
+  caution about another tank's seal; the counts and the CSV; saving, damaged or full storage, refusing
+  a bad backup, an earlier build's book, a simulated crash, and two tabs at once; and all that's drawn.
 
 ## The code
 
 In site/src, rules/ has the rules and their claims, and form/ reads what's typed. Neither has any
-state. office.stet keeps the book, pad.stet keeps the form, and screens/ and parts/ draw them.
-form/meaning.stet says what each entry means, for the claims to judge the reader by, so a new field
-belongs there too.
+state. office.stet keeps the book, pad.stet keeps the ticket's form, closing.stet keeps a month's
+gauges, and screens/ and parts/ draw them. form/meaning.stet says what each entry means, for the claims
+to judge the reader by, so a new field belongs there too.
 
 The page uses Stet's look, icons, dialogs, menus, tabs and toasts, the file button from uploads, and
-its data_table for the book and the tables. It leaves out these parts:
+its data_table for the book, the list of months and the tables. It leaves out these parts:
 
 - data_table for the calculation and the comparison, which are a few fixed lines of a printed document
   that mustn't be sorted or turned into cards.
+- data_table for a statement, which has to print every row in its set order, with its totals. That
+  table is either in pages or draws only the rows in view.
 - combobox for seals, since a suggested number could be picked without looking at the seal.
 - uploads' drop zone and queue, since a backup is one file that's read in the browser and never sent.
 - tooltips, since the hints have to show on a phone.
