@@ -32,6 +32,7 @@ pub view ClosingForm(month: YearMonth) {
     <footer><button class="primary">"Close {months.title(month)}"</button></footer>
   </form>
   if @asked is some(statement) {
+    // Each asking is a new dialog, so a double click or a second Enter isn't a yes to new figures.
     <Question
       key={@times_asked}
       statement={statement}
@@ -56,10 +57,7 @@ view Question(statement: Statement, is_repeated: Bool, on.yes, on.no) {
     <p>"No ticket dated in or before {month} can be issued or voided while it's closed."</p>
     <footer>
       <button autofocus on.click={on.no()}>"Not yet"</button>
-      // The second half of a double click isn't a yes to figures that the first half brought up.
-      <button class="primary" on.click={if event.click_count < 2 { on.yes() }}>
-        "Close it"
-      </button>
+      <button class="primary" on.click={on.yes()}>"Close it"</button>
     </footer>
   </dialog.AlertDialog>
 }
