@@ -13,8 +13,9 @@ whose pages are experimental, and has only been tried in Chromium.
 
 - **New ticket.** Choose a tank and fill in the form, or in a practice book use *Try an example*. The
   drawing, the sum and the comparison with the previous ticket follow as you type.
-- **Ticket book.** Open a ticket to print or void it, save or load a backup, or download a list of the
-  tickets as CSV. A first visit opens a practice book of nine samples, and *Start over* replaces it.
+- **Ticket book.** Open a ticket to print it, void it or correct its sediment. Save or load a backup,
+  or download a list of the tickets as CSV. A first visit opens a practice book of nine samples, and
+  *Start over* replaces it.
 - **Months.** Open a month to print its statement, close it with the tanks' gauges, or reopen it.
 - **Seal chain** follows each valve's seals from ticket to ticket.
 - **Tables** has every entry of the tank tables and the correction table.
@@ -26,7 +27,7 @@ phone may not do.
 
 ## The rules
 
-The owner has settled these. Six must always hold:
+The owner has settled these. Eight must always hold:
 
 - No ticket is issued that fits a seal which the book already counts as used.
 - Loading a backup gives back exactly the book that was saved, and a refused or declined load changes
@@ -36,6 +37,8 @@ The owner has settled these. Six must always hold:
 - Every ticket is on exactly one month's statement, so the months' net barrels add up to the book's
   total.
 - Each closed month after the first opens with exactly the stock that the one before closed with.
+- A correction never changes a gauge, a seal or another ticket.
+- A corrected ticket always prints the figure that was first written, and every correction since.
 
 ### Tickets
 
@@ -68,6 +71,26 @@ The owner has settled these. Six must always hold:
   ticket's. The form also points out a found seal that belongs to another tank.
 - An accepted load whose two temperatures differ by more than 10 °F, either way, gets a warning on the
   form and the ticket, even if it's the tank's first. It isn't refused, and no figure changes.
+
+### Correcting sediment
+
+The owner hasn't yet confirmed the two refusals in bold, which follow from older rules.
+
+- *Correct sediment* gives an accepted ticket that isn't void the figure from the buyer's lab, even if
+  later tickets follow it. It takes a percentage, typed as on the form, and a reason, as for a void.
+- The figure that the ticket already has is refused. So is any correction while the saved book is
+  damaged, or once another tab has voided the ticket. Every refusal says why, and changes nothing.
+- **A figure above 1.00% is refused,** since no accepted ticket may be above the buyer's limit.
+- **A ticket in a closed month can't be corrected until that month is reopened,** since its statement
+  would change. One in an earlier month that isn't closed can be, though it can't be voided.
+- The ticket keeps its number, date and gross barrels. Its sediment and water, and net barrels, are
+  worked again from the latest figure. The book's list, its total, the CSV and the statement follow,
+  and *Write it again* brings back that figure, for a ticket with no corrections.
+- It prints "Corrected" at the top, even if it's void or back at its first figure. It lists each
+  correction in order, with the percentage and net barrels before and after, and the reason.
+- Comparisons between tickets, and their warnings, use the figures that were first written.
+- Corrections are kept with the book, and go into its backup. One on a rejected load, above 1.00% or
+  to the figure before it breaks a rule. The samples, and earlier books and backups, have none.
 
 ### Months
 
