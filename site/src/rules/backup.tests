@@ -82,3 +82,38 @@ test "no damage to one bit opens a closed month, or drops a reopening" {
     }
   }
 }
+
+test "a backup keeps corrections, and is refused if one breaks a rule" {
+  var book = fixtures.samples_with([])
+  expect not text_of(book).contains("corrections")
+  book.correct_sediment(1004, 0.60, "Lab report 7731")
+  book.correct_sediment(1004, 0.55, "A second test")
+  file = text_of(book)
+  expect book_in(file) == book
+
+  (good, bad) = each(
+    (`"sediment":0.60`, `"sediment":1.01`),
+    (`"sediment":0.60`, `"sediment":-0.10`),
+    (`"sediment":0.60`, `"sediment":0.35`),
+    (`"sediment":0.55`, `"sediment":0.60`),
+    ("Lab report 7731", "?"),
+    (`"number":1005`, `"number":1005,"corrections":[{"sediment":0.60,"reason":"Rejected"}]`),
+  )
+  expect file.contains(good)
+  expect book_in(file.replace(good, bad)) is none
+  expect json.try_decode<Book>(file.replace(good, bad)) is none
+}
+
+test "no damage to one bit drops a correction" {
+  var book = Book()
+  book.correct_sediment(book.issue(accepted(:north, "48101", "A")), 0.60, "Lab")
+  file = text_of(book).bytes
+  for at in 0..file.size {
+    for bit in 0..8 {
+      var damaged: List<u8> = copy file
+      damaged[at] = damaged[at] ^ (u8(1) << bit)
+      loaded = book_in(damaged) else continue
+      expect loaded.tickets.map(ticket => ticket.corrections.size) == [1]
+    }
+  }
+}

@@ -7,16 +7,33 @@ import ./months { Close, Months }
 import ./runs { Fault, Run, SoundRun }
 import ./seals { Seal, Words }
 import ./tanks { Tank }
+import ./volume { Percent }
 
 pub const first_number = 1001
 pub const practice_mark = "Practice ticket, not a sale"
 
+// A new figure for a load's sediment and water, from the buyer's lab.
+pub data Correction { sediment: Percent, reason: Words } where not lease.is_over_limit(sediment)
+pub Correction is Json
+
 pub data Ticket {
   key number: Int,
-  run: SoundRun,
+  run: SoundRun,  // This stays as it was first written.
   follows: Int?,  // The number of the tank's previous ticket, when this one was written.
   void_reason: Words? = none,
+  corrections: List<Correction> = [],  // The earliest is first.
 }
+  where (corrections.is_empty() or run.outcome is :accepted(_))
+    and every at in 0..corrections.size {
+      corrections[at].sediment != if at == 0 { run.sediment } else { corrections[at - 1].sediment }
+    }
+
+// A ticket with no corrections is saved just as it was before there were any, so an earlier book
+// takes no more of the browser's room.
+pub Ticket is Json { omits_defaults = true }
+
+// The figure that counts.
+pub fn Ticket.sediment(self) -> Percent { @corrections.last()?.sediment else @run.sediment }
 
 pub fn Ticket.is_void(self) -> Bool { @void_reason is not none }
 
@@ -150,7 +167,8 @@ pub fn Book.first_use_of(self, seal: Str) -> SealUse? {
 
   claim if result is some(:first_on(tank)) { lease.first_seal(tank) == seal }
 
-  earliest = @tickets.first_where(ticket => not ticket.is_void() and ticket.run.seals.include(seal))
+  earliest: read Ticket? =
+    @tickets.first_where(ticket => not ticket.is_void() and ticket.run.seals.include(seal))
   if earliest is some(ticket) { return :on_ticket(ticket.number) }
   :first_on(try Tank.all.first_where(tank => lease.first_seal(tank) == seal))
 }
@@ -269,6 +287,32 @@ pub fn Book.void(edit self, number: Int, reason: Words) -> Bool {
   if not @can_void(number) { return false }
   @tickets[number - first_number].void_reason = reason
   true
+}
+
+pub type CorrectionRefusal =
+  | no_such_ticket
+  | void
+  | rejected
+  | month_is_closed(YearMonth)
+  | over_sediment_limit
+  | same_figure(Percent)
+
+// Says why a ticket can't be corrected, whatever the figure.
+pub fn Book.obstacle_to_correcting(self, ticket: Ticket) -> CorrectionRefusal? {
+  if ticket.is_void() { return :void }
+  if ticket.run.outcome is :rejected(_) { return :rejected }
+
+  // Only its own month's statement would change, so a later month's close is no obstacle.
+  :month_is_closed((try @months.close_of(ticket.run.day.year_month())).month)
+}
+
+pub fn Book.correct_sediment(edit self, number: Int, sediment: Percent, reason: Words) {
+  ticket = @ticket(number) else fail CorrectionRefusal.no_such_ticket
+  if @obstacle_to_correcting(ticket) is some(obstacle) { fail obstacle }
+  if lease.is_over_limit(sediment) { fail CorrectionRefusal.over_sediment_limit }
+  if sediment == ticket.sediment() { fail CorrectionRefusal.same_figure(sediment) }
+
+  @tickets[number - first_number].corrections.push(Correction { sediment, reason })
 }
 
 pub fn Book.close_month(edit self, close: Close, today: Date) -> Bool {

@@ -1,6 +1,5 @@
 import time { Date }
-import ./fixtures { accepted, rejected }
-import ./volume { Percent }
+import ./fixtures { accepted, january_close, rejected, samples_with }
 
 fn explained(take run: Run) -> Run {
   run.seals.explanation = "The hot oiler resealed it"
@@ -117,4 +116,31 @@ test "each tank's chain behaves as a stack of seals, and none is fitted twice" (
 
     expect Tank.all.all(tank => stacks[Int(tank)].last()?.1 == book.last_fitted(tank).to_int())
   }
+}
+
+test "a correction is added to its own ticket, though later ones follow it" {
+  var book = samples_with([])
+  book.correct_sediment(1004, 0.60, "Lab report 7731")
+  book.correct_sediment(1004, 0.35, "The lab mixed up two samples")
+
+  var expected = copy samples_with([]).tickets
+  expected[3].corrections = [
+    Correction { sediment: 0.60, reason: "Lab report 7731" },
+    Correction { sediment: 0.35, reason: "The lab mixed up two samples" },
+  ]
+  expect book.tickets == expected and book.tickets[3].sediment() == 0.35
+}
+
+test "a correction that's refused says why, and changes nothing" {
+  var book = samples_with([january_close])
+  book.correct_sediment(1004, 1.00, "At the limit")
+  before = copy book
+  expect book.correct_sediment(1010, 0.60, "Lab") fails CorrectionRefusal.no_such_ticket
+  expect book.correct_sediment(1007, 0.60, "Lab") fails CorrectionRefusal.void
+  expect book.correct_sediment(1005, 0.60, "Lab") fails CorrectionRefusal.rejected
+  expect book.correct_sediment(1001, 0.60, "Lab") fails CorrectionRefusal.month_is_closed(_)
+  expect book.correct_sediment(1004, 1.01, "Lab") fails CorrectionRefusal.over_sediment_limit
+  expect book.correct_sediment(1004, 1.00, "Lab") fails CorrectionRefusal.same_figure(_)
+  expect book.correct_sediment(1009, 0.30, "Lab") fails CorrectionRefusal.same_figure(_)
+  expect book == before
 }
