@@ -109,12 +109,12 @@ pub fn Draft.from_ticket(book: Book, ticket: Ticket) -> Draft {
   // An explanation says what happened to one seal, and is never offered for another.
   spec was_expected = tickets.seal_after(book.previous(ticket), ticket.run.tank)
   claim if book.last_fitted(ticket.run.tank) == was_expected {
-    result == Draft.from_run(ticket.run)
+    result == Draft.from_run(ticket.corrected_run())
   } else {
     result.typed.get(:explanation) is none
   }
 
-  var run: Run = ticket.run
+  var run: Run = ticket.corrected_run()
   if book.last_fitted(run.tank) != tickets.seal_after(book.previous(ticket), run.tank) {
     run.seals.explanation = none
   }

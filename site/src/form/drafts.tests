@@ -1,3 +1,5 @@
+import ../rules/fixtures
+
 test "any entry but the pumper's name is worth asking about before it's discarded" {
   for field in Field.all {
     var draft = Draft {}
@@ -6,4 +8,12 @@ test "any entry but the pumper's name is worth asking about before it's discarde
     draft.typed[field] = "7"
     expect draft.is_blank() == (field == :pumper)
   }
+}
+
+test "a ticket is written again with its latest sediment" {
+  var book = fixtures.samples_with([])
+  book.correct_sediment(1009, 0.90, "Lab report 7730")
+  book.correct_sediment(1009, 0.50, "Lab report 7731")
+  expect book.void(1009, "A slip")
+  expect Draft.from_ticket(book, book.tickets[8]).text(:sediment) == "0.50"
 }

@@ -28,7 +28,7 @@ PracticeRow is csv.Csv
 
 // The net barrels that are printed on a ticket, in hundredths, or nothing if it's void.
 pub spec fn owed_for(ticket: Ticket) -> Int {
-  if ticket.void_reason is none and ticket.run.sale() is some(sale) { sale.net.units } else { 0 }
+  if ticket.void_reason is none and ticket.sale() is some(sale) { sale.net.units } else { 0 }
 }
 
 fn barrels_sold(ticket: Ticket) -> Barrels {
@@ -42,7 +42,7 @@ fn barrels_sold(ticket: Ticket) -> Barrels {
   }
 
   if ticket.is_void() { return 0 }
-  ticket.run.sale()?.net else 0
+  ticket.sale()?.net else 0
 }
 
 pub fn total_sold(book: Book) -> Barrels {
@@ -78,7 +78,7 @@ fn row_for(ticket: Ticket) -> Row {
     seal_found: ticket.run.seals.found,
     seal_left: ticket.run.seals.left_on(),
     driver: ticket.run.driver,
-    sediment: ticket.run.sediment,
+    sediment: ticket.sediment(),
     net_barrels: barrels_sold(ticket),
   }
 }

@@ -113,14 +113,14 @@ fn line_for(ticket: Ticket) -> Line {
 }
 
 fn sold_on(ticket: Ticket) -> Sold {
-  claim if ticket.void_reason is none and ticket.run.sale() is some(sale) {
+  claim if ticket.void_reason is none and ticket.sale() is some(sale) {
     result.gross == sale.gross and result.deduction == sale.deduction and result.net == sale.net
   } else {
     result.gross == 0 and result.deduction == 0 and result.net == 0
   }
 
   if ticket.is_void() { return Sold {} }
-  sale = ticket.run.sale() else return Sold {}
+  sale = ticket.sale() else return Sold {}
   Sold { gross: sale.gross, deduction: sale.deduction, net: sale.net }
 }
 

@@ -79,3 +79,16 @@ test "closed months are listed though they have no tickets, and so is the next t
   expect listed_months(book, march(1)).sorted().map(month => "{month}")
     == ["2026-06", "2026-07", "2027-02", "2027-03"]
 }
+
+test "a statement, the book's list and its total follow a ticket's latest correction" {
+  var book = sample.book(march(1))
+  book.correct_sediment(1004, 0.90, "Lab report 7730")
+  book.correct_sediment(1004, 0.60, "Lab report 7731")
+  statement = Statement(book, february)
+  expect net_barrels(statement) == [352.16, 178.17, 358.35, 888.68]
+  expect statement.sold == Sold { gross: 891.79, deduction: 3.11, net: 888.68 }
+
+  row = ledger.rows(book)[3]
+  expect row.sediment == 0.60 and row.net_barrels == 175.48
+  expect ledger.total_sold(book) == 1237.53
+}

@@ -7,7 +7,7 @@ import ./months { Close, Months }
 import ./runs { Fault, Run, SoundRun }
 import ./seals { Seal, Words }
 import ./tanks { Tank }
-import ./volume { Percent }
+import ./volume { Percent, Sale }
 
 pub const first_number = 1001
 pub const practice_mark = "Practice ticket, not a sale"
@@ -34,6 +34,15 @@ pub Ticket is Json { omits_defaults = true }
 
 // The figure that counts.
 pub fn Ticket.sediment(self) -> Percent { @corrections.last()?.sediment else @run.sediment }
+
+// The run as it would have been written with the figure that counts.
+pub fn Ticket.corrected_run(self) -> SoundRun { Run { ..@run, sediment: @sediment() } }
+
+// Returns none for a rejected load.
+pub fn Ticket.sale(self) -> Sale? {
+  :accepted(closing) = @run.outcome else return none
+  volume.sale(@run.tank, @run.opening, closing, @sediment())
+}
 
 pub fn Ticket.is_void(self) -> Bool { @void_reason is not none }
 
