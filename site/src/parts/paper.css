@@ -8,6 +8,11 @@
 .figure { color: var(--pen); font-family: var(--font-figures); font-weight: 600 }
 :global(.paper:has(.stamp-void)) .figure { text-decoration: line-through }
 
+.corrected { font-size: 1.1rem }
+.corrections { margin: 0; padding: 0; list-style-position: inside; font-size: 0.9rem }
+.corrections li { max-width: none; margin: 0.2rem 0 0 }
+.corrections b { color: var(--pen); white-space: nowrap }
+
 footer { display: grid; grid-template-columns: 1fr 1fr; gap: 2.2rem 2rem; padding-top: 0.6rem; break-inside: avoid }
 .signed-for { grid-column: 1 / -1 }
 footer p { margin: 0; padding-top: 0.2rem; border-top: 1px solid var(--rule); font-size: 0.85rem }

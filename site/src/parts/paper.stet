@@ -14,11 +14,15 @@ pub view Paper(ticket: Ticket, previous: Ticket?, is_practice: Bool) {
   <Sheet>
     <Heading ticket={ticket} mark={mark}/>
     <Note label="Voided because" text={ticket.void_reason else ""}/>
-    <Readings run={ticket.run} last_fitted={tickets.seal_after(previous, ticket.run.tank)}/>
-    <Calculation run={ticket.run}/>
+    <Readings ticket={ticket} last_fitted={tickets.seal_after(previous, ticket.run.tank)}/>
+    <Calculation run={ticket.corrected_run()}/>
+    if ticket.is_corrected() { <Corrections ticket={ticket}/> }
     if previous is some(before) {
       <h2>"Compared with " <a href="/tickets/{before.number}">"ticket {before.number}"</a></h2>
       <Comparisons rows={comparison.compare(before.run, comparison.arrival_of(ticket.run))}/>
+      if ticket.is_corrected() {
+        <FinePrint>"Tickets are compared by the figures that were first written."</FinePrint>
+      }
     } else {
       <FinePrint>"This tank had no earlier ticket to compare with."</FinePrint>
     }
@@ -33,6 +37,7 @@ pub view Paper(ticket: Ticket, previous: Ticket?, is_practice: Bool) {
 
 view Heading(ticket: Ticket, mark: Str) {
   <Masthead kind="Run ticket" serial="{ticket.number}" mark={mark}>
+    if ticket.is_corrected() { <strong class="corrected">"Corrected"</strong> }
     <Stamp label={ticket.status().label} name={ticket.status().name}/>
   </Masthead>
   <Boxes>
@@ -45,7 +50,10 @@ view Heading(ticket: Ticket, mark: Str) {
   </Boxes>
 }
 
-view Readings(run: SoundRun, last_fitted: Str) {
+view Readings(ticket: Ticket, last_fitted: Str) {
+  run = ticket.run
+  first_written = if ticket.is_corrected() { ", first written {run.sediment}%" } else { "" }
+
   <h2>"Readings and seals"</h2>
   <Boxes>
     <Entry label="Opening gauge" text="{run.opening}"/>
@@ -53,7 +61,7 @@ view Readings(run: SoundRun, last_fitted: Str) {
       label="Closing gauge"
       text={if run.outcome is :accepted(closing) { "{closing}" } else { "Not loaded" }}
     />
-    <Entry label="Sediment and water" text="{run.sediment}%"/>
+    <Entry label="Sediment and water" text="{ticket.sediment()}%{first_written}"/>
     <Entry label="Seal expected" text={last_fitted}/>
     <Entry
       label={if run.seals.fitted is none { "Seal found" } else { "Seal removed" }}
@@ -87,4 +95,16 @@ view Calculation(run: SoundRun) {
     "Barrels are rounded to a hundredth on each line, with halves going up. "
     "The tables are made up, and aren't for a real sale."
   </FinePrint>
+}
+
+view Corrections(ticket: Ticket) {
+  <h2>"Corrections"</h2>
+  <ol class="corrections">
+    for at, line in worksheet.correction_lines(ticket) key at {
+      <li>
+        "Sediment and water " <b>{line.sediment}</b> ", net barrels " <b>{line.net}</b>
+        ". Reason: {line.reason}"
+      </li>
+    }
+  </ol>
 }

@@ -1,5 +1,7 @@
 // These follow a ticket from the keyboard to the printout, and read it under the print styles.
+import json
 import test_tabs { BrowserTab, css, open_tab }
+import ../rules/fixtures
 import ../screens/steps { fill_in_a_load, fill_in_an_odd_load, odd_comparison }
 
 with test_tabs
@@ -141,4 +143,26 @@ test "a mistyped closing temperature is warned of, even on a tank's first ticket
   expect tab.texts(css(".caution")) == [steps.temperature_warning]
   expect tab.texts(css(".paper header")) == ["Run ticket 1001 Accepted"]
   expect tab.texts(css(".signed-for")) == ["Run ticket 1001"]
+}
+
+test "a corrected ticket prints its first figure and each correction, and works from the latest" {
+  set_time_limit(120s)
+  var book = fixtures.samples_with([])
+  book.correct_sediment(1004, 0.90, "Lab report 7730")
+  book.correct_sediment(1004, 0.60, "Lab report <7731>")
+  tab = open_tab("/tickets/1004")
+  tab.store(:unsent, "ticket-book", json.encode(book))
+  print(tab)
+  expect tab.texts(css(".paper header"))
+    == ["Run ticket 1004 {steps.practice_mark} Corrected Accepted"]
+  expect tab.texts(css(".boxes > div"))[8] == "Sediment and water 0.60%, first written 0.35%"
+  expect tab.texts(css(".worksheet li"))[6..] == [
+    "Gross barrels at 60 °F 193.60 - 17.06 176.54",
+    "Sediment and water 176.54 × 0.60% 1.06",
+    "Net barrels 176.54 - 1.06 175.48",
+  ]
+  expect tab.texts(css(".corrections li")) == [
+    "Sediment and water 0.35% to 0.90%, net barrels 175.92 to 174.95. Reason: Lab report 7730",
+    "Sediment and water 0.90% to 0.60%, net barrels 174.95 to 175.48. Reason: Lab report <7731>",
+  ]
 }

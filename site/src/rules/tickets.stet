@@ -32,6 +32,8 @@ pub data Ticket {
 // takes no more of the browser's room.
 pub Ticket is Json { omits_defaults = true }
 
+pub fn Ticket.is_corrected(self) -> Bool { not @corrections.is_empty() }
+
 // The figure that counts.
 pub fn Ticket.sediment(self) -> Percent { @corrections.last()?.sediment else @run.sediment }
 

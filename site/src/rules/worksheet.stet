@@ -1,7 +1,8 @@
-// Writes out a run's calculation, line by line.
+// Writes out a run's calculation, line by line, and what each correction did to it.
 import ./depth { quarters_per_foot, quarters_per_inch }
 import ./runs { SoundRun }
 import ./tanks { Tank }
+import ./tickets { Ticket }
 import ./volume { Stock }
 
 pub data Line { key label: Text, working: Text, figure: Text }
@@ -60,4 +61,22 @@ fn stock_lines(name: Str, tank: Tank, stock: Stock) -> List<Line> {
     ),
     line("{name} barrels at 60 °F", "{stock.observed} × {stock.factor}", "{stock.standard}"),
   ]
+}
+
+pub data CorrectionLine { sediment: Text, net: Text, reason: Text }
+
+pub fn correction_lines(ticket: Ticket) -> List<CorrectionLine> {
+  (run, corrections) = (ticket.run, ticket.corrections)
+  :accepted(closing) = run.outcome else return []
+
+  List.filled_by(corrections.size, at => {
+    was = if at == 0 { run.sediment } else { corrections[at - 1].sediment }
+    before = volume.sale(run.tank, run.opening, closing, was)
+    after = volume.sale(run.tank, run.opening, closing, corrections[at].sediment)
+    CorrectionLine {
+      sediment: "{before.sediment}% to {after.sediment}%",
+      net: "{before.net} to {after.net}",
+      reason: corrections[at].reason,
+    }
+  })
 }
