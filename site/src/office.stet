@@ -10,6 +10,7 @@ import ./rules/runs { Run }
 import ./rules/seals { Words }
 import ./rules/statements { Statement }
 import ./rules/tickets { Book, Ticket }
+import ./rules/volume { Percent }
 import ./sample
 
 const storage_key = "ticket-book"
@@ -38,6 +39,10 @@ pub fn issue_after(previous: Ticket?, run: Run) -> Int {
 }
 
 pub fn void(number: Int, reason: Words) -> Bool { change(book => book.void(number, reason)) }
+
+pub fn correct_sediment(number: Int, sediment: Percent, reason: Words) {
+  change(book => book.correct_sediment(number, sediment, reason))
+}
 
 pub fn close_month(close: Close, agreed: Statement) -> Bool {
   today = calendar.today

@@ -79,7 +79,7 @@ fn parse_inches(text: Str) -> Inches? { Inches.of(try text.to_int()) }
 fn parse_degrees(text: Str) -> Degrees? { Degrees.of(try text.to_int()) }
 
 // Takes ".4", "0,4" and "0.4%" alike. It never rounds, which could bring a load under the limit.
-fn parse_percent(text: Str) -> Percent? {
+pub fn parse_percent(text: Str) -> Percent? {
   claim every share: Percent {
     if text == "{share}" { result == share }
   }

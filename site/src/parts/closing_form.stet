@@ -54,7 +54,10 @@ view Question(statement: Statement, is_repeated: Bool, on.yes, on.no) {
       </p>
     }
     if statement.production is some(production) { <Balances production={production}/> }
-    <p>"No ticket dated in or before {month} can be issued or voided while it's closed."</p>
+    <p>
+      "No ticket dated in or before {month} can be issued or voided while it's closed. "
+      "Its own tickets can't be corrected either."
+    </p>
     <footer>
       <button autofocus on.click={on.no()}>"Not yet"</button>
       <button class="primary" on.click={on.yes()}>"Close it"</button>

@@ -11,7 +11,7 @@ pub view TicketForm() {
     class="card"
     on.submit={pad.issue()}
     on.keydown={
-      // An issued ticket can't be changed, so Enter doesn't issue one, whatever is held with it.
+      // An issued ticket can't be edited, so Enter doesn't issue one, whatever is held with it.
       // A button in the form stops its keys from coming here, so that Enter still presses it.
       if event.key == "Enter" { event.prevent_default() }
     }
@@ -121,7 +121,7 @@ view OtherTankCaution() {
 }
 
 view SigningStep() {
-  <Step title="Sign it" hint="Once it's issued, a ticket can be voided but not edited.">
+  <Step title="Sign it" hint="Once it's issued, a ticket can be voided, but only its sediment can be corrected.">
     <div class="fields">
       <Entry field={:day} label="Date" type="date"/>
       <Entry field={:pumper} label="Pumper"/>

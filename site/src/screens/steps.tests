@@ -87,6 +87,19 @@ pub fn void_this_ticket(tab: BrowserTab, reason: Str) {
   tab.click("Void it")
 }
 
+pub fn begin_a_correction(tab: BrowserTab, sediment: Str, reason: Str) {
+  tab.click("Correct sediment")
+  tab.type("Sediment and water, %", sediment)
+  tab.type("Reason", reason)
+}
+
+pub fn correct_this_ticket(tab: BrowserTab, sediment: Str, reason: Str) {
+  begin_a_correction(tab, sediment, reason)
+  tab.click("Correct it")
+}
+
+pub fn corrections(tab: BrowserTab) -> List<Text> { tab.texts(css(".corrections li")) }
+
 // Issues the ordinary load, or tries to.
 pub fn issue_the_ordinary_load(tab: BrowserTab, day: Str) {
   tab.click("New ticket")

@@ -1,12 +1,15 @@
 import icons { Icon }
-import ../office
+import unicode
+import ../form/reader
+import ../office { DamagedBook }
 import ../pad
 import ../parts/frame { Frame }
 import ../parts/paper { Paper }
 import ../parts/reason_dialog { ReasonDialog }
+import ../rules/lease
 import ../rules/months
 import ../rules/seals { Words }
-import ../rules/tickets { Ticket }
+import ../rules/tickets { CorrectionRefusal, Ticket }
 
 pub view TicketScreen(number: Int) at "/tickets/{number}" in Frame {
   <title>"Run ticket {number}"</title>
@@ -27,6 +30,8 @@ pub view TicketScreen(number: Int) at "/tickets/{number}" in Frame {
 
 view Toolbar(ticket: Ticket) {
   var is_voiding = false
+  var is_correcting = false
+  live obstacle = office.book.obstacle_to_correcting(ticket)
 
   <div class="row screen-only">
     <button class="primary" on.click={Window.print()}><Icon name={icons.printer}/>"Print"</button>
@@ -36,6 +41,9 @@ view Toolbar(ticket: Ticket) {
     >
       "Look up its tables"
     </a>
+    if @obstacle is none {
+      <button on.click={@is_correcting = true}>"Correct sediment"</button>
+    }
     if ticket.is_void() {
       <button class="end" on.click={pad.write_again(ticket)}>"Write it again"</button>
     } else if office.book.can_void(ticket.number) {
@@ -45,8 +53,14 @@ view Toolbar(ticket: Ticket) {
     }
   </div>
   if lock_notice(ticket) is some(notice) { <p class="alert screen-only">{notice}</p> }
+  if @obstacle is some(:month_is_closed(month)) {
+    <p class="alert screen-only">{describe(:month_is_closed(month))}</p>
+  }
   if @is_voiding {
     <VoidDialog ticket={ticket} on.close={@is_voiding = false}/>
+  }
+  if @is_correcting {
+    <CorrectionDialog ticket={ticket} on.close={@is_correcting = false}/>
   }
 }
 
@@ -76,4 +90,54 @@ view VoidDialog(ticket: Ticket, on.close) {
     on.reason={void(value)}
     on.close={on.close()}
   />
+}
+
+view CorrectionDialog(ticket: Ticket, on.close) {
+  var typed = ""
+  var problem = ""
+  live sediment = reader.parse_percent(unicode.trim(@typed))
+
+  fn correct(reason: Words) {
+    office.correct_sediment(ticket.number, @sediment else return, reason) catch failure {
+      @problem = match failure {
+        DamagedBook(_) => "No ticket can be corrected while the saved book is damaged."
+        CorrectionRefusal(refusal) => describe(refusal)
+      }
+
+      return
+    }
+
+    on.close()
+  }
+
+  mistyped = "Enter a percentage with up to two decimals, such as 0.35."
+
+  <ReasonDialog
+    title="Correct the sediment on ticket {ticket.number}"
+    detail="It now has {ticket.sediment()}%. Its net barrels are worked again, and it prints every correction."
+    printed_on="ticket"
+    accept="Correct it"
+    problem={edit @problem}
+    their_problem={if @sediment is none { mistyped } else { none }}
+    on.reason={correct(value)}
+    on.close={on.close()}
+  >
+    <label>
+      "Sediment and water, %"
+      <input autocomplete="off" inputmode="decimal" value={edit @typed}/>
+    </label>
+  </ReasonDialog>
+}
+
+fn describe(refusal: CorrectionRefusal) -> Text {
+  match refusal {
+    :no_such_ticket => "This ticket is no longer in the book."
+    :void => "This ticket has been voided, so it can't be corrected."
+    :rejected => "This load was rejected, so it can't be corrected."
+    :month_is_closed(month) =>
+      "This ticket's sediment can't be corrected until {months.title(month)} is reopened."
+    :over_sediment_limit =>
+      "An accepted ticket can't be above the buyer's limit of {lease.sediment_limit}%."
+    :same_figure(sediment) => "This ticket already has {sediment}%."
+  }
 }

@@ -182,3 +182,9 @@ test "writing a ticket again asks before it replaces a half-filled form" {
   tab.click("New ticket")
   expect tab.value("Opening feet") == "13"
 }
+
+test "the question about voiding opens with the focus on its reason" {
+  tab = open_tab("/tickets/1009")
+  tab.click("Void this ticket")
+  expect tab.is_focused("Reason")
+}

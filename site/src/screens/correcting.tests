@@ -1,0 +1,143 @@
+// Correcting a ticket's sediment, as the pumper does.
+import test_tabs { BrowserTab, css, open_tab }
+import ./steps { begin_a_correction, correct_this_ticket, corrections, open_month, total_sold }
+
+with test_tabs
+
+const mistyped = "Enter a percentage with up to two decimals, such as 0.35."
+
+fn refusal(tab: BrowserTab) -> List<Text> { tab.texts(css("dialog [role=alert]")) }
+fn saved_book(tab: BrowserTab) -> Text? { tab.stored(:unsent, "ticket-book") }
+fn paper(tab: BrowserTab) -> Text { tab.texts(css(".paper"))[0] }
+
+// The gross barrels, the sediment and water, and the net barrels.
+fn barrels(tab: BrowserTab) -> List<Text> { tab.texts(css(".worksheet .figure"))[6..] }
+
+test "the ticket, the book's list, its total, the CSV and the statement follow a correction" {
+  set_time_limit(120s)
+  tab = open_tab("/tickets/1004")
+  expect not paper(tab).contains("Correct")
+  correct_this_ticket(tab, "0.60", "Lab report 7731")
+  expect tab.count(css("dialog")) == 0 and barrels(tab) == ["176.54", "1.06", "175.48"]
+  expect tab.is_visible("176.54 × 0.60%")
+  tab.set_printing(true)
+  expect tab.is_visible("Corrected")
+  expect corrections(tab)
+    == ["Sediment and water 0.35% to 0.60%, net barrels 175.92 to 175.48. Reason: Lab report 7731"]
+
+  tab.set_printing(false)
+  expect total_sold(tab) == "1,237.53"
+  expect tab.texts(css("tbody tr"))[5]
+    == "1004 Feb 6, 2027 Tank 101 Accepted 48104 48107 Luz Herrera 0.60% 175.48"
+  tab.click("Download CSV")
+  expect tab.downloads()[0].text().replace(`"`, "").lines()[4]
+    == "1004,2027-02-06,Tank 101,accepted,48104,48107,Luz Herrera,0.60,175.48,{steps.practice_mark}"
+
+  open_month(tab, "February 2027")
+  expect tab.texts(css(".sales .total"))[0] == "Tank 101 total 353.75 1.59 352.16"
+  expect tab.texts(css(".sales .lease")) == ["Lease total 891.79 3.11 888.68"]
+}
+
+test "a correction changes no comparison, no seal and no other ticket" {
+  set_time_limit(120s)
+  tab = open_tab("/tickets/1009")
+  next_ticket = paper(tab)
+  tab.click("Seal chain")
+  chains = tab.texts(css(".chains"))
+
+  tab.visit("/tickets/1004")
+  correct_this_ticket(tab, "0.90", "Lab report 7731")
+  expect barrels(tab).last() == "174.95" and tab.count(css(".caution")) == 0
+  expect tab.texts(css(".comparisons > div"))[3] == "Sediment 0.30% → 0.35% +0.05 points"
+  expect tab.is_visible("A later ticket follows this one, so it can't be voided.")
+
+  tab.visit("/tickets/1009")
+  expect paper(tab) == next_ticket and next_ticket.contains("0.35% → 0.30%")
+  tab.click("Seal chain")
+  expect tab.texts(css(".chains")) == chains
+  tab.click("New ticket")
+  expect tab.texts(css("h1")) == ["Write run ticket 1010"]
+}
+
+test "the form is compared with the figure that was first written, and warns by it" {
+  tab = open_tab("/tickets/1009")
+  correct_this_ticket(tab, "0.90", "Lab report 7731")
+  tab.click("New ticket")
+  steps.fill_in_an_odd_load(tab)
+  expect tab.texts(css(".comparisons > div")) == steps.odd_comparison
+}
+
+test "the percentage is typed as on the form, and may be at the limit" {
+  tab = open_tab("/tickets/1004")
+  (typed, net) = each((".6", "175.48"), ("\u{a0}0,60 % ", "175.48"), ("1", "174.77"))
+  correct_this_ticket(tab, typed, "Lab report 7731")
+  expect barrels(tab).last() == net
+}
+
+test "a correction that's refused says why, and neither that nor cancelling changes anything" {
+  set_time_limit(120s)
+  tab = open_tab("/tickets/1004")
+  (shown, saved) = (paper(tab), saved_book(tab))
+  for (typed, reason, problem) in [
+    ("0.35", "Lab", "This ticket already has 0.35%."),
+    (".35", "Lab", "This ticket already has 0.35%."),
+    ("", "Lab", mistyped),
+    ("", "", mistyped),
+    ("abc", "Lab", mistyped),
+    ("-0.10", "Lab", mistyped),
+    ("0.355", "Lab", mistyped),
+    ("0.60", "?", "Give a reason, which is printed on the ticket."),
+    ("1.01", "Lab", "An accepted ticket can't be above the buyer's limit of 1.00%."),
+  ] {
+    correct_this_ticket(tab, typed, reason)
+    expect refusal(tab) == [problem]
+    tab.click("Keep it")
+  }
+
+  begin_a_correction(tab, "0.60", "Lab report 7731")
+  if each(true, false) { tab.click("Keep it") } else { tab.press("escape") }
+  expect tab.count(css("dialog")) == 0 and paper(tab) == shown and saved_book(tab) == saved
+}
+
+test "only an accepted ticket that isn't void offers a correction" {
+  (number, is_offered) = each((1004, true), (1005, false), (1007, false))
+  expect open_tab("/tickets/{number}").is_visible("Correct sediment") == is_offered
+}
+
+test "a ticket can be corrected to no sediment, which changes only its own month" {
+  tab = open_tab("/tickets/1001")
+  correct_this_ticket(tab, "0%", "Lab report 7731")
+  expect barrels(tab) == ["172.66", "0.00", "172.66"] and total_sold(tab) == "1,238.49"
+  open_month(tab, "January 2027")
+  expect tab.texts(css(".sales .lease")) == ["Lease total 350.17 0.80 349.37"]
+  open_month(tab, "February 2027")
+  expect tab.texts(css(".sales .lease")) == ["Lease total 891.79 2.67 889.12"]
+}
+
+test "a void ticket keeps its correction, and is written again with the latest figure" {
+  set_time_limit(120s)
+  tab = open_tab("/tickets/1009")
+  correct_this_ticket(tab, "0.50", "Lab report 7731")
+  steps.void_this_ticket(tab, "Wrong driver")
+  expect tab.is_visible("Corrected") and tab.is_visible(css(".stamp-void"))
+  expect corrections(tab)
+    == ["Sediment and water 0.30% to 0.50%, net barrels 176.68 to 176.32. Reason: Lab report 7731"]
+  expect total_sold(tab) == "1,061.29"
+
+  tab.click("1009")
+  tab.click("Write it again")
+  expect tab.value("Sediment and water, %") == "0.50"
+  tab.click("Issue ticket")
+  expect tab.address() == "/tickets/1010" and barrels(tab).last() == "176.32"
+  expect not paper(tab).contains("Correct") and total_sold(tab) == "1,237.61"
+}
+
+test "the percentage has the focus first, and Enter sends the correction" {
+  tab = open_tab("/tickets/1004")
+  tab.click("Correct sediment")
+  expect tab.is_focused("Sediment and water, %")
+  tab.type("Sediment and water, %", "0.60")
+  tab.type("Reason", "Lab report 7731")
+  tab.press("enter")
+  expect barrels(tab).last() == "175.48"
+}
