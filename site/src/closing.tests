@@ -203,6 +203,14 @@ test "if another tab changes a gauge, the question is asked again or the problem
   }
 }
 
+test "if another tab corrects a ticket in the month, the question is asked again" {
+  first = ask_about_february()
+  steps.correct_this_ticket(open_tab("/tickets/1004"), "0.60", "Lab report 7731")
+  first.click("Close it")
+  expect stamp(first) == "Not closed" and first.has_text(css("dialog"), "Another tab changed")
+  expect asked_balances(first).last() == "Lease 417.37 888.68 368.68 937.37"
+}
+
 test "a double click doesn't agree to figures that have changed" {
   set_time_limit(120s)
   first = ask_about_february()

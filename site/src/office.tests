@@ -217,3 +217,33 @@ test "a saved book with a gap between its closed months is damaged" {
   tab.store(:unsent, "ticket-book", text.replace(`"month":"2027-01"`, `"month":"2026-12"`))
   expect tab.count(css(".alert"), showing: "damaged") == 1
 }
+
+test "corrections come back with a backup, and an earlier build's backup has none" {
+  set_time_limit(120s)
+  tab = open_tab("/tickets/1004")
+  steps.correct_this_ticket(tab, "0.60", "Lab report 7731")
+  steps.correct_this_ticket(tab, "0.35", "The lab mixed up two samples")
+  expect tab.is_visible("Corrected") and tab.texts(css(".figure")).last() == "175.92"
+  expect steps.corrections(tab) == [
+    "Sediment and water 0.35% to 0.60%, net barrels 175.92 to 175.48. Reason: Lab report 7731",
+    "Sediment and water 0.60% to 0.35%, net barrels 175.48 to 175.92. Reason: The lab mixed up two samples",
+  ]
+  printed = tab.texts(css(".paper"))
+  expect total_sold(tab) == "1,237.97"
+
+  file = save(tab)
+  steps.start_an_empty_book(tab)
+  load(tab, file)
+  tab.click("Replace")
+  tab.reload()
+  tab.click("1004")
+  expect tab.texts(css(".paper")) == printed
+
+  load(tab, earlier_book)
+  tab.click("Replace")
+  expect total_sold(tab) == "309.40"
+  for number in [1001, 1002] {
+    tab.visit("/tickets/{number}")
+    expect tab.is_visible("Correct sediment") and not tab.is_visible("Corrected")
+  }
+}

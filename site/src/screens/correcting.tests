@@ -1,10 +1,15 @@
 // Correcting a ticket's sediment, as the pumper does.
+import json
 import test_tabs { BrowserTab, css, open_tab }
+import ../rules/fixtures { february_close, january_close }
 import ./steps { begin_a_correction, correct_this_ticket, corrections, open_month, total_sold }
 
 with test_tabs
 
 const mistyped = "Enter a percentage with up to two decimals, such as 0.35."
+
+const february_is_closed =
+  "This ticket's sediment can't be corrected until February 2027 is reopened."
 
 fn refusal(tab: BrowserTab) -> List<Text> { tab.texts(css("dialog [role=alert]")) }
 fn saved_book(tab: BrowserTab) -> Text? { tab.stored(:unsent, "ticket-book") }
@@ -140,4 +145,100 @@ test "the percentage has the focus first, and Enter sends the correction" {
   tab.type("Reason", "Lab report 7731")
   tab.press("enter")
   expect barrels(tab).last() == "175.48"
+}
+
+test "a correction is refused if another tab voids the ticket, and follows another tab's own" {
+  set_time_limit(120s)
+  (first, second) = (open_tab("/tickets/1009"), open_tab("/tickets/1009"))
+  begin_a_correction(first, "0.50", "Lab report 7731")
+  steps.void_this_ticket(second, "A slip")
+  first.click("Correct it")
+  expect refusal(first) == ["This ticket has been voided, so it can't be corrected."]
+  first.click("Keep it")
+  expect corrections(first).is_empty() and total_sold(first) == "1,061.29"
+
+  for tab in [first, second] { tab.visit("/tickets/1004") }
+  begin_a_correction(first, "0.55", "Ours")
+  correct_this_ticket(second, "0.60", "Theirs")
+  first.click("Correct it")
+  for tab in [first, second] {
+    expect barrels(tab).last() == "175.57"
+    expect corrections(tab) == [
+      "Sediment and water 0.35% to 0.60%, net barrels 175.92 to 175.48. Reason: Theirs",
+      "Sediment and water 0.60% to 0.55%, net barrels 175.48 to 175.57. Reason: Ours",
+    ]
+  }
+}
+
+test "a tab that missed a correction goes by the figure that the ticket now has" {
+  var book = fixtures.samples_with([])
+  book.correct_sediment(1004, 0.60, "Theirs")
+  tab = open_tab("/tickets/1004")
+  tab.store(:unsent, "ticket-book", json.encode(book), is_heard: false)
+  if each(true, false) {
+    correct_this_ticket(tab, "0.60", "Ours")
+    expect refusal(tab) == ["This ticket already has 0.60%."]
+  } else {
+    correct_this_ticket(tab, "0.35", "Ours")
+    expect corrections(tab).size == 2 and barrels(tab).last() == "175.92"
+  }
+}
+
+test "a correction that was begun is refused if the book is then damaged, or its month closed" {
+  (theirs, problem) = each(
+    (`{"tickets":[{}]}`, "No ticket can be corrected while the saved book is damaged."),
+    (json.encode(fixtures.samples_with([january_close, february_close])), february_is_closed),
+  )
+  tab = open_tab("/tickets/1004")
+  begin_a_correction(tab, "0.60", "Lab report 7731")
+  tab.store(:unsent, "ticket-book", theirs, is_heard: each(true, false))
+  tab.click("Correct it")
+  expect refusal(tab) == [problem] and saved_book(tab) == theirs
+}
+
+test "a correction doesn't bring back a book that another tab has erased" {
+  tab = open_tab("/tickets/1004")
+  begin_a_correction(tab, "0.60", "Lab report 7731")
+  tab.store(:unsent, "ticket-book", `{"tickets":[]}`, is_heard: false)
+  tab.click("Correct it")
+  expect tab.is_visible("There's no ticket 1004 in this book")
+  expect saved_book(tab) == `{"tickets":[]}`
+}
+
+test "a ticket in a closed month is corrected by reopening that month" {
+  set_time_limit(120s)
+  tab = open_tab("/tickets/1004")
+  steps.store_closes(tab, [january_close, february_close])
+  expect tab.is_visible(february_is_closed) and not tab.is_visible("Correct sediment")
+
+  steps.reopen(tab, "February 2027", "Lab report on 1004")
+  tab.click("1004")
+  correct_this_ticket(tab, "0.60", "Lab report 7731")
+  steps.close(tab, "February 2027")
+  expect tab.texts(css(".revision")) == ["Revision 2"]
+  expect steps.balances(tab)[0] == "Tank 101 164.12 352.16 98.74 417.54"
+}
+
+test "a ticket from before the first closed month can be corrected, and that month stands" {
+  tab = open_tab("/")
+  steps.store_closes(tab, [february_close])
+  february = steps.statements(tab)[1]
+  tab.visit("/tickets/1001")
+  correct_this_ticket(tab, "0", "Lab report 7731")
+  expect steps.statements(tab)[1] == february and total_sold(tab) == "1,238.49"
+}
+
+test "a correction that was begun on one ticket isn't carried over to another" {
+  tab = open_tab("/tickets/1009")
+  tab.click("ticket 1004")
+  begin_a_correction(tab, "0.60", "Lab report 7731")
+  tab.back()
+  expect tab.address() == "/tickets/1009" and tab.count(css("dialog")) == 0
+}
+
+test "random use of a ticket's screen doesn't break the page" {
+  set_time_limit(120s)
+  tab = open_tab("/tickets/1009")
+  begin_a_correction(tab, "0.50", "Lab report 7731")
+  tab.run_random_steps(30)
 }
