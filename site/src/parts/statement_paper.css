@@ -17,11 +17,11 @@ td.figure { color: var(--pen); font-family: var(--font-figures); white-space: no
 footer { display: grid; gap: 0.5rem; break-inside: avoid }
 
 @media screen and (width < 44rem) {
-  :global(.paper:has(.sales)) { overflow-x: auto }
+  :global(.paper:has(.sales)) { padding-inline: 0.5rem; overflow-x: auto }
   .parties.parties { grid-template-columns: 1fr }
   table { font-size: 0.72rem }
   .lease > * { font-size: inherit }
-  th, td { padding-inline-start: 0.3rem }
+  th, td { padding-inline-start: 0.8rem }
 }
 
 @media print {
