@@ -114,6 +114,8 @@ pub fn Draft.from_ticket(book: Book, ticket: Ticket) -> Draft {
     result.typed.get(:explanation) is none
   }
 
+  claim result.text(:sediment) == "{ticket.sediment()}"
+
   var run: Run = ticket.corrected_run()
   if book.last_fitted(run.tank) != tickets.seal_after(book.previous(ticket), run.tank) {
     run.seals.explanation = none

@@ -121,7 +121,10 @@ view OtherTankCaution() {
 }
 
 view SigningStep() {
-  <Step title="Sign it" hint="Once it's issued, a ticket can be voided, but only its sediment can be corrected.">
+  <Step
+    title="Sign it"
+    hint="Once it's issued, a ticket can be voided, but only its sediment can be corrected."
+  >
     <div class="fields">
       <Entry field={:day} label="Date" type="date"/>
       <Entry field={:pumper} label="Pumper"/>

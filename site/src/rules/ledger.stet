@@ -63,6 +63,7 @@ pub fn rows(book: Book) -> List<Row> {
   claim result.size == book.tickets.size
   claim every at in 0..result.size {
     result[at].number == book.tickets[at].number
+      and result[at].sediment == book.tickets[at].sediment()
       and result[at].net_barrels.units == owed_for(book.tickets[at])
   }
 

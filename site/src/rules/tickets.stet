@@ -35,13 +35,34 @@ pub Ticket is Json { omits_defaults = true }
 pub fn Ticket.is_corrected(self) -> Bool { not @corrections.is_empty() }
 
 // The figure that counts.
-pub fn Ticket.sediment(self) -> Percent { @corrections.last()?.sediment else @run.sediment }
+pub fn Ticket.sediment(self) -> Percent {
+  claim result
+    == if @corrections.size == 0 {
+      @run.sediment
+    } else {
+      @corrections[@corrections.size - 1].sediment
+    }
+
+  @corrections.last()?.sediment else @run.sediment
+}
 
 // The run as it would have been written with the figure that counts.
-pub fn Ticket.corrected_run(self) -> SoundRun { Run { ..@run, sediment: @sediment() } }
+pub fn Ticket.corrected_run(self) -> SoundRun {
+  claim result.sediment == @sediment() and Run { ..result, sediment: @run.sediment } == @run
+
+  Run { ..@run, sediment: @sediment() }
+}
 
 // Returns none for a rejected load.
 pub fn Ticket.sale(self) -> Sale? {
+  // The totals have the very figures that the ticket's calculation prints.
+  claim result == @corrected_run().sale()
+
+  // Whatever the lab finds, the same oil left the tank, and the lease is paid for some of it.
+  claim if @run.sale() is some(first) {
+    result is some(sold) and sold.gross == first.gross and 0 < sold.net <= sold.gross
+  }
+
   :accepted(closing) = @run.outcome else return none
   volume.sale(@run.tank, @run.opening, closing, @sediment())
 }
@@ -80,6 +101,7 @@ pub type Book {
   claim every at in 0..@tickets.size { @tickets[at].number == first_number + at }
   claim every at in 0..@tickets.size { is_linked(@tickets, at) }
   claim every method { keeps_closed_months(old self, self) }
+  claim every method { keeps_what_was_written(old self, self) }
 
 pub Book is Json
 
@@ -91,6 +113,19 @@ pub spec fn keeps_closed_months(was: Book, now: Book) -> Bool {
         and now.months.reopenings_of(month) == was.months.reopenings_of(month)
         and now.tickets_in(month) == was.tickets_in(month)
     }
+  }
+}
+
+// Whether each ticket still has all that was first written on it, and every correction since.
+spec fn keeps_what_was_written(was: Book, now: Book) -> Bool {
+  was.tickets.size <= now.tickets.size and every at in 0..was.tickets.size {
+    (before, after) = (was.tickets[at], now.tickets[at])
+    after.run == before.run
+      and after.follows == before.follows
+      and before.corrections.size <= after.corrections.size
+      and every step in 0..before.corrections.size {
+        after.corrections[step] == before.corrections[step]
+      }
   }
 }
 
@@ -318,6 +353,31 @@ pub fn Book.obstacle_to_correcting(self, ticket: Ticket) -> CorrectionRefusal? {
 }
 
 pub fn Book.correct_sediment(edit self, number: Int, sediment: Percent, reason: Words) {
+  claim succeeds == any ticket in old @tickets {
+    ticket.number == number
+      and ticket.status() == :accepted
+      and (old @months).close_of(ticket.run.day.year_month()) is none
+      and sediment.units <= 100
+      and sediment != ticket.sediment()
+  }
+
+  claim if fails { identical(self, old self) }
+  claim @tickets.size == old @tickets.size and @is_practice == old @is_practice
+  claim @months == old @months
+
+  // The ticket gains this one correction. No gauge, seal or other ticket changes.
+  claim every at in 0..@tickets.size {
+    (was, now) = ((old @tickets)[at], @tickets[at])
+    if succeeds and was.number == number {
+      now.corrections == was.corrections + [Correction { sediment, reason }]
+        and Ticket { ..now, corrections: was.corrections } == was
+    } else {
+      now == was
+    }
+  }
+
+  claim every tank: Tank { @last_fitted(tank) == old @last_fitted(tank) }
+
   ticket = @ticket(number) else fail CorrectionRefusal.no_such_ticket
   if @obstacle_to_correcting(ticket) is some(obstacle) { fail obstacle }
   if lease.is_over_limit(sediment) { fail CorrectionRefusal.over_sediment_limit }
@@ -341,7 +401,9 @@ pub fn Book.reopen_month(edit self, month: YearMonth, reason: Words) -> Bool {
 
 // The buyer never takes a load that's more than 1.00% sediment and water.
 pub proof fn no_wet_load_is_accepted(ticket: Ticket) {
-  claim if ticket.run.outcome is :accepted(_) { ticket.run.sediment.units <= 100 }
+  claim if ticket.run.outcome is :accepted(_) {
+    ticket.run.sediment.units <= 100 and ticket.sediment().units <= 100
+  }
 }
 
 // A valve that oil was sold through is never left open, or with the seal that was cut.

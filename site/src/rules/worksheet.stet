@@ -3,7 +3,7 @@ import ./depth { quarters_per_foot, quarters_per_inch }
 import ./runs { SoundRun }
 import ./tanks { Tank }
 import ./tickets { Ticket }
-import ./volume { Stock }
+import ./volume { Percent, Stock }
 
 pub data Line { key label: Text, working: Text, figure: Text }
 
@@ -65,7 +65,29 @@ fn stock_lines(name: Str, tank: Tank, stock: Stock) -> List<Line> {
 
 pub data CorrectionLine { sediment: Text, net: Text, reason: Text }
 
+// Whether a line goes from one figure to another, with the net barrels that each gives this run.
+spec fn CorrectionLine.goes(self, run: SoundRun, from: Percent, to: Percent) -> Bool {
+  run.outcome is :accepted(closing) and {
+    before = volume.sale(run.tank, run.opening, closing, from)
+    after = volume.sale(run.tank, run.opening, closing, to)
+    @sediment == "{from}% to {to}%" and @net == "{before.net} to {after.net}"
+  }
+}
+
 pub fn correction_lines(ticket: Ticket) -> List<CorrectionLine> {
+  spec made = ticket.corrections
+  claim result.size == made.size
+    and every at in 0..made.size { result[at].reason == made[at].reason }
+
+  // The list begins at the figure that was first written, and each line where the last one ended.
+  claim if made.size > 0 {
+    result[0].goes(ticket.run, ticket.run.sediment, made[0].sediment)
+  }
+
+  claim every at in 1..made.size {
+    result[at].goes(ticket.run, made[at - 1].sediment, made[at].sediment)
+  }
+
   (run, corrections) = (ticket.run, ticket.corrections)
   :accepted(closing) = run.outcome else return []
 
