@@ -75,4 +75,10 @@ await inChromium(async (browser) => {
   // This one load is 96.46 - 13.01 - 0.33.
   await openStatement(browser, bookOf({ size: 1, isPractice: true, reasons: ["A slip"] }));
   await checkPrintout(browser, "83.12");
+
+  const corrections = [{ sediment: 0.6, reason: "Lab report 7731" }];
+  await openStatement(browser, bookOf({ size: 1, isPractice: true, corrections }));
+  await browser.visit("/tickets/1001");
+  await browser.waitFor(".corrections");
+  await checkPrintout(browser, "83.12 to 82.95");
 });

@@ -2,6 +2,7 @@
 // Checks what lands on each sheet of a printed ticket. A page test can't, since it has no sheets. So
 // this issues tickets in the built site, has Chromium print them to PDF, and reads that.
 import assert from "node:assert/strict";
+import { bookOf, openStatement } from "./support/books.mjs";
 import { inChromium } from "./support/chromium.mjs";
 import { sheetsOf } from "./support/pdf.mjs";
 
@@ -81,4 +82,19 @@ await inChromium(async ({ tab, evaluate, waitFor, visit }) => {
   await evaluate(`document.querySelector("dialog .danger").click()`);
   await waitFor("main:not(:has(.practice-notice))");
   await checkBook({ number: 1001, seal: "48101", isPractice: false }, notes);
+
+  // Corrections have no limit either, and none may be lost at the foot of a sheet.
+  const corrections = Array.from({ length: 200 }, (_, at) => ({
+    sediment: at % 2 ? 0.4 : 0.6,
+    reason: `Report ${at}.`,
+  }));
+  await openStatement({ tab, evaluate, waitFor, visit }, bookOf({ size: 1, isPractice: false, corrections }));
+  await visit("/tickets/1001");
+  await waitFor(".corrections");
+  const sheets = await print(letter);
+  assert.match(sheets[0], /Corrected.*firstwritten0\.40%/);
+  assert.deepEqual(
+    sheets.join("").match(/Report\d+\./g),
+    corrections.map(({ reason }) => reason.replace(" ", "")),
+  );
 });

@@ -241,7 +241,7 @@ test "corrections come back with a backup, and an earlier build's backup has non
 
   load(tab, earlier_book)
   tab.click("Replace")
-  expect total_sold(tab) == "309.40"
+  expect total_sold(tab) == "309.40" and save(tab).starts_with(earlier_book.replace(`]}`, `],`))
   for number in [1001, 1002] {
     tab.visit("/tickets/{number}")
     expect tab.is_visible("Correct sediment") and not tab.is_visible("Corrected")

@@ -5,10 +5,12 @@ const gauge = (quarters, temperature) => ({ depth: { quarters }, temperature });
 export const month = "2026-02";
 
 // The month has all of the tickets, on each tank in turn, and has been reopened for each reason.
-export function bookOf({ size, isPractice, reasons = [] }) {
+// The first ticket has the corrections.
+export function bookOf({ size, isPractice, reasons = [], corrections = [] }) {
   const tickets = Array.from({ length: size }, (_, at) => ({
     number: 1001 + at,
     follows: at < 3 ? undefined : 998 + at,
+    corrections: at === 0 && corrections.length > 0 ? corrections : undefined,
     run: {
       tank: tanks[at % 3],
       day: `${month}-${10 + (at % 19)}`,
