@@ -158,7 +158,8 @@ The owner hasn't yet confirmed the two refusals in bold, which follow from older
   run's. What a form shows while it's unfinished is only tested.
 - When a run is put back in the form, as *Write it again* does, it reads back the same, on that day
   or later, so long as the book expects the same seal, doesn't count the new one as used, and hasn't
-  locked its date. If it expects another seal, the form has no explanation.
+  locked its date. If it expects another seal, the form has no explanation. A corrected ticket is put
+  back with its latest sediment, and issuing that form is only tested.
 
 These begin at the text that's held for each field, and take the book and today's date as given.
 Supplying those three is only tested.
@@ -173,7 +174,7 @@ Supplying those three is only tested.
   corrections and the deduction are rounded to the nearest hundredth, and net plus deduction is gross.
 - An accepted load comes to more than nothing, and to no more than the tank held at 60 °F. A
   rejected or a void ticket counts for nothing.
-- No accepted ticket is above 1.00% sediment and water.
+- No accepted ticket is above 1.00% sediment and water, as first written or as corrected.
 - Wherever a seal changes between one of a tank's tickets and its next, leaving out void ones, the
   later ticket has an explanation.
 - Every accepted ticket has a seal fitted, which isn't the one that it removed. After any ticket is
@@ -190,8 +191,8 @@ Supplying those three is only tested.
   or before a closed month.
 - Ticket numbers have no gaps or repeats. Issuing adds just that ticket, a refusal changes nothing,
   and voiding changes only that ticket's mark.
-- The samples make a practice book with no month closed, and no ticket, void, close or reopening changes
-  which kind a book is. Showing and printing the marks is only tested.
+- The samples make a practice book with no month closed, and no ticket, void, correction, close or
+  reopening changes which kind a book is. Showing and printing the marks is only tested.
 - A backup's text reads back as exactly the book that it was written from, if the browser parses JSON
   as Stet does. Downloading it, choosing the file and putting that book in place are only tested.
 - The function that replaces the whole book only runs after a yes, and loading a backup saves nothing
@@ -199,10 +200,24 @@ Supplying those three is only tested.
   the wording of the questions, asking a second time, and that nothing else saves over a damaged book,
   are only tested.
 
+### Corrections
+
+- A ticket can be corrected just when it's accepted, isn't void and isn't in a closed month, and the
+  figure is new and at most 1.00%. A refusal changes nothing. Which reason it gives, the refusal for a
+  damaged book, and reading the dialog's two fields are only tested.
+- A correction is added to its own ticket. It changes no gauge, seal, month's close or other ticket.
+- No ticket, void, correction, close or reopening changes the run that was first written on a ticket,
+  or any correction that it has. *Start over* and loading a backup aren't covered.
+- A ticket's barrels in the book's list, the total and its statement are worked from its latest
+  figure, with the same gross barrels as at first.
+- A ticket's list of corrections begins at the figure that was first written. It has every one in
+  order, with its reason, and the percentage and net barrels before and after. Printing that list, the
+  word "Corrected" and the new calculation, and comparing by the first figures, are only tested.
+
 ### Months
 
-- No ticket, void, close or reopening changes anything on the statement of a month that stays closed.
-  *Start over* and loading a backup replace the whole book, and aren't covered.
+- No ticket, void, correction, close or reopening changes anything on the statement of a month that
+  stays closed. *Start over* and loading a backup replace the whole book, and aren't covered.
 - Each ticket is listed once, on its own month's statement and under its own tank, and on no other.
   The statements of the months in the list add up to the book's total.
 - A tank's tickets are in order of date and then number, each with its status and its own figures, or
@@ -232,31 +247,35 @@ Supplying those three is only tested.
 - The warning about a load's two temperatures is given just when it's accepted and they're over 10 °F
   apart, in its exact words. A change that gets no warning moves the closing barrels by less than 2.
 - Looking up a number finds that ticket, and its status is void, accepted or rejected as it should be.
-- The book's list has every ticket with its net barrels, and the total is their sum.
+- The book's list has every ticket with its latest sediment and its net barrels, and the total is the
+  sum of those barrels.
 
 These end at the text and figures that are handed to a view. No claim says what's drawn or printed.
 
 ## What's checked as it runs
 
-A saved book is checked against the rules on numbers, depths, sediment and seals when it's loaded. So
-are its closed months, for a gap, an impossible gauge, or stock that isn't carried over. If it breaks
-a rule, the page says so, shows the samples in its place, and offers it for download. Nothing can be
-issued, voided, closed or reopened until a backup is loaded or *Start over* is chosen.
+A saved book is checked against the rules on numbers, depths, sediment, corrections and seals when it's
+loaded. So are its closed months, for a gap, an impossible gauge, or stock that isn't carried over. If
+it breaks a rule, the page says so, shows the samples in its place, and offers it for download. Nothing
+can be issued, voided, corrected, closed or reopened until a backup is loaded or *Start over* is chosen.
 
 A backup is checked against the same rules, and is also refused if it has a field that a book doesn't,
-since a damaged name could otherwise drop a void, a close or the practice mark. Neither check asks
-whether a seal is reused, or notices an edit that keeps the rules.
+since a damaged name could otherwise drop a void, a correction, a close or the practice mark. Neither
+check asks whether a seal is reused, or notices an edit that keeps the rules.
 
 ## What's only tested
 
 - **The controls:** that each fills its own field, that the buttons pass on the right run, that
   Enter only issues a ticket on its button, and that a new form keeps only the tank and the pumper.
-- **The printout.** Tests issue an accepted load and a rejected one, void another, and read each back
-  under the print styles. test/ink.mjs looks at the pixels of one ticket and one statement, in light
-  and dark mode, for text that's pale, clipped or off the sheet. test/sheets.mjs prints tickets with
-  notes of many lengths to PDF, on letter and A4, and reads the sheet that's signed.
+- **The printout.** Tests issue an accepted load and a rejected one, void one, correct another, and read
+  each back under the print styles. test/ink.mjs looks at the pixels of two tickets, one corrected, and
+  a statement, in light and dark mode, for text that's pale, clipped or off the sheet. test/sheets.mjs
+  prints tickets with notes of many lengths to PDF, on letter and A4, and reads the sheet that's
+  signed. It also reads back a ticket with 200 corrections.
   test/statements.mjs prints statements of up to 1,000 tickets on letter, and reads their rows and
   marks. Nothing is tested on paper.
+- **A statement on a phone.** test/gutters.mjs measures the space between its columns at 390 pixels
+  wide, and checks that nothing scrolls sideways, with totals of up to five digits before the point.
 - **The rest:** the tables' actual figures; the wording of the forms' problems and of the lock; the
   caution about another tank's seal; the counts and the CSV; saving, damaged or full storage, refusing
   a bad backup, an earlier build's book, a simulated crash, and two tabs at once; and all that's drawn.
@@ -271,8 +290,8 @@ to judge the reader by, so a new field belongs there too.
 The page uses Stet's look, icons, dialogs, menus, tabs and toasts, the file button from uploads, and
 its data_table for the book, the list of months and the tables. It leaves out these parts:
 
-- data_table for the calculation and the comparison, which are a few fixed lines of a printed document
-  that mustn't be sorted or turned into cards.
+- data_table for the calculation, the corrections and the comparison, which are fixed lines of a
+  printed document that mustn't be sorted or turned into cards.
 - data_table for a statement, which has to print every row in its set order, with its totals. That
   table is either in pages or draws only the rows in view.
 - combobox for seals, since a suggested number could be picked without looking at the seal.
