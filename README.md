@@ -146,23 +146,34 @@ The owner hasn't yet confirmed the two refusals in bold, which follow from older
 
 ## What's proved
 
+The proofs are about one book, and the figures and words that are worked out from it. They don't show
+that it's safely saved, that two tabs agree, or what's drawn and printed. Two more gaps touch
+several of the rules below:
+
+- A void or a correction goes to whichever ticket has that number when it's sent. If another tab has
+  replaced the book since the dialog was opened, that can be a different load (REVIEWS.md, bug 1).
+- Finding the ticket that came before an issued one is only tested. Its printed comparison, the seal
+  that it shows as expected, and the explanation that *Write it again* brings back all depend on that.
+
 ### From the form's entries to a run
+
+A run is one visit by a truck, with all that its ticket records.
 
 - Each part of a run is what its own field holds: the tank, the date, each depth to the quarter inch,
   the temperatures, the sediment, the outcome and its reason, both seals, the explanation, the names
   and the remarks. A new seal is kept on a rejected load too.
 - A seal's number keeps every letter and digit, in order. An explanation, a reason or a name is taken
   just when it has a visible letter or digit, going by Unicode's tables.
-- The form gives a run just when the book would take it and it isn't dated after today, and otherwise
-  names a problem. The sum, the readings and the warning about the two temperatures are then that
-  run's. What a form shows while it's unfinished is only tested.
-- When a run is put back in the form, as *Write it again* does, it reads back the same, on that day
-  or later, so long as the book expects the same seal, doesn't count the new one as used, and hasn't
-  locked its date. If it expects another seal, the form has no explanation. A corrected ticket is put
-  back with its latest sediment, and issuing that form is only tested.
+- The form gives a run just when the book would take it and it isn't dated after today. Otherwise it
+  names a problem. No date is too early, unless a month is closed (REVIEWS.md, bug 2).
+- A finished form shows that run's own sum, readings and warning about the two temperatures. What an
+  unfinished one shows is only tested.
+- *Write it again* fills in the same run, on that day or later. This holds so long as the book expects
+  the same seal, the new seal is unused, and the date isn't locked by a closed month. If the book
+  expects another seal, the explanation is left out.
+- For a corrected ticket, it fills in the latest sediment. Issuing that form is only tested.
 
-These begin at the text that's held for each field, and take the book and today's date as given.
-Supplying those three is only tested.
+It's only tested that the form is given what was typed, the current book and today's date.
 
 ### The run and the book
 
@@ -170,8 +181,8 @@ Supplying those three is only tested.
   the same.
 - In each tank's table, deeper always means more barrels. In the correction table, warmer always
   means a smaller factor, and only 60 °F has a factor of 1.
-- A sale looks up both depths in its own tank's table, corrects each, and then subtracts. Both
-  corrections and the deduction are rounded to the nearest hundredth, and net plus deduction is gross.
+- A sale looks up both depths in its own tank's table, brings each to 60 °F, and then subtracts. Those
+  two figures and the deduction are rounded to the nearest hundredth, and net plus deduction is gross.
 - An accepted load comes to more than nothing, and to no more than the tank held at 60 °F. A
   rejected or a void ticket counts for nothing.
 - No accepted ticket is above 1.00% sediment and water, as first written or as corrected.
@@ -186,26 +197,27 @@ Supplying those three is only tested.
 - The book takes a run just when it keeps the rules on depths, sediment and seals, isn't dated in or
   before a closed month, and was checked against its tank's latest ticket. Telling it which ticket the
   form showed is only tested.
-- A load that draws at least a third of the tank's height is never put down to cooling.
+- A load that draws at least a third of the tank's height is never refused as mere cooling.
 - A ticket can be voided just when it's the latest of its tank's that isn't void, and isn't dated in
   or before a closed month.
-- Ticket numbers have no gaps or repeats. Issuing adds just that ticket, a refusal changes nothing,
-  and voiding changes only that ticket's mark.
+- A book's ticket numbers have no gaps or repeats. Issuing adds just that ticket, a refusal changes
+  nothing, and voiding only marks that ticket as void.
 - The samples make a practice book with no month closed, and no ticket, void, correction, close or
   reopening changes which kind a book is. Showing and printing the marks is only tested.
 - A backup's text reads back as exactly the book that it was written from, if the browser parses JSON
   as Stet does. Downloading it, choosing the file and putting that book in place are only tested.
-- The function that replaces the whole book only runs after a yes, and loading a backup saves nothing
-  in any other way. This rests on Stet's experimental model of a page. The *Start over* menu itself,
-  the wording of the questions, asking a second time, and that nothing else saves over a damaged book,
-  are only tested.
+- *Start over* and loading a backup only replace the book after a yes, and loading saves nothing before
+  that. This rests on Stet's experimental model of a page. The *Start over* menu, the questions' words,
+  asking a second time, and that nothing else saves over a damaged book, are only tested. *Start over*
+  erases whatever book is there at the yes, even one that another tab has just loaded.
 
 ### Corrections
 
 - A ticket can be corrected just when it's accepted, isn't void and isn't in a closed month, and the
   figure is new and at most 1.00%. A refusal changes nothing. Which reason it gives, the refusal for a
   damaged book, and reading the dialog's two fields are only tested.
-- A correction is added to its own ticket. It changes no gauge, seal, month's close or other ticket.
+- A correction is added to the ticket with its number. It changes no gauge, seal, month's close or
+  other ticket.
 - No ticket, void, correction, close or reopening changes the run that was first written on a ticket,
   or any correction that it has. *Start over* and loading a backup aren't covered.
 - A ticket's barrels in the book's list, the total and its statement are worked from its latest
@@ -227,15 +239,16 @@ Supplying those three is only tested.
 - A statement has stock and production just when its month is closed. Each tank's stock is worked from
   its own gauges as on a ticket. What it produced, and when it's warned of, are as the rules say. The
   warning's words are only tested.
-- A month can be closed just when it's over, and is the first or the next with its stock carried over.
-  It can be reopened just when it's the latest closed one. Neither changes any ticket.
-- Each reopening keeps its reason, and a closed statement has all of its month's, in order. The
+- The rule for closing allows a month just when it's over, and is the first to be closed, or the next
+  with its stock carried over. The rule for reopening allows just the latest closed month. That the book
+  goes by these two rules is only tested.
+- Closing or reopening a month changes no ticket.
+- The rule for reopening keeps each reason, in order. Finding a month's reasons for its statement, the
   revision's number, and offering the gauges again, are only tested.
 - A gauge is read just as it was entered, and is refused just when it's outside a ticket's limits. A
   close has each tank's own gauges. Holding what's typed for each month is only tested.
-- Given the statement that was agreed to, the book either closes the month with exactly that statement
-  or doesn't change. That it's the one which the question showed, waiting for the yes, and asking again
-  are only tested.
+- A month is closed with exactly the statement that was agreed to, or else the book doesn't change.
+  Showing that statement in the question, waiting for the yes, and asking again are only tested.
 
 ### From a run to the words and figures
 
@@ -250,8 +263,6 @@ Supplying those three is only tested.
 - The book's list has every ticket with its latest sediment and its net barrels, and the total is the
   sum of those barrels.
 
-These end at the text and figures that are handed to a view. No claim says what's drawn or printed.
-
 ## What's checked as it runs
 
 A saved book is checked against the rules on numbers, depths, sediment, corrections and seals when it's
@@ -260,8 +271,9 @@ it breaks a rule, the page says so, shows the samples in its place, and offers i
 can be issued, voided, corrected, closed or reopened until a backup is loaded or *Start over* is chosen.
 
 A backup is checked against the same rules, and is also refused if it has a field that a book doesn't,
-since a damaged name could otherwise drop a void, a correction, a close or the practice mark. Neither
-check asks whether a seal is reused, or notices an edit that keeps the rules.
+since a damaged name could otherwise drop a void, a correction, a close or the practice mark. The saved
+book isn't checked for that. Neither check asks whether a seal is reused, or notices an edit that keeps
+the rules.
 
 ## What's only tested
 
