@@ -65,3 +65,73 @@ All of this was on the built site in Chromium, and found nothing else.
 - Four slips planted in a copy, which all the claims still passed: the wrong previous ticket, reopenings
   left off a statement, closing a month that isn't over, and refusing to reopen one. The tests weren't run
   on them. README.md now says that those jobs aren't proved.
+
+## 2027-01-08, of 3799aa2, a second look
+
+The code is the same as in the review above, so its two bugs are still open.
+
+### Bugs, worst first
+
+**3. Reopening a month can land on a different book, if another tab replaces the book.** This is like
+bug 1, but in a third dialog, which neither that report nor README.md names.
+
+- *Input.* In an empty book, close December 2026 with every gauge at 4 ft 1 in and 50 °F. Save a backup,
+  start over with the samples, and close December there too. Press *Reopen this month*, and type "Just
+  practising". In a second tab, load the backup. Go back to the first, and press *Reopen it*.
+- *Right answer.* It's refused, with a reason, or the dialog goes, since the close that it was begun on
+  is no longer in the book.
+- *What it did.* The real December was reopened, with no warning. Closed again, its statement prints
+  "Revision 2" and "For revision 2: Just practising", which no later close removes.
+
+**4. The book's search doesn't find a seal that's typed with its hyphen, as it was on the form.**
+
+- *Input.* In an empty book, issue 1001 with AB-04817 fitted, and 1002 with AB-04817 removed and
+  AB-04818 fitted. The comparison says that the seal matches. In *Ticket book*, search for AB-04817.
+- *Right answer.* Tickets 1001 and 1002. README.md says that hyphens in a seal's number don't count,
+  and someone who's tracing a seal will copy its number from the seal.
+- *What it did.* "No results", as if the book had never had that seal. AB04817 finds both.
+
+**5. Choosing a very large file as a backup is an uncaught error, and not a refusal.** Nothing is lost.
+
+- *Input.* Press *Load a backup*, which offers files of any kind, and choose one the size of a long
+  video: 550 MB of random bytes, named .mp4.
+- *Right answer.* "That file is damaged, breaks a rule or isn't a ticket book, so nothing has changed",
+  as a file of 500 MB gets.
+- *What it did.* After about 6 s it threw an uncaught error, and said only "Something went wrong." The
+  book was unchanged, and with a 600 MB file, a good backup then loaded without a reload.
+
+### For the owner to decide
+
+Each of these was seen, and none breaks a rule in README.md.
+
+- While a real book is damaged, every screen also says "This is a practice book", and offers *Start an
+  empty book*. Its question doesn't say that the damaged book is what goes. A yes erased one of 40
+  tickets, along with the button to download it. Should the question say so?
+- A copy of a damaged book stays in the browser, even after *Start over*, and no screen offers or removes
+  it. For 7,000 tickets it kept 2 MB of the browser's 5.
+- Readings from *Try an example* are still on the form after *Start an empty book*. With "A seal that
+  doesn't match" and an explanation, one more press issued them as a real 1001, for 154.63 barrels.
+- *Another month* takes 26 as the year 26, as in bug 2. "December 26" can be closed as the first month,
+  and December 2026 then can't be closed until that's reopened.
+- If a void ticket runs to two sheets, the signed one doesn't say "Void". With 500 words of remarks, that
+  sheet had the net barrels too, and only their being struck through shows that they don't count.
+- Typing 1/2 or 3/4 in *Fraction* does nothing, so someone who doesn't look up leaves it at 0.
+- At 320 pixels wide, the question for closing a month cuts off the barrels produced, until it's scrolled
+  sideways. It fits at 390.
+
+### What was tried
+
+All of this was on the released site in Chromium, and found nothing else. No wrong figure was seen.
+
+- A clock that's put back by an hour or a month, and then a restart or a kill; a form left open over a
+  month's last midnight; and German, Arabic, Persian and Thai browsers.
+- A killed browser with several tabs, and a key pressed as it reopens. Storage that's blocked, full, or
+  cleared under an open tab. A damaged form, and damaged gauges.
+- Losing the network before and after the other screens have loaded. The ticket was kept both times.
+- Back with a question open, Back from another site after a second tab's ticket, Enter held down on
+  five buttons, a double tap over *Close it*, an input method, and typing while another tab reloads.
+- Names and remarks with control characters, half an emoji or a right-to-left mark, through a reload,
+  the CSV and a backup. Backups with a byte order mark, in UTF-16, with a field twice, or deeply nested.
+- All 1,827 entries of the tank tables and all 181 factors, as drawn, against a separate calculation.
+- Sorting, searching, paging and printing the book; a list of 132 months; and each screen and two dialogs
+  at 320 and 390 pixels wide, and on a phone held sideways.
