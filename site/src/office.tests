@@ -1,23 +1,9 @@
 // Saving a backup and loading it, as the pumper does.
 import test_tabs { BrowserTab, css, open_tab }
 import ./rules/fixtures { february_close, january_close }
-import ./screens/steps { fill_in_the_ordinary_load, store_closes, total_sold }
+import ./screens/steps { asks, fill_in_the_ordinary_load, load, save, store_closes, total_sold }
 
 with test_tabs
-
-fn save(tab: BrowserTab, button: Str = "Save a backup") -> Text {
-  tab.click("Ticket book")
-  tab.click(button)
-  tab.downloads().last()?.text() else panic("nothing was downloaded")
-}
-
-fn load(tab: BrowserTab, file: Str) {
-  tab.click("Ticket book")
-  tab.add_file("backup.json", "application/json", file.bytes)
-  tab.type(css("input[type=file]"), "backup.json")
-}
-
-fn asks(tab: BrowserTab, words: Str) -> Bool { tab.has_text(css("dialog"), words) }
 
 // The samples, and the ordinary load as a void ticket.
 fn save_ten_tickets(tab: BrowserTab) -> Text {

@@ -41,6 +41,14 @@ pub fn rejected(tank: Tank, found: Str) -> Run {
   }
 }
 
+// This can be an empty book's first, and comes to 154.88 barrels.
+pub const first_load = Run {
+  ..accepted(:north, "48101", "48104"),
+  opening: gauge(12, 7, 72),
+  sediment: 0.35,
+  outcome: :accepted(gauge(1, 5, 68)),
+}
+
 pub const start_of_january = Gauges {
   north: sample.gauge(4, 2, 0, 50),
   middle: sample.gauge(3, 0, 1, 48),
@@ -71,11 +79,22 @@ pub const february_close = Close {
   closing: end_of_february,
 }
 
-pub fn samples_with(closes: [Close]) -> Book {
-  var book = sample.book(march(1))
+// Every gauge is at 4 ft 1 in and 50 °F.
+pub const level = Gauges { north: gauge(4, 1, 50), middle: gauge(4, 1, 50), south: gauge(4, 1, 50) }
+pub const level_december = Close { month: december, opening: level, closing: level }
+
+pub fn book_of(runs: [Run], is_practice: Bool = false) -> Book {
+  var book = Book(is_practice: is_practice)
+  for run in runs { _ = book.issue(run) catch _ { panic("the fixture is refused") } }
+  book
+}
+
+pub fn with_closes(take book: Book, closes: [Close]) -> Book {
   for close in closes {
     if not book.close_month(close, march(1)) { panic("{close.month} can't be closed") }
   }
 
   book
 }
+
+pub fn samples_with(closes: [Close]) -> Book { with_closes(sample.book(march(1)), closes) }

@@ -2,7 +2,9 @@
 import json
 import test_tabs { BrowserTab, css, open_tab }
 import ../rules/fixtures { february_close, january_close }
-import ./steps { begin_a_correction, correct_this_ticket, corrections, open_month, total_sold }
+import ./steps {
+  begin_a_correction, correct_this_ticket, corrections, open_month, refusal, saved_book, total_sold,
+}
 
 with test_tabs
 
@@ -11,8 +13,6 @@ const mistyped = "Enter a percentage with up to two decimals, such as 0.35."
 const february_is_closed =
   "This ticket's sediment can't be corrected until February 2027 is reopened."
 
-fn refusal(tab: BrowserTab) -> List<Text> { tab.texts(css("dialog [role=alert]")) }
-fn saved_book(tab: BrowserTab) -> Text? { tab.stored(:unsent, "ticket-book") }
 fn paper(tab: BrowserTab) -> Text { tab.texts(css(".paper"))[0] }
 
 // The gross barrels, the sediment and water, and the net barrels.

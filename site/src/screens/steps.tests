@@ -4,6 +4,7 @@ import test_tabs { BrowserTab, css }
 import ../rules/fixtures
 import ../rules/months { Close, Gauges }
 import ../rules/tanks { Tank }
+import ../rules/tickets { Book }
 
 // On tank 101 this is 194.84 × 0.9905, which is 192.99, less 20.05 × 1.0089, which is 20.23.
 pub fn fill_in_a_load(tab: BrowserTab) {
@@ -81,9 +82,49 @@ pub fn start_an_empty_book(tab: BrowserTab) {
   tab.click("Erase")
 }
 
-pub fn void_this_ticket(tab: BrowserTab, reason: Str) {
+pub fn start_over_with_the_samples(tab: BrowserTab) {
+  tab.click("Ticket book")
+  tab.click("Start over")
+  tab.click("With the sample tickets")
+  tab.click("Erase")
+}
+
+pub fn save(tab: BrowserTab, button: Str = "Save a backup") -> Text {
+  tab.click("Ticket book")
+  tab.click(button)
+  tab.downloads().last()?.text() else panic("nothing was downloaded")
+}
+
+pub fn load(tab: BrowserTab, file: Str) {
+  tab.click("Ticket book")
+  tab.add_file("backup.json", "application/json", file.bytes)
+  tab.type(css("input[type=file]"), "backup.json")
+}
+
+pub fn asks(tab: BrowserTab, words: Str) -> Bool { tab.has_text(css("dialog"), words) }
+
+pub fn replace_the_book(tab: BrowserTab, book: Book) {
+  load(tab, json.encode(book))
+  tab.click("Replace")
+}
+
+// Saves a book as another tab would.
+pub fn store_book(tab: BrowserTab, book: Book, is_heard: Bool = true) {
+  tab.store(:unsent, "ticket-book", json.encode(book), is_heard: is_heard)
+}
+
+pub fn saved_book(tab: BrowserTab) -> Text? { tab.stored(:unsent, "ticket-book") }
+
+// What a dialog says once its yes has been refused.
+pub fn refusal(tab: BrowserTab) -> List<Text> { tab.texts(css("dialog [role=alert]")) }
+
+pub fn begin_a_void(tab: BrowserTab, reason: Str) {
   tab.click("Void this ticket")
   tab.type("Reason", reason)
+}
+
+pub fn void_this_ticket(tab: BrowserTab, reason: Str) {
+  begin_a_void(tab, reason)
   tab.click("Void it")
 }
 
@@ -110,7 +151,7 @@ pub fn issue_the_ordinary_load(tab: BrowserTab, day: Str) {
 
 // Saves the samples with these months closed, as another tab would.
 pub fn store_closes(tab: BrowserTab, closes: [Close], is_heard: Bool = true) {
-  tab.store(:unsent, "ticket-book", json.encode(fixtures.samples_with(closes)), is_heard: is_heard)
+  store_book(tab, fixtures.samples_with(closes), is_heard: is_heard)
 }
 
 pub const february_lock =
@@ -164,10 +205,14 @@ pub fn fill_in_gauges(tab: BrowserTab, moment: Str, gauges: Gauges) {
   }
 }
 
-pub fn reopen(tab: BrowserTab, month: Str, reason: Str) {
+pub fn begin_to_reopen(tab: BrowserTab, month: Str, reason: Str) {
   open_month(tab, month)
   tab.click("Reopen this month")
   tab.type("Reason", reason)
+}
+
+pub fn reopen(tab: BrowserTab, month: Str, reason: Str) {
+  begin_to_reopen(tab, month, reason)
   tab.click("Reopen it")
 }
 
