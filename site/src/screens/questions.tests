@@ -1,6 +1,10 @@
 // A question is left open while another tab changes the book.
+import json
 import test_tabs { BrowserTab, css, open_tab }
-import ../rules/fixtures { book_of, first_load, level_december, samples_with, with_closes }
+import ../rules/fixtures {
+  accepted, book_of, december, first_load, january, level_december, samples_with, with_closes,
+}
+import ../rules/months { Close }
 import ../rules/runs { Run }
 import ../rules/tickets { Book }
 import ./steps { asks, begin_a_correction, begin_a_void, refusal, store_book, total_sold }
@@ -121,4 +125,119 @@ test "a double click isn't a yes to erasing a book that has changed" {
   store_book(tab, book_of([first_load]))
   tab.double_click("Erase")
   expect total_sold(open_tab("/")) == "154.88" and asks(tab, "This book has 1 ticket")
+}
+
+type Question = correct | void | reopen | close | erase | load
+
+// One way for another tab's book to differ, and whether that touches ticket 1003 as it was first
+// written, December's statement or January's.
+table Difference  | in_ticket: Bool | in_december: Bool | in_january: Bool {
+  nothing         | false           | false             | false
+  kind_of_book    | true            | true              | true
+  its_driver      | true            | false             | false
+  its_correction  | false           | false             | false
+  another_ticket  | false           | false             | false
+  december_sale   | false           | true              | false
+  december_gauge  | false           | true              | false
+  december_reason | false           | true              | false
+  january_sale    | false           | false             | true
+}
+
+// December is closed, January has its gauges ready to be, and ticket 1003 is in March.
+fn book_with(difference: Difference, is_practice: Bool) -> Book {
+  var in_december = Run { ..accepted(:south, "48103", "A"), day: december.last_day() }
+  var in_january = Run { ..accepted(:middle, "48102", "B"), day: january.last_day() }
+  var in_march: Run = first_load
+  var close: Close = level_december
+  match difference {
+    :december_sale => in_december.sediment = 0.90
+    :january_sale => in_january.sediment = 0.90
+    :its_driver => in_march.driver = "Cy"
+    :december_gauge => close.opening = fixtures.start_of_january
+    else => {}
+  }
+
+  var book = book_of(
+    [in_december, in_january, in_march],
+    is_practice: is_practice != (difference == :kind_of_book),
+  )
+  book = with_closes(book, [close])
+  expect book.reopen_month(december, if difference == :december_reason { "Theirs" } else { "Ours" })
+  book = with_closes(book, [close, Close { ..level_december, month: january }])
+  expect book.reopen_month(january, "A slip")
+  if difference == :its_correction { book.correct_sediment(1003, 0.50, "Theirs") }
+  if difference == :another_ticket { _ = book.issue(accepted(:south, "A", "C")) }
+  book
+}
+
+// Returns the label of its yes.
+fn ask(tab: BrowserTab, question: Question) -> Text {
+  tab.visit(match question {
+    :correct | :void => "/tickets/1003"
+    :close => "/months/2027-01"
+    else => "/tickets"
+  })
+
+  match question {
+    :correct => {
+      begin_a_correction(tab, "0.90", "Lab report 7731")
+      "Correct it"
+    }
+    :void => {
+      begin_a_void(tab, "A slip")
+      "Void it"
+    }
+    :reopen => {
+      steps.begin_to_reopen(tab, "December 2026", "A slip")
+      "Reopen it"
+    }
+    :close => {
+      tab.click("Close January 2027")
+      "Close it"
+    }
+    :erase => {
+      tab.click("Start over")
+      tab.click("With an empty book")
+      "Erase"
+    }
+    :load => {
+      steps.load(tab, `{"tickets":[]}`)
+      "Replace"
+    }
+  }
+}
+
+test "any yes changes the book just when what it was asked about is as it was" {
+  set_time_limit(120s)
+  (question, difference) = (each(Question.all), each(Difference.all))
+  is_practice = difference == :kind_of_book and each(false, true)
+  tab = open_tab("/seals")
+  store_book(tab, book_with(:nothing, is_practice))
+  yes = ask(tab, question)
+
+  store_book(tab, book_with(difference, is_practice), is_heard: each(true, false))
+  theirs = steps.saved_book(tab)
+  tab.click(yes)
+  is_out_of_date = match question {
+    :correct | :void => difference.in_ticket
+    :reopen => difference.in_december
+    :close => difference.in_january
+    :erase | :load => difference != :nothing
+  }
+
+  // A yes that isn't taken leaves a dialog, which says why or asks again.
+  expect (steps.saved_book(tab) == theirs) == is_out_of_date
+  expect tab.is_visible(css("dialog")) == is_out_of_date
+}
+
+test "a yes replaces a damaged book only if it's the one that was asked about" {
+  set_time_limit(120s)
+  books: List<Text> = [`{"tickets":[{}]}`, `{"tickets":[7]}`, json.encode(book_of([first_load]))]
+  (ours, theirs) = (each(books), each(books))
+  tab = open_tab("/seals")
+  tab.store(:unsent, "ticket-book", ours)
+  yes = ask(tab, each(Question.erase, Question.load))
+  tab.store(:unsent, "ticket-book", theirs, is_heard: each(true, false))
+  tab.click(yes)
+  expect (steps.saved_book(tab) == theirs) == (ours != theirs)
 }
