@@ -27,7 +27,7 @@ phone may not do.
 
 ## The rules
 
-The owner has settled these. Eight must always hold:
+The owner has settled these. Nine must always hold:
 
 - No ticket is issued that fits a seal which the book already counts as used.
 - Loading a backup gives back exactly the book that was saved, and a refused or declined load changes
@@ -39,6 +39,7 @@ The owner has settled these. Eight must always hold:
 - Each closed month after the first opens with exactly the stock that the one before closed with.
 - A correction never changes a gauge, a seal or another ticket.
 - A corrected ticket always prints the figure that was first written, and every correction since.
+- A yes only changes the ticket, month or book that was asked about.
 
 ### Tickets
 
@@ -126,14 +127,14 @@ The owner hasn't yet confirmed the two refusals in bold, which follow from older
   so, and offers to start an empty one. Each of its tickets prints "Practice ticket, not a sale".
   Each row of its CSV says that too, and the names of its CSV and its backup begin with "practice-".
 - A book that begins empty is real. It has neither mark, and doesn't offer *Try an example*.
-- *Start over* asks first, and numbers from 1001 again. The form keeps its readings.
+- *Start over* asks first, giving how many tickets the book has and whether it's for practice, and
+  numbers from 1001 again. The form keeps its readings.
 - A backup is one file with the whole book, including its voids and whether it's for practice. One
   that's damaged, breaks a rule or isn't a book is refused. Otherwise the page asks, giving how many
   tickets the book and the file each have, and whether the file is a practice book. A yes replaces the
-  book, and the form keeps its readings. Books are never merged. If another tab changes the book while
-  the question is open, it's asked again.
+  book, and the form keeps its readings. Books are never merged.
 - Closes and reopenings are kept with the book, go into its backup, and are erased by *Start over*.
-  Both questions say how many months this book has closed, if any, and are asked again if that changes.
+  Both questions say how many months this book has closed, if any.
   A gap between closed months, or an impossible gauge, breaks a rule. The samples, and books and
   backups from before there were months, have none closed.
 - While the saved book is damaged, a backup can be loaded, which ends that, but can't be saved. No
@@ -141,19 +142,26 @@ The owner hasn't yet confirmed the two refusals in bold, which follow from older
 - A book that was saved before there were practice books counts as real. It opens, and can be backed
   up and loaded, with the same figures, even if it reuses a seal. Its tickets may now show the warning
   about their two temperatures.
+
+### While a question is open
+
+- A correction or a void is refused, saying why, if another tab has put a different ticket under its
+  number. That goes by the ticket as it was first written, including which ticket it follows. So other
+  work in the book, or another correction of the same ticket, doesn't stop it. If the number has gone
+  from the book, so does the dialog, and the screen says that there's no such ticket.
+- A reopening is refused, saying why, if anything on its month's statement has changed.
+- All three are refused if the book has gone from practice to real, or from real to practice.
+- *Start over* and loading a backup ask again if the book has changed at all, even if it's damaged.
 - A browser has no lock on its storage, so if two tabs save within a few milliseconds of each other,
   one change can be lost. In Chromium that happened at 5 ms apart, and not at 10.
 
 ## What's proved
 
 The proofs are about one book, and the figures and words that are worked out from it. They don't show
-that it's safely saved, that two tabs agree, or what's drawn and printed. Two more gaps touch
-several of the rules below:
-
-- A void or a correction goes to whichever ticket has that number when it's sent. If another tab has
-  replaced the book since the dialog was opened, that can be a different load (REVIEWS.md, bug 1).
-- Finding the ticket that came before an issued one is only tested. Its printed comparison, the seal
-  that it shows as expected, and the explanation that *Write it again* brings back all depend on that.
+that it's safely saved, that two tabs agree, or what's drawn and printed. One more gap touches
+several of the rules below. Finding the ticket that came before an issued one is only tested. Its
+printed comparison, the seal that it shows as expected, and the explanation that *Write it again* brings
+back all depend on that.
 
 ### From the form's entries to a run
 
@@ -208,8 +216,7 @@ It's only tested that the form is given what was typed, the current book and tod
   as Stet does. Downloading it, choosing the file and putting that book in place are only tested.
 - *Start over* and loading a backup only replace the book after a yes, and loading saves nothing before
   that. This rests on Stet's experimental model of a page. The *Start over* menu, the questions' words,
-  asking a second time, and that nothing else saves over a damaged book, are only tested. *Start over*
-  erases whatever book is there at the yes, even one that another tab has just loaded.
+  asking a second time, and that nothing else saves over a damaged book, are only tested.
 
 ### Corrections
 
@@ -249,6 +256,15 @@ It's only tested that the form is given what was typed, the current book and tod
   close has each tank's own gauges. Holding what's typed for each month is only tested.
 - A month is closed with exactly the statement that was agreed to, or else the book doesn't change.
   Showing that statement in the question, waiting for the yes, and asking again are only tested.
+
+### A yes to a void, a correction or a reopening
+
+- A void or a correction changes no ticket but the one that was shown, as it was first written, and only
+  in a book of the same kind. It's taken whenever that ticket is still there and the rules allow it.
+- A reopening is taken just when its month is the latest closed one, and has the statement that was
+  shown. It changes no ticket, and no other month's close.
+- A refusal changes nothing. Its words, and that a dialog holds on to what it showed when it opened,
+  are only tested.
 
 ### From a run to the words and figures
 

@@ -11,7 +11,7 @@ import ./screens/ticket
 import ./screens/write
 
 // The book is only overwritten once the person has agreed to that.
-claim before office.overwrite(_) { dialog.confirm returned true }
+claim before office.overwrite(_, _) { dialog.confirm returned true }
 
 view NotFound(error: CallError) at else in Frame {
   <title>"Not found"</title>

@@ -84,11 +84,11 @@ pub fn close_as(agreed: Statement) -> Bool {
   is_closed
 }
 
-pub fn reopen(month: YearMonth, reason: Words) -> Bool {
-  is_reopened = office.reopen_month(month, reason)
+pub fn reopen(shown: Statement, reason: Words) -> Bool {
+  is_reopened = office.reopen_month(shown, reason)
 
   // What was typed before a backup was loaded mustn't hide the gauges that are now offered.
-  if is_reopened { forget(month) }
+  if is_reopened { forget(shown.month) }
   is_reopened
 }
 

@@ -1,9 +1,9 @@
 // Keeps the ticket book in the browser, and the same in every tab.
 import storage
-import time { YearMonth }
 import widgets/dialog
 import widgets/toasts
 import ./calendar
+import ./rules/answers { ShownTicket }
 import ./rules/backup
 import ./rules/months { Close }
 import ./rules/runs { Run }
@@ -38,10 +38,12 @@ pub fn issue_after(previous: Ticket?, run: Run) -> Int {
   change(book => book.issue_after(previous, run))
 }
 
-pub fn void(number: Int, reason: Words) -> Bool { change(book => book.void(number, reason)) }
+pub fn void(shown: ShownTicket, reason: Words) -> Bool {
+  change(book => answers.void(edit book, shown, reason))
+}
 
-pub fn correct_sediment(number: Int, sediment: Percent, reason: Words) {
-  change(book => book.correct_sediment(number, sediment, reason))
+pub fn correct_sediment(shown: ShownTicket, sediment: Percent, reason: Words) {
+  change(book => answers.correct_sediment(edit book, shown, sediment, reason))
 }
 
 pub fn close_month(close: Close, agreed: Statement) -> Bool {
@@ -49,8 +51,8 @@ pub fn close_month(close: Close, agreed: Statement) -> Bool {
   change(book => statements.close_as_agreed(edit book, close, agreed, today))
 }
 
-pub fn reopen_month(month: YearMonth, reason: Words) -> Bool {
-  change(book => book.reopen_month(month, reason))
+pub fn reopen_month(shown: Statement, reason: Words) -> Bool {
+  change(book => answers.reopen_month(edit book, shown, reason))
 }
 
 // Returns the book with any change that this tab has missed, or none if it's damaged.
@@ -61,22 +63,29 @@ pub fn read_afresh() -> Book? {
 
 pub fn saved_text() -> Text { Storage.get(:unsent, storage_key) else "" }
 
+// What would be lost by replacing the book. Damaged books can only be told apart by their text.
+pub data Held { book: Book?, damaged_text: Text = "" }
+
+fn read_held() -> Held {
+  readable = read_afresh() else return Held { book: none, damaged_text: saved_text() }
+  Held { book: readable }
+}
+
 pub action start_over(fresh: Book) {
   skip if running
 
-  // If another tab closes or reopens a month before the yes, the question is put again.
+  var preface = ""
   loop {
-    closed = backup.describe_months(read_afresh())
+    held = read_held()
     question = "Erase every ticket in this book?"
-    detail = "{closed}This can't be undone. Print or download whatever you need first."
+    detail = preface + backup.describe_erasing(held.book)
     if not await dialog.confirm(question, detail: detail, accept: "Erase", is_destructive: true) {
       return
     }
 
-    if backup.describe_months(read_afresh()) == closed { break }
+    if overwrite(held, fresh) { return }
+    preface = "Another tab changed the book, so it wasn't erased. "
   }
-
-  overwrite(fresh)
 }
 
 pub action load_backup(file: File) {
@@ -96,26 +105,27 @@ pub action load_backup(file: File) {
     return
   }
 
-  // If another tab changes the book before the yes, the question is out of date and is put again.
   loop {
-    current = read_afresh()
+    held = read_held()
     question = "Replace this book with the backup?"
-    detail = backup.describe(current, loaded)
+    detail = backup.describe(held.book, loaded)
     if not await dialog.confirm(question, detail: detail, accept: "Replace", is_destructive: true) {
       return
     }
 
-    if read_afresh() == current { break }
+    if overwrite(held, loaded) { return }
   }
-
-  overwrite(loaded)
 }
 
-pub fn overwrite(fresh: Book) {
+// Returns false if another tab has changed the book since it was asked about, in which case the
+// question has to be put again.
+pub fn overwrite(asked_about: Held, fresh: Book) -> Bool {
+  if read_held() != asked_about { return false }
   @saved.set(fresh)
-  if not @saved.is_unreadable { return }
+  if not @saved.is_unreadable { return true }
 
   // The slot only saves over a damaged book if it has room to keep a copy.
   _ = Storage.set(:unsent, storage_key, none)
   @saved.set(fresh)
+  true
 }

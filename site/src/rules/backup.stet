@@ -24,16 +24,27 @@ pub fn describe(current: Book?, loaded: Book) -> Text {
     "is damaged, so its tickets can't be counted"
   }
 
-  kind = if loaded.is_practice { "a practice book" } else { "a real book" }
-  "This book {held}. {describe_months(current)}The file has {size_of(loaded)}, and is {kind}. "
+  "This book {held}. {describe_months(current)}The file has {size_and_kind(loaded)}. "
     + "The two aren't merged, and this can't be undone."
 }
 
+// Says what would be lost by starting over.
+pub fn describe_erasing(current: Book?) -> Text {
+  advice = "This can't be undone. Print or download whatever you need first."
+  book = current else return advice
+  "This book has {size_and_kind(book)}. {describe_months(current)}{advice}"
+}
+
 // A sentence to go before another, or nothing if the book is damaged or has closed no month.
-pub fn describe_months(current: Book?) -> Text {
+fn describe_months(current: Book?) -> Text {
   book = current else return ""
   if book.months.closed.is_empty() { return "" }
   "{book.months.closed.size.with_noun("month is", "months are")} closed in this book. "
+}
+
+fn size_and_kind(book: Book) -> Text {
+  kind = if book.is_practice { "a practice book" } else { "a real book" }
+  "{size_of(book)}, and is {kind}"
 }
 
 fn size_of(book: Book) -> Text {

@@ -85,7 +85,10 @@ pub const level_december = Close { month: december, opening: level, closing: lev
 
 pub fn book_of(runs: [Run], is_practice: Bool = false) -> Book {
   var book = Book(is_practice: is_practice)
-  for run in runs { _ = book.issue(run) catch _ { panic("the fixture is refused") } }
+  for run in runs {
+    _ = book.issue(run) catch _ { panic("the fixture is refused") }
+  }
+
   book
 }
 

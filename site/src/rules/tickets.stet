@@ -352,13 +352,16 @@ pub fn Book.obstacle_to_correcting(self, ticket: Ticket) -> CorrectionRefusal? {
   :month_is_closed((try @months.close_of(ticket.run.day.year_month())).month)
 }
 
+pub spec fn Book.can_correct(self, ticket: Ticket, sediment: Percent) -> Bool {
+  ticket.status() == :accepted
+    and @months.close_of(ticket.run.day.year_month()) is none
+    and sediment.units <= 100
+    and sediment != ticket.sediment()
+}
+
 pub fn Book.correct_sediment(edit self, number: Int, sediment: Percent, reason: Words) {
   claim succeeds == any ticket in old @tickets {
-    ticket.number == number
-      and ticket.status() == :accepted
-      and (old @months).close_of(ticket.run.day.year_month()) is none
-      and sediment.units <= 100
-      and sediment != ticket.sediment()
+    ticket.number == number and (old self).can_correct(ticket, sediment)
   }
 
   claim if fails { identical(self, old self) }

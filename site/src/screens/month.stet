@@ -2,11 +2,12 @@ import icons { Icon }
 import time { YearMonth }
 import ../calendar
 import ../closing
-import ../office
+import ../office { DamagedBook }
 import ../parts/closing_form { ClosingForm }
 import ../parts/frame { Frame }
 import ../parts/reason_dialog { ReasonDialog }
 import ../parts/statement_paper { StatementPaper }
+import ../rules/answers { OutOfDate }
 import ../rules/months
 import ../rules/seals { Words }
 import ../rules/statements { Statement }
@@ -48,11 +49,16 @@ view Toolbar(month: YearMonth) {
 }
 
 view ReopenDialog(month: YearMonth, on.close) {
+  var shown = Statement(office.book, month)  // This stays as it was when the dialog opened.
   var problem = ""
 
   fn reopen(reason: Words) {
-    is_reopened = closing.reopen(month, reason) catch _ {
-      @problem = "No month can be reopened while the saved book is damaged."
+    is_reopened = closing.reopen(@shown, reason) catch failure {
+      @problem = match failure {
+        DamagedBook(_) => "No month can be reopened while the saved book is damaged."
+        OutOfDate(change) => answers.describe(change)
+      }
+
       return
     }
 

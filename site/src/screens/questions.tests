@@ -127,7 +127,14 @@ test "a double click isn't a yes to erasing a book that has changed" {
   expect total_sold(open_tab("/")) == "154.88" and asks(tab, "This book has 1 ticket")
 }
 
-type Question = correct | void | reopen | close | erase | load
+table Question | address: Str      | yes: Str {
+  correct      | "/tickets/1003"   | "Correct it"
+  void         | "/tickets/1003"   | "Void it"
+  reopen       | "/months/2026-12" | "Reopen it"
+  close        | "/months/2027-01" | "Close it"
+  erase        | "/tickets"        | "Erase"
+  load         | "/tickets"        | "Replace"
+}
 
 // One way for another tab's book to differ, and whether that touches ticket 1003 as it was first
 // written, December's statement or January's.
@@ -170,54 +177,34 @@ fn book_with(difference: Difference, is_practice: Bool) -> Book {
   book
 }
 
-// Returns the label of its yes.
-fn ask(tab: BrowserTab, question: Question) -> Text {
-  tab.visit(match question {
-    :correct | :void => "/tickets/1003"
-    :close => "/months/2027-01"
-    else => "/tickets"
-  })
-
+// Opens a tab on this saved book, and leaves the question open in it.
+fn ask(question: Question, saved: Str) -> BrowserTab {
+  tab = open_tab(question.address)
+  tab.store(:unsent, "ticket-book", saved)
   match question {
-    :correct => {
-      begin_a_correction(tab, "0.90", "Lab report 7731")
-      "Correct it"
-    }
-    :void => {
-      begin_a_void(tab, "A slip")
-      "Void it"
-    }
-    :reopen => {
-      steps.begin_to_reopen(tab, "December 2026", "A slip")
-      "Reopen it"
-    }
-    :close => {
-      tab.click("Close January 2027")
-      "Close it"
-    }
+    :correct => begin_a_correction(tab, "0.90", "Lab report 7731")
+    :void => begin_a_void(tab, "A slip")
+    :reopen => steps.begin_to_reopen(tab, "December 2026", "A slip")
+    :close => tab.click("Close January 2027")
     :erase => {
       tab.click("Start over")
       tab.click("With an empty book")
-      "Erase"
     }
-    :load => {
-      steps.load(tab, `{"tickets":[]}`)
-      "Replace"
-    }
+    :load => steps.load(tab, `{"tickets":[]}`)
   }
+
+  tab
 }
 
 test "any yes changes the book just when what it was asked about is as it was" {
   set_time_limit(120s)
   (question, difference) = (each(Question.all), each(Difference.all))
   is_practice = difference == :kind_of_book and each(false, true)
-  tab = open_tab("/seals")
-  store_book(tab, book_with(:nothing, is_practice))
-  yes = ask(tab, question)
+  tab = ask(question, json.encode(book_with(:nothing, is_practice)))
 
   store_book(tab, book_with(difference, is_practice), is_heard: each(true, false))
   theirs = steps.saved_book(tab)
-  tab.click(yes)
+  tab.click(question.yes)
   is_out_of_date = match question {
     :correct | :void => difference.in_ticket
     :reopen => difference.in_december
@@ -234,10 +221,9 @@ test "a yes replaces a damaged book only if it's the one that was asked about" {
   set_time_limit(120s)
   books: List<Text> = [`{"tickets":[{}]}`, `{"tickets":[7]}`, json.encode(book_of([first_load]))]
   (ours, theirs) = (each(books), each(books))
-  tab = open_tab("/seals")
-  tab.store(:unsent, "ticket-book", ours)
-  yes = ask(tab, each(Question.erase, Question.load))
+  question = each(Question.erase, Question.load)
+  tab = ask(question, ours)
   tab.store(:unsent, "ticket-book", theirs, is_heard: each(true, false))
-  tab.click(yes)
+  tab.click(question.yes)
   expect (steps.saved_book(tab) == theirs) == (ours != theirs)
 }

@@ -6,6 +6,7 @@ import ../pad
 import ../parts/frame { Frame }
 import ../parts/paper { Paper }
 import ../parts/reason_dialog { ReasonDialog }
+import ../rules/answers { OutOfDate, ShownTicket }
 import ../rules/lease
 import ../rules/months
 import ../rules/seals { Words }
@@ -15,7 +16,7 @@ pub view TicketScreen(number: Int) at "/tickets/{number}" in Frame {
   <title>"Run ticket {number}"</title>
   if office.book.ticket(number) is some(ticket) {
     <div class="desk">
-      <Toolbar ticket={ticket}/>
+      <Toolbar key={ticket.number} ticket={ticket}/>
       <Paper
         ticket={ticket}
         previous={office.book.previous(ticket)}
@@ -69,11 +70,17 @@ fn lock_notice(ticket: Ticket) -> Text? {
 }
 
 view VoidDialog(ticket: Ticket, on.close) {
+  // This stays as it was when the dialog opened, while `ticket` follows the book.
+  var shown = ShownTicket { ticket, is_practice: office.book.is_practice }
   var problem = ""
 
   fn void(reason: Words) {
-    is_voided = office.void(ticket.number, reason) catch _ {
-      @problem = "No ticket can be voided while the saved book is damaged."
+    is_voided = office.void(@shown, reason) catch failure {
+      @problem = match failure {
+        DamagedBook(_) => "No ticket can be voided while the saved book is damaged."
+        OutOfDate(change) => answers.describe(change)
+      }
+
       return
     }
 
@@ -93,14 +100,16 @@ view VoidDialog(ticket: Ticket, on.close) {
 }
 
 view CorrectionDialog(ticket: Ticket, on.close) {
+  var shown = ShownTicket { ticket, is_practice: office.book.is_practice }
   var typed = ""
   var problem = ""
   live sediment = reader.parse_percent(unicode.trim(@typed))
 
   fn correct(reason: Words) {
-    office.correct_sediment(ticket.number, @sediment else return, reason) catch failure {
+    office.correct_sediment(@shown, @sediment else return, reason) catch failure {
       @problem = match failure {
         DamagedBook(_) => "No ticket can be corrected while the saved book is damaged."
+        OutOfDate(change) => answers.describe(change)
         CorrectionRefusal(refusal) => describe(refusal)
       }
 
