@@ -6,6 +6,11 @@ import ./steps { asks, practice_notice }
 
 with test_tabs
 
+const screens: List<Text> = [
+  "/", "/tickets", "/tickets/1001", "/tickets/12", "/months", "/months/2027-02", "/seals",
+  "/tables", "/nowhere",
+]
+
 fn misnumbered_book() -> Text { json.encode(book_of([first_load])).replace("1001", "1003") }
 
 test "a damaged real book isn't called a practice book, and starting over says what it erases" {
@@ -25,4 +30,54 @@ test "a damaged real book isn't called a practice book, and starting over says w
 
   steps.start_over_with_the_samples(tab)
   expect tab.is_visible(practice_notice) and tab.is_visible("Start an empty book")
+}
+
+test "no screen takes the samples for the damaged book, or prints them without saying what they are" {
+  set_time_limit(120s)
+  tab = open_tab(each(screens))
+  tab.store(:unsent, "ticket-book", misnumbered_book())
+  if each(false, true) { tab.reload() }
+  expect not tab.screen().contains("practice book") and not tab.is_visible("Start an empty book")
+  expect tab.is_visible("Download the damaged book")
+
+  tab.set_printing(true)
+  printed = tab.screen()
+  is_marked = printed.contains(steps.practice_mark) or printed.contains(steps.practice_statement)
+  expect printed.contains("the sample tickets are shown in its place") == not is_marked
+  expect not printed.contains("practice book") and not tab.is_visible("Download the damaged book")
+}
+
+type Way = notice | empty_book | samples | backup
+
+fn begin_to_replace(tab: BrowserTab, way: Way) {
+  match way {
+    :notice => tab.click("Start an empty book")
+    :backup => steps.load(tab, `{"tickets":[]}`)
+    :empty_book | :samples => {
+      tab.click("Start over")
+      tab.click(if way == :samples { "With the sample tickets" } else { "With an empty book" })
+    }
+  }
+}
+
+test "however the book is replaced, a damaged one only goes after a question that says it's damaged" {
+  set_time_limit(120s)
+  tab = open_tab("/tickets")
+  (way, is_asked_first) = (each(Way.all), each(false, true))
+  yes = if way == :backup { "Replace" } else { "Erase" }
+  damaged = each(misnumbered_book(), misnumbered_book().first_bytes(50))
+  if is_asked_first { begin_to_replace(tab, way) }
+
+  // The notice is only there to be pressed in a tab that hasn't heard of the damage.
+  tab.store(
+    :unsent,
+    "ticket-book",
+    damaged,
+    is_heard: (is_asked_first or way != :notice) and each(true, false),
+  )
+  if is_asked_first { tab.click(yes) } else { begin_to_replace(tab, way) }
+  expect steps.saved_book(tab) == damaged
+  expect asks(tab, "damaged") and not asks(tab, "9 tickets")
+  tab.click(yes)
+  expect not tab.is_visible("Download the damaged book")
 }
