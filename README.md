@@ -139,6 +139,9 @@ The owner hasn't yet confirmed the two refusals in bold, which follow from older
   backups from before there were months, have none closed.
 - While the saved book is damaged, a backup can be loaded, which ends that, but can't be saved. No
   month can be closed or reopened.
+- No screen calls a damaged book a practice book, or offers *Start an empty book*. The samples that
+  stand in keep their other practice marks, and a screen with no mark of its own prints that they're
+  samples. *Start over* says that it erases the damaged book, and to download that first.
 - A book that was saved before there were practice books counts as real. It opens, and can be backed
   up and loaded, with the same figures, even if it reuses a seal. Its tickets may now show the warning
   about their two temperatures.

@@ -29,6 +29,7 @@ h1 { font-size: 2rem }
 .desk { display: grid; gap: 1rem; width: min(100%, 50rem); margin-inline: auto }
 .desk > .alert { max-width: none }
 
+.damage-notice { flex-wrap: wrap }
 .practice-notice { flex-wrap: wrap; align-items: center; justify-content: space-between }
 
 @media screen {
@@ -43,5 +44,5 @@ h1 { font-size: 2rem }
   .screen-only, .shell > header, .toasts { display: none }
 
   /* A ticket or a statement has its own mark. Any other screen is printed with the notice. */
-  main:has(.paper) > .practice-notice { display: none }
+  main:has(.paper) > :is(.practice-notice, .damage-notice) { display: none }
 }

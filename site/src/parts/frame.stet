@@ -30,7 +30,7 @@ pub view Frame(children: view()) {
     </header>
     <main class="flow">
       <StorageWarnings/>
-      if office.book.is_practice { <PracticeNotice/> }
+      if office.book.is_practice and not office.is_unreadable { <PracticeNotice/> }
       children()
     </main>
     <dialog.ConfirmDialog/>
@@ -50,12 +50,14 @@ view StorageWarnings() {
   }
 
   if office.is_unreadable {
-    <div class="alert danger screen-only" role="alert" style.flex-wrap="wrap">
+    <div class="alert danger damage-notice" role="alert">
       <p>
         "The saved book is damaged or breaks a rule, so the sample tickets are shown in its place. "
-        "To write tickets again, download it for mending, and then load a backup or start over in the ticket book."
+        <span class="screen-only">
+          "To write tickets again, download it for mending, and then load a backup or start over in the ticket book."
+        </span>
       </p>
-      <button on.click={Files.download(File([office.saved_text()], "damaged-book.json"))}>
+      <button class="screen-only" on.click={Files.download(File([office.saved_text()], "damaged-book.json"))}>
         "Download the damaged book"
       </button>
     </div>

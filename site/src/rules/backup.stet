@@ -28,11 +28,11 @@ pub fn describe(current: Book?, loaded: Book) -> Text {
     + "The two aren't merged, and this can't be undone."
 }
 
-// Says what would be lost by starting over.
+// Says what would be lost by starting over. `current` is none if it's damaged.
 pub fn describe_erasing(current: Book?) -> Text {
-  advice = "This can't be undone. Print or download whatever you need first."
-  book = current else return advice
-  "This book has {size_and_kind(book)}. {describe_months(current)}{advice}"
+  book = current else return "Starting over erases the damaged book, so download it first. This can't be undone."
+  "This book has {size_and_kind(book)}. {describe_months(current)}"
+    + "This can't be undone. Print or download whatever you need first."
 }
 
 // A sentence to go before another, or nothing if the book is damaged or has closed no month.
