@@ -69,6 +69,15 @@ pub fn fill_in_the_ordinary_load(tab: BrowserTab) {
   tab.type("Driver", "Bo")
 }
 
+// This is fixtures.first_load, for an empty book.
+pub fn fill_in_the_first_load(tab: BrowserTab) {
+  fill_in_the_ordinary_load(tab)
+  tab.type("Opening fraction", "0")
+  tab.type("Closing fraction", "0")
+  tab.type("Seal removed", "48101")
+  tab.type("Seal fitted", "48104")
+}
+
 // Opens the ticket book, and returns its net barrels.
 pub fn total_sold(tab: BrowserTab) -> Text {
   tab.click("Ticket book")
