@@ -77,7 +77,12 @@ pub action start_over(fresh: Book) {
   var preface = ""
   loop {
     held = read_held()
-    question = if held.book is none { "Erase the damaged book?" } else { "Erase every ticket in this book?" }
+    question = if held.book is none {
+      "Erase the damaged book?"
+    } else {
+      "Erase every ticket in this book?"
+    }
+
     detail = preface + backup.describe_erasing(held.book)
     if not await dialog.confirm(question, detail: detail, accept: "Erase", is_destructive: true) {
       return

@@ -57,7 +57,10 @@ view StorageWarnings() {
           "To write tickets again, download it for mending, and then load a backup or start over in the ticket book."
         </span>
       </p>
-      <button class="screen-only" on.click={Files.download(File([office.saved_text()], "damaged-book.json"))}>
+      <button
+        class="screen-only"
+        on.click={Files.download(File([office.saved_text()], "damaged-book.json"))}
+      >
         "Download the damaged book"
       </button>
     </div>

@@ -30,7 +30,8 @@ pub fn describe(current: Book?, loaded: Book) -> Text {
 
 // Says what would be lost by starting over. `current` is none if it's damaged.
 pub fn describe_erasing(current: Book?) -> Text {
-  book = current else return "Starting over erases the damaged book, so download it first. This can't be undone."
+  book = current
+    else return "Starting over erases the damaged book, so download it first. This can't be undone."
   "This book has {size_and_kind(book)}. {describe_months(current)}"
     + "This can't be undone. Print or download whatever you need first."
 }
