@@ -102,6 +102,7 @@ pub type Book {
   claim every at in 0..@tickets.size { is_linked(@tickets, at) }
   claim every method { keeps_closed_months(old self, self) }
   claim every method { keeps_what_was_written(old self, self) }
+  claim every method { adds_nothing_before_2000(old self, self) }
 
 pub Book is Json
 
@@ -127,6 +128,14 @@ spec fn keeps_what_was_written(was: Book, now: Book) -> Bool {
         after.corrections[step] == before.corrections[step]
       }
   }
+}
+
+// This is about what's added, since a book that already has such a ticket or close has to open.
+spec fn adds_nothing_before_2000(was: Book, now: Book) -> Bool {
+  (every at in was.tickets.size..now.tickets.size { now.tickets[at].run.day.year >= 2000 })
+    and every close in now.months.closed {
+      close.month.year >= 2000 or was.months.closed.has(close)
+    }
 }
 
 // Whether a ticket names the right predecessor, and accounts for the seal which that one left.
