@@ -27,7 +27,7 @@ phone may not do.
 
 ## The rules
 
-The owner has settled these. Nine must always hold:
+The owner has settled these. Ten must always hold:
 
 - No ticket is issued that fits a seal which the book already counts as used.
 - Loading a backup gives back exactly the book that was saved, and a refused or declined load changes
@@ -40,6 +40,7 @@ The owner has settled these. Nine must always hold:
 - A correction never changes a gauge, a seal or another ticket.
 - A corrected ticket always prints the figure that was first written, and every correction since.
 - A yes only changes the ticket, month or book that was asked about.
+- No ticket is issued, and no month is closed, for a date before 2000.
 
 ### Tickets
 
@@ -66,7 +67,8 @@ The owner has settled these. Nine must always hold:
   explanation of a seal that turned out to match.
 - Notes have no limit, so a ticket may run to more than one sheet. Its number, and a practice ticket's
   mark, are printed with the signatures, on their sheet.
-- Temperatures are whole degrees from -20 to 160 °F, and a ticket can't be dated after today.
+- Temperatures are whole degrees from -20 to 160 °F.
+- A ticket can't be dated before January 1, 2000, or after today. The reason is given beside the date.
 - These get a warning on the form and the ticket, but aren't refused: a tank that's lower than it was
   left, a swing of over 25 °F, sediment that's up by over 0.50 points, and a date before the previous
   ticket's. The form also points out a found seal that belongs to another tank.
@@ -103,6 +105,7 @@ The owner hasn't yet confirmed the two refusals in bold, which follow from older
 - A month that's over is closed with each tank's depth and temperature at its end, within a ticket's
   limits. A tank may be empty. While no month is closed, any that's over may be the first, and also
   needs the gauges at its start. After that only the next can be closed, even if it has no tickets.
+- No month before January 2000 can be closed, and its screen says why.
 - The figures are shown, and the month is closed only after a yes. If another tab changes its
   statement or its gauges meanwhile, the question is asked again.
 - A closed statement adds each tank's opening and closing stock at 60 °F, worked and rounded as on a
@@ -145,6 +148,8 @@ The owner hasn't yet confirmed the two refusals in bold, which follow from older
 - A book that was saved before there were practice books counts as real. It opens, and can be backed
   up and loaded, with the same figures, even if it reuses a seal. Its tickets may now show the warning
   about their two temperatures.
+- A book or a backup that already has a ticket or a close from before 2000 still opens, so that the
+  ticket can be voided or the month reopened. *Write it again* is refused until the date is changed.
 
 ### While a question is open
 
@@ -176,7 +181,7 @@ A run is one visit by a truck, with all that its ticket records.
 - A seal's number keeps every letter and digit, in order. An explanation, a reason or a name is taken
   just when it has a visible letter or digit, going by Unicode's tables.
 - The form gives a run just when the book would take it and it isn't dated after today. Otherwise it
-  names a problem. No date is too early, unless a month is closed (REVIEWS.md, bug 2).
+  names a problem. So it gives none that's dated before 2000.
 - A finished form shows that run's own sum, readings and warning about the two temperatures. What an
   unfinished one shows is only tested.
 - *Write it again* fills in the same run, on that day or later. This holds so long as the book expects
@@ -205,9 +210,11 @@ It's only tested that the form is given what was typed, the current book and tod
 - No ticket is issued that fits a used seal, so no load is sold with the same two seals as a ticket
   that isn't void. This is about issuing, and a book that's opened or loaded may already reuse one.
 - Looking up a used seal finds the earliest ticket that has it and isn't void, or else its tank.
-- The book takes a run just when it keeps the rules on depths, sediment and seals, isn't dated in or
-  before a closed month, and was checked against its tank's latest ticket. Telling it which ticket the
-  form showed is only tested.
+- The book takes a run just when it keeps the rules on depths, sediment and seals, isn't dated
+  before 2000 or in or before a closed month, and was checked against its tank's latest ticket. Telling
+  it which ticket the form showed is only tested.
+- No change to a book adds a ticket or a close that's dated before 2000. A book that's opened or loaded
+  may already have one.
 - A load that draws at least a third of the tank's height is never refused as mere cooling.
 - A ticket can be voided just when it's the latest of its tank's that isn't void, and isn't dated in
   or before a closed month.
@@ -249,9 +256,9 @@ It's only tested that the form is given what was typed, the current book and tod
 - A statement has stock and production just when its month is closed. Each tank's stock is worked from
   its own gauges as on a ticket. What it produced, and when it's warned of, are as the rules say. The
   warning's words are only tested.
-- The rule for closing allows a month just when it's over, and is the first to be closed, or the next
-  with its stock carried over. The rule for reopening allows just the latest closed month. That the book
-  goes by these two rules is only tested.
+- The rule for closing allows a month just when it's over, isn't before 2000, and is the first to be
+  closed, or the next with its stock carried over. The rule for reopening allows just the latest closed
+  month. That the book closes a month by that rule is only tested.
 - Closing or reopening a month changes no ticket.
 - The rule for reopening keeps each reason, in order. Finding a month's reasons for its statement, the
   revision's number, and offering the gauges again, are only tested.
@@ -291,8 +298,8 @@ can be issued, voided, corrected, closed or reopened until a backup is loaded or
 
 A backup is checked against the same rules, and is also refused if it has a field that a book doesn't,
 since a damaged name could otherwise drop a void, a correction, a close or the practice mark. The saved
-book isn't checked for that. Neither check asks whether a seal is reused, or notices an edit that keeps
-the rules.
+book isn't checked for that. Neither check asks whether a seal is reused or a date is before 2000, or
+notices an edit that keeps the rules.
 
 ## What's only tested
 

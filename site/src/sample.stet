@@ -1,6 +1,7 @@
 // Five weeks of made-up tickets, so that a first visit has something to compare with.
 import time { Date }
 import ./rules/depth { Depth, Fraction }
+import ./rules/months
 import ./rules/runs { Run }
 import ./rules/seals { Seals }
 import ./rules/tanks { Tank }
@@ -42,7 +43,8 @@ pub fn book(today: Date) -> Book {
 fn run_for(visit: Visit, last_fitted: Str, today: Date) -> Run {
   var run = Run {
     tank: visit.tank,
-    day: today.plus_days(-visit.days_ago) else today,
+    // A device whose clock has been reset to 1970 still has to open the page.
+    day: max(today.plus_days(-visit.days_ago) else today, months.first_day),
     opening: visit.opening,
     sediment: visit.sediment,
     outcome: :accepted(visit.closing),

@@ -3,6 +3,7 @@ import time { Date }
 import unicode
 import ../rules/correction { Degrees, coldest, hottest }
 import ../rules/depth { Depth, Feet, Fraction, Inches }
+import ../rules/months { first_day }
 import ../rules/seals { Seal, Words, longest_seal }
 import ../rules/volume { Gauge, Hundredths, Percent }
 import ./drafts { Draft, Field, GaugeFields }
@@ -64,9 +65,14 @@ pub fn Reader.words(edit self, field: Field, problem: Str) -> Words? {
 
 pub fn Reader.day(edit self, today: Date) -> Date? {
   day = try @needs(:day, Date.parse(@draft.day_text(today)), "Enter the date.")
-  if day <= today { return day }
+  if first_day <= day <= today { return day }
 
-  @problems[:day] = "That day hasn't come yet."
+  @problems[:day] = if day < first_day {
+    "A ticket can't be dated before January 1, {first_day.year}. Check the year."
+  } else {
+    "That day hasn't come yet."
+  }
+
   none
 }
 

@@ -68,6 +68,7 @@ test "each problem says what to do about it" {
     ),
     (Field.day, "", "Enter the date."),
     (Field.day, "2027-03-02", "That day hasn't come yet."),
+    (Field.day, "1999-12-31", "A ticket can't be dated before January 1, 2000. Check the year."),
     (Field.pumper, "", "Enter the pumper's name."),
     (Field.driver, "", "Enter the driver's name."),
     (Field.rejection_reason, "", "Say why the load was rejected."),

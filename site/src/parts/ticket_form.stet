@@ -6,8 +6,10 @@ import ../rules/lease
 import ./entries { Entry, GaugeEntry }
 
 pub view TicketForm() {
+  // The browser's own check of the date would get in first, and say that the year 1000 will do.
   <form
     id="ticket-form"
+    novalidate
     class="card"
     on.submit={pad.issue()}
     on.keydown={

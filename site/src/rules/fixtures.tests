@@ -1,4 +1,5 @@
 // Runs and months for the tests to start from.
+import json
 import time { Date, YearMonth }
 import ../sample
 import ./depth { Depth }
@@ -90,6 +91,19 @@ pub fn book_of(runs: [Run], is_practice: Bool = false) -> Book {
   }
 
   book
+}
+
+// Issues a run on Tank 101, whatever its date. One before 2000 is put into the book's saved text,
+// since only an earlier build could have issued it.
+pub fn issue_with_any_date(edit book: Book, run: Run) {
+  day = if run.day.year < 2000 { march(1) } else { run.day }
+  number = book.issue(Run { ..run, day }) catch _ { panic("the fixture is refused") }
+  if day == run.day { return }
+
+  start = `"number":` + "{number}" + `,"run":{"tank":"north","day":"`
+  saved = json.encode(book).replace("{start}{day}", "{start}{run.day}")
+  book = json.try_decode<Book>(saved) else panic("an earlier build's book doesn't open")
+  expect book.ticket(number)?.run == run
 }
 
 pub fn with_closes(take book: Book, closes: [Close]) -> Book {

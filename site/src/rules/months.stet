@@ -5,6 +5,10 @@ import ./seals { Words }
 import ./tanks { Tank }
 import ./volume { Gauge }
 
+// No ticket is issued, and no month is closed, for an earlier day. A year that's typed with two
+// digits would otherwise be taken at its word.
+pub const first_day = Date { year: 2000, month: 1, day: 1 }
+
 pub fn title(month: YearMonth) -> Text { "{time.month_names[month.month - 1]} {month.year}" }
 
 // How all three tanks stood at one moment.
@@ -69,15 +73,18 @@ pub fn Months.lock_on(self, day: Date) -> YearMonth? {
   if day.year_month() <= latest { latest } else { none }
 }
 
-pub type Obstacle = not_over | already_closed | not_next(latest: YearMonth)
+pub type Obstacle = too_early | not_over | already_closed | not_next(latest: YearMonth)
 
 // Says why a month can't be closed.
 pub fn Months.obstacle_to(self, month: YearMonth, today: Date) -> Obstacle? {
   spec is_over = (month.year, month.month) < (today.year, today.month)
   claim (result is none)
-    == (is_over and if @closed.last() is some(last) { last.month.months_until(month) == 1 })
+    == (month.year >= 2000
+      and is_over
+      and if @closed.last() is some(last) { last.month.months_until(month) == 1 })
 
   if @close_of(month) is not none { return :already_closed }
+  if month < first_day.year_month() { return :too_early }
   if month >= today.year_month() { return :not_over }
   latest = (try @latest()).month
   if latest.months_until(month) == 1 { none } else { :not_next(latest) }
@@ -124,6 +131,8 @@ pub fn Months.reopenings_of(self, month: YearMonth) -> List<Reopening> {
 
 pub fn describe_obstacle(month: YearMonth, obstacle: Obstacle) -> Text {
   match obstacle {
+    :too_early =>
+      "{title(month)} can't be closed, since it's before January {first_day.year}. Check the year."
     :not_over => "{title(month)} isn't over, so it can't be closed yet."
     :already_closed => "{title(month)} is already closed."
     :not_next(latest) =>

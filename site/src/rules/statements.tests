@@ -13,7 +13,7 @@ fn numbers(statement: Statement) -> List<List<Int>> {
 fn sell_on(edit book: Book, day: Str) {
   var run = accepted(:north, book.last_fitted(:north), "S{book.next_number()}")
   run.day = Date.parse(day) else panic("{day} isn't a date")
-  _ = book.issue(run) catch _ { panic("the fixture is refused") }
+  fixtures.issue_with_any_date(edit book, run)
 }
 
 test "the samples' statements add up each tank, and count rejected and void tickets as nothing" {

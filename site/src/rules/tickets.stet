@@ -238,15 +238,17 @@ pub fn Book.tank_sealed_by(self, seal: Str) -> Tank? {
 
 pub type Refusal =
   | unsound(Fault)
+  | too_early
   | month_is_closed(latest: YearMonth)
   | seal_not_explained
   | seal_already_used
   | tank_has_moved_on
 
-// Whether this run could go on the next ticket. That its new seal is unused isn't a claim of Book,
-// since a book that was saved before that rule may break it, and still has to open.
+// Whether this run could go on the next ticket. That its new seal is unused, and its year 2000 or
+// later, aren't claims of Book, since a book that was saved before those rules still has to open.
 pub spec fn Book.takes(self, run: Run) -> Bool {
   run.fault() is none
+    and run.day.year >= 2000
     and @months.lock_on(run.day) is none
     and run.seals.account_for(@last_fitted(run.tank))
     and if run.seals.fitted is some(seal) { not @has_used(seal) }
@@ -284,6 +286,7 @@ pub fn Book.issue(edit self, run: Run) -> Int {
   }
 
   if run.fault() is some(fault) { fail Refusal.unsound(fault) }
+  if run.day < months.first_day { fail Refusal.too_early }
   if @months.lock_on(run.day) is some(latest) { fail Refusal.month_is_closed(latest) }
   previous = @latest(run.tank)
   if not run.seals.account_for(seal_after(previous, run.tank)) { fail Refusal.seal_not_explained }

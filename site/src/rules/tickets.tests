@@ -50,7 +50,8 @@ test "a saved book reads back, unless it has been edited to break a rule" {
 test "no entry makes a book that can't be opened again" (text: Text, day: Date, sediment: Percent) {
   words: Words = "a{text}"
   var book = Book()
-  _ = book.issue(Run { ..accepted(:north, "48101", "007"), day, pumper: words, remarks: text })
+  sold = Run { ..accepted(:north, "48101", "007"), day, pumper: words, remarks: text }
+  fixtures.issue_with_any_date(edit book, sold)
   var refused = Run {
     ..rejected(:north, "1E5"),
     sediment,
@@ -143,4 +144,12 @@ test "a correction that's refused says why, and changes nothing" {
   expect book.correct_sediment(1004, 1.00, "Lab") fails CorrectionRefusal.same_figure(_)
   expect book.correct_sediment(1009, 0.30, "Lab") fails CorrectionRefusal.same_figure(_)
   expect book == before
+}
+
+test "the book takes a load, accepted or rejected, from the first day of 2000" {
+  run = each(accepted(:north, "48101", "A"), rejected(:north, "48101"))
+  var book = Book()
+  last_of_1999 = Date { year: 1999, month: 12, day: 31 }
+  expect book.issue(Run { ..run, day: last_of_1999 }) fails Refusal.too_early
+  expect book.issue(Run { ..run, day: Date { year: 2000, month: 1, day: 1 } }) == 1001
 }
