@@ -1,6 +1,7 @@
 // What becomes of the form when a real book takes over from a practice one.
 import test_tabs { BrowserTab, css, open_tab }
 import ../rules/fixtures { book_of, first_load }
+import ../rules/tickets { Book }
 import ./steps { fill_in_the_first_load, total_sold }
 
 with test_tabs
@@ -68,4 +69,91 @@ test "a load that was typed on a blank form in a practice book can be issued in 
   tab.click("Erase")
   tab.click("Issue ticket")
   expect tab.address() == "/tickets/1001" and total_sold(tab) == "154.88"
+}
+
+type Work = try_an_example | write_a_sample_again | type_a_depth | type_the_pumper | clear | reload
+
+fn discard_if_asked(tab: BrowserTab) {
+  if tab.is_visible("Discard") { tab.click("Discard") }
+}
+
+fn fill_in_without_typing(tab: BrowserTab, is_example: Bool) {
+  if is_example {
+    tab.click("Try an example")
+    tab.click("An ordinary load")
+  } else {
+    tab.click("Write it again")
+  }
+}
+
+test "whatever was done in a practice book, the real one gets just what was typed from blank" (
+  session: [Work; 4],
+  is_by_backup: Bool,
+) {
+  set_time_limit(120s)
+  tab = open_tab("/")
+  var began_blank = true, depth = "", pumper = ""
+  for work in session {
+    match work {
+      :try_an_example | :write_a_sample_again => {
+        if work == :write_a_sample_again { tab.visit("/tickets/1007") }
+        fill_in_without_typing(tab, work == :try_an_example)
+        discard_if_asked(tab)
+        (began_blank, depth, pumper) = (false, "", "")
+      }
+      :type_a_depth => {
+        tab.type("Opening feet", "3")
+        if began_blank { depth = "3" }
+      }
+      :type_the_pumper => {
+        tab.type("Pumper", "Ada")
+        if began_blank { pumper = "Ada" }
+      }
+      :clear => {
+        if tab.is_disabled("Clear the form") { continue }
+        tab.click("Clear the form")
+        tab.click("Discard")
+        (began_blank, depth) = (true, "")
+      }
+      :reload => tab.reload()
+    }
+  }
+
+  if is_by_backup { steps.replace_the_book(tab, Book()) } else { steps.start_an_empty_book(tab) }
+  expect entries(tab) == [depth, pumper].filter(text => not text.is_empty())
+}
+
+test "an example's pumper is carried to the next practice form, but not into a real book" {
+  tab = open_tab("/")
+  fill_in_without_typing(tab, true)
+  tab.click("Issue ticket")
+  expect entries(tab) == ["Wade Tolliver"]
+  tab.type("Opening feet", "3")
+  steps.start_an_empty_book(tab)
+  expect entries(tab) == ["3"]
+}
+
+test "a practice form that arrives after the real book is emptied too" {
+  set_time_limit(120s)
+  is_example = each(true, false)
+  tab = open_tab("/")
+  tab.type("Opening feet", "3")
+  if not is_example { tab.visit("/tickets/1007") }
+  fill_in_without_typing(tab, is_example)
+
+  is_heard = each(true, false)
+  steps.store_book(tab, Book(), is_heard: is_heard)
+  tab.click("Discard")
+  if not is_heard { tab.reload() }
+  expect entries(tab).is_empty()
+}
+
+test "a tab that still shows a practice book can't issue its example in the real one" {
+  // Neither book has a ticket on this tank, so the example's seal is right for both.
+  tab = open_tab("/")
+  steps.store_book(tab, Book(is_practice: true))
+  fill_in_without_typing(tab, true)
+  steps.store_book(tab, Book(), is_heard: false)
+  for _ in 0..2 { tab.click("Issue ticket") }
+  expect entries(tab).is_empty() and total_sold(tab) == "0.00"
 }
