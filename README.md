@@ -119,8 +119,8 @@ The owner hasn't yet confirmed the two refusals in bold, which follow from older
 - Only the latest closed month can be reopened, with a reason, as for a void. Its gauges are then
   offered again. If it's no longer the first, it opens with the stock of the month before, as any does.
   When it's closed again, its statement says "Revision 2", then 3 and so on, with every reason in order.
-- Half-entered gauges are kept for each month, and outlast a reload. Like the form's readings, they
-  also outlast *Start over* and loading a backup. They go when their month is reopened, or when its
+- Half-entered gauges are kept for each month, and outlast a reload. They also
+  outlast *Start over* and loading a backup. They go when their month is reopened, or when its
   close is saved.
 - A practice book's statements print "Practice statement, not for reporting" at the top and the end.
 
@@ -131,11 +131,17 @@ The owner hasn't yet confirmed the two refusals in bold, which follow from older
   Each row of its CSV says that too, and the names of its CSV and its backup begin with "practice-".
 - A book that begins empty is real. It has neither mark, and doesn't offer *Try an example*.
 - *Start over* asks first, giving how many tickets the book has and whether it's for practice, and
-  numbers from 1001 again. The form keeps its readings.
+  numbers from 1001 again.
 - A backup is one file with the whole book, including its voids and whether it's for practice. One
   that's damaged, breaks a rule or isn't a book is refused. Otherwise the page asks, giving how many
   tickets the book and the file each have, and whether the file is a practice book. A yes replaces the
-  book, and the form keeps its readings. Books are never merged.
+  book. Books are never merged.
+- The form keeps its readings through *Start over* and loading a backup. But when a real book takes
+  over, a form that began as an example is emptied, names included, however it has been edited. So is
+  one that began as a practice ticket written again, **which the owner hasn't yet confirmed.**
+- A form that follows one of those, after *Issue ticket* or *Clear the form*, counts as blank. It only
+  loses the pumper's name that was carried over, unless that has been typed again. A form that was
+  saved before this rule counts as typed from blank.
 - Closes and reopenings are kept with the book, go into its backup, and are erased by *Start over*.
   Both questions say how many months this book has closed, if any.
   A gap between closed months, or an impossible gauge, breaks a rule. The samples, and books and
@@ -188,6 +194,9 @@ A run is one visit by a truck, with all that its ticket records.
   the same seal, the new seal is unused, and the date isn't locked by a closed month. If the book
   expects another seal, the explanation is left out.
 - For a corrected ticket, it fills in the latest sediment. Issuing that form is only tested.
+- An example is marked as made up, and typing neither removes that mark nor adds it. Emptying a form
+  for a real book removes just what's marked. Doing so when a real book takes over, and marking a practice
+  ticket that's written again or a name that's carried over, are only tested.
 
 It's only tested that the form is given what was typed, the current book and today's date.
 

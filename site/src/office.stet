@@ -25,6 +25,7 @@ pub live is_unreadable = @saved.is_unreadable
 pub live is_unsaved = @saved.has_failed
 
 pub data DamagedBook {}
+pub data MadeUpRun {}
 
 // Every change but replacing the book comes through here. The samples only stand in for a book that
 // can't be read, and a change to them would be saved in its place.
@@ -34,8 +35,12 @@ fn change<R: Owned, E>(make_change: pure fn(edit Book) -> R fails E) -> R fails 
   @saved.change(book => make_change(edit book))
 }
 
-pub fn issue_after(previous: Ticket?, run: Run) -> Int {
-  change(book => book.issue_after(previous, run))
+// A tab may still be showing an example, if it hasn't heard that a real book has taken over.
+pub fn issue_after(previous: Ticket?, run: Run, is_made_up: Bool) -> Int {
+  change(book => {
+    if is_made_up and not book.is_practice { fail MadeUpRun {} }
+    book.issue_after(previous, run)
+  })
 }
 
 pub fn void(shown: ShownTicket, reason: Words) -> Bool {

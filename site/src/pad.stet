@@ -6,9 +6,9 @@ import storage
 import widgets/dialog
 import widgets/toasts
 import ./calendar
-import ./form/drafts { Draft, Field }
+import ./form/drafts { Draft, Field, MadeUp }
 import ./form/review { Review }
-import ./office { DamagedBook }
+import ./office { DamagedBook, MadeUpRun }
 import ./rules/lease
 import ./rules/months
 import ./rules/tanks { Tank }
@@ -35,6 +35,17 @@ pub live needs_explanation = @reviewed.arrival.seal is some(found)
   and found != @last_fitted
   and (@was_sent or @draft.typed.has(:explanation) or not @last_fitted.starts_with(found))
 
+// The book and the form are saved apart, and any tab may change either. So this watches for the two
+// to meet, whichever comes first.
+task keep_practice_out_of_a_real_book {
+  run while not office.book.is_practice and @draft.made_up != :nothing
+
+  // This tab may have missed a return to the samples.
+  if office.read_afresh()?.is_practice != false { return }
+  @saved.change(it => it.drop_what_was_made_up())
+  @was_sent = false
+}
+
 pub fn shown(field: Field) -> Text {
   if field == :day { @draft.day_text(calendar.today) } else { @draft.text(field) }
 }
@@ -44,7 +55,7 @@ pub fn problem(field: Field) -> Text? {
   if @was_sent or not shown(field).is_blank() { @reviewed.problems.get(field) } else { none }
 }
 
-pub fn enter(field: Field, text: Str) { @saved.change(it => it.typed[field] = text) }
+pub fn enter(field: Field, text: Str) { @saved.change(it => it.enter(field, text)) }
 pub fn choose_tank(tank: Tank) { @saved.change(it => it.tank = tank) }
 pub fn choose_outcome(is_rejected: Bool) { @saved.change(it => it.is_rejected = is_rejected) }
 
@@ -61,7 +72,15 @@ pub fn issue() {
   @was_sent = true
   if @reviewed.first_problem() is some(field) { Window.focus("field-{field.name}") }
   run = @reviewed.run else return
-  number = office.issue_after(@previous, run) catch refusal {
+  number = office.issue_after(@previous, run, @draft.made_up != :nothing) catch refusal {
+    if refusal is MadeUpRun(_) {
+      toasts.show(
+        "A real book has taken over in another tab, so the practice entries have been cleared.",
+        kind: :error,
+      )
+      return
+    }
+
     if refusal is DamagedBook(_) {
       toasts.show("No ticket can be issued while the saved book is damaged.", kind: :error)
       return
@@ -91,8 +110,10 @@ pub action replace_with(fresh: Draft) {
 pub action write_again(ticket: Ticket) {
   skip if running
 
+  // This is noted first, since another tab may replace the book while the question is open.
+  made_up: MadeUp = if office.book.is_practice { :everything } else { :nothing }
   if not await may_discard() { return }
-  start(Draft.from_ticket(office.book, ticket))
+  start(Draft { ..Draft.from_ticket(office.book, ticket), made_up })
   router.push("/")
 }
 

@@ -44,7 +44,17 @@ pub const closing = GaugeFields {
   temperature: :closing_temperature,
 }
 
-pub data Draft { tank: Tank = :north, is_rejected: Bool = false, typed: Map<Field, Text> = Map() }
+// How much of a form came from an example or a practice ticket, and so mustn't reach a real book.
+// The pumper's name may have been carried over from such a form to a blank one.
+pub type MadeUp = nothing | pumper | everything
+
+pub data Draft {
+  tank: Tank = :north,
+  is_rejected: Bool = false,
+  typed: Map<Field, Text> = Map(),
+  made_up: MadeUp = :nothing,
+}
+
 pub Draft is Json
 
 pub fn Draft.text(self, field: Field) -> Text { @typed.get(field) else "" }
@@ -57,11 +67,34 @@ pub fn Draft.is_blank(self) -> Bool {
   @typed.all((field, text) => field == :pumper or text.is_blank())
 }
 
+pub fn Draft.enter(edit self, field: Field, text: Str) {
+  // No amount of editing makes an example real, or a real form an example.
+  claim (@made_up == :everything) == (old @made_up == :everything)
+  claim if old @made_up == :nothing { @made_up == :nothing }
+
+  @typed[field] = text
+  if field == :pumper and @made_up == :pumper { @made_up = :nothing }
+}
+
 // Returns a fresh form for the same pumper.
 pub fn Draft.next(self) -> Draft {
-  var fresh = Draft { tank: @tank }
+  var fresh = Draft { tank: @tank, made_up: if @made_up == :nothing { :nothing } else { :pumper } }
   fresh.typed[:pumper] = @text(:pumper)
   fresh
+}
+
+pub fn Draft.drop_what_was_made_up(edit self) {
+  claim @made_up == :nothing
+  claim every field: Field {
+    is_made_up = old @made_up == :everything or (old @made_up == :pumper and field == :pumper)
+    @text(field) == if is_made_up { "" } else { old @text(field) }
+  }
+
+  match @made_up {
+    :nothing => {}
+    :pumper => @enter(:pumper, "")
+    :everything => self = Draft { tank: @tank, made_up: :nothing }
+  }
 }
 
 pub spec fn Draft.shows_gauge(self, fields: GaugeFields, gauge: Gauge) -> Bool {

@@ -17,3 +17,10 @@ test "a ticket is written again with its latest sediment" {
   expect book.void(1009, "A slip")
   expect Draft.from_ticket(book, book.tickets[8]).text(:sediment) == "0.50"
 }
+
+test "a form that an earlier build saved counts as typed from blank" {
+  saved = `{"tank":"south","is_rejected":false,"typed":[["driver","Bo"]]}`
+  expect json.try_decode<Draft>(saved) is some(draft)
+    and draft.text(:driver) == "Bo"
+    and draft.made_up == :nothing
+}

@@ -12,7 +12,9 @@ pub table Example | label: Str {
 }
 
 pub fn Example.draft(self, book: Book, tank: Tank) -> Draft {
-  var draft = Draft { tank }
+  claim result.made_up == :everything
+
+  var draft = Draft { tank, made_up: :everything }
   full = Depth(tank.height_feet * 4 / 5, 7, fraction: :quarter)
   draft.fill_gauge(drafts.opening, Gauge { depth: full, temperature: 72 })
   draft.fill_gauge(drafts.closing, Gauge { depth: Depth(1, 5, fraction: :half), temperature: 68 })
