@@ -1,5 +1,8 @@
 // Searching the ticket book.
 import test_tabs { BrowserTab, css, open_tab, wait }
+import ../rules/fixtures { accepted, rejected }
+import ../rules/seals
+import ../rules/tickets { Book }
 import ./steps
 
 with test_tabs
@@ -41,4 +44,80 @@ test "a seal is found as it was typed on the form, or without its case, spaces a
 
 test "a sample's seal is found with a hyphen that it was never typed with" {
   expect search(open_tab("/tickets"), "48-104") == ["1001", "1004"]
+}
+
+type Letter = Int where 0 <= it < 4
+type Gap = Int where 0 <= it < 6
+
+// There are few letters, so that seals often share a part.
+const letters: List<Text> = ["0", "7", "Q", "Z"]
+const gaps: List<Text> = ["", "", "-", " ", " - ", "--"]
+
+// One letter or digit of a seal's number, as someone might copy it, and what follows it.
+data Stroke { letter: Letter, is_small: Bool, gap: Gap }
+
+fn number_of(strokes: [Stroke]) -> Text { strokes.map(stroke => letters[stroke.letter]).join("") }
+
+fn copy_of(strokes: [Stroke]) -> Text {
+  strokes
+    .map(stroke => {
+      letter = letters[stroke.letter]
+      (if stroke.is_small { letter.lower_ascii() } else { copy letter }) + gaps[stroke.gap]
+    })
+    .join("")
+}
+
+test "all or part of a seal, however it's typed, finds every ticket that has it" (
+  valves: [[Stroke; 4]; 3],
+  is_padded: Bool,
+) {
+  set_time_limit(120s)
+
+  // Each seal is fitted by an accepted load, and then found by a rejected one that's voided.
+  var book = Book()
+  for strokes in valves {
+    seal = number_of(strokes)
+    _ = book.issue(accepted(:north, book.last_fitted(:north), seal)) catch _ { continue }
+    expect book.void(book.issue(rejected(:north, seal)), "A slip")
+  }
+
+  tab = open_tab("/tickets")
+  steps.store_book(tab, book)
+  for strokes in [valves[0][..], valves[1][1..], valves[2][..3]] {
+    typed = if is_padded { "\u{a0}{copy_of(strokes)}\u{2003}" } else { copy_of(strokes) }
+    part = seals.read_seal(typed) else panic("the form takes {typed}")
+    holders = book.tickets
+      .filter(
+        ticket => ticket.run.seals.found.contains(part)
+          or (ticket.run.seals.fitted else "").contains(part)
+      )
+      .map(ticket => "{ticket.number}")
+    found = search(tab, typed)
+    expect not holders.is_empty() and holders.all(number => found.has(number))
+
+    // Digits may be in another column, and words that are apart may be found apart.
+    if part.contains("Q") and not typed.contains(" ") { expect found == holders }
+  }
+}
+
+test "a seal isn't made up from the end of one and the start of another, or by adding a zero" {
+  expect search(open_tab("/tickets"), each("101-481", "104-481", "0-48104", "48-1040")).is_empty()
+}
+
+test "the search still finds a ticket by any column, with its hyphens and spaces" {
+  tab = open_tab("/tickets")
+  for (typed, numbers) in [
+    ("2027-01", "1001 1002"),
+    ("2027-02-16", "1007 1008"),
+    ("Feb 16, 2027", "1007 1008"),
+    ("boyd curtis", "1002 1005 1006"),
+    ("rejected", "1005"),
+    ("Tank 103 void", "1007"),
+    ("176.6", "1008 1009"),
+    ("1.80", "1005"),
+    ("48104 48107", "1004"),
+    ("310", "1006"),
+  ] {
+    expect search(tab, typed).join(" ") == numbers
+  }
 }
