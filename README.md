@@ -27,7 +27,7 @@ phone may not do.
 
 ## The rules
 
-The owner has settled these. Ten must always hold:
+The owner has settled these. Eleven must always hold:
 
 - No ticket is issued that fits a seal which the book already counts as used.
 - Loading a backup gives back exactly the book that was saved, and a refused or declined load changes
@@ -41,6 +41,7 @@ The owner has settled these. Ten must always hold:
 - A corrected ticket always prints the figure that was first written, and every correction since.
 - A yes only changes the ticket, month or book that was asked about.
 - No ticket is issued, and no month is closed, for a date before 2000.
+- Searching for a seal, typed in any way that the form takes it, finds every ticket that has it.
 
 ### Tickets
 
@@ -130,6 +131,9 @@ The owner hasn't yet confirmed the two refusals in bold, which follow from older
   so, and offers to start an empty one. Each of its tickets prints "Practice ticket, not a sale".
   Each row of its CSV says that too, and the names of its CSV and its backup begin with "practice-".
 - A book that begins empty is real. It has neither mark, and doesn't offer *Try an example*.
+- The search finds a ticket if each word is in one of its columns, or is part of a seal that it found or
+  fitted, even if it's void. In a seal, case and hyphens don't count, and a space only begins another
+  word. Zeros at the front count, so AB-4817 doesn't find AB-04817, though 4817 is a part of it.
 - *Start over* asks first, giving how many tickets the book has and whether it's for practice, and
   numbers from 1001 again.
 - A backup is one file with the whole book, including its voids and whether it's for practice. One
@@ -314,6 +318,9 @@ notices an edit that keeps the rules.
 
 - **The controls:** that each fills its own field, that the buttons pass on the right run, that
   Enter only issues a ticket on its button, and that a new form keeps only the tank and the pumper.
+- **The search.** A test draws seals, and types all or part of each with drawn case, spaces and hyphens.
+- **A question that's left open.** A test has another tab change the book in each of ten ways under
+  each of the six questions that can change it.
 - **The printout.** Tests issue an accepted load and a rejected one, void one, correct another, and read
   each back under the print styles. test/ink.mjs looks at the pixels of two tickets, one corrected, and
   a statement, in light and dark mode, for text that's pale, clipped or off the sheet. test/sheets.mjs

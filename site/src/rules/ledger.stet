@@ -3,6 +3,7 @@ import csv
 import fields
 import format { Flat }
 import time { Date }
+import ./seals
 import ./tanks { Barrels }
 import ./tickets { Book, Status, Ticket }
 import ./volume { Hundredths }
@@ -82,6 +83,28 @@ fn row_for(ticket: Ticket) -> Row {
     sediment: ticket.sediment(),
     net_barrels: barrels_sold(ticket),
   }
+}
+
+// The book's table looks for each word of a search in a row's text, in either case. Returns the
+// words that it would miss in a seal, such as those with a hyphen. Hyphens alone aren't a seal.
+pub fn spelled_otherwise(words: [Text]) -> List<Text> {
+  if words.all(word => seals.as_kept(word).is_empty()) { return [] }
+  words.filter(word => seals.as_kept(word) != word.upper_ascii())
+}
+
+// A row, with those of the words that are part of one of its seals, for the table to find it by.
+pub data SearchedRow { row: Flat<Row>, seal_words: Text }
+pub SearchedRow is fields.Fields
+
+pub fn with_seal_words(listed: [Row], words: [Text]) -> List<SearchedRow> {
+  listed.map(row => {
+    seal_words = words.filter(word => row.has_in_a_seal(seals.as_kept(word))).join(" ")
+    SearchedRow { row: Flat(row), seal_words }
+  })
+}
+
+fn Row.has_in_a_seal(self, part: Str) -> Bool {
+  @seal_found.contains(part) or @seal_left.contains(part)
 }
 
 pub fn spreadsheet(book: Book) -> Text {

@@ -56,12 +56,16 @@ pub fn read_seal(typed: Str) -> Seal? {
   claim (result is not none) == is_number
   claim if result is some(seal) { seal.bytes == kept.map(byte => byte.upper_ascii()) }
 
-  trimmed = unicode.trim(typed)
-  proof removing_is_filtering(trimmed, ' ')
-  proof removing_is_filtering(trimmed.replace(" ", ""), '-')
-  number = trimmed.replace(" ", "").replace("-", "").upper_ascii()
+  proof removing_is_filtering(unicode.trim(typed), ' ')
+  proof removing_is_filtering(unicode.trim(typed).replace(" ", ""), '-')
+  number = as_kept(typed)
   if not number.bytes.all(byte => byte is '0'..='9' | 'A'..='Z') { return none }
   Seal.of(number)
+}
+
+// Spells all or part of a seal's number as the book keeps it.
+pub fn as_kept(typed: Str) -> Text {
+  unicode.trim(typed).replace(" ", "").replace("-", "").upper_ascii()
 }
 
 proof fn removing_is_filtering(bytes: [u8], unwanted: u8) {

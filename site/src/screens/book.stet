@@ -2,7 +2,7 @@ import browser
 import icons { Icon }
 import locale
 import uploads
-import extra/data_table { DataTable, FilterOption }
+import extra/data_table { DataTable, FilterOption, Query }
 import widgets/menus
 import ../calendar
 import ../office
@@ -67,9 +67,11 @@ view StartOverMenu() {
 }
 
 view TicketTable() {
+  var query = Query {}
   live statuses = Status.all.map(status => FilterOption { value: status.name, label: status.label })
   live columns = [
-    data_table.column("number", "Ticket"),
+    // This column can't be hidden, so a seal is found whichever others are.
+    data_table.column("number", "Ticket", also_shows: ["seal_words"]),
     data_table.column("day", "Date"),
     data_table.column("tank", "Tank", filter: true),
     data_table.column("status", "Status", options: @statuses, cell_class: "card-top"),
@@ -80,16 +82,28 @@ view TicketTable() {
     data_table.column("net_barrels", "Net barrels"),
   ]
   live rows = ledger.rows(office.book)
-  live listing = data_table.table(@rows, row => "{row.number}", @columns, default_sort: "-number")
+
+  // A search with no such words leaves the rows as they are, so the table needn't read them again.
+  live words = ledger.spelled_otherwise(@query.search_words())
+  live searched = ledger.with_seal_words(@rows, @words)
+  live listing = data_table.table(
+    @searched,
+    found => "{found.row.value.number}",
+    @columns,
+    @query,
+    default_sort: "-number",
+    on.query: @query = value,
+  )
 
   <DataTable table={@listing} label="Tickets" empty="No tickets have been written yet.">
-    view cell(row, field) {
+    view cell(found, field) {
+      row = found.row.value
       match field {
         "number" => <a class="row-link" href="/tickets/{row.number}">"{row.number}"</a>
         "status" => <span class="badge {tone_of(row.status)}">{row.status.label}</span>
         "day" => "{locale.date(row.day)}"
         "sediment" => "{row.sediment}%"
-        else => "{@listing.cell_text(row, field)}"
+        else => "{@listing.cell_text(found, field)}"
       }
     }
   </DataTable>

@@ -1,5 +1,5 @@
 // Searching the ticket book.
-import test_tabs { BrowserTab, css, open_tab, wait }
+import test_tabs { BrowserTab, css, open_tab, role, wait }
 import ../rules/fixtures { accepted, rejected }
 import ../rules/seals
 import ../rules/tickets { Book }
@@ -100,8 +100,9 @@ test "all or part of a seal, however it's typed, finds every ticket that has it"
   }
 }
 
-test "a seal isn't made up from the end of one and the start of another, or by adding a zero" {
-  expect search(open_tab("/tickets"), each("101-481", "104-481", "0-48104", "48-1040")).is_empty()
+test "a seal isn't made up from two others, from hyphens alone, or by adding a zero" {
+  typed = each("101-481", "104-481", "--", "0-48104", "48-1040")
+  expect search(open_tab("/tickets"), typed).is_empty()
 }
 
 test "the search still finds a ticket by any column, with its hyphens and spaces" {
@@ -120,4 +121,16 @@ test "the search still finds a ticket by any column, with its hyphens and spaces
   ] {
     expect search(tab, typed).join(" ") == numbers
   }
+}
+
+test "a seal is found with its columns hidden, and the tickets that have it can still be sorted" {
+  tab = open_tab("/tickets")
+  tab.click("Columns")
+  for column in ["Seal found", "Seal left on"] { tab.click(role(:checkbox, column)) }
+  tab.press("escape")
+  expect not tab.has_text(css("thead"), "Seal")
+  expect search(tab, each("48-104", "48104")) == ["1001", "1004"]
+  expect tab.texts(css("tbody a")) == ["1004", "1001"]
+  tab.click("Net barrels")
+  expect tab.texts(css("tbody a")) == ["1001", "1004"]
 }
