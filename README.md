@@ -78,14 +78,12 @@ The owner has settled these. Eleven must always hold:
 
 ### Correcting sediment
 
-The owner hasn't yet confirmed the two refusals in bold, which follow from older rules.
-
 - *Correct sediment* gives an accepted ticket that isn't void the figure from the buyer's lab, even if
   later tickets follow it. It takes a percentage, typed as on the form, and a reason, as for a void.
 - The figure that the ticket already has is refused. So is any correction while the saved book is
   damaged, or once another tab has voided the ticket. Every refusal says why, and changes nothing.
-- **A figure above 1.00% is refused,** since no accepted ticket may be above the buyer's limit.
-- **A ticket in a closed month can't be corrected until that month is reopened,** since its statement
+- A figure above 1.00% is refused, since no accepted ticket may be above the buyer's limit.
+- A ticket in a closed month can't be corrected until that month is reopened, since its statement
   would change. One in an earlier month that isn't closed can be, though it can't be voided.
 - The ticket keeps its number, date and gross barrels. Its sediment and water, and net barrels, are
   worked again from the latest figure. The book's list, its total, the CSV and the statement follow,
