@@ -27,7 +27,7 @@ phone may not do.
 
 ## The rules
 
-The owner has settled these. Eleven must always hold:
+The owner has settled these, apart from one under "The book" that says so. Eleven must always hold:
 
 - No ticket is issued that fits a seal which the book already counts as used.
 - Loading a backup gives back exactly the book that was saved, and a refused or declined load changes
@@ -118,9 +118,8 @@ The owner has settled these. Eleven must always hold:
 - Only the latest closed month can be reopened, with a reason, as for a void. Its gauges are then
   offered again. If it's no longer the first, it opens with the stock of the month before, as any does.
   When it's closed again, its statement says "Revision 2", then 3 and so on, with every reason in order.
-- Half-entered gauges are kept for each month, and outlast a reload. They also
-  outlast *Start over* and loading a backup. They go when their month is reopened, or when its
-  close is saved.
+- Half-entered gauges are kept for each month, and outlast a reload. They also outlast *Start over*
+  and loading a backup. They go when their month is reopened, or when its close is saved.
 - A practice book's statements print "Practice statement, not for reporting" at the top and the end.
 
 ### The book
@@ -145,9 +144,9 @@ The owner has settled these. Eleven must always hold:
   loses the pumper's name that was carried over, unless that has been typed again. A form that was
   saved before this rule counts as typed from blank.
 - Closes and reopenings are kept with the book, go into its backup, and are erased by *Start over*.
-  Both questions say how many months this book has closed, if any.
-  A gap between closed months, or an impossible gauge, breaks a rule. The samples, and books and
-  backups from before there were months, have none closed.
+  Both questions say how many months this book has closed, if any. A gap between closed months, or an
+  impossible gauge, breaks a rule. The samples, and books and backups from before there were months,
+  have none closed.
 - While the saved book is damaged, a backup can be loaded, which ends that, but can't be saved. No
   month can be closed or reopened.
 - No screen calls a damaged book a practice book, or offers *Start an empty book*. The samples that
@@ -188,13 +187,13 @@ A run is one visit by a truck, with all that its ticket records.
   and the remarks. A new seal is kept on a rejected load too.
 - A seal's number keeps every letter and digit, in order. An explanation, a reason or a name is taken
   just when it has a visible letter or digit, going by Unicode's tables.
-- The form gives a run just when the book would take it and it isn't dated after today. Otherwise it
-  names a problem. So it gives none that's dated before 2000.
+- The form gives a run just when the book would take it and it isn't dated after today, so never for a
+  date before 2000. Otherwise it names a problem.
 - A finished form shows that run's own sum, readings and warning about the two temperatures. What an
   unfinished one shows is only tested.
 - *Write it again* fills in the same run, on that day or later. This holds so long as the book expects
-  the same seal, the new seal is unused, and the date isn't locked by a closed month. If the book
-  expects another seal, the explanation is left out.
+  the same seal, the new seal is unused, and the date isn't before 2000 or locked by a closed month.
+  If the book expects another seal, the explanation is left out.
 - For a corrected ticket, it fills in the latest sediment. Issuing that form is only tested.
 - An example is marked as made up, and typing neither removes that mark nor adds it. Emptying a form
   for a real book removes just what's marked. Doing so when a real book takes over, and marking a practice
@@ -317,8 +316,10 @@ notices an edit that keeps the rules.
 - **The controls:** that each fills its own field, that the buttons pass on the right run, that
   Enter only issues a ticket on its button, and that a new form keeps only the tank and the pumper.
 - **The search.** A test draws seals, and types all or part of each with drawn case, spaces and hyphens.
-- **A question that's left open.** A test has another tab change the book in each of ten ways under
-  each of the six questions that can change it.
+- **A question that's left open.** A test puts each of the six questions that can change the book, and
+  has another tab change it meanwhile in each of eight ways.
+- **An example and a real book.** A test draws sessions of examples, typing and clearing, and reads the
+  form once a real book has taken over.
 - **The printout.** Tests issue an accepted load and a rejected one, void one, correct another, and read
   each back under the print styles. test/ink.mjs looks at the pixels of two tickets, one corrected, and
   a statement, in light and dark mode, for text that's pale, clipped or off the sheet. test/sheets.mjs
@@ -337,7 +338,8 @@ notices an edit that keeps the rules.
 In site/src, rules/ has the rules and their claims, and form/ reads what's typed. Neither has any
 state. office.stet keeps the book, pad.stet keeps the ticket's form, closing.stet keeps a month's
 gauges, and screens/ and parts/ draw them. form/meaning.stet says what each entry means, for the claims
-to judge the reader by, so a new field belongs there too.
+to judge the reader by, so a new field belongs there too. A dialog that changes the book has to pass on
+what it showed when it opened, as those in rules/answers.stet do.
 
 The page uses Stet's look, icons, dialogs, menus, tabs and toasts, the file button from uploads, and
 its data_table for the book, the list of months and the tables. It leaves out these parts:
