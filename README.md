@@ -27,7 +27,7 @@ phone may not do.
 
 ## The rules
 
-The owner has settled these, apart from one under "The book" that says so. Eleven must always hold:
+The owner has settled these. Eleven must always hold:
 
 - No ticket is issued that fits a seal which the book already counts as used.
 - Loading a backup gives back exactly the book that was saved, and a refused or declined load changes
@@ -139,7 +139,7 @@ The owner has settled these, apart from one under "The book" that says so. Eleve
   book. Books are never merged.
 - The form keeps its readings through *Start over* and loading a backup. But when a real book takes
   over, a form that began as an example is emptied, names included, however it has been edited. So is
-  one that began as a practice ticket written again, **which the owner hasn't yet confirmed.**
+  one that began as a practice ticket written again.
 - A form that follows one of those, after *Issue ticket* or *Clear the form*, counts as blank. It only
   loses the pumper's name that was carried over, unless that has been typed again. A form that was
   saved before this rule counts as typed from blank.
