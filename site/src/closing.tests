@@ -2,6 +2,7 @@
 import test_tabs { BrowserTab, css, open_tab }
 import ./rules/fixtures { end_of_february, end_of_january, january_close, start_of_january }
 import ./rules/months { Gauges }
+import ./rules/tickets { Book }
 import ./sample { gauge }
 import ./screens/steps { balances, fill_in_gauges, open_month, store_closes }
 
@@ -114,6 +115,25 @@ test "a no closes nothing, and the gauges outlast a reload" {
   expect stamp(tab) == "Not closed" and tab.stored_keys(:unsent) == ["month-gauges"]
   tab.click("Close January 2027")
   expect asked_balances(tab) == steps.january_balances
+}
+
+test "what's typed stays in its own month's field, and outlasts starting over and a backup" {
+  set_time_limit(120s)
+  tab = open_tab("/months/2027-01")
+  tab.type("Tank 101 end feet", "7")
+  open_month(tab, "February 2027")
+  tab.type("Tank 101 end feet", "11")
+  steps.start_an_empty_book(tab)
+  steps.replace_the_book(tab, Book())
+
+  for (month, typed) in [("2026-12", ""), ("2027-01", "7"), ("2027-02", "11")] {
+    tab.visit("/months/{month}")
+    expect tab.value("Tank 101 end feet") == typed
+    expect tab.value("Tank 102 end feet") == "" and tab.value("Tank 101 start feet") == ""
+  }
+
+  tab.click("New ticket")
+  expect tab.value("Closing feet") == ""
 }
 
 test "the browser asks before it drops gauges that couldn't be saved" {

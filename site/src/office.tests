@@ -1,4 +1,5 @@
 // Saving a backup and loading it, as the pumper does.
+import json
 import test_tabs { BrowserTab, css, open_tab }
 import ./rules/fixtures { february_close, january_close }
 import ./screens/steps { asks, fill_in_the_ordinary_load, load, save, store_closes, total_sold }
@@ -169,6 +170,25 @@ test "closed months are erased by starting over, and come back with a backup" {
   expect steps.statements(tab) == before
   tab.click("1010")
   expect tab.is_visible(steps.february_lock) and not tab.is_visible("Void this ticket")
+}
+
+test "each question says what this book has, and what would take its place" {
+  set_time_limit(120s)
+  tab = open_tab("/months/2027-01")
+  steps.fill_in_level_gauges(tab)
+  steps.close(tab, "January 2027")
+  tab.click("Start an empty book")
+  expect tab.texts(css("dialog h2, dialog p")) == [
+    "Erase every ticket in this book?",
+    "This book has 9 tickets, and is a practice book. 1 month is closed in this book. This can't be undone. Print or download whatever you need first.",
+  ]
+
+  tab.click("Cancel")
+  load(tab, json.encode(fixtures.book_of([fixtures.first_load])))
+  expect tab.texts(css("dialog h2, dialog p")) == [
+    "Replace this book with the backup?",
+    "This book has 9 tickets. 1 month is closed in this book. The file has 1 ticket, and is a real book. The two aren't merged, and this can't be undone.",
+  ]
 }
 
 test "a backup from before there were months loads with none closed" {

@@ -166,3 +166,20 @@ test "a corrected ticket prints its first figure and each correction, and works 
     "Sediment and water 0.90% to 0.60%, net barrels 174.95 to 175.48. Reason: Lab report <7731>",
   ]
 }
+
+test "only a corrected ticket that follows another says how tickets are compared" {
+  set_time_limit(120s)
+  how_compared = "Tickets are compared by the figures that were first written."
+  tab = open_tab("/tickets/1004")
+  expect not tab.is_visible(how_compared)
+  steps.correct_this_ticket(tab, "0.60", "Lab report 7731")
+  print(tab)
+  expect tab.is_visible(how_compared) and tab.texts(css(".figure")).last() == "175.48"
+
+  tab.set_printing(false)
+  tab.visit("/tickets/1001")
+  steps.correct_this_ticket(tab, "0.60", "Lab report 7732")
+  print(tab)
+  expect not tab.is_visible(how_compared) and tab.texts(css(".figure")).last() == "171.62"
+  expect tab.is_visible("This tank had no earlier ticket to compare with.")
+}

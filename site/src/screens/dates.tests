@@ -1,7 +1,7 @@
 // Dates before 2000, which a two-digit year gives.
 import json
 import test_tabs { BrowserTab, css, open_tab }
-import ../rules/fixtures { book_of, first_load, level, level_december, with_closes }
+import ../rules/fixtures { book_of, first_load, level_december, with_closes }
 import ../rules/tickets { Book }
 import ./steps { fill_in_the_first_load, total_sold }
 
@@ -48,7 +48,7 @@ test "no month before 2000 can be closed, however it's reached" {
 
 test "January 2000 can be closed" {
   tab = open_tab("/months/2000-01")
-  for moment in ["start", "end"] { steps.fill_in_gauges(tab, moment, level) }
+  steps.fill_in_level_gauges(tab)
   tab.click("Close January 2000")
   tab.click("Close it")
   expect tab.texts(css(".stamp")) == ["Closed"]

@@ -157,3 +157,31 @@ test "a tab that still shows a practice book can't issue its example in the real
   for _ in 0..2 { tab.click("Issue ticket") }
   expect entries(tab).is_empty() and total_sold(tab) == "0.00"
 }
+
+test "a tab that missed the real book's start says why its example wasn't issued" {
+  tab = open_tab("/")
+  fill_in_without_typing(tab, true)
+  steps.store_book(tab, Book(), is_heard: false)
+  tab.click("Issue ticket")
+  expect tab.is_visible(
+    "A real book has taken over in another tab, so the practice entries have been cleared."
+  )
+  expect entries(tab).is_empty() and tab.texts(css("h1")) == ["Write run ticket 1001"]
+}
+
+test "a real ticket that's written again stays on the form, whichever books come and go" {
+  set_time_limit(120s)
+  tab = open_tab("/")
+  steps.start_an_empty_book(tab)
+  tab.click("New ticket")
+  fill_in_the_first_load(tab)
+  tab.click("Issue ticket")
+  steps.void_this_ticket(tab, "A slip")
+  tab.click("Write it again")
+
+  steps.start_over_with_the_samples(tab)
+  steps.start_an_empty_book(tab)
+  expect entries(tab) == ["12", "7", "72", "0.35", "1", "5", "68", "48101", "48104", "Ada", "Bo"]
+  tab.click("Issue ticket")
+  expect tab.address() == "/tickets/1001" and total_sold(tab) == "154.88"
+}

@@ -195,3 +195,22 @@ test "a reopening that was begun is refused if another tab gets there first, or 
   tab.click("Reopen it")
   expect tab.is_visible(problem) and tab.stored(:unsent, "ticket-book") == before
 }
+
+test "a revised statement prints its revision, its reason and its warning of missing oil" {
+  set_time_limit(120s)
+  tab = open_tab("/")
+  steps.start_an_empty_book(tab)
+  tab.visit("/months/2027-01")
+  steps.fill_in_level_gauges(tab)
+  tab.type("Tank 102 end inches", "0")
+  tab.click("Close January 2027")
+  tab.click("Close it")
+  reopen(tab, "January 2027", "Checked again")
+  close(tab, "January 2027")
+
+  tab.set_printing(true)
+  expect tab.is_visible("Revision 2") and tab.is_visible("For revision 2: Checked again")
+  expect tab.texts(css(".caution"))
+    == ["Oil is unaccounted for in Tank 102. Check its gauges and tickets."]
+  expect balances(tab)[1] == "Tank 102 81.25 0.00 82.95 -1.70"
+}

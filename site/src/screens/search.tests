@@ -134,3 +134,14 @@ test "a seal is found with its columns hidden, and the tickets that have it can 
   tab.click("Net barrels")
   expect tab.texts(css("tbody a")) == ["1001", "1004"]
 }
+
+test "the tickets that have a seal can be filtered, and the total is still the whole book's" {
+  tab = open_tab("/tickets")
+  _ = search(tab, "48-106")
+  expect tab.texts(css("tbody a")) == ["1008", "1007", "1003"]
+  tab.click("Filter by Status")
+  tab.click(role(:checkbox, "Void"))
+  tab.press("escape")
+  expect tab.texts(css("tbody a")) == ["1007"]
+  expect tab.texts(css(".stats > div"))[0] == "Net barrels sold 1,237.97"
+}

@@ -214,6 +214,11 @@ pub fn fill_in_gauges(tab: BrowserTab, moment: Str, gauges: Gauges) {
   }
 }
 
+// Fills in the form of the first month to be closed, with every gauge at 4 ft 1 in and 50 °F.
+pub fn fill_in_level_gauges(tab: BrowserTab) {
+  for moment in ["start", "end"] { fill_in_gauges(tab, moment, fixtures.level) }
+}
+
 pub fn begin_to_reopen(tab: BrowserTab, month: Str, reason: Str) {
   open_month(tab, month)
   tab.click("Reopen this month")
