@@ -7,6 +7,7 @@ import ./form/drafts { Draft, Field, GaugeFields }
 import ./form/gaugings { Gaugings }
 import ./office
 import ./rules/months
+import ./rules/refusals { Refusal }
 import ./rules/seals { Words }
 import ./rules/statements { Statement }
 import ./rules/tanks { Tank }
@@ -42,7 +43,7 @@ pub fn problem(month: YearMonth, tank: Tank, field: Field) -> Text? {
 pub fn propose(month: YearMonth) -> Statement? {
   @saved.read_again()
   book = office.read_afresh() else {
-    toasts.show("No month can be closed while the saved book is damaged.", kind: :error)
+    toasts.show(Refusal.book_is_damaged(:close).describe(), kind: :error)
     return none
   }
 

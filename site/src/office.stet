@@ -6,6 +6,7 @@ import ./calendar
 import ./rules/answers { ShownTicket }
 import ./rules/backup
 import ./rules/months { Close }
+import ./rules/refusals { Attempt, Refusal }
 import ./rules/runs { Run }
 import ./rules/seals { Words }
 import ./rules/statements { Statement }
@@ -24,40 +25,37 @@ pub live book = @saved.value
 pub live is_unreadable = @saved.is_unreadable
 pub live is_unsaved = @saved.has_failed
 
-pub data DamagedBook {}
-pub data MadeUpRun {}
-
 // Every change but replacing the book comes through here. The samples only stand in for a book that
 // can't be read, and a change to them would be saved in its place.
-fn change<R: Owned, E>(make_change: pure fn(edit Book) -> R fails E) -> R fails E | DamagedBook {
+fn change<R: Owned>(attempt: Attempt, make_change: pure fn(edit Book) -> R fails Refusal) -> R {
   @saved.read_again()
-  if @saved.is_unreadable { fail DamagedBook {} }
+  if @saved.is_unreadable { fail Refusal.book_is_damaged(attempt) }
   @saved.change(book => make_change(edit book))
 }
 
 // A tab may still be showing an example, if it hasn't heard that a real book has taken over.
 pub fn issue_after(previous: Ticket?, run: Run, is_made_up: Bool) -> Int {
-  change(book => {
-    if is_made_up and not book.is_practice { fail MadeUpRun {} }
+  change(:issue, book => {
+    if is_made_up and not book.is_practice { fail Refusal.made_up_run }
     book.issue_after(previous, run)
   })
 }
 
 pub fn void(shown: ShownTicket, reason: Words) -> Bool {
-  change(book => answers.void(edit book, shown, reason))
+  change(:void, book => answers.void(edit book, shown, reason))
 }
 
 pub fn correct_sediment(shown: ShownTicket, sediment: Percent, reason: Words) {
-  change(book => answers.correct_sediment(edit book, shown, sediment, reason))
+  change(:correct, book => answers.correct_sediment(edit book, shown, sediment, reason))
 }
 
 pub fn close_month(close: Close, agreed: Statement) -> Bool {
   today = calendar.today
-  change(book => statements.close_as_agreed(edit book, close, agreed, today))
+  change(:close, book => statements.close_as_agreed(edit book, close, agreed, today))
 }
 
 pub fn reopen_month(shown: Statement, reason: Words) -> Bool {
-  change(book => answers.reopen_month(edit book, shown, reason))
+  change(:reopen, book => answers.reopen_month(edit book, shown, reason))
 }
 
 // Returns the book with any change that this tab has missed, or none if it's damaged.

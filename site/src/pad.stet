@@ -8,11 +8,10 @@ import widgets/toasts
 import ./calendar
 import ./form/drafts { Draft, Field, MadeUp }
 import ./form/review { Review }
-import ./office { DamagedBook, MadeUpRun }
+import ./office
 import ./rules/lease
-import ./rules/months
 import ./rules/tanks { Tank }
-import ./rules/tickets { Refusal, Ticket }
+import ./rules/tickets { Ticket }
 
 // Earlier builds kept the form in :local. One that's there is shown until this slot is first saved.
 var earlier_draft = json.try_decode<Draft>(Storage.get(:local, "ticket-draft") else "")
@@ -73,27 +72,9 @@ pub fn issue() {
   if @reviewed.first_problem() is some(field) { Window.focus("field-{field.name}") }
   run = @reviewed.run else return
   number = office.issue_after(@previous, run, @draft.made_up != :nothing) catch refusal {
-    if refusal is MadeUpRun(_) {
-      toasts.show(
-        "A real book has taken over in another tab, so the practice entries have been cleared.",
-        kind: :error,
-      )
-      return
-    }
-
-    if refusal is DamagedBook(_) {
-      toasts.show("No ticket can be issued while the saved book is damaged.", kind: :error)
-      return
-    }
-
-    if refusal is Refusal(:month_is_closed(latest)) {
-      toasts.show(months.describe_lock(latest), kind: :error)
-      return
-    }
-
     // A tab that missed a ticket has probably missed the emptying of this form too.
-    @saved.read_again()
-    toasts.show("The book has just changed in another tab. Check the seal again.", kind: :error)
+    if refusal is :unfit_run(_) { @saved.read_again() }
+    toasts.show(refusal.describe(), kind: :error)
     return
   }
 

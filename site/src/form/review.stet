@@ -5,7 +5,7 @@ import ../rules/comparison { Arrival }
 import ../rules/correction { Degrees }
 import ../rules/depth { Depth }
 import ../rules/lease
-import ../rules/months
+import ../rules/refusals { Refusal }
 import ../rules/runs { Outcome, Run }
 import ../rules/seals { Seal, Seals }
 import ../rules/tickets { Book, SealUse }
@@ -56,7 +56,7 @@ pub fn Review.new(draft: Draft, book: Book, today: Date) -> Review {
   var fields = Reader { draft }
   arrival = read_arrival(edit fields, today)
   if arrival.day is some(day) and book.months.lock_on(day) is some(latest) {
-    fields.problems[:day] = months.describe_lock(latest)
+    fields.problems[:day] = Refusal.locked(latest).describe()
   }
 
   closing_depth = if draft.is_rejected { none } else { fields.depth(drafts.closing) }

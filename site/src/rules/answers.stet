@@ -1,5 +1,6 @@
 // A question can stay open while another tab changes the book, or replaces it. So a yes comes with
 // what it was asked about, and is only taken if the book still has that.
+import ./refusals { Refusal }
 import ./seals { Words }
 import ./statements { Statement }
 import ./tickets { Book, Ticket }
@@ -7,8 +8,6 @@ import ./volume { Percent }
 
 // A ticket as it was shown when the question was put.
 pub data ShownTicket { ticket: Ticket, is_practice: Bool }
-
-pub type OutOfDate = now_real | now_practice | other_ticket | other_statement
 
 // Whether this is the ticket that was shown, whatever void or corrections it has had since.
 spec fn ShownTicket.is_still(self, book: Book, ticket: Ticket) -> Bool {
@@ -61,7 +60,7 @@ pub fn reopen_month(edit book: Book, shown: Statement, reason: Words) -> Bool {
 
   check_kind(book, shown.is_practice)
   if not book.months.can_reopen(shown.month) { return false }
-  if Statement(book, shown.month) != shown { fail OutOfDate.other_statement }
+  if Statement(book, shown.month) != shown { fail Refusal.other_statement }
   book.reopen_month(shown.month, reason)
 }
 
@@ -71,22 +70,11 @@ fn check_ticket(book: Book, shown: ShownTicket) {
   // The book has its own refusal for a number that it doesn't have.
   ticket = book.ticket(shown.ticket.number) else return
   if ticket.run != shown.ticket.run or ticket.follows != shown.ticket.follows {
-    fail OutOfDate.other_ticket
+    fail Refusal.other_ticket
   }
 }
 
 fn check_kind(book: Book, was_practice: Bool) {
-  if was_practice and not book.is_practice { fail OutOfDate.now_real }
-  if book.is_practice and not was_practice { fail OutOfDate.now_practice }
-}
-
-pub fn describe(change: OutOfDate) -> Text {
-  deed = match change {
-    :now_real => "replaced the practice book with a real one"
-    :now_practice => "replaced the real book with a practice one"
-    :other_ticket => "put a different ticket under this number"
-    :other_statement => "put a different statement under this month"
-  }
-
-  "Another tab has {deed}, so nothing was changed."
+  if was_practice and not book.is_practice { fail Refusal.now_real }
+  if book.is_practice and not was_practice { fail Refusal.now_practice }
 }

@@ -6,7 +6,7 @@ test "the same run under the same number is another ticket if it follows another
   ours = book_of([first_load, second])
   var theirs = book_of([accepted(:south, "48103", "A"), second])
   shown = ShownTicket { ticket: ours.tickets[1], is_practice: false }
-  expect void(edit theirs, shown, "A slip") fails OutOfDate.other_ticket
+  expect void(edit theirs, shown, "A slip") fails Refusal.other_ticket
 }
 
 test "a month that was reopened and closed again has another statement, and the refusal says so" {
@@ -14,15 +14,15 @@ test "a month that was reopened and closed again has another statement, and the 
   shown = Statement(book, december)
   expect reopen_month(edit book, shown, "Theirs") and not reopen_month(edit book, shown, "Ours")
   book = with_closes(book, [level_december])
-  expect reopen_month(edit book, shown, "Ours") fails OutOfDate.other_statement
-  expect describe(:other_statement)
+  expect reopen_month(edit book, shown, "Ours") fails Refusal.other_statement
+  expect Refusal.other_statement.describe()
     == "Another tab has put a different statement under this month, so nothing was changed."
 }
 
 test "a real ticket's question is out of date in a practice book that has the same load" {
   shown = ShownTicket { ticket: book_of([first_load]).tickets[0], is_practice: false }
   var book = book_of([first_load], is_practice: true)
-  expect correct_sediment(edit book, shown, 0.90, "Lab") fails OutOfDate.now_practice
-  expect describe(:now_practice)
+  expect correct_sediment(edit book, shown, 0.90, "Lab") fails Refusal.now_practice
+  expect Refusal.now_practice.describe()
     == "Another tab has replaced the real book with a practice one, so nothing was changed."
 }

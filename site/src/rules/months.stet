@@ -139,7 +139,3 @@ pub fn describe_obstacle(month: YearMonth, obstacle: Obstacle) -> Text {
       "{title(month)} can't be closed, since only the month after {title(latest)} can."
   }
 }
-
-pub fn describe_lock(latest: YearMonth) -> Text {
-  "{title(latest)} is closed, so no ticket dated in or before it can be issued or voided."
-}

@@ -4,7 +4,8 @@ import json { Json }
 import time { Date, YearMonth }
 import ./lease
 import ./months { Close, Months }
-import ./runs { Fault, Run, SoundRun }
+import ./refusals { Refusal }
+import ./runs { Run, SoundRun }
 import ./seals { Seal, Words }
 import ./tanks { Tank }
 import ./volume { Percent, Sale }
@@ -236,14 +237,6 @@ pub fn Book.tank_sealed_by(self, seal: Str) -> Tank? {
   )
 }
 
-pub type Refusal =
-  | unsound(Fault)
-  | too_early
-  | month_is_closed(latest: YearMonth)
-  | seal_not_explained
-  | seal_already_used
-  | tank_has_moved_on
-
 // Whether this run could go on the next ticket. That its new seal is unused, and its year 2000 or
 // later, aren't claims of Book, since a book that was saved before those rules still has to open.
 pub spec fn Book.takes(self, run: Run) -> Bool {
@@ -285,13 +278,16 @@ pub fn Book.issue(edit self, run: Run) -> Int {
     other == run.tank or @last_fitted(other) == old @last_fitted(other)
   }
 
-  if run.fault() is some(fault) { fail Refusal.unsound(fault) }
-  if run.day < months.first_day { fail Refusal.too_early }
-  if @months.lock_on(run.day) is some(latest) { fail Refusal.month_is_closed(latest) }
+  if run.fault() is some(fault) { fail Refusal.unfit_run(:unsound(fault)) }
+  if run.day < months.first_day { fail Refusal.unfit_run(:too_early) }
+  if @months.lock_on(run.day) is some(latest) { fail Refusal.locked(latest) }
   previous = @latest(run.tank)
-  if not run.seals.account_for(seal_after(previous, run.tank)) { fail Refusal.seal_not_explained }
+  if not run.seals.account_for(seal_after(previous, run.tank)) {
+    fail Refusal.unfit_run(:seal_not_explained)
+  }
+
   if run.seals.fitted is some(seal) and @first_use_of(seal) is not none {
-    fail Refusal.seal_already_used
+    fail Refusal.unfit_run(:seal_already_used)
   }
 
   number = @next_number()
@@ -312,7 +308,7 @@ pub fn Book.issue_after(edit self, previous: Ticket?, run: Run) -> Int {
   // The same form, sent a second time, is refused.
   claim if succeeds { @latest(run.tank) != previous }
 
-  if @latest(run.tank) != previous { fail Refusal.tank_has_moved_on }
+  if @latest(run.tank) != previous { fail Refusal.unfit_run(:tank_has_moved_on) }
   @issue(run)
 }
 
@@ -347,18 +343,10 @@ pub fn Book.void(edit self, number: Int, reason: Words) -> Bool {
   true
 }
 
-pub type CorrectionRefusal =
-  | no_such_ticket
-  | void
-  | rejected
-  | month_is_closed(YearMonth)
-  | over_sediment_limit
-  | same_figure(Percent)
-
 // Says why a ticket can't be corrected, whatever the figure.
-pub fn Book.obstacle_to_correcting(self, ticket: Ticket) -> CorrectionRefusal? {
-  if ticket.is_void() { return :void }
-  if ticket.run.outcome is :rejected(_) { return :rejected }
+pub fn Book.obstacle_to_correcting(self, ticket: Ticket) -> Refusal? {
+  if ticket.is_void() { return :ticket_is_void }
+  if ticket.run.outcome is :rejected(_) { return :load_was_rejected }
 
   // Only its own month's statement would change, so a later month's close is no obstacle.
   :month_is_closed((try @months.close_of(ticket.run.day.year_month())).month)
@@ -393,10 +381,10 @@ pub fn Book.correct_sediment(edit self, number: Int, sediment: Percent, reason: 
 
   claim every tank: Tank { @last_fitted(tank) == old @last_fitted(tank) }
 
-  ticket = @ticket(number) else fail CorrectionRefusal.no_such_ticket
+  ticket = @ticket(number) else fail Refusal.no_such_ticket
   if @obstacle_to_correcting(ticket) is some(obstacle) { fail obstacle }
-  if lease.is_over_limit(sediment) { fail CorrectionRefusal.over_sediment_limit }
-  if sediment == ticket.sediment() { fail CorrectionRefusal.same_figure(sediment) }
+  if lease.is_over_limit(sediment) { fail Refusal.over_sediment_limit }
+  if sediment == ticket.sediment() { fail Refusal.same_figure(sediment) }
 
   @tickets[number - first_number].corrections.push(Correction { sediment, reason })
 }

@@ -10,7 +10,7 @@ test "tickets are numbered in one series, and each tank has a chain of its own" 
   var book = Book()
   expect book.issue(accepted(:north, "48101", "A")) == 1001
   expect book.issue(accepted(:south, "48103", "B")) == 1002
-  expect book.issue(accepted(:north, "B", "C")) fails Refusal.seal_not_explained
+  expect book.issue(accepted(:north, "B", "C")) fails Refusal.unfit_run(:seal_not_explained)
   expect book.issue(accepted(:north, "A", "C")) == 1003
   expect book.tickets.map(ticket => ticket.follows else 0) == [0, 0, 1001]
   expect Tank.all.map(tank => "{book.last_fitted(tank)}") == ["C", "48102", "B"]
@@ -18,13 +18,13 @@ test "tickets are numbered in one series, and each tank has a chain of its own" 
 
 test "a different seal needs an explanation, even on the first ticket" {
   var book = Book()
-  expect book.issue(accepted(:north, "X", "A")) fails Refusal.seal_not_explained
+  expect book.issue(accepted(:north, "X", "A")) fails Refusal.unfit_run(:seal_not_explained)
   expect book.issue(explained(accepted(:north, "X", "A"))) == 1001
 }
 
 test "a rejected load is a link in the chain too" {
   var book = Book()
-  expect book.issue(rejected(:north, "X")) fails Refusal.seal_not_explained
+  expect book.issue(rejected(:north, "X")) fails Refusal.unfit_run(:seal_not_explained)
   _ = book.issue(explained(rejected(:north, "X")))
   expect book.last_fitted(:north) == "X"
 }
@@ -32,7 +32,7 @@ test "a rejected load is a link in the chain too" {
 test "an explanation doesn't excuse a wet load" {
   var book = Book()
   wet = Run { ..explained(accepted(:north, "X", "A")), sediment: 1.01 }
-  expect book.issue(wet) fails Refusal.unsound(:over_sediment_limit)
+  expect book.issue(wet) fails Refusal.unfit_run(:unsound(:over_sediment_limit))
 }
 
 test "a saved book reads back, unless it has been edited to break a rule" {
@@ -85,7 +85,7 @@ test "a seal is laid to the earliest ticket that has it and isn't void, or else 
   expect book.void(1001, "A slip")
   expect book.first_use_of("48101") == :first_on(:north)
   expect book.first_use_of("A") == :on_ticket(1002)
-  expect book.issue(accepted(:north, "48101", "A")) fails Refusal.seal_already_used
+  expect book.issue(accepted(:north, "48101", "A")) fails Refusal.unfit_run(:seal_already_used)
 }
 
 // The first three of these are the tanks' first seals.
@@ -136,13 +136,13 @@ test "a correction that's refused says why, and changes nothing" {
   var book = samples_with([january_close])
   book.correct_sediment(1004, 1.00, "At the limit")
   before = copy book
-  expect book.correct_sediment(1010, 0.60, "Lab") fails CorrectionRefusal.no_such_ticket
-  expect book.correct_sediment(1007, 0.60, "Lab") fails CorrectionRefusal.void
-  expect book.correct_sediment(1005, 0.60, "Lab") fails CorrectionRefusal.rejected
-  expect book.correct_sediment(1001, 0.60, "Lab") fails CorrectionRefusal.month_is_closed(_)
-  expect book.correct_sediment(1004, 1.01, "Lab") fails CorrectionRefusal.over_sediment_limit
-  expect book.correct_sediment(1004, 1.00, "Lab") fails CorrectionRefusal.same_figure(_)
-  expect book.correct_sediment(1009, 0.30, "Lab") fails CorrectionRefusal.same_figure(_)
+  expect book.correct_sediment(1010, 0.60, "Lab") fails Refusal.no_such_ticket
+  expect book.correct_sediment(1007, 0.60, "Lab") fails Refusal.ticket_is_void
+  expect book.correct_sediment(1005, 0.60, "Lab") fails Refusal.load_was_rejected
+  expect book.correct_sediment(1001, 0.60, "Lab") fails Refusal.month_is_closed(_)
+  expect book.correct_sediment(1004, 1.01, "Lab") fails Refusal.over_sediment_limit
+  expect book.correct_sediment(1004, 1.00, "Lab") fails Refusal.same_figure(_)
+  expect book.correct_sediment(1009, 0.30, "Lab") fails Refusal.same_figure(_)
   expect book == before
 }
 
@@ -150,6 +150,6 @@ test "the book takes a load, accepted or rejected, from the first day of 2000" {
   run = each(accepted(:north, "48101", "A"), rejected(:north, "48101"))
   var book = Book()
   last_of_1999 = Date { year: 1999, month: 12, day: 31 }
-  expect book.issue(Run { ..run, day: last_of_1999 }) fails Refusal.too_early
+  expect book.issue(Run { ..run, day: last_of_1999 }) fails Refusal.unfit_run(:too_early)
   expect book.issue(Run { ..run, day: Date { year: 2000, month: 1, day: 1 } }) == 1001
 }

@@ -2,12 +2,11 @@ import icons { Icon }
 import time { YearMonth }
 import ../calendar
 import ../closing
-import ../office { DamagedBook }
+import ../office
 import ../parts/closing_form { ClosingForm }
 import ../parts/frame { Frame }
 import ../parts/reason_dialog { ReasonDialog }
 import ../parts/statement_paper { StatementPaper }
-import ../rules/answers { OutOfDate }
 import ../rules/months
 import ../rules/seals { Words }
 import ../rules/statements { Statement }
@@ -53,12 +52,8 @@ view ReopenDialog(month: YearMonth, on.close) {
   var problem = ""
 
   fn reopen(reason: Words) {
-    is_reopened = closing.reopen(@shown, reason) catch failure {
-      @problem = match failure {
-        DamagedBook(_) => "No month can be reopened while the saved book is damaged."
-        OutOfDate(change) => answers.describe(change)
-      }
-
+    is_reopened = closing.reopen(@shown, reason) catch refusal {
+      @problem = refusal.describe()
       return
     }
 

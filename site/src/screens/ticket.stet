@@ -1,16 +1,15 @@
 import icons { Icon }
 import unicode
 import ../form/reader
-import ../office { DamagedBook }
+import ../office
 import ../pad
 import ../parts/frame { Frame }
 import ../parts/paper { Paper }
 import ../parts/reason_dialog { ReasonDialog }
-import ../rules/answers { OutOfDate, ShownTicket }
-import ../rules/lease
-import ../rules/months
+import ../rules/answers { ShownTicket }
+import ../rules/refusals { Refusal }
 import ../rules/seals { Words }
-import ../rules/tickets { CorrectionRefusal, Ticket }
+import ../rules/tickets { Ticket }
 
 pub view TicketScreen(number: Int) at "/tickets/{number}" in Frame {
   <title>"Run ticket {number}"</title>
@@ -54,8 +53,8 @@ view Toolbar(ticket: Ticket) {
     }
   </div>
   if lock_notice(ticket) is some(notice) { <p class="alert screen-only">{notice}</p> }
-  if @obstacle is some(:month_is_closed(month)) {
-    <p class="alert screen-only">{describe(:month_is_closed(month))}</p>
+  if @obstacle is some(refusal) and refusal is :month_is_closed(_) {
+    <p class="alert screen-only">{refusal.describe()}</p>
   }
   if @is_voiding {
     <VoidDialog ticket={ticket} on.close={@is_voiding = false}/>
@@ -66,7 +65,7 @@ view Toolbar(ticket: Ticket) {
 }
 
 fn lock_notice(ticket: Ticket) -> Text? {
-  months.describe_lock(try office.book.months.lock_on(ticket.run.day))
+  Refusal.locked(try office.book.months.lock_on(ticket.run.day)).describe()
 }
 
 view VoidDialog(ticket: Ticket, on.close) {
@@ -75,12 +74,8 @@ view VoidDialog(ticket: Ticket, on.close) {
   var problem = ""
 
   fn void(reason: Words) {
-    is_voided = office.void(@shown, reason) catch failure {
-      @problem = match failure {
-        DamagedBook(_) => "No ticket can be voided while the saved book is damaged."
-        OutOfDate(change) => answers.describe(change)
-      }
-
+    is_voided = office.void(@shown, reason) catch refusal {
+      @problem = refusal.describe()
       return
     }
 
@@ -106,13 +101,8 @@ view CorrectionDialog(ticket: Ticket, on.close) {
   live sediment = reader.parse_percent(unicode.trim(@typed))
 
   fn correct(reason: Words) {
-    office.correct_sediment(@shown, @sediment else return, reason) catch failure {
-      @problem = match failure {
-        DamagedBook(_) => "No ticket can be corrected while the saved book is damaged."
-        OutOfDate(change) => answers.describe(change)
-        CorrectionRefusal(refusal) => describe(refusal)
-      }
-
+    office.correct_sediment(@shown, @sediment else return, reason) catch refusal {
+      @problem = refusal.describe()
       return
     }
 
@@ -136,17 +126,4 @@ view CorrectionDialog(ticket: Ticket, on.close) {
       <input autocomplete="off" inputmode="decimal" value={edit @typed}/>
     </label>
   </ReasonDialog>
-}
-
-fn describe(refusal: CorrectionRefusal) -> Text {
-  match refusal {
-    :no_such_ticket => "This ticket is no longer in the book."
-    :void => "This ticket has been voided, so it can't be corrected."
-    :rejected => "This load was rejected, so it can't be corrected."
-    :month_is_closed(month) =>
-      "This ticket's sediment can't be corrected until {months.title(month)} is reopened."
-    :over_sediment_limit =>
-      "An accepted ticket can't be above the buyer's limit of {lease.sediment_limit}%."
-    :same_figure(sediment) => "This ticket already has {sediment}%."
-  }
 }
