@@ -1,12 +1,10 @@
 // The months that are being closed. Their gauges are saved at each key, and every tab shares them.
 import storage
 import time { YearMonth }
-import widgets/toasts
 import ./calendar
 import ./form/drafts { Draft, Field, GaugeFields }
 import ./form/gaugings { Gaugings }
 import ./office
-import ./rules/months
 import ./rules/refusals { Refusal }
 import ./rules/seals { Words }
 import ./rules/statements { Statement }
@@ -39,18 +37,12 @@ pub fn problem(month: YearMonth, tank: Tank, field: Field) -> Text? {
   @needed.filter_map(fields => gaugings.read_gauge(entries, fields).problems.get(field)).first()
 }
 
-// Returns the statement that the month would have if it were closed now, or else shows why not.
+// Returns the statement that the month would have if it were closed now, or none if a gauge has a
+// problem, which is then shown beside its field.
 pub fn propose(month: YearMonth) -> Statement? {
   @saved.read_again()
-  book = office.read_afresh() else {
-    toasts.show(Refusal.book_is_damaged(:close).describe(), kind: :error)
-    return none
-  }
-
-  if book.months.obstacle_to(month, calendar.today) is some(obstacle) {
-    toasts.show(months.describe_obstacle(month, obstacle), kind: :error)
-    return none
-  }
+  book = office.read_afresh() else fail Refusal.book_is_damaged(:close)
+  if book.months.obstacle_to(month, calendar.today) is some(obstacle) { fail obstacle }
 
   @sent_month = month
   if @saved.value.close(month, book.months) is some(close) {
@@ -74,23 +66,20 @@ fn focus_first_problem(month: YearMonth) {
 }
 
 // Closes the month, unless its statement would now differ from the one that was agreed to.
-pub fn close_as(agreed: Statement) -> Bool {
+pub fn close_as(agreed: Statement) {
   @saved.read_again()
-  month = agreed.month
-  close = @saved.value.close(month, office.book.months) else return false
-  is_closed = office.close_month(close, agreed) catch _ { false }
+  close = @saved.value.close(agreed.month, office.book.months) else fail Refusal.other_figures
+  office.close_month(close, agreed)
 
   // If the close couldn't be saved, the gauges will be wanted again after a reload.
-  if is_closed and not office.is_unsaved { forget(month) }
-  is_closed
+  if not office.is_unsaved { forget(agreed.month) }
 }
 
-pub fn reopen(shown: Statement, reason: Words) -> Bool {
-  is_reopened = office.reopen_month(shown, reason)
+pub fn reopen(shown: Statement, reason: Words) {
+  office.reopen_month(shown, reason)
 
   // What was typed before a backup was loaded mustn't hide the gauges that are now offered.
-  if is_reopened { forget(shown.month) }
-  is_reopened
+  forget(shown.month)
 }
 
 fn forget(month: YearMonth) {

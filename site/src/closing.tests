@@ -246,6 +246,16 @@ test "a ticket in a later month doesn't put the question again" {
   expect stamp(first) == "Closed" and steps.total_sold(first) == "1,392.60"
 }
 
+test "a tab that missed a change to the month before asks again, with the stock that's carried over" {
+  tab = ask_about_february()
+  store_closes(tab, [months.Close { ..january_close, closing: start_of_january }], is_heard: false)
+  tab.click("Close it")
+  expect stamp(tab) == "Not closed" and tab.count(css(".toast")) == 0
+  expect steps.refusal(tab)
+    == ["Another tab changed this month, so it wasn't closed. Check the figures again."]
+  expect asked_balances(tab).last() == "Lease 417.37 889.12 196.18 1,110.31"
+}
+
 test "a month that another tab has closed isn't closed over" {
   tab = ask_about_february()
   theirs = months.Close { ..fixtures.february_close, closing: start_of_january }

@@ -41,7 +41,7 @@ pub fn issue_after(previous: Ticket?, run: Run, is_made_up: Bool) -> Int {
   })
 }
 
-pub fn void(shown: ShownTicket, reason: Words) -> Bool {
+pub fn void(shown: ShownTicket, reason: Words) {
   change(:void, book => answers.void(edit book, shown, reason))
 }
 
@@ -49,12 +49,12 @@ pub fn correct_sediment(shown: ShownTicket, sediment: Percent, reason: Words) {
   change(:correct, book => answers.correct_sediment(edit book, shown, sediment, reason))
 }
 
-pub fn close_month(close: Close, agreed: Statement) -> Bool {
+pub fn close_month(close: Close, agreed: Statement) {
   today = calendar.today
-  change(:close, book => statements.close_as_agreed(edit book, close, agreed, today))
+  change(:close, book => answers.close_month(edit book, close, agreed, today))
 }
 
-pub fn reopen_month(shown: Statement, reason: Words) -> Bool {
+pub fn reopen_month(shown: Statement, reason: Words) {
   change(:reopen, book => answers.reopen_month(edit book, shown, reason))
 }
 

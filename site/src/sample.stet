@@ -1,7 +1,7 @@
 // Five weeks of made-up tickets, so that a first visit has something to compare with.
 import time { Date }
+import ./rules/dates { first_day }
 import ./rules/depth { Depth, Fraction }
-import ./rules/months
 import ./rules/runs { Run }
 import ./rules/seals { Seals }
 import ./rules/tanks { Tank }
@@ -30,21 +30,24 @@ pub fn book(today: Date) -> Book {
 
   var filled = Book(is_practice: true)
   for visit in Visit.all {
-    run = run_for(visit, filled.last_fitted(visit.tank), today)
-    number = filled.issue(run) catch _ { panic("a sample ticket breaks a rule") }
-    if visit == :misread {
-      _ = filled.void(number, "The opening depth was written a foot too high.")
-    }
+    record(edit filled, visit, today) catch _ { panic("a sample ticket breaks a rule") }
   }
 
   filled
+}
+
+fn record(edit filled: Book, visit: Visit, today: Date) {
+  number = filled.issue(run_for(visit, filled.last_fitted(visit.tank), today))
+  if visit == :misread {
+    filled.void(number, "The opening depth was written a foot too high.")
+  }
 }
 
 fn run_for(visit: Visit, last_fitted: Str, today: Date) -> Run {
   var run = Run {
     tank: visit.tank,
     // A device whose clock has been reset to 1970 still has to open the page.
-    day: max(today.plus_days(-visit.days_ago) else today, months.first_day),
+    day: max(today.plus_days(-visit.days_ago) else today, first_day),
     opening: visit.opening,
     sediment: visit.sediment,
     outcome: :accepted(visit.closing),

@@ -14,7 +14,7 @@ test "a ticket is written again with its latest sediment" {
   var book = fixtures.samples_with([])
   book.correct_sediment(1009, 0.90, "Lab report 7730")
   book.correct_sediment(1009, 0.50, "Lab report 7731")
-  expect book.void(1009, "A slip")
+  book.void(1009, "A slip")
   expect Draft.from_ticket(book, book.tickets[8]).text(:sediment) == "0.50"
 }
 

@@ -2,8 +2,8 @@
 import time { Date }
 import unicode
 import ../rules/correction { Degrees, coldest, hottest }
+import ../rules/dates { first_day }
 import ../rules/depth { Depth, Feet, Fraction, Inches }
-import ../rules/months { first_day }
 import ../rules/seals { Seal, Words, longest_seal }
 import ../rules/volume { Gauge, Hundredths, Percent }
 import ./drafts { Draft, Field, GaugeFields }

@@ -9,7 +9,7 @@ import ../rules/refusals { Refusal }
 import ../rules/runs { Outcome, Run }
 import ../rules/seals { Seal, Seals }
 import ../rules/tickets { Book, SealUse }
-import ../rules/volume { Gauge, Percent, Sale }
+import ../rules/volume { Gauge, Sale }
 import ./drafts { Draft, Field }
 import ./meaning
 import ./reader { Reader, gauge_of }

@@ -2,7 +2,7 @@
 import time { Date }
 import unicode
 import ../rules/runs { Run }
-import ../rules/seals { Seal }
+import ../rules/seals
 import ../rules/tickets { Book }
 import ../rules/volume { Gauge, Percent }
 import ./drafts { Draft, GaugeFields }

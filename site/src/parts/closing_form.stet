@@ -1,9 +1,11 @@
 // The gauges for closing a month, and the question that follows them.
 import time { YearMonth }
 import widgets/dialog
+import widgets/toasts
 import ../closing
 import ../form/gaugings
-import ../rules/months
+import ../rules/dates { month_title }
+import ../rules/refusals { Refusal }
 import ../rules/statements { Statement }
 import ../rules/tanks { Tank }
 import ./entries { GaugeEntry }
@@ -15,13 +17,28 @@ pub view ClosingForm(month: YearMonth) {
   var times_asked = 0
 
   fn ask(times: Int) {
-    @asked = closing.propose(month)
     @times_asked = times
+    @asked = closing.propose(month) catch refusal { return give_up(refusal) }
+  }
+
+  fn close_as(agreed: Statement) {
+    closing.close_as(agreed) catch refusal {
+      // If just the figures have changed, the month can still be closed with the new ones.
+      if refusal is :other_figures | :stock_not_carried_over { return ask(@times_asked + 1) }
+      return give_up(refusal)
+    }
+
+    @asked = none
+  }
+
+  fn give_up(refusal: Refusal) {
+    toasts.show(refusal.describe(), kind: :error)
+    @asked = none
   }
 
   <form class="card screen-only" on.submit={ask(1)}>
     for fields in closing.needed key fields.name {
-      <h2>"Gauges at the {gaugings.moment_of(fields)} of {months.title(month)}"</h2>
+      <h2>"Gauges at the {gaugings.moment_of(fields)} of {month_title(month)}"</h2>
       for tank in Tank.all {
         <div class="tank">
           <h3>{tank.title()}</h3>
@@ -29,7 +46,7 @@ pub view ClosingForm(month: YearMonth) {
         </div>
       }
     }
-    <footer><button class="primary">"Close {months.title(month)}"</button></footer>
+    <footer><button class="primary">"Close {month_title(month)}"</button></footer>
   </form>
   if @asked is some(statement) {
     // Each asking is a new dialog, so a double click or a second Enter isn't a yes to new figures.
@@ -37,21 +54,19 @@ pub view ClosingForm(month: YearMonth) {
       key={@times_asked}
       statement={statement}
       is_repeated={@times_asked > 1}
-      on.yes={if closing.close_as(statement) { @asked = none } else { ask(@times_asked + 1) }}
+      on.yes={close_as(statement)}
       on.no={@asked = none}
     />
   }
 }
 
 view Question(statement: Statement, is_repeated: Bool, on.yes, on.no) {
-  month = months.title(statement.month)
+  month = month_title(statement.month)
 
   <dialog.AlertDialog class="question" aria-label="Close {month}?" on.close={on.no()}>
     <h2>"Close {month}?"</h2>
     if is_repeated {
-      <p class="alert warning" role="alert">
-        "Another tab changed this month, so it wasn't closed. Check the figures again."
-      </p>
+      <p class="alert warning" role="alert">{Refusal.other_figures.describe()}</p>
     }
     if statement.production is some(production) { <Balances production={production}/> }
     <p>

@@ -1,7 +1,7 @@
 // A month's statement as it's printed.
 import locale
+import ../rules/dates { month_title }
 import ../rules/lease
-import ../rules/months
 import ../rules/statements { Balance, Production, Sold, Statement, TankSales }
 import ../rules/tanks { Barrels }
 import ../rules/volume { Stock }
@@ -9,7 +9,7 @@ import ./sheet { Boxes, Caution, Entry, FinePrint, Masthead, Note, RunningTitle,
 
 pub view StatementPaper(statement: Statement) {
   mark = if statement.is_practice { statements.practice_mark } else { "" }
-  month = months.title(statement.month)
+  month = month_title(statement.month)
 
   <Sheet>
     <Masthead kind="Statement for" serial={month} mark={mark}>

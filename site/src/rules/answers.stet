@@ -1,5 +1,7 @@
 // A question can stay open while another tab changes the book, or replaces it. So a yes comes with
 // what it was asked about, and is only taken if the book still has that.
+import time { Date }
+import ./months { Close }
 import ./refusals { Refusal }
 import ./seals { Words }
 import ./statements { Statement }
@@ -24,10 +26,10 @@ spec fn changes_only(shown: ShownTicket, was: Book, now: Book) -> Bool {
     }
 }
 
-pub fn void(edit book: Book, shown: ShownTicket, reason: Words) -> Bool {
+pub fn void(edit book: Book, shown: ShownTicket, reason: Words) {
   claim changes_only(shown, old book, book)
-  claim if fails or not result { book == old book }
-  claim (succeeds and result) == any ticket in (old book).tickets {
+  claim if fails { book == old book }
+  claim succeeds == any ticket in (old book).tickets {
     shown.is_still(old book, ticket) and (old book).can_void(ticket.number)
   }
 
@@ -46,20 +48,26 @@ pub fn correct_sediment(edit book: Book, shown: ShownTicket, sediment: Percent, 
   book.correct_sediment(shown.ticket.number, sediment, reason)
 }
 
-// Returns false if it isn't the latest closed month.
-pub fn reopen_month(edit book: Book, shown: Statement, reason: Words) -> Bool {
+pub fn close_month(edit book: Book, close: Close, agreed: Statement, today: Date) {
+  claim if succeeds { Statement(book, close.month) == agreed } else { identical(book, old book) }
+
+  if statements.preview(book, close) != agreed { fail Refusal.other_figures }
+  book.close_month(close, today)
+}
+
+pub fn reopen_month(edit book: Book, shown: Statement, reason: Words) {
   spec is_still =
     (old book).is_practice == shown.is_practice and Statement(old book, shown.month) == shown
-  claim (succeeds and result) == (is_still and (old book).months.can_reopen(shown.month))
-  claim if fails or not result { book == old book }
+  claim succeeds == (is_still and (old book).months.can_reopen(shown.month))
+  claim if fails { book == old book }
   claim book.tickets == (old book).tickets
-  claim if succeeds and result {
+  claim if succeeds {
     (old book).months.close_of(shown.month) is some(undone)
       and book.months.closed + [undone] == (old book).months.closed
   }
 
   check_kind(book, shown.is_practice)
-  if not book.months.can_reopen(shown.month) { return false }
+  if not book.months.can_reopen(shown.month) { fail Refusal.not_latest_month }
   if Statement(book, shown.month) != shown { fail Refusal.other_statement }
   book.reopen_month(shown.month, reason)
 }

@@ -12,7 +12,8 @@ test "the same run under the same number is another ticket if it follows another
 test "a month that was reopened and closed again has another statement, and the refusal says so" {
   var book = with_closes(Book(), [level_december])
   shown = Statement(book, december)
-  expect reopen_month(edit book, shown, "Theirs") and not reopen_month(edit book, shown, "Ours")
+  reopen_month(edit book, shown, "Theirs")
+  expect reopen_month(edit book, shown, "Ours") fails Refusal.not_latest_month
   book = with_closes(book, [level_december])
   expect reopen_month(edit book, shown, "Ours") fails Refusal.other_statement
   expect Refusal.other_statement.describe()

@@ -4,7 +4,7 @@ import ./months
 fn practice_book() -> Book {
   var book = Book(is_practice: true)
   _ = book.issue(accepted(:north, "48101", "A")) catch _ { panic("the fixture is refused") }
-  _ = book.void(1001, "Wrong tank")
+  book.void(1001, "Wrong tank")
   book
 }
 
@@ -40,9 +40,9 @@ fn closed_book() -> Book {
     closing: january_close.opening,
   }
 
-  for close in [december, january_close, february_close] { _ = book.close_month(close, march(1)) }
-  _ = book.reopen_month(february, "A slip")
-  _ = book.close_month(february_close, march(1))
+  for close in [december, january_close, february_close] { book.close_month(close, march(1)) }
+  book.reopen_month(february, "A slip")
+  book.close_month(february_close, march(1))
   book
 }
 

@@ -108,7 +108,7 @@ pub fn issue_with_any_date(edit book: Book, run: Run) {
 
 pub fn with_closes(take book: Book, closes: [Close]) -> Book {
   for close in closes {
-    if not book.close_month(close, march(1)) { panic("{close.month} can't be closed") }
+    book.close_month(close, march(1)) catch _ { panic("{close.month} can't be closed") }
   }
 
   book

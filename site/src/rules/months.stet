@@ -1,15 +1,11 @@
 // Which months are closed, the gauges that each was closed with, and why any was reopened.
 import json { Json }
 import time { Date, YearMonth }
+import ./dates { first_day }
+import ./refusals { Refusal }
 import ./seals { Words }
 import ./tanks { Tank }
 import ./volume { Gauge }
-
-// No ticket is issued, and no month is closed, for an earlier day. A year that's typed with two
-// digits would otherwise be taken at its word.
-pub const first_day = Date { year: 2000, month: 1, day: 1 }
-
-pub fn title(month: YearMonth) -> Text { "{time.month_names[month.month - 1]} {month.year}" }
 
 // How all three tanks stood at one moment.
 pub data Gauges { north: Gauge, middle: Gauge, south: Gauge }
@@ -73,44 +69,44 @@ pub fn Months.lock_on(self, day: Date) -> YearMonth? {
   if day.year_month() <= latest { latest } else { none }
 }
 
-pub type Obstacle = too_early | not_over | already_closed | not_next(latest: YearMonth)
-
 // Says why a month can't be closed.
-pub fn Months.obstacle_to(self, month: YearMonth, today: Date) -> Obstacle? {
+pub fn Months.obstacle_to(self, month: YearMonth, today: Date) -> Refusal? {
   spec is_over = (month.year, month.month) < (today.year, today.month)
   claim (result is none)
     == (month.year >= 2000
       and is_over
       and if @closed.last() is some(last) { last.month.months_until(month) == 1 })
 
-  if @close_of(month) is not none { return :already_closed }
-  if month < first_day.year_month() { return :too_early }
-  if month >= today.year_month() { return :not_over }
+  if @close_of(month) is not none { return :already_closed(month) }
+  if month < first_day.year_month() { return :month_too_early(month) }
+  if month >= today.year_month() { return :month_not_over(month) }
   latest = (try @latest()).month
-  if latest.months_until(month) == 1 { none } else { :not_next(latest) }
+  if latest.months_until(month) == 1 { none } else { :not_next_month(month, latest) }
 }
 
-pub fn Months.close(edit self, close: Close, today: Date) -> Bool {
+pub fn Months.close(edit self, close: Close, today: Date) {
   spec is_carried_over = if (old @closed).last() is some(last) { last.closing == close.opening }
-  claim result == (old @obstacle_to(close.month, today) is none and is_carried_over)
-  claim @closed == if result { old @closed + [close] } else { old @closed }
+  claim succeeds == (old @obstacle_to(close.month, today) is none and is_carried_over)
+  claim @closed == if succeeds { old @closed + [close] } else { old @closed }
   claim @reopenings == old @reopenings
 
-  if @obstacle_to(close.month, today) is not none { return false }
-  if @latest() is some(before) and before.closing != close.opening { return false }
+  if @obstacle_to(close.month, today) is some(obstacle) { fail obstacle }
+  if @latest() is some(before) and before.closing != close.opening {
+    fail Refusal.stock_not_carried_over
+  }
+
   @closed.push(close)
-  true
 }
 
 pub fn Months.can_reopen(self, month: YearMonth) -> Bool { @latest()?.month == month }
 
-pub fn Months.reopen(edit self, month: YearMonth, reason: Words) -> Bool {
-  claim result == any close in old @closed {
+pub fn Months.reopen(edit self, month: YearMonth, reason: Words) {
+  claim succeeds == any close in old @closed {
     close.month == month and every other in old @closed { other.month <= month }
   }
 
   // The month's gauges and the reason are kept, after those of any earlier reopening.
-  claim if result {
+  claim if succeeds {
     old @close_of(month) is some(undone)
       and @closed + [undone] == old @closed
       and @reopenings == old @reopenings + [Reopening { close: undone, reason }]
@@ -118,24 +114,12 @@ pub fn Months.reopen(edit self, month: YearMonth, reason: Words) -> Bool {
     identical(self, old self)
   }
 
-  if not @can_reopen(month) { return false }
+  if not @can_reopen(month) { fail Refusal.not_latest_month }
   close = @closed.pop() else panic("a month that can be reopened is closed")
   @reopenings.push(Reopening { close, reason })
-  true
 }
 
 // Returns a month's reopenings, the earliest first.
 pub fn Months.reopenings_of(self, month: YearMonth) -> List<Reopening> {
   @reopenings.filter(reopening => reopening.close.month == month)
-}
-
-pub fn describe_obstacle(month: YearMonth, obstacle: Obstacle) -> Text {
-  match obstacle {
-    :too_early =>
-      "{title(month)} can't be closed, since it's before January {first_day.year}. Check the year."
-    :not_over => "{title(month)} isn't over, so it can't be closed yet."
-    :already_closed => "{title(month)} is already closed."
-    :not_next(latest) =>
-      "{title(month)} can't be closed, since only the month after {title(latest)} can."
-  }
 }

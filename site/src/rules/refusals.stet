@@ -1,8 +1,8 @@
 // Every way that a change to the book can be refused, and the words for each. Whatever refuses a
 // change fails with one of these, and leaves the book as it was.
 import time { YearMonth }
+import ./dates { first_day, month_title }
 import ./lease
-import ./months
 import ./runs { Fault }
 import ./volume { Percent }
 
@@ -24,17 +24,28 @@ pub type Refusal =
   | now_practice
   | other_ticket
   | other_statement
-  // Issuing or voiding a ticket.
+  // Issuing a ticket. A void can be locked too.
   | made_up_run
   | unfit_run(RunProblem)
   | locked(latest: YearMonth)
-  // Correcting a ticket.
+  // Voiding a ticket. A correction can find no such ticket too.
   | no_such_ticket
+  | not_latest_ticket
+  // Correcting a ticket.
   | ticket_is_void
   | load_was_rejected
   | month_is_closed(YearMonth)
   | over_sediment_limit
   | same_figure(Percent)
+  // Closing a month.
+  | month_too_early(YearMonth)
+  | month_not_over(YearMonth)
+  | already_closed(YearMonth)
+  | not_next_month(month: YearMonth, latest: YearMonth)
+  | stock_not_carried_over
+  | other_figures
+  // Reopening a month.
+  | not_latest_month
 
 pub fn Refusal.describe(self) -> Text {
   match self {
@@ -46,15 +57,26 @@ pub fn Refusal.describe(self) -> Text {
     :made_up_run =>
       "A real book has taken over in another tab, so the practice entries have been cleared."
     :unfit_run(_) => "The book has just changed in another tab. Check the seal again."
-    :locked(latest) => "{months.title(latest)} is closed, so no ticket dated in or before it can be issued or voided."
+    :locked(latest) =>
+      "{month_title(latest)} is closed, so no ticket dated in or before it can be issued or voided."
     :no_such_ticket => "This ticket is no longer in the book."
+    :not_latest_ticket => "This is no longer its tank's latest ticket."
     :ticket_is_void => "This ticket has been voided, so it can't be corrected."
     :load_was_rejected => "This load was rejected, so it can't be corrected."
     :month_is_closed(month) =>
-      "This ticket's sediment can't be corrected until {months.title(month)} is reopened."
+      "This ticket's sediment can't be corrected until {month_title(month)} is reopened."
     :over_sediment_limit =>
       "An accepted ticket can't be above the buyer's limit of {lease.sediment_limit}%."
     :same_figure(sediment) => "This ticket already has {sediment}%."
+    :month_too_early(month) =>
+      cannot_close(month, "it's before January {first_day.year}. Check the year.")
+    :month_not_over(month) => "{month_title(month)} isn't over, so it can't be closed yet."
+    :already_closed(month) => "{month_title(month)} is already closed."
+    :not_next_month(month, latest) =>
+      cannot_close(month, "only the month after {month_title(latest)} can.")
+    :stock_not_carried_over | :other_figures =>
+      "Another tab changed this month, so it wasn't closed. Check the figures again."
+    :not_latest_month => "This is no longer the latest closed month."
   }
 }
 
@@ -67,3 +89,7 @@ table ruled_out(attempt: Attempt) -> Str {
 }
 
 fn another_tab_has(deed: Str) -> Text { "Another tab has {deed}, so nothing was changed." }
+
+fn cannot_close(month: YearMonth, why: Str) -> Text {
+  "{month_title(month)} can't be closed, since {why}"
+}

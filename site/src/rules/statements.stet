@@ -56,13 +56,6 @@ pub fn Statement.new(book: Book, month: YearMonth) -> Statement {
 // The statement that a month would have once it was closed with these gauges.
 pub fn preview(book: Book, close: Close) -> Statement { draw_up(book, close.month, close) }
 
-// Another tab may have changed the book since the pumper agreed to its figures.
-pub fn close_as_agreed(edit book: Book, close: Close, agreed: Statement, today: Date) -> Bool {
-  claim if result { Statement(book, close.month) == agreed } else { identical(book, old book) }
-
-  preview(book, close) == agreed and book.close_month(close, today)
-}
-
 fn draw_up(book: Book, month: YearMonth, close: Close?) -> Statement {
   dated = book.tickets_in(month)
   sales = Tank.all.map(tank => sales_of(tank, dated))

@@ -75,7 +75,7 @@ test "oil is unaccounted for from a hundredth short, and sediment doesn't count 
 test "closed months are listed though they have no tickets, and so is the next to close" {
   var book = Book()
   june = YearMonth { year: 2026, month: 6 }
-  expect book.close_month(Close { ..fixtures.january_close, month: june }, march(1))
+  book.close_month(Close { ..fixtures.january_close, month: june }, march(1))
   expect listed_months(book, march(1)).sorted().map(month => "{month}")
     == ["2026-06", "2026-07", "2027-02", "2027-03"]
 }

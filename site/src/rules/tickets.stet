@@ -2,6 +2,7 @@
 // whatever the page does.
 import json { Json }
 import time { Date, YearMonth }
+import ./dates { first_day }
 import ./lease
 import ./months { Close, Months }
 import ./refusals { Refusal }
@@ -279,7 +280,7 @@ pub fn Book.issue(edit self, run: Run) -> Int {
   }
 
   if run.fault() is some(fault) { fail Refusal.unfit_run(:unsound(fault)) }
-  if run.day < months.first_day { fail Refusal.unfit_run(:too_early) }
+  if run.day < first_day { fail Refusal.unfit_run(:too_early) }
   if @months.lock_on(run.day) is some(latest) { fail Refusal.locked(latest) }
   previous = @latest(run.tank)
   if not run.seals.account_for(seal_after(previous, run.tank)) {
@@ -328,19 +329,21 @@ pub fn Book.can_void(self, number: Int) -> Bool {
 }
 
 // A void ticket keeps its number and its place in the book, but sells nothing and leaves the chain.
-pub fn Book.void(edit self, number: Int, reason: Words) -> Bool {
-  claim result == old @can_void(number)
+pub fn Book.void(edit self, number: Int, reason: Words) {
+  claim succeeds == old @can_void(number)
   claim @tickets.size == old @tickets.size and @is_practice == old @is_practice
   claim @months == old @months
   claim every at in 0..@tickets.size {
     was = (old @tickets)[at]
-    is_chosen = result and was.number == number
+    is_chosen = succeeds and was.number == number
     @tickets[at] == if is_chosen { Ticket { ..was, void_reason: reason } } else { was }
   }
 
-  if not @can_void(number) { return false }
+  ticket = @ticket(number) else fail Refusal.no_such_ticket
+  if @months.lock_on(ticket.run.day) is some(latest) { fail Refusal.locked(latest) }
+  if not @can_void(number) { fail Refusal.not_latest_ticket }
+
   @tickets[number - first_number].void_reason = reason
-  true
 }
 
 // Says why a ticket can't be corrected, whatever the figure.
@@ -389,14 +392,14 @@ pub fn Book.correct_sediment(edit self, number: Int, sediment: Percent, reason: 
   @tickets[number - first_number].corrections.push(Correction { sediment, reason })
 }
 
-pub fn Book.close_month(edit self, close: Close, today: Date) -> Bool {
+pub fn Book.close_month(edit self, close: Close, today: Date) {
   // A month's gauges are no part of any ticket's comparison, or of the chain of seals.
   claim @tickets == old @tickets
 
   @months.close(close, today)
 }
 
-pub fn Book.reopen_month(edit self, month: YearMonth, reason: Words) -> Bool {
+pub fn Book.reopen_month(edit self, month: YearMonth, reason: Words) {
   claim @tickets == old @tickets
 
   @months.reopen(month, reason)

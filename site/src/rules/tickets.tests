@@ -60,7 +60,7 @@ test "no entry makes a book that can't be opened again" (text: Text, day: Date, 
   }
 
   refused.seals.explanation = words
-  expect book.void(book.issue(refused), words)
+  book.void(book.issue(refused), words)
   expect json.try_decode<Book>(json.encode(book)) == book
 }
 
@@ -69,10 +69,17 @@ test "voiding a tank's latest ticket takes its chain back one link" {
   _ = book.issue(accepted(:north, "48101", "A"))
   _ = book.issue(accepted(:north, "A", "B"))
   _ = book.issue(accepted(:south, "48103", "C"))
-  expect not book.void(1001, "Too late") and not book.void(7, "No such ticket")
-  expect book.void(1002, "Wrong depth") and not book.void(1002, "Twice")
+  expect book.void(1001, "Too late") fails Refusal.not_latest_ticket
+  expect book.void(7, "No such ticket") fails Refusal.no_such_ticket
+  book.void(1002, "Wrong depth")
+  expect book.void(1002, "Twice") fails Refusal.not_latest_ticket
   expect book.last_fitted(:north) == "A"
   expect book.issue(accepted(:north, "A", "B")) == 1004
+}
+
+test "a ticket in a closed month is refused for that, even if it isn't its tank's latest" {
+  var book = samples_with([january_close])
+  expect book.void(1001, "Too late") fails Refusal.locked(_)
 }
 
 test "a seal is laid to the earliest ticket that has it and isn't void, or else to its tank" {
@@ -82,7 +89,7 @@ test "a seal is laid to the earliest ticket that has it and isn't void, or else 
   _ = book.issue(explained(rejected(:south, "A")))
   expect ["48101", "A"].all(seal => book.first_use_of(seal) == :on_ticket(1001))
 
-  expect book.void(1001, "A slip")
+  book.void(1001, "A slip")
   expect book.first_use_of("48101") == :first_on(:north)
   expect book.first_use_of("A") == :on_ticket(1002)
   expect book.issue(accepted(:north, "48101", "A")) fails Refusal.unfit_run(:seal_already_used)
@@ -110,7 +117,7 @@ test "each tank's chain behaves as a stack of seals, and none is fitted twice" (
       }
       :void_latest(tank) => {
         number = book.latest(tank)?.number else continue
-        expect book.void(number, "A slip")
+        book.void(number, "A slip")
         _ = stacks[Int(tank)].pop()
       }
     }

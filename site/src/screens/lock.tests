@@ -76,7 +76,7 @@ test "a void that was begun before a close is refused" {
 test "a month that was closed by a clock that ran ahead has its statement, and locks today" {
   var book = fixtures.samples_with([])
   april = months.Close { ..january_close, month: time.YearMonth { year: 2027, month: 4 } }
-  expect book.close_month(april, time.Date { year: 2027, month: 5, day: 1 })
+  book.close_month(april, time.Date { year: 2027, month: 5, day: 1 })
   tab = open_tab("/")
   tab.store(:unsent, "ticket-book", json.encode(book))
   expect tab.has_text(css("#problem-day"), "April 2027 is closed")

@@ -7,26 +7,24 @@ import ../parts/closing_form { ClosingForm }
 import ../parts/frame { Frame }
 import ../parts/reason_dialog { ReasonDialog }
 import ../parts/statement_paper { StatementPaper }
-import ../rules/months
+import ../rules/dates { month_title }
 import ../rules/seals { Words }
 import ../rules/statements { Statement }
 
 pub view MonthScreen(month: YearMonth) at "/months/{month}" in Frame {
-  <title>"Statement for {months.title(month)}"</title>
+  <title>"Statement for {month_title(month)}"</title>
   if statements.has_statement(office.book, month, calendar.today) {
     <div class="desk">
       <Toolbar month={month}/>
       match office.book.months.obstacle_to(month, calendar.today) {
         none => <ClosingForm month={month}/>
-        some(:already_closed) => {}
-        some(obstacle) => <p class="alert screen-only">
-          {months.describe_obstacle(month, obstacle)}
-        </p>
+        some(:already_closed(_)) => {}
+        some(obstacle) => <p class="alert screen-only">{obstacle.describe()}</p>
       }
       <StatementPaper statement={Statement(office.book, month)}/>
     </div>
   } else {
-    <h1>"{months.title(month)} hasn't begun"</h1>
+    <h1>"{month_title(month)} hasn't begun"</h1>
     <p><a href="/months">"Choose another month"</a></p>
   }
 }
@@ -52,16 +50,16 @@ view ReopenDialog(month: YearMonth, on.close) {
   var problem = ""
 
   fn reopen(reason: Words) {
-    is_reopened = closing.reopen(@shown, reason) catch refusal {
+    closing.reopen(@shown, reason) catch refusal {
       @problem = refusal.describe()
       return
     }
 
-    if is_reopened { on.close() } else { @problem = "This is no longer the latest closed month." }
+    on.close()
   }
 
   <ReasonDialog
-    title="Reopen {months.title(month)}"
+    title="Reopen {month_title(month)}"
     detail="Its tickets can then change. When it's closed again, its statement is marked as a revision."
     printed_on="statement"
     accept="Reopen it"

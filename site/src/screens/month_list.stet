@@ -5,7 +5,7 @@ import extra/data_table
 import ../calendar
 import ../office
 import ../parts/frame { Frame }
-import ../rules/months
+import ../rules/dates { month_title }
 import ../rules/statements { Statement }
 
 data MonthRow { month: YearMonth }
@@ -36,7 +36,7 @@ view MonthTable() {
   <data_table.Table table={@listing} label="Months">
     view cell(row, field) {
       match field {
-        "month" => <a class="row-link" href="/months/{row.month}">{months.title(row.month)}</a>
+        "month" => <a class="row-link" href="/months/{row.month}">{month_title(row.month)}</a>
         else => <StatementCell statement={Statement(office.book, row.month)} field={field}/>
       }
     }

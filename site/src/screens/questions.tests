@@ -169,9 +169,9 @@ fn book_with(difference: Difference, is_practice: Bool) -> Book {
     is_practice: is_practice != (difference == :kind_of_book),
   )
   book = with_closes(book, [close])
-  expect book.reopen_month(december, if difference == :december_reason { "Theirs" } else { "Ours" })
+  book.reopen_month(december, if difference == :december_reason { "Theirs" } else { "Ours" })
   book = with_closes(book, [close, Close { ..level_december, month: january }])
-  expect book.reopen_month(january, "A slip")
+  book.reopen_month(january, "A slip")
   if difference == :its_correction { book.correct_sediment(1003, 0.50, "Theirs") }
   if difference == :another_ticket { _ = book.issue(accepted(:south, "A", "C")) }
   book

@@ -78,7 +78,7 @@ test "all or part of a seal, however it's typed, finds every ticket that has it"
   for strokes in valves {
     seal = number_of(strokes)
     _ = book.issue(accepted(:north, book.last_fitted(:north), seal)) catch _ { continue }
-    expect book.void(book.issue(rejected(:north, seal)), "A slip")
+    book.void(book.issue(rejected(:north, seal)), "A slip")
   }
 
   tab = open_tab("/tickets")

@@ -74,13 +74,12 @@ view VoidDialog(ticket: Ticket, on.close) {
   var problem = ""
 
   fn void(reason: Words) {
-    is_voided = office.void(@shown, reason) catch refusal {
+    office.void(@shown, reason) catch refusal {
       @problem = refusal.describe()
       return
     }
 
-    if is_voided { return on.close() }
-    @problem = lock_notice(ticket) else "This is no longer its tank's latest ticket."
+    on.close()
   }
 
   <ReasonDialog
