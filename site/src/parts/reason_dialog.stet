@@ -1,26 +1,28 @@
-// Asks for the reason that voiding or correcting a ticket, or reopening a month, needs.
+// Asks for the reason that voiding or correcting a ticket, or reopening a month, needs. It then
+// makes the change, and either closes or says why that was refused.
 import unicode
 import widgets/dialog
+import ../rules/refusals { Refusal }
 import ../rules/seals { Words }
 
-// The caller sets `problem` if it then refuses. Any fields of its own go in `children`, above the
-// reason, so `their_problem` is said before the reason's.
+// Any fields of the caller's own go in `children`, above the reason, so `their_problem` is said
+// before the reason's.
 pub view ReasonDialog(
   title: Str,
   detail: Str,
   printed_on: Str,
   accept: Str,
-  edit problem: Text,
-  on.reason: Words,
+  make_change: later nonblocking fn(Words) fails Refusal,
   on.close,
-  their_problem: Text? = none,
+  their_problem: Refusal? = none,
   children: view() = view() {},
 ) {
   var typed = ""
+  var problem = ""
 
   fn send() {
     if their_problem is some(first) {
-      @problem = first
+      @problem = first.describe()
       return
     }
 
@@ -29,7 +31,12 @@ pub view ReasonDialog(
       return
     }
 
-    on.reason(reason)
+    make_change(reason) catch refusal {
+      @problem = refusal.describe()
+      return
+    }
+
+    on.close()
   }
 
   <dialog.AlertDialog aria-label={title} on.close={on.close()}>

@@ -32,6 +32,7 @@ pub type Refusal =
   | no_such_ticket
   | not_latest_ticket
   // Correcting a ticket.
+  | not_a_percentage
   | ticket_is_void
   | load_was_rejected
   | month_is_closed(YearMonth)
@@ -61,6 +62,7 @@ pub fn Refusal.describe(self) -> Text {
       "{month_title(latest)} is closed, so no ticket dated in or before it can be issued or voided."
     :no_such_ticket => "This ticket is no longer in the book."
     :not_latest_ticket => "This is no longer its tank's latest ticket."
+    :not_a_percentage => "Enter a percentage with up to two decimals, such as 0.35."
     :ticket_is_void => "This ticket has been voided, so it can't be corrected."
     :load_was_rejected => "This load was rejected, so it can't be corrected."
     :month_is_closed(month) =>

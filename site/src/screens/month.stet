@@ -8,7 +8,6 @@ import ../parts/frame { Frame }
 import ../parts/reason_dialog { ReasonDialog }
 import ../parts/statement_paper { StatementPaper }
 import ../rules/dates { month_title }
-import ../rules/seals { Words }
 import ../rules/statements { Statement }
 
 pub view MonthScreen(month: YearMonth) at "/months/{month}" in Frame {
@@ -47,24 +46,13 @@ view Toolbar(month: YearMonth) {
 
 view ReopenDialog(month: YearMonth, on.close) {
   var shown = Statement(office.book, month)  // This stays as it was when the dialog opened.
-  var problem = ""
-
-  fn reopen(reason: Words) {
-    closing.reopen(@shown, reason) catch refusal {
-      @problem = refusal.describe()
-      return
-    }
-
-    on.close()
-  }
 
   <ReasonDialog
     title="Reopen {month_title(month)}"
     detail="Its tickets can then change. When it's closed again, its statement is marked as a revision."
     printed_on="statement"
     accept="Reopen it"
-    problem={edit @problem}
-    on.reason={reopen(value)}
+    make_change={reason => closing.reopen(@shown, reason)}
     on.close={on.close()}
   />
 }

@@ -8,7 +8,6 @@ import ../parts/paper { Paper }
 import ../parts/reason_dialog { ReasonDialog }
 import ../rules/answers { ShownTicket }
 import ../rules/refusals { Refusal }
-import ../rules/seals { Words }
 import ../rules/tickets { Ticket }
 
 pub view TicketScreen(number: Int) at "/tickets/{number}" in Frame {
@@ -71,24 +70,13 @@ fn lock_notice(ticket: Ticket) -> Text? {
 view VoidDialog(ticket: Ticket, on.close) {
   // This stays as it was when the dialog opened, while `ticket` follows the book.
   var shown = ShownTicket { ticket, is_practice: office.book.is_practice }
-  var problem = ""
-
-  fn void(reason: Words) {
-    office.void(@shown, reason) catch refusal {
-      @problem = refusal.describe()
-      return
-    }
-
-    on.close()
-  }
 
   <ReasonDialog
     title="Void ticket {ticket.number}"
     detail="It stays in the book, but its barrels and seals no longer count. This can't be undone."
     printed_on="ticket"
     accept="Void it"
-    problem={edit @problem}
-    on.reason={void(value)}
+    make_change={reason => office.void(@shown, reason)}
     on.close={on.close()}
   />
 }
@@ -96,28 +84,15 @@ view VoidDialog(ticket: Ticket, on.close) {
 view CorrectionDialog(ticket: Ticket, on.close) {
   var shown = ShownTicket { ticket, is_practice: office.book.is_practice }
   var typed = ""
-  var problem = ""
   live sediment = reader.parse_percent(unicode.trim(@typed))
-
-  fn correct(reason: Words) {
-    office.correct_sediment(@shown, @sediment else return, reason) catch refusal {
-      @problem = refusal.describe()
-      return
-    }
-
-    on.close()
-  }
-
-  mistyped = "Enter a percentage with up to two decimals, such as 0.35."
 
   <ReasonDialog
     title="Correct the sediment on ticket {ticket.number}"
     detail="It now has {ticket.sediment()}%. Its net barrels are worked again, and it prints every correction."
     printed_on="ticket"
     accept="Correct it"
-    problem={edit @problem}
-    their_problem={if @sediment is none { mistyped } else { none }}
-    on.reason={correct(value)}
+    their_problem={if @sediment is none { Refusal.not_a_percentage } else { none }}
+    make_change={reason => office.correct_sediment(@shown, @sediment else fail Refusal.not_a_percentage, reason)}
     on.close={on.close()}
   >
     <label>
