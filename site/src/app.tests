@@ -331,7 +331,7 @@ test "a book with a load a day for five years can still be added to, backed up a
   set_time_limit(120s)
   var years = Book()
   for serial in 0..1825 {
-    _ = years.issue(fixtures.accepted(:middle, years.last_fitted(:middle), "S{serial}"))
+    _ = years.issue(fixtures.accepted(:middle, years.expected_seal(:middle), "S{serial}"))
   }
 
   tab = open_tab("/")

@@ -6,9 +6,9 @@ import ./form/drafts { Draft, Field, GaugeFields }
 import ./form/gaugings { Gaugings }
 import ./office
 import ./rules/refusals { Refusal }
-import ./rules/seals { Words }
 import ./rules/statements { Statement }
 import ./rules/tanks { Tank }
+import ./rules/words { Words }
 
 live saved = storage.slot("month-gauges", Gaugings {}, area: :unsent)
 var sent_month: YearMonth? = none

@@ -8,10 +8,10 @@ import ./rules/backup
 import ./rules/months { Close }
 import ./rules/refusals { Attempt, Refusal }
 import ./rules/runs { Run }
-import ./rules/seals { Words }
 import ./rules/statements { Statement }
 import ./rules/tickets { Book, Ticket }
 import ./rules/volume { Percent }
+import ./rules/words { Words }
 import ./sample
 
 const storage_key = "ticket-book"
@@ -22,14 +22,16 @@ var sample_book = sample.book(calendar.today)
 live saved = storage.slot(storage_key, @sample_book, area: :unsent, shows_notice: false)
 
 pub live book = @saved.value
-pub live is_unreadable = @saved.is_unreadable
 pub live is_unsaved = @saved.has_failed
 
-// Every change but replacing the book comes through here. The samples only stand in for a book that
-// can't be read, and a change to them would be saved in its place.
+// A saved book is damaged if it can't be read, or breaks a rule. `book` is then the samples.
+pub live is_damaged = @saved.is_unreadable
+
+// Every change but replacing the book comes through here. The samples only stand in for a damaged
+// book, and a change to them would be saved in its place.
 fn change<R: Owned>(attempt: Attempt, make_change: pure fn(edit Book) -> R fails Refusal) -> R {
   @saved.read_again()
-  if @saved.is_unreadable { fail Refusal.book_is_damaged(attempt) }
+  if @is_damaged { fail Refusal.book_is_damaged(attempt) }
   @saved.change(book => make_change(edit book))
 }
 
@@ -61,7 +63,7 @@ pub fn reopen_month(shown: Statement, reason: Words) {
 // Returns the book with any change that this tab has missed, or none if it's damaged.
 pub fn read_afresh() -> Book? {
   @saved.read_again()
-  if @saved.is_unreadable { none } else { @book }
+  if @is_damaged { none } else { @book }
 }
 
 pub fn saved_text() -> Text { Storage.get(:unsent, storage_key) else "" }
@@ -130,7 +132,7 @@ pub action load_backup(file: File) {
 pub fn overwrite(asked_about: Held, fresh: Book) -> Bool {
   if read_held() != asked_about { return false }
   @saved.set(fresh)
-  if not @saved.is_unreadable { return true }
+  if not @is_damaged { return true }
 
   // The slot only saves over a damaged book if it has room to keep a copy.
   _ = Storage.set(:unsent, storage_key, none)

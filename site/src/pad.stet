@@ -23,7 +23,7 @@ var was_sent = false
 pub live draft = @saved.value
 pub live is_unsaved = @saved.has_failed
 pub live previous = office.book.latest(@draft.tank)
-pub live last_fitted = office.book.last_fitted(@draft.tank)
+pub live expected_seal = office.book.expected_seal(@draft.tank)
 pub live reviewed = Review(@draft, office.book, calendar.today)
 pub live is_too_wet = @reviewed.arrival.sediment is some(sediment) and lease.is_over_limit(sediment)
 pub live problems_left = if @was_sent { @reviewed.problems.size } else { 0 }
@@ -31,8 +31,8 @@ pub live problems_left = if @was_sent { @reviewed.problems.size } else { 0 }
 // The first digits of the right seal aren't called a mismatch while the rest may be coming. But an
 // explanation that's been begun would go on the ticket, so it stays in sight.
 pub live needs_explanation = @reviewed.arrival.seal is some(found)
-  and found != @last_fitted
-  and (@was_sent or @draft.typed.has(:explanation) or not @last_fitted.starts_with(found))
+  and found != @expected_seal
+  and (@was_sent or @draft.typed.has(:explanation) or not @expected_seal.starts_with(found))
 
 // The book and the form are saved apart, and any tab may change either. So this watches for the two
 // to meet, whichever comes first.

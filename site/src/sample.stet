@@ -37,13 +37,13 @@ pub fn book(today: Date) -> Book {
 }
 
 fn record(edit filled: Book, visit: Visit, today: Date) {
-  number = filled.issue(run_for(visit, filled.last_fitted(visit.tank), today))
+  number = filled.issue(run_for(visit, filled.expected_seal(visit.tank), today))
   if visit == :misread {
     filled.void(number, "The opening depth was written a foot too high.")
   }
 }
 
-fn run_for(visit: Visit, last_fitted: Str, today: Date) -> Run {
+fn run_for(visit: Visit, expected_seal: Str, today: Date) -> Run {
   var run = Run {
     tank: visit.tank,
     // A device whose clock has been reset to 1970 still has to open the page.
@@ -51,7 +51,7 @@ fn run_for(visit: Visit, last_fitted: Str, today: Date) -> Run {
     opening: visit.opening,
     sediment: visit.sediment,
     outcome: :accepted(visit.closing),
-    seals: Seals { found: last_fitted, fitted: seals.read_seal(visit.fitted) },
+    seals: Seals { found: expected_seal, fitted: seals.read_seal(visit.fitted) },
     pumper: "Wade Tolliver",
     driver: if visit.tank == :middle { "Curtis Boyd" } else { "Luz Herrera" },
   }

@@ -141,7 +141,7 @@ pub fn Draft.from_run(run: Run) -> Draft {
 pub fn Draft.from_ticket(book: Book, ticket: Ticket) -> Draft {
   // An explanation says what happened to one seal, and is never offered for another.
   spec was_expected = tickets.seal_after(book.previous(ticket), ticket.run.tank)
-  claim if book.last_fitted(ticket.run.tank) == was_expected {
+  claim if book.expected_seal(ticket.run.tank) == was_expected {
     result == Draft.from_run(ticket.corrected_run())
   } else {
     result.typed.get(:explanation) is none
@@ -150,7 +150,7 @@ pub fn Draft.from_ticket(book: Book, ticket: Ticket) -> Draft {
   claim result.text(:sediment) == "{ticket.sediment()}"
 
   var run: Run = ticket.corrected_run()
-  if book.last_fitted(run.tank) != tickets.seal_after(book.previous(ticket), run.tank) {
+  if book.expected_seal(run.tank) != tickets.seal_after(book.previous(ticket), run.tank) {
     run.seals.explanation = none
   }
 

@@ -22,7 +22,7 @@ pub fn Example.draft(self, book: Book, tank: Tank) -> Draft {
   draft.typed[:seal_found] = if self == :strange_seal {
     unused_seal(book, 90_417)
   } else {
-    book.last_fitted(tank)
+    book.expected_seal(tank)
   }
 
   draft.typed[:seal_fitted] = unused_seal(book, 48_104)

@@ -5,6 +5,7 @@ import unicode
 import ../rules/runs { Outcome, Run }
 import ../rules/seals { Seals }
 import ../rules/volume { Hundredths, Percent }
+import ../rules/words { read_words }
 import ./drafts { Draft, Field }
 
 // What's in a field, without the spaces around it.
@@ -42,7 +43,7 @@ pub spec fn sediment(draft: Draft) -> Percent? {
 }
 
 // Whether every part of this run is what was entered in that part's own field.
-pub spec fn spells(draft: Draft, run: Run, last_fitted: Str, today: Date) -> Bool {
+pub spec fn spells(draft: Draft, run: Run, expected_seal: Str, today: Date) -> Bool {
   run.tank == draft.tank
     and day(draft, today) == run.day
     and quarters(draft, :opening_feet, :opening_inches, :opening_fraction)
@@ -50,9 +51,9 @@ pub spec fn spells(draft: Draft, run: Run, last_fitted: Str, today: Date) -> Boo
     and degrees(draft, :opening_temperature) == run.opening.temperature
     and sediment(draft) == run.sediment
     and spells_outcome(draft, run.outcome)
-    and spells_seals(draft, run.seals, last_fitted)
-    and seals.read_words(entry(draft, :pumper)) == run.pumper
-    and seals.read_words(entry(draft, :driver)) == run.driver
+    and spells_seals(draft, run.seals, expected_seal)
+    and read_words(entry(draft, :pumper)) == run.pumper
+    and read_words(entry(draft, :driver)) == run.driver
     and entry(draft, :remarks) == run.remarks
 }
 
@@ -66,20 +67,19 @@ pub spec fn spells_outcome(draft: Draft, outcome: Outcome) -> Bool {
       and quarters(draft, :closing_feet, :closing_inches, :closing_fraction)
         == closing.depth.quarters
       and degrees(draft, :closing_temperature) == closing.temperature
-    :rejected(reason) =>
-      draft.is_rejected and seals.read_words(entry(draft, :rejection_reason)) == reason
+    :rejected(reason) => draft.is_rejected and read_words(entry(draft, :rejection_reason)) == reason
   }
 }
 
 // A new seal counts whether the load was accepted or not. An explanation only counts if the seal
 // differs, since it may be left over from a number that was mistyped.
-pub spec fn spells_seals(draft: Draft, valve: Seals, last_fitted: Str) -> Bool {
+pub spec fn spells_seals(draft: Draft, valve: Seals, expected_seal: Str) -> Bool {
   seals.read_seal(entry(draft, :seal_found)) == valve.found
     and seals.read_seal(entry(draft, :seal_fitted)) == valve.fitted
     and (valve.fitted is none) == entry(draft, :seal_fitted).is_empty()
-    and if valve.found == last_fitted {
+    and if valve.found == expected_seal {
       valve.explanation is none
     } else {
-      valve.explanation == seals.read_words(entry(draft, :explanation))
+      valve.explanation == read_words(entry(draft, :explanation))
     }
 }

@@ -1,11 +1,12 @@
 // Reads a draft one field at a time, and notes what's wrong with each.
 import time { Date }
 import unicode
-import ../rules/correction { Degrees, coldest, hottest }
 import ../rules/dates { first_day }
 import ../rules/depth { Depth, Feet, Fraction, Inches }
-import ../rules/seals { Seal, Words, longest_seal }
+import ../rules/seals { Seal, longest_seal }
+import ../rules/temperatures { Degrees, coldest, hottest }
 import ../rules/volume { Gauge, Hundredths, Percent }
+import ../rules/words { Words, read_words }
 import ./drafts { Draft, Field, GaugeFields }
 import ./meaning
 
@@ -60,7 +61,7 @@ pub fn Reader.seal(edit self, field: Field) -> Seal? {
 }
 
 pub fn Reader.words(edit self, field: Field, problem: Str) -> Words? {
-  @needs(field, seals.read_words(@text(field)), problem)
+  @needs(field, read_words(@text(field)), problem)
 }
 
 pub fn Reader.day(edit self, today: Date) -> Date? {

@@ -2,12 +2,12 @@
 // that each refusal can be explained beside its field, but the book has the last word.
 import time { Date }
 import ../rules/comparison { Arrival }
-import ../rules/correction { Degrees }
 import ../rules/depth { Depth }
 import ../rules/lease
 import ../rules/refusals { Refusal }
 import ../rules/runs { Outcome, Run }
 import ../rules/seals { Seal, Seals }
+import ../rules/temperatures { Degrees }
 import ../rules/tickets { Book, SealUse }
 import ../rules/volume { Gauge, Sale }
 import ./drafts { Draft, Field }
@@ -28,10 +28,10 @@ pub spec fn is_in_order(run: Run, book: Book, today: Date) -> Bool {
 }
 
 pub fn Review.new(draft: Draft, book: Book, today: Date) -> Review {
-  spec last_fitted = book.last_fitted(draft.tank)
+  spec expected_seal = book.expected_seal(draft.tank)
 
   // The run has all that was entered and nothing else, and it's one that the book will take.
-  claim if result.run is some(run) { meaning.spells(draft, run, last_fitted, today) }
+  claim if result.run is some(run) { meaning.spells(draft, run, expected_seal, today) }
   claim if result.run is some(run) { is_in_order(run, book, today) }
 
   // The sum and the comparison beside the form are the ones that the ticket will have.
@@ -46,7 +46,7 @@ pub fn Review.new(draft: Draft, book: Book, today: Date) -> Review {
 
   // A form that's in order is never refused, and one that's refused is always told why.
   claim every run: Run {
-    if meaning.spells(draft, run, last_fitted, today) and is_in_order(run, book, today) {
+    if meaning.spells(draft, run, expected_seal, today) and is_in_order(run, book, today) {
       result.run == run
     }
   }
@@ -142,9 +142,9 @@ fn read_seals(edit fields: Reader, found: Seal?, book: Book) -> Seals? {
   }
 
   var valve = Seals { found: try found, fitted }
-  last_fitted = book.last_fitted(fields.draft.tank)
-  if not valve.account_for(last_fitted) {
-    valve.explanation = fields.words(:explanation, "Say what happened to seal {last_fitted}.")
+  expected_seal = book.expected_seal(fields.draft.tank)
+  if not valve.account_for(expected_seal) {
+    valve.explanation = fields.words(:explanation, "Say what happened to seal {expected_seal}.")
   }
 
   valve

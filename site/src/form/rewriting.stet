@@ -21,12 +21,12 @@ pub proof fn written_again_is_the_same(
   later: Date,
 ) {
   require Review(first, book, today).run == run and today <= later
-  require later_book.last_fitted(run.tank) == book.last_fitted(run.tank)
+  require later_book.expected_seal(run.tank) == book.expected_seal(run.tank)
   require if run.seals.fitted is some(seal) { not later_book.has_used(seal) }
   require later_book.months.lock_on(run.day) is none
   claim Review(Draft.from_run(run), later_book, later).run == run
 
-  last_fitted = book.last_fitted(run.tank)
+  expected_seal = book.expected_seal(run.tank)
   again = Draft.from_run(run)
   prove meaning.day(again, later) == run.day
   gauge_reads_back(again, drafts.opening, run.opening)
@@ -40,8 +40,8 @@ pub proof fn written_again_is_the_same(
   trims_once(first.text(:driver))
   trims_once(first.text(:remarks))
   prove meaning.spells_outcome(again, run.outcome)
-  prove meaning.spells_seals(again, run.seals, last_fitted)
-  prove meaning.spells(again, run, last_fitted, later)
+  prove meaning.spells_seals(again, run.seals, expected_seal)
+  prove meaning.spells(again, run, expected_seal, later)
 }
 
 proof fn gauge_reads_back(draft: Draft, fields: GaugeFields, gauge: Gauge) {

@@ -30,7 +30,7 @@ pub view Frame(children: view()) {
     </header>
     <main class="flow">
       <StorageWarnings/>
-      if office.book.is_practice and not office.is_unreadable { <PracticeNotice/> }
+      if office.book.is_practice and not office.is_damaged { <PracticeNotice/> }
       children()
     </main>
     <dialog.ConfirmDialog/>
@@ -49,7 +49,7 @@ view StorageWarnings() {
     @leaving.go_on()
   }
 
-  if office.is_unreadable {
+  if office.is_damaged {
     <div class="alert danger damage-notice" role="alert">
       <p>
         "The saved book is damaged or breaks a rule, so the sample tickets are shown in its place. "

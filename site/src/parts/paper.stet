@@ -14,7 +14,7 @@ pub view Paper(ticket: Ticket, previous: Ticket?, is_practice: Bool) {
   <Sheet>
     <Heading ticket={ticket} mark={mark}/>
     <Note label="Voided because" text={ticket.void_reason else ""}/>
-    <Readings ticket={ticket} last_fitted={tickets.seal_after(previous, ticket.run.tank)}/>
+    <Readings ticket={ticket} expected_seal={tickets.seal_after(previous, ticket.run.tank)}/>
     <Calculation run={ticket.corrected_run()}/>
     if ticket.is_corrected() { <Corrections ticket={ticket}/> }
     if previous is some(before) {
@@ -50,7 +50,7 @@ view Heading(ticket: Ticket, mark: Str) {
   </Boxes>
 }
 
-view Readings(ticket: Ticket, last_fitted: Str) {
+view Readings(ticket: Ticket, expected_seal: Str) {
   run = ticket.run
   first_written = if ticket.is_corrected() { ", first written {run.sediment}%" } else { "" }
 
@@ -62,7 +62,7 @@ view Readings(ticket: Ticket, last_fitted: Str) {
       text={if run.outcome is :accepted(closing) { "{closing}" } else { "Not loaded" }}
     />
     <Entry label="Sediment and water" text="{ticket.sediment()}%{first_written}"/>
-    <Entry label="Seal expected" text={last_fitted}/>
+    <Entry label="Seal expected" text={expected_seal}/>
     <Entry
       label={if run.seals.fitted is none { "Seal found" } else { "Seal removed" }}
       text={run.seals.found}

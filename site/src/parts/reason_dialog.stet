@@ -3,7 +3,7 @@
 import unicode
 import widgets/dialog
 import ../rules/refusals { Refusal }
-import ../rules/seals { Words }
+import ../rules/words { Words, read_words }
 
 // Any fields of the caller's own go in `children`, above the reason, so `their_problem` is said
 // before the reason's.
@@ -26,7 +26,7 @@ pub view ReasonDialog(
       return
     }
 
-    reason = seals.read_words(unicode.trim(@typed)) else {
+    reason = read_words(unicode.trim(@typed)) else {
       @problem = "Give a reason, which is printed on the {printed_on}."
       return
     }

@@ -12,7 +12,7 @@ pub view RunningTotal() {
       left_at={pad.previous.map(ticket => ticket.run.last_gauge().depth)}
       opening={pad.reviewed.arrival.depth}
       closing={pad.reviewed.closing_depth}
-      seal={pad.last_fitted}
+      seal={pad.expected_seal}
     />
     <Figures sale={pad.reviewed.sale}/>
   </div>

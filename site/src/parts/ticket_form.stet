@@ -94,7 +94,7 @@ view SealStep() {
 
   <Step
     title="Record the seals"
-    hint="Copy each number from the seal itself. The book expects {pad.last_fitted}."
+    hint="Copy each number from the seal itself. The book expects {pad.expected_seal}."
   >
     <div class="fields">
       <Entry field={:seal_found} label={found} class="reading"/>
@@ -104,7 +104,7 @@ view SealStep() {
     if pad.needs_explanation {
       <div class="mismatch">
         <p role="alert">
-          "That isn't seal {pad.last_fitted}, so the valve may have been opened since it was sealed."
+          "That isn't seal {pad.expected_seal}, so the valve may have been opened since it was sealed."
         </p>
         <Entry field={:explanation} label="Why does the seal differ?"/>
       </div>

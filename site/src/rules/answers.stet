@@ -3,10 +3,10 @@
 import time { Date }
 import ./months { Close }
 import ./refusals { Refusal }
-import ./seals { Words }
 import ./statements { Statement }
 import ./tickets { Book, Ticket }
 import ./volume { Percent }
+import ./words { Words }
 
 // A ticket as it was shown when the question was put.
 pub data ShownTicket { ticket: Ticket, is_practice: Bool }

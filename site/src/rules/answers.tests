@@ -1,5 +1,6 @@
 import ./fixtures { accepted, book_of, december, first_load, level_december, with_closes }
 import ./runs { Run }
+import ./seals
 
 test "the same run under the same number is another ticket if it follows another" {
   second = Run { ..first_load, seals: seals.Seals { found: "X", fitted: "Y", explanation: "Cut" } }

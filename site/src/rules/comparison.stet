@@ -1,11 +1,11 @@
 // Sets a visit's readings beside those on the tank's previous ticket, and its two temperatures
 // beside each other. An odd reading may still be the truth, so it gets a warning and isn't refused.
 import time { Date }
-import ./correction { Degrees }
 import ./depth { Depth }
 import ./runs { SoundRun }
 import ./seals { Seal }
 import ./tanks { Tank }
+import ./temperatures { Degrees }
 import ./volume { Gauge, Hundredths, Percent }
 
 const usual_swing_in_degrees = 25

@@ -3,9 +3,9 @@ import json { Json }
 import time { Date, YearMonth }
 import ./dates { first_day }
 import ./refusals { Refusal }
-import ./seals { Words }
 import ./tanks { Tank }
 import ./volume { Gauge }
+import ./words { Words }
 
 // How all three tanks stood at one moment.
 pub data Gauges { north: Gauge, middle: Gauge, south: Gauge }

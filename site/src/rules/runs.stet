@@ -2,9 +2,10 @@
 import json { Json }
 import time { Date }
 import ./lease
-import ./seals { Seals, Words }
+import ./seals { Seals }
 import ./tanks { Tank }
 import ./volume { Gauge, GaugeFault, Percent, Sale }
+import ./words { Words }
 
 // The sample is tested before loading, so a rejected load stays in the tank, with no closing gauge.
 pub type Outcome = accepted(closing: Gauge) | rejected(reason: Words)

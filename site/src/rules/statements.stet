@@ -2,10 +2,10 @@
 import time { Date, YearMonth }
 import ./ledger
 import ./months { Close }
-import ./seals { Words }
 import ./tanks { Barrels, Tank }
 import ./tickets { Book, Status, Ticket }
 import ./volume { Stock }
+import ./words { Words }
 
 pub const practice_mark = "Practice statement, not for reporting"
 

@@ -11,7 +11,7 @@ fn numbers(statement: Statement) -> List<List<Int>> {
 }
 
 fn sell_on(edit book: Book, day: Str) {
-  var run = accepted(:north, book.last_fitted(:north), "S{book.next_number()}")
+  var run = accepted(:north, book.expected_seal(:north), "S{book.next_number()}")
   run.day = Date.parse(day) else panic("{day} isn't a date")
   fixtures.issue_with_any_date(edit book, run)
 }

@@ -7,9 +7,10 @@ import ./lease
 import ./months { Close, Months }
 import ./refusals { Refusal }
 import ./runs { Run, SoundRun }
-import ./seals { Seal, Words }
+import ./seals { Seal }
 import ./tanks { Tank }
 import ./volume { Percent, Sale }
+import ./words { Words }
 
 pub const first_number = 1001
 pub const practice_mark = "Practice ticket, not a sale"
@@ -193,7 +194,8 @@ pub fn seal_after(ticket: Ticket?, tank: Tank) -> Seal {
   if ticket is some(last) { last.run.seals.left_on() } else { lease.first_seal(tank) }
 }
 
-pub fn Book.last_fitted(self, tank: Tank) -> Seal { seal_after(@latest(tank), tank) }
+// The seal that the tank's latest ticket left on its valve. A rejected load may only have found it.
+pub fn Book.expected_seal(self, tank: Tank) -> Seal { seal_after(@latest(tank), tank) }
 
 // Whether this seal has been on a valve, as far as the book knows.
 pub spec fn Book.has_used(self, seal: Str) -> Bool {
@@ -244,7 +246,7 @@ pub spec fn Book.takes(self, run: Run) -> Bool {
   run.fault() is none
     and run.day.year >= 2000
     and @months.lock_on(run.day) is none
-    and run.seals.account_for(@last_fitted(run.tank))
+    and run.seals.account_for(@expected_seal(run.tank))
     and if run.seals.fitted is some(seal) { not @has_used(seal) }
 }
 
@@ -272,11 +274,11 @@ pub fn Book.issue(edit self, run: Run) -> Int {
 
   // The tank's next ticket expects the seal that this one left, and other tanks aren't affected.
   claim if succeeds {
-    @last_fitted(run.tank) == (run.seals.fitted else run.seals.found)
+    @expected_seal(run.tank) == (run.seals.fitted else run.seals.found)
   }
 
   claim every other: Tank {
-    other == run.tank or @last_fitted(other) == old @last_fitted(other)
+    other == run.tank or @expected_seal(other) == old @expected_seal(other)
   }
 
   if run.fault() is some(fault) { fail Refusal.unfit_run(:unsound(fault)) }
@@ -382,7 +384,7 @@ pub fn Book.correct_sediment(edit self, number: Int, sediment: Percent, reason: 
     }
   }
 
-  claim every tank: Tank { @last_fitted(tank) == old @last_fitted(tank) }
+  claim every tank: Tank { @expected_seal(tank) == old @expected_seal(tank) }
 
   ticket = @ticket(number) else fail Refusal.no_such_ticket
   if @obstacle_to_correcting(ticket) is some(obstacle) { fail obstacle }

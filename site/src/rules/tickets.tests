@@ -13,7 +13,7 @@ test "tickets are numbered in one series, and each tank has a chain of its own" 
   expect book.issue(accepted(:north, "B", "C")) fails Refusal.unfit_run(:seal_not_explained)
   expect book.issue(accepted(:north, "A", "C")) == 1003
   expect book.tickets.map(ticket => ticket.follows else 0) == [0, 0, 1001]
-  expect Tank.all.map(tank => "{book.last_fitted(tank)}") == ["C", "48102", "B"]
+  expect Tank.all.map(tank => "{book.expected_seal(tank)}") == ["C", "48102", "B"]
 }
 
 test "a different seal needs an explanation, even on the first ticket" {
@@ -26,7 +26,7 @@ test "a rejected load is a link in the chain too" {
   var book = Book()
   expect book.issue(rejected(:north, "X")) fails Refusal.unfit_run(:seal_not_explained)
   _ = book.issue(explained(rejected(:north, "X")))
-  expect book.last_fitted(:north) == "X"
+  expect book.expected_seal(:north) == "X"
 }
 
 test "an explanation doesn't excuse a wet load" {
@@ -73,7 +73,7 @@ test "voiding a tank's latest ticket takes its chain back one link" {
   expect book.void(7, "No such ticket") fails Refusal.no_such_ticket
   book.void(1002, "Wrong depth")
   expect book.void(1002, "Twice") fails Refusal.not_latest_ticket
-  expect book.last_fitted(:north) == "A"
+  expect book.expected_seal(:north) == "A"
   expect book.issue(accepted(:north, "A", "B")) == 1004
 }
 
@@ -122,7 +122,7 @@ test "each tank's chain behaves as a stack of seals, and none is fitted twice" (
       }
     }
 
-    expect Tank.all.all(tank => stacks[Int(tank)].last()?.1 == book.last_fitted(tank).to_int())
+    expect Tank.all.all(tank => stacks[Int(tank)].last()?.1 == book.expected_seal(tank).to_int())
   }
 }
 

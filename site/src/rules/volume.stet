@@ -1,9 +1,9 @@
 // The arithmetic of a sale. Every step is kept, and is rounded as it's printed, so that anyone with
 // a calculator can follow a ticket from one line to the next.
 import json { Json }
-import ./correction { Degrees, Factor }
 import ./depth { Depth }
 import ./tanks { Barrels, Tank }
+import ./temperatures { Degrees, Factor }
 
 pub type Hundredths = Decimal(2)
 
@@ -44,11 +44,11 @@ pub fn stock(tank: Tank, gauge: Gauge) -> Stock {
   require tank.has_entry_for(gauge.depth)
   claim result.gauge == gauge
   claim result.observed == tank.barrels_at(gauge.depth)
-  claim result.factor == correction.factor_at(gauge.temperature)
+  claim result.factor == temperatures.factor_at(gauge.temperature)
   claim is_nearest(result.standard, result.observed.units * result.factor.units)
 
   observed = tank.barrels_at(gauge.depth)
-  factor = correction.factor_at(gauge.temperature)
+  factor = temperatures.factor_at(gauge.temperature)
   Stock { gauge, observed, factor, standard: from_millionths(observed.units * factor.units) }
 }
 

@@ -1,7 +1,7 @@
-import ./correction { Degrees }
 import ./depth { Depth }
 import ./fixtures { accepted }
 import ./runs { Run }
+import ./temperatures { Degrees }
 import ./volume { Gauge }
 
 // Any two of these make a good load in any tank.

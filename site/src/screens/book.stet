@@ -21,7 +21,7 @@ pub view BookScreen() at "/tickets" in Frame {
     </hgroup>
     <div class="row">
       <StartOverMenu/>
-      if not office.is_unreadable {
+      if not office.is_damaged {
         <button on.click={save_backup()}><Icon name={icons.save}/>"Save a backup"</button>
       }
       <uploads.FileButton

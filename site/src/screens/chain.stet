@@ -27,7 +27,7 @@ view Chain(tank: Tank) {
       <h2>{tank.title()}</h2>
       <p class="on-valve">
         "Sealed with "
-        <span class="tag"><Icon name={icons.lock}/>{office.book.last_fitted(tank)}</span>
+        <span class="tag"><Icon name={icons.lock}/>{office.book.expected_seal(tank)}</span>
       </p>
     </header>
     <ol>

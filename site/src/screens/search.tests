@@ -77,7 +77,7 @@ test "all or part of a seal, however it's typed, finds every ticket that has it"
   var book = Book()
   for strokes in valves {
     seal = number_of(strokes)
-    _ = book.issue(accepted(:north, book.last_fitted(:north), seal)) catch _ { continue }
+    _ = book.issue(accepted(:north, book.expected_seal(:north), seal)) catch _ { continue }
     book.void(book.issue(rejected(:north, seal)), "A slip")
   }
 

@@ -3,9 +3,9 @@ import fields
 import extra/data_table
 import widgets/tabs
 import ../parts/frame { Frame }
-import ../rules/correction { Degrees, Factor, coldest, hottest }
 import ../rules/depth { Depth, Feet, Fraction, Inches }
 import ../rules/tanks { Tank }
+import ../rules/temperatures { Degrees, Factor, coldest, hottest }
 
 data InchRow { feet: Feet, inches: Inches }
 pub InchRow is fields.Fields
@@ -51,7 +51,7 @@ pub view TablesScreen(edit tank: Tank = :north, edit foot: Int = 0) at "/tables"
       <p>
         "Oil swells as it warms, so each volume is multiplied by the factor for its temperature."
       </p>
-      <CorrectionTable/>
+      <TemperatureTable/>
     </div>
   </div>
 }
@@ -81,7 +81,7 @@ fn fraction_column(fraction: Fraction) -> data_table.Column {
   data_table.column(fraction.name, label, numeric: true, has_data: false)
 }
 
-view CorrectionTable() {
+view TemperatureTable() {
   live rows = List.filled_by(hottest - coldest + 1, step => degree_row(coldest + step))
   live columns = [
     data_table.column("degrees", "°F", sortable: false),
@@ -100,5 +100,5 @@ view CorrectionTable() {
 }
 
 fn degree_row(degrees: Degrees) -> DegreeRow {
-  DegreeRow { degrees, factor: correction.factor_at(degrees) }
+  DegreeRow { degrees, factor: temperatures.factor_at(degrees) }
 }

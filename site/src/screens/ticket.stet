@@ -9,6 +9,7 @@ import ../parts/reason_dialog { ReasonDialog }
 import ../rules/answers { ShownTicket }
 import ../rules/refusals { Refusal }
 import ../rules/tickets { Ticket }
+import ../rules/words { Words }
 
 pub view TicketScreen(number: Int) at "/tickets/{number}" in Frame {
   <title>"Run ticket {number}"</title>
@@ -86,13 +87,17 @@ view CorrectionDialog(ticket: Ticket, on.close) {
   var typed = ""
   live sediment = reader.parse_percent(unicode.trim(@typed))
 
+  fn correct(reason: Words) {
+    office.correct_sediment(@shown, @sediment else fail Refusal.not_a_percentage, reason)
+  }
+
   <ReasonDialog
     title="Correct the sediment on ticket {ticket.number}"
     detail="It now has {ticket.sediment()}%. Its net barrels are worked again, and it prints every correction."
     printed_on="ticket"
     accept="Correct it"
     their_problem={if @sediment is none { Refusal.not_a_percentage } else { none }}
-    make_change={reason => office.correct_sediment(@shown, @sediment else fail Refusal.not_a_percentage, reason)}
+    make_change={reason => correct(reason)}
     on.close={on.close()}
   >
     <label>

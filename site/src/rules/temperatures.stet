@@ -1,5 +1,6 @@
-// Oil swells as it warms, so it's sold by the room that it would take up at 60 °F. This table is
-// made up, though it's close to that of a light crude.
+// The factor for each temperature, which the page calls the correction table. Oil swells as it
+// warms, so it's sold by the room that it would take up at 60 °F. This table is made up, though
+// it's close to that of a light crude.
 
 pub const standard_degrees = 60
 pub const coldest = -20
