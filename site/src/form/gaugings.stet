@@ -9,6 +9,9 @@ import ./drafts { Draft, Field, GaugeFields }
 import ./meaning
 import ./reader { Reader }
 
+pub const month_start = drafts.opening
+pub const month_end = drafts.closing
+
 pub data Gaugings { typed: Map<(YearMonth, Tank), Map<Field, Text>> = Map() }
 pub Gaugings is Json
 
@@ -26,8 +29,8 @@ pub fn Gaugings.draft(self, month: YearMonth, tank: Tank, book_months: Months) -
 
   var entries = Draft { tank }
   if book_months.reopenings_of(month).last() is some(reopening) {
-    entries.fill_gauge(drafts.opening, reopening.close.opening.at(tank))
-    entries.fill_gauge(drafts.closing, reopening.close.closing.at(tank))
+    entries.fill_gauge(month_start, reopening.close.opening.at(tank))
+    entries.fill_gauge(month_end, reopening.close.closing.at(tank))
   }
 
   if @typed.get((month, tank)) is some(changes) {
@@ -43,11 +46,11 @@ pub fn Gaugings.close(self, month: YearMonth, book_months: Months) -> Close? {
   claim if result is some(close) {
     close.month == month and every tank: Tank {
       entries = @draft(month, tank, book_months)
-      spells(entries, drafts.closing, close.closing.at(tank))
+      spells(entries, month_end, close.closing.at(tank))
         and if book_months.latest() is some(before) {
           close.opening == before.closing
         } else {
-          spells(entries, drafts.opening, close.opening.at(tank))
+          spells(entries, month_start, close.opening.at(tank))
         }
     }
   }
@@ -57,8 +60,8 @@ pub fn Gaugings.close(self, month: YearMonth, book_months: Months) -> Close? {
     @draft(month, :middle, book_months),
     @draft(month, :south, book_months),
   )
-  opening = book_months.latest()?.closing else try read_gauges(tanks, drafts.opening)
-  Close { month, opening, closing: try read_gauges(tanks, drafts.closing) }
+  opening = book_months.latest()?.closing else try read_gauges(tanks, month_start)
+  Close { month, opening, closing: try read_gauges(tanks, month_end) }
 }
 
 fn read_gauges(tanks: (Draft, Draft, Draft), fields: GaugeFields) -> Gauges? {
@@ -70,7 +73,7 @@ fn read_gauges(tanks: (Draft, Draft, Draft), fields: GaugeFields) -> Gauges? {
 }
 
 pub fn moment_of(fields: GaugeFields) -> Text {
-  if fields == drafts.opening { "start" } else { "end" }
+  if fields == month_start { "start" } else { "end" }
 }
 
 // Whether this gauge is what was entered, and is one that the tank could have.

@@ -1,46 +1,46 @@
 // The controls that are tied to a field of a draft, whether it's a ticket's or a month's.
 import time { YearMonth }
-import ../closing
 import ../form/drafts { Field, GaugeFields }
 import ../form/gaugings
+import ../month_pad
 import ../pad
 import ../rules/depth { Fraction }
 import ../rules/tanks { Tank }
 
-pub type Form = ticket | closing(YearMonth, Tank)
+pub type Form = ticket | month(YearMonth, Tank)
 
 fn Form.shown(self, field: Field) -> Text {
   match self {
     :ticket => pad.shown(field)
-    :closing(month, tank) => closing.draft(month, tank).text(field)
+    :month(month, tank) => month_pad.draft(month, tank).text(field)
   }
 }
 
 fn Form.problem(self, field: Field) -> Text? {
   match self {
     :ticket => pad.problem(field)
-    :closing(month, tank) => closing.problem(month, tank, field)
+    :month(month, tank) => month_pad.problem(month, tank, field)
   }
 }
 
 fn Form.enter(self, field: Field, text: Str) {
   match self {
     :ticket => pad.enter(field, text)
-    :closing(month, tank) => closing.enter(month, tank, field, text)
+    :month(month, tank) => month_pad.enter(month, tank, field, text)
   }
 }
 
 fn Form.id(self, field: Field) -> Text {
   match self {
     :ticket => "{field.name}"
-    :closing(_, tank) => "{tank.name}-{field.name}"
+    :month(_, tank) => "{tank.name}-{field.name}"
   }
 }
 
 fn Form.name_of(self, fields: GaugeFields) -> Text {
   match self {
     :ticket => fields.name
-    :closing(_, tank) => "{tank.title()} {gaugings.moment_of(fields)}"
+    :month(_, tank) => "{tank.title()} {gaugings.moment_of(fields)}"
   }
 }
 

@@ -4,7 +4,7 @@ import icons { Icon }
 import router
 import widgets/dialog
 import widgets/toasts
-import ../closing
+import ../month_pad
 import ../office
 import ../pad
 import ../rules/lease
@@ -40,7 +40,7 @@ pub view Frame(children: view()) {
 
 view StorageWarnings() {
   // The browser asks before a tab goes with what it couldn't save. Another screen is no danger.
-  live is_unsaved = office.is_unsaved or pad.is_unsaved or closing.is_unsaved
+  live is_unsaved = office.is_unsaved or pad.is_unsaved or month_pad.is_unsaved
   live leaving = router.hold_before_leaving(@is_unsaved, "Leave without saving?")
 
   task allow_other_screens {

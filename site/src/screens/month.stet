@@ -1,10 +1,10 @@
 import icons { Icon }
 import time { YearMonth }
 import ../calendar
-import ../closing
+import ../month_pad
 import ../office
-import ../parts/closing_form { ClosingForm }
 import ../parts/frame { Frame }
+import ../parts/month_form { MonthForm }
 import ../parts/reason_dialog { ReasonDialog }
 import ../parts/statement_paper { StatementPaper }
 import ../rules/dates { month_title }
@@ -16,7 +16,7 @@ pub view MonthScreen(month: YearMonth) at "/months/{month}" in Frame {
     <div class="desk">
       <Toolbar month={month}/>
       match office.book.months.obstacle_to(month, calendar.today) {
-        none => <ClosingForm month={month}/>
+        none => <MonthForm month={month}/>
         some(:already_closed(_)) => {}
         some(obstacle) => <p class="alert screen-only">{obstacle.describe()}</p>
       }
@@ -52,7 +52,7 @@ view ReopenDialog(month: YearMonth, on.close) {
     detail="Its tickets can then change. When it's closed again, its statement is marked as a revision."
     printed_on="statement"
     accept="Reopen it"
-    make_change={reason => closing.reopen(@shown, reason)}
+    make_change={reason => month_pad.reopen(@shown, reason)}
     on.close={on.close()}
   />
 }

@@ -2,8 +2,8 @@
 import time { YearMonth }
 import widgets/dialog
 import widgets/toasts
-import ../closing
 import ../form/gaugings
+import ../month_pad
 import ../rules/dates { month_title }
 import ../rules/refusals { Refusal }
 import ../rules/statements { Statement }
@@ -11,18 +11,18 @@ import ../rules/tanks { Tank }
 import ./entries { GaugeEntry }
 import ./statement_paper { Balances }
 
-pub view ClosingForm(month: YearMonth) {
+pub view MonthForm(month: YearMonth) {
   // This holds still while the question is open, so that a yes is to the figures that were read.
   var asked: Statement? = none
   var times_asked = 0
 
   fn ask(times: Int) {
     @times_asked = times
-    @asked = closing.propose(month) catch refusal { return give_up(refusal) }
+    @asked = month_pad.propose(month) catch refusal { return give_up(refusal) }
   }
 
   fn close_as(agreed: Statement) {
-    closing.close_as(agreed) catch refusal {
+    month_pad.close_as(agreed) catch refusal {
       // If just the figures have changed, the month can still be closed with the new ones.
       if refusal is :other_figures | :stock_not_carried_over { return ask(@times_asked + 1) }
       return give_up(refusal)
@@ -37,12 +37,12 @@ pub view ClosingForm(month: YearMonth) {
   }
 
   <form class="card screen-only" on.submit={ask(1)}>
-    for fields in closing.needed key fields.name {
+    for fields in month_pad.needed key fields.name {
       <h2>"Gauges at the {gaugings.moment_of(fields)} of {month_title(month)}"</h2>
       for tank in Tank.all {
         <div class="tank">
           <h3>{tank.title()}</h3>
-          <GaugeEntry fields={fields} form={:closing(month, tank)}/>
+          <GaugeEntry fields={fields} form={:month(month, tank)}/>
         </div>
       }
     }

@@ -3,7 +3,7 @@ import storage
 import time { YearMonth }
 import ./calendar
 import ./form/drafts { Draft, Field, GaugeFields }
-import ./form/gaugings { Gaugings }
+import ./form/gaugings { Gaugings, month_end, month_start }
 import ./office
 import ./rules/refusals { Refusal }
 import ./rules/statements { Statement }
@@ -17,9 +17,9 @@ pub live is_unsaved = @saved.has_failed
 
 // Only the first month to be closed needs the gauges at its start.
 pub live needed: List<GaugeFields> = if office.book.months.closed.is_empty() {
-  [drafts.opening, drafts.closing]
+  [month_start, month_end]
 } else {
-  [drafts.closing]
+  [month_end]
 }
 
 pub fn draft(month: YearMonth, tank: Tank) -> Draft {
