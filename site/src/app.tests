@@ -1,7 +1,7 @@
 import json
 import test_tabs { BrowserTab, TabStorageArea, css, open_tab }
+import ./rules/books { Book }
 import ./rules/fixtures
-import ./rules/tickets { Book }
 import ./screens/steps { fill_in_a_load, fill_in_an_odd_load }
 
 with test_tabs

@@ -1,8 +1,8 @@
 // Closing a month, as the pumper does.
 import test_tabs { BrowserTab, css, open_tab }
+import ./rules/books { Book }
 import ./rules/fixtures { end_of_february, end_of_january, january_close, start_of_january }
 import ./rules/months { Gauges }
-import ./rules/tickets { Book }
 import ./sample { gauge }
 import ./screens/steps { balances, fill_in_gauges, open_month, store_closes }
 

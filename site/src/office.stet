@@ -5,11 +5,12 @@ import widgets/toasts
 import ./calendar
 import ./rules/answers { ShownTicket }
 import ./rules/backup
+import ./rules/books { Book }
 import ./rules/months { Close }
 import ./rules/refusals { Attempt, Refusal }
 import ./rules/runs { Run }
 import ./rules/statements { Statement }
-import ./rules/tickets { Book, Ticket }
+import ./rules/tickets { Ticket }
 import ./rules/volume { Percent }
 import ./rules/words { Words }
 import ./sample

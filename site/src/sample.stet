@@ -1,11 +1,11 @@
 // Five weeks of made-up tickets, so that a first visit has something to compare with.
 import time { Date }
+import ./rules/books { Book }
 import ./rules/dates { first_day }
 import ./rules/depth { Depth, Fraction }
 import ./rules/runs { Run }
 import ./rules/seals { Seals }
 import ./rules/tanks { Tank }
-import ./rules/tickets { Book }
 import ./rules/volume { Gauge, Percent }
 
 table Visit | days_ago: Int | tank: Tank | opening: Gauge | closing: Gauge | sediment: Percent

@@ -1,9 +1,10 @@
 // A ticket that's being written, kept just as it was typed.
 import json { Json }
 import time { Date }
+import ../rules/books { Book }
 import ../rules/runs { Run }
 import ../rules/tanks { Tank }
-import ../rules/tickets { Book, Ticket }
+import ../rules/tickets { Ticket }
 import ../rules/volume { Gauge }
 
 // These are in the order that they have on the form.

@@ -1,7 +1,7 @@
 // Filled-in forms for a visitor who has no tank to gauge. Each one shows a rule at work.
+import ../rules/books { Book }
 import ../rules/depth { Depth }
 import ../rules/tanks { Tank }
-import ../rules/tickets { Book }
 import ../rules/volume { Gauge }
 import ./drafts { Draft }
 

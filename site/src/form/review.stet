@@ -1,6 +1,7 @@
 // Works out all that can be said about a draft so far. It asks the same rules as the book does, so
 // that each refusal can be explained beside its field, but the book has the last word.
 import time { Date }
+import ../rules/books { Book, SealUse }
 import ../rules/comparison { Arrival }
 import ../rules/depth { Depth }
 import ../rules/lease
@@ -8,7 +9,6 @@ import ../rules/refusals { Refusal }
 import ../rules/runs { Outcome, Run }
 import ../rules/seals { Seal, Seals }
 import ../rules/temperatures { Degrees }
-import ../rules/tickets { Book, SealUse }
 import ../rules/volume { Gauge, Sale }
 import ./drafts { Draft, Field }
 import ./meaning

@@ -1,5 +1,5 @@
+import ../rules/books { Book }
 import ../rules/fixtures { accepted, march, rejected }
-import ../rules/tickets { Book }
 
 fn review_with(changes: [(Field, Text)], is_rejected: Bool = false) -> Review {
   var draft = Draft { ..Draft.from_run(accepted(:south, "48103", "B")), is_rejected }

@@ -1,9 +1,9 @@
 // The proof that "Write it again" loses nothing. None of this is built.
 import time { Date }
 import unicode
+import ../rules/books { Book }
 import ../rules/runs { Run }
 import ../rules/seals
-import ../rules/tickets { Book }
 import ../rules/volume { Gauge, Percent }
 import ./drafts { Draft, GaugeFields }
 import ./meaning

@@ -7,8 +7,8 @@ import widgets/toasts
 import ../month_pad
 import ../office
 import ../pad
+import ../rules/books { Book }
 import ../rules/lease
-import ../rules/tickets { Book }
 
 pub view Frame(children: view()) {
   <div class="shell">

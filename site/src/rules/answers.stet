@@ -1,10 +1,11 @@
 // A question can stay open while another tab changes the book, or replaces it. So a yes comes with
 // what it was asked about, and is only taken if the book still has that.
 import time { Date }
+import ./books { Book }
 import ./months { Close }
 import ./refusals { Refusal }
 import ./statements { Statement }
-import ./tickets { Book, Ticket }
+import ./tickets { Ticket }
 import ./volume { Percent }
 import ./words { Words }
 

@@ -1,6 +1,6 @@
 // A backup is the whole book in one file, written just as the browser keeps it.
 import json
-import ./tickets { Book }
+import ./books { Book }
 
 pub fn text_of(book: Book) -> Text {
   // Nothing is lost, whether it's a ticket, a void, a month's close or that the book is for

@@ -2,12 +2,12 @@
 import json
 import time { Date, YearMonth }
 import ../sample
+import ./books { Book }
 import ./depth { Depth }
 import ./months { Close, Gauges }
 import ./runs { Run }
 import ./seals { Seals }
 import ./tanks { Tank }
-import ./tickets { Book }
 import ./volume { Gauge }
 
 pub fn march(day: Int) -> Date { Date.of(2027, 3, day) else panic("March has no day {day}") }

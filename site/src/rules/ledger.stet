@@ -3,9 +3,10 @@ import csv
 import fields
 import format { Flat }
 import time { Date }
+import ./books { Book }
 import ./seals
 import ./tanks { Barrels }
-import ./tickets { Book, Status, Ticket }
+import ./tickets { Status, Ticket }
 import ./volume { Hundredths }
 
 pub data Row {

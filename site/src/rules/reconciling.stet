@@ -1,16 +1,17 @@
 // The proofs that statements agree with the book and with each other. None of this is built.
 import time { Date, YearMonth }
+import ./books { Book }
 import ./ledger { owed_for }
 import ./months { Close }
 import ./statements { Statement, listed_months }
 import ./tanks { Tank }
-import ./tickets { Book, Ticket }
+import ./tickets { Ticket }
 import ./volume
 
 // While a month stays closed, nothing on its statement changes. Every method of Book keeps what
 // this requires.
 pub proof fn closed_statement_never_changes(was: Book, now: Book, month: YearMonth) {
-  require tickets.keeps_closed_months(was, now)
+  require books.keeps_closed_months(was, now)
   require was.months.close_of(month) is not none and now.months.close_of(month) is not none
   claim Statement(now, month) == Statement(was, month)
 }

@@ -1,9 +1,10 @@
 // A month's statement, with all that's printed on it.
 import time { Date, YearMonth }
+import ./books { Book }
 import ./ledger
 import ./months { Close }
 import ./tanks { Barrels, Tank }
-import ./tickets { Book, Status, Ticket }
+import ./tickets { Status, Ticket }
 import ./volume { Stock }
 import ./words { Words }
 

@@ -8,8 +8,9 @@ import ../calendar
 import ../office
 import ../parts/frame { Frame }
 import ../rules/backup
+import ../rules/books { Book }
 import ../rules/ledger
-import ../rules/tickets { Book, Status }
+import ../rules/tickets { Status }
 import ../sample
 
 pub view BookScreen() at "/tickets" in Frame {

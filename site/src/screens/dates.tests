@@ -1,8 +1,8 @@
 // Dates before 2000, which a two-digit year gives.
 import json
 import test_tabs { BrowserTab, css, open_tab }
+import ../rules/books { Book }
 import ../rules/fixtures { book_of, first_load, level_december, with_closes }
-import ../rules/tickets { Book }
 import ./steps { fill_in_the_first_load, total_sold }
 
 with test_tabs

@@ -1,7 +1,7 @@
 // What becomes of the form when a real book takes over from a practice one.
 import test_tabs { BrowserTab, css, open_tab }
+import ../rules/books { Book }
 import ../rules/fixtures { book_of, first_load }
-import ../rules/tickets { Book }
 import ./steps { fill_in_the_first_load, total_sold }
 
 with test_tabs

@@ -1,12 +1,12 @@
 // A question is left open while another tab changes the book.
 import json
 import test_tabs { BrowserTab, css, open_tab }
+import ../rules/books { Book }
 import ../rules/fixtures {
   accepted, book_of, december, first_load, january, level_december, samples_with, with_closes,
 }
 import ../rules/months { Close }
 import ../rules/runs { Run }
-import ../rules/tickets { Book }
 import ./steps { asks, begin_a_correction, begin_a_void, refusal, store_book, total_sold }
 
 with test_tabs

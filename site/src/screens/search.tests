@@ -1,8 +1,8 @@
 // Searching the ticket book.
 import test_tabs { BrowserTab, css, open_tab, role, wait }
+import ../rules/books { Book }
 import ../rules/fixtures { accepted, rejected }
 import ../rules/seals
-import ../rules/tickets { Book }
 import ./steps
 
 with test_tabs

@@ -1,10 +1,10 @@
 // Steps that several of the page's tests take.
 import json
 import test_tabs { BrowserTab, css }
+import ../rules/books { Book }
 import ../rules/fixtures
 import ../rules/months { Close, Gauges }
 import ../rules/tanks { Tank }
-import ../rules/tickets { Book }
 
 // On tank 101 this is 194.84 × 0.9905, which is 192.99, less 20.05 × 1.0089, which is 20.23.
 pub fn fill_in_a_load(tab: BrowserTab) {
