@@ -8,6 +8,7 @@ import ./rules/backup
 import ./rules/books { Book }
 import ./rules/months { Close }
 import ./rules/refusals { Attempt, Refusal }
+import ./rules/replacing { Question, Way }
 import ./rules/runs { Run }
 import ./rules/statements { Statement }
 import ./rules/tickets { Ticket }
@@ -69,34 +70,10 @@ pub fn read_afresh() -> Book? {
 
 pub fn saved_text() -> Text { Storage.get(:unsent, storage_key) else "" }
 
-// What would be lost by replacing the book. Damaged books can only be told apart by their text.
-pub data Held { book: Book?, damaged_text: Text = "" }
-
-fn read_held() -> Held {
-  readable = read_afresh() else return Held { book: none, damaged_text: saved_text() }
-  Held { book: readable }
-}
-
 pub action start_over(fresh: Book) {
   skip if running
 
-  var preface = ""
-  loop {
-    held = read_held()
-    question = if held.book is none {
-      "Erase the damaged book?"
-    } else {
-      "Erase every ticket in this book?"
-    }
-
-    detail = preface + backup.describe_erasing(held.book)
-    if not await dialog.confirm(question, detail: detail, accept: "Erase", is_destructive: true) {
-      return
-    }
-
-    if overwrite(held, fresh) { return }
-    preface = "Another tab changed the book, so it wasn't erased. "
-  }
+  await replace_after_asking(:start_over, fresh)
 }
 
 pub action load_backup(file: File) {
@@ -116,21 +93,31 @@ pub action load_backup(file: File) {
     return
   }
 
+  await replace_after_asking(:load_backup, loaded)
+}
+
+fn replace_after_asking(way: Way, fresh: Book) {
+  var is_repeated = false
   loop {
     held = read_held()
-    question = "Replace this book with the backup?"
-    detail = backup.describe(held.book, loaded)
-    if not await dialog.confirm(question, detail: detail, accept: "Replace", is_destructive: true) {
-      return
-    }
-
-    if overwrite(held, loaded) { return }
+    Question { title, detail, accept } = replacing.question(way, held.book, fresh, is_repeated)
+    is_agreed = await dialog.confirm(title, detail: detail, accept: accept, is_destructive: true)
+    if not is_agreed or overwrite(held, fresh) { return }
+    is_repeated = true
   }
 }
 
+// What would be lost by replacing the book. Damaged books can only be told apart by their text.
+data Held { book: Book?, damaged_text: Text = "" }
+
+fn read_held() -> Held {
+  readable = read_afresh() else return Held { book: none, damaged_text: saved_text() }
+  Held { book: readable }
+}
+
 // Returns false if another tab has changed the book since it was asked about, in which case the
-// question has to be put again.
-pub fn overwrite(asked_about: Held, fresh: Book) -> Bool {
+// question has to be put again. A claim in app.stet proves that this is only called after a yes.
+fn overwrite(asked_about: Held, fresh: Book) -> Bool {
   if read_held() != asked_about { return false }
   @saved.set(fresh)
   if not @is_damaged { return true }

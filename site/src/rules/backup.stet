@@ -15,43 +15,3 @@ pub fn text_of(book: Book) -> Text {
 pub fn book_in(file: [u8]) -> Book? {
   json.decode_saved<Book>(file) catch _ { none }
 }
-
-// Says what would be lost and gained by loading a backup. `current` is none if it's damaged.
-pub fn describe(current: Book?, loaded: Book) -> Text {
-  held = if current is some(book) {
-    "has {size_of(book)}"
-  } else {
-    "is damaged, so its tickets can't be counted"
-  }
-
-  "This book {held}. {describe_months(current)}The file has {size_and_kind(loaded)}. "
-    + "The two aren't merged, and this can't be undone."
-}
-
-// Says what would be lost by starting over. `current` is none if it's damaged.
-pub fn describe_erasing(current: Book?) -> Text {
-  book = current
-    else return "Starting over erases the damaged book, so download it first. This can't be undone."
-  "This book has {size_and_kind(book)}. {describe_months(current)}"
-    + "This can't be undone. Print or download whatever you need first."
-}
-
-// A sentence to go before another, or nothing if the book is damaged or has closed no month.
-fn describe_months(current: Book?) -> Text {
-  book = current else return ""
-  if book.months.closed.is_empty() { return "" }
-  "{book.months.closed.size.with_noun("month is", "months are")} closed in this book. "
-}
-
-fn size_and_kind(book: Book) -> Text {
-  kind = if book.is_practice { "a practice book" } else { "a real book" }
-  "{size_of(book)}, and is {kind}"
-}
-
-fn size_of(book: Book) -> Text {
-  if book.tickets.is_empty() {
-    "no tickets"
-  } else {
-    book.tickets.size.with_noun("ticket", "tickets")
-  }
-}
