@@ -1,10 +1,8 @@
 // The book as the office sees it: a row for each ticket, and the totals.
 import csv
 import fields
-import format { Flat }
 import time { Date }
 import ./books { Book }
-import ./seals
 import ./tanks { Barrels }
 import ./tickets { Status, Ticket }
 import ./volume { Hundredths }
@@ -22,11 +20,7 @@ pub data Row {
 }
 
 pub Row is fields.Fields
-Row is csv.Csv
-
-// A row can be copied out of its spreadsheet, so each of a practice book's has the mark.
-data PracticeRow { row: Flat<Row>, note: Text }
-PracticeRow is csv.Csv
+pub Row is csv.Csv
 
 // The net barrels that are printed on a ticket, in hundredths, or nothing if it's void.
 pub spec fn owed_for(ticket: Ticket) -> Int {
@@ -84,44 +78,4 @@ fn row_for(ticket: Ticket) -> Row {
     sediment: ticket.sediment(),
     net_barrels: barrels_sold(ticket),
   }
-}
-
-// The book's table looks for each word of a search in a row's text, in either case. Returns the
-// words that it would miss in a seal, such as those with a hyphen. Hyphens alone aren't a seal.
-pub fn spelled_otherwise(words: [Text]) -> List<Text> {
-  if words.all(word => seals.as_kept(word).is_empty()) { return [] }
-  words.filter(word => seals.as_kept(word) != word.upper_ascii())
-}
-
-// A row, with those of the words that are part of one of its seals, for the table to find it by.
-pub data SearchedRow { row: Flat<Row>, seal_words: Text }
-pub SearchedRow is fields.Fields
-
-pub fn with_seal_words(listed: [Row], words: [Text]) -> List<SearchedRow> {
-  listed.map(row => {
-    seal_words = words.filter(word => row.has_in_a_seal(seals.as_kept(word))).join(" ")
-    SearchedRow { row: Flat(row), seal_words }
-  })
-}
-
-fn Row.has_in_a_seal(self, part: Str) -> Bool {
-  @seal_found.contains(part) or @seal_left.contains(part)
-}
-
-pub fn spreadsheet(book: Book) -> Text {
-  if not book.is_practice { return sheet_of(rows(book)) }
-  sheet_of(rows(book).map(row => PracticeRow { row: Flat(row), note: tickets.practice_mark }))
-}
-
-fn sheet_of<Record: csv.Csv>(records: [Record]) -> Text {
-  // The seals' columns hold words, or a spreadsheet would drop the zeros from the front of them.
-  var sheet = csv.Writer.for_people(',', columns: [
-    :general, :general, :words, :words, :words, :words, :words,
-  ])
-  sheet.write_header<Record>()
-  for record in records {
-    sheet.write_record(record) catch _ { panic("a row has only plain cells") }
-  }
-
-  "\u{feff}{sheet.take_text()}"  // Excel needs this mark to read UTF-8.
 }

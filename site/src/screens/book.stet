@@ -10,6 +10,8 @@ import ../parts/frame { Frame }
 import ../rules/backup
 import ../rules/books { Book }
 import ../rules/ledger
+import ../rules/seal_search
+import ../rules/spreadsheet
 import ../rules/tickets { Status }
 import ../sample
 
@@ -31,7 +33,7 @@ pub view BookScreen() at "/tickets" in Frame {
       >
         <Icon name={icons.upload}/>"Load a backup"
       </uploads.FileButton>
-      <button on.click={download(ledger.spreadsheet(office.book), "run-tickets.csv")}>
+      <button on.click={download(spreadsheet.text_of(office.book), "run-tickets.csv")}>
         <Icon name={icons.download}/>"Download CSV"
       </button>
     </div>
@@ -71,8 +73,8 @@ view TicketTable() {
   var query = Query {}
   live statuses = Status.all.map(status => FilterOption { value: status.name, label: status.label })
   live columns = [
-    // This column can't be hidden, so a seal is found whichever others are.
-    data_table.column("number", "Ticket", also_shows: ["seal_words"]),
+    // The search's field goes with this column, since it's the one that can't be hidden.
+    data_table.column("number", "Ticket", also_shows: [seal_search.hidden_field]),
     data_table.column("day", "Date"),
     data_table.column("tank", "Tank", filter: true),
     data_table.column("status", "Status", options: @statuses, cell_class: "card-top"),
@@ -84,11 +86,11 @@ view TicketTable() {
   ]
   live rows = ledger.rows(office.book)
 
-  // A search with no such words leaves the rows as they are, so the table needn't read them again.
-  live words = ledger.spelled_otherwise(@query.search_words())
-  live searched = ledger.with_seal_words(@rows, @words)
+  // Most searches have no such words, and the rows then stay as they are while each key is typed.
+  live missed_words = seal_search.words_it_would_miss(@query.search_words())
+  live searchable_rows = seal_search.rows_for(@missed_words, @rows)
   live listing = data_table.table(
-    @searched,
+    @searchable_rows,
     found => "{found.row.value.number}",
     @columns,
     @query,
