@@ -2,8 +2,9 @@
 import locale
 import ../rules/dates { month_title }
 import ../rules/lease
-import ../rules/statements { Balance, Production, Sold, Statement, TankSales }
+import ../rules/statements { Balance, Production, Statement, TankSales }
 import ../rules/tanks { Barrels }
+import ../rules/tickets { Sold }
 import ../rules/volume { Stock }
 import ./sheet { Boxes, Caution, Entry, FinePrint, Masthead, Note, RunningTitle, Sheet, Stamp }
 

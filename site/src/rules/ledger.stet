@@ -4,7 +4,7 @@ import fields
 import time { Date }
 import ./books { Book }
 import ./tanks { Barrels }
-import ./tickets { Status, Ticket }
+import ./tickets { Status, Ticket, owed_for }
 import ./volume { Hundredths }
 
 pub data Row {
@@ -22,29 +22,10 @@ pub data Row {
 pub Row is fields.Fields
 pub Row is csv.Csv
 
-// The net barrels that are printed on a ticket, in hundredths, or nothing if it's void.
-pub spec fn owed_for(ticket: Ticket) -> Int {
-  if ticket.void_reason is none and ticket.sale() is some(sale) { sale.net.units } else { 0 }
-}
-
-fn barrels_sold(ticket: Ticket) -> Barrels {
-  claim result.units == owed_for(ticket)
-
-  // The buyer owes something for each accepted ticket, and nothing for a rejected or a void one.
-  claim if ticket.void_reason is none and ticket.run.outcome is :accepted(_) {
-    result > 0
-  } else {
-    result == 0
-  }
-
-  if ticket.is_void() { return 0 }
-  ticket.sale()?.net else 0
-}
-
 pub fn total_sold(book: Book) -> Barrels {
   claim result.units == book.tickets.sum(owed_for)
 
-  book.tickets.sum(barrels_sold)
+  book.tickets.sum(ticket => ticket.sold().net)
 }
 
 pub fn count(book: Book, status: Status) -> Int {
@@ -76,6 +57,6 @@ fn row_for(ticket: Ticket) -> Row {
     seal_left: ticket.run.seals.left_on(),
     driver: ticket.run.driver,
     sediment: ticket.sediment(),
-    net_barrels: barrels_sold(ticket),
+    net_barrels: ticket.sold().net,
   }
 }

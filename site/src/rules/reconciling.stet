@@ -1,11 +1,11 @@
 // The proofs that statements agree with the book and with each other. None of this is built.
 import time { Date, YearMonth }
 import ./books { Book }
-import ./ledger { owed_for }
+import ./ledger
 import ./months { Close }
 import ./statements { Statement, listed_months }
 import ./tanks { Tank }
-import ./tickets { Ticket }
+import ./tickets { Ticket, owed_for }
 import ./volume
 
 // While a month stays closed, nothing on its statement changes. Every method of Book keeps what

@@ -1,17 +1,13 @@
 // A month's statement, with all that's printed on it.
 import time { Date, YearMonth }
 import ./books { Book }
-import ./ledger
 import ./months { Close }
 import ./tanks { Barrels, Tank }
-import ./tickets { Status, Ticket }
+import ./tickets { Sold, Status, Ticket, owed_for }
 import ./volume { Stock }
 import ./words { Words }
 
 pub const practice_mark = "Practice statement, not for reporting"
-
-// The barrels that are printed on a ticket, or those of several added up.
-pub data Sold { gross: Barrels = 0, deduction: Barrels = 0, net: Barrels = 0 }
 
 pub data Line { key number: Int, day: Date, status: Status, sold: Sold }
 pub data TankSales { key tank: Tank, lines: List<Line>, sold: Sold }
@@ -42,7 +38,7 @@ pub fn Statement.revision(self) -> Int { @reasons.size + 1 }
 
 pub fn Statement.new(book: Book, month: YearMonth) -> Statement {
   claim result.month == month and result.is_practice == book.is_practice
-  claim result.sold.net.units == book.tickets_in(month).sum(ledger.owed_for)
+  claim result.sold.net.units == book.tickets_in(month).sum(owed_for)
   claim (result.production is none) == (book.months.close_of(month) is none)
   claim result.reasons
     == if result.production is none {
@@ -87,7 +83,7 @@ fn sales_of(tank: Tank, dated: [Ticket]) -> TankSales {
   claim result.sold.gross == result.lines.sum(line => line.sold.gross)
   claim result.sold.deduction == result.lines.sum(line => line.sold.deduction)
   claim result.sold.net == result.lines.sum(line => line.sold.net)
-  claim result.sold.net.units == own.sum(ledger.owed_for)
+  claim result.sold.net.units == own.sum(owed_for)
 
   var lines = dated.filter(ticket => ticket.run.tank == tank).map(line_for)
   lines.sort_by(line => (line.day, line.number))
@@ -96,26 +92,9 @@ fn sales_of(tank: Tank, dated: [Ticket]) -> TankSales {
 
 fn line_for(ticket: Ticket) -> Line {
   claim result.number == ticket.number and result.day == ticket.run.day
-  claim result.status == ticket.status() and result.sold == sold_on(ticket)
+  claim result.status == ticket.status() and result.sold == ticket.sold()
 
-  Line {
-    number: ticket.number,
-    day: ticket.run.day,
-    status: ticket.status(),
-    sold: sold_on(ticket),
-  }
-}
-
-fn sold_on(ticket: Ticket) -> Sold {
-  claim if ticket.void_reason is none and ticket.sale() is some(sale) {
-    result.gross == sale.gross and result.deduction == sale.deduction and result.net == sale.net
-  } else {
-    result.gross == 0 and result.deduction == 0 and result.net == 0
-  }
-
-  if ticket.is_void() { return Sold {} }
-  sale = ticket.sale() else return Sold {}
-  Sold { gross: sale.gross, deduction: sale.deduction, net: sale.net }
+  Line { number: ticket.number, day: ticket.run.day, status: ticket.status(), sold: ticket.sold() }
 }
 
 fn total(parts: [Sold]) -> Sold {

@@ -3,7 +3,7 @@ import json { Json }
 import ./lease
 import ./runs { Run, SoundRun }
 import ./seals { Seal }
-import ./tanks { Tank }
+import ./tanks { Barrels, Tank }
 import ./volume { Percent, Sale }
 import ./words { Words }
 
@@ -63,6 +63,36 @@ pub fn Ticket.sale(self) -> Sale? {
 
   :accepted(closing) = @run.outcome else return none
   volume.sale(@run.tank, @run.opening, closing, @sediment())
+}
+
+// The barrels that are printed on a ticket, or those of several added up.
+pub data Sold { gross: Barrels = 0, deduction: Barrels = 0, net: Barrels = 0 }
+
+// The net barrels that are printed on a ticket, in hundredths, or nothing if it's void.
+pub spec fn owed_for(ticket: Ticket) -> Int {
+  if ticket.void_reason is none and ticket.sale() is some(sale) { sale.net.units } else { 0 }
+}
+
+// What a ticket counts for, in the book's list and total, and on its month's statement.
+pub fn Ticket.sold(self) -> Sold {
+  claim if @void_reason is none and @sale() is some(sale) {
+    result.gross == sale.gross and result.deduction == sale.deduction and result.net == sale.net
+  } else {
+    result.gross == 0 and result.deduction == 0 and result.net == 0
+  }
+
+  claim result.net.units == owed_for(self)
+
+  // The buyer owes something for each accepted ticket, and nothing for a rejected or a void one.
+  claim if @void_reason is none and @run.outcome is :accepted(_) {
+    result.net > 0
+  } else {
+    result.net == 0
+  }
+
+  if @is_void() { return Sold {} }
+  sale = @sale() else return Sold {}
+  Sold { gross: sale.gross, deduction: sale.deduction, net: sale.net }
 }
 
 pub fn Ticket.is_void(self) -> Bool { @void_reason is not none }
