@@ -2,15 +2,17 @@ import json
 import test_tabs { BrowserTab, TabStorageArea, css, open_tab }
 import ./rules/books { Book }
 import ./rules/fixtures
-import ./screens/steps { fill_in_a_load, fill_in_an_odd_load }
+import ./screens/steps {
+  begin_to_start_over, damage_the_book, damaged_book, fill_in_a_load, fill_in_an_odd_load,
+  saved_book, start_an_empty_book, start_over_with_the_samples, void_this_ticket,
+}
 
 with test_tabs
 
 test "the book is erased only after asking, and an empty one can be used" {
   tab = open_tab("/tickets")
   for (answer, total) in [("Cancel", "1,237.97"), ("Erase", "0.00")] {
-    tab.click("Start over")
-    tab.click("With an empty book")
+    begin_to_start_over(tab)
     tab.click(answer)
     tab.reload()
     expect tab.texts(css(".stats dd"))[0] == total
@@ -26,10 +28,7 @@ test "the book is erased only after asking, and an empty one can be used" {
   expect tab.address() == "/tickets/1001"
   expect tab.is_visible("This tank had no earlier ticket to compare with.")
 
-  tab.click("Ticket book")
-  tab.click("Start over")
-  tab.click("With the sample tickets")
-  tab.click("Erase")
+  start_over_with_the_samples(tab)
   expect tab.texts(css(".stats dd"))[0] == "1,237.97"
 }
 
@@ -71,7 +70,7 @@ test "a practice book's totals and seals aren't printed without the notice" {
 
 test "a damaged book is reported, and the samples in its place are marked as practice" {
   tab = open_tab("/tickets/1001")
-  tab.store(:unsent, "ticket-book", `{"tickets":[{}]}`)
+  damage_the_book(tab)
   tab.reload()
   expect tab.has_text(css(".alert"), "The saved book is damaged")
   expect tab.has_text(css(".paper header"), steps.practice_mark)
@@ -79,10 +78,10 @@ test "a damaged book is reported, and the samples in its place are marked as pra
 
 test "a new ticket doesn't put the samples in place of a damaged book" {
   tab = open_tab("/")
-  tab.store(:unsent, "ticket-book", `{"tickets":[{}]}`)
+  damage_the_book(tab)
   fill_in_a_load(tab)
   tab.click("Issue ticket")
-  expect tab.stored(:unsent, "ticket-book") == `{"tickets":[{}]}`
+  expect saved_book(tab) == damaged_book
   expect tab.has_text(css(".alert"), "The saved book is damaged")
   expect tab.value("Opening feet") == "14"
 }
@@ -99,14 +98,10 @@ fn make(tab: BrowserTab, change: Change) {
     }
     :void_a_ticket => {
       tab.click("ticket 1009")
-      tab.click("Void this ticket")
-      tab.type("Reason", "A slip")
-      tab.click("Void it")
+      void_this_ticket(tab, "A slip")
     }
     :decline_to_start_over => {
-      tab.click("Ticket book")
-      tab.click("Start over")
-      tab.click("With an empty book")
+      begin_to_start_over(tab)
       tab.click("Cancel")
     }
   }
@@ -142,12 +137,8 @@ test "all that a book shows is marked as practice just when it began with the sa
   set_time_limit(120s)
   tab = open_tab("/")
   beginning = each(Beginning.all)
-  if beginning != :first_visit { steps.start_an_empty_book(tab) }
-  if beginning == :samples_again {
-    tab.click("Start over")
-    tab.click("With the sample tickets")
-    tab.click("Erase")
-  }
+  if beginning != :first_visit { start_an_empty_book(tab) }
+  if beginning == :samples_again { start_over_with_the_samples(tab) }
 
   tab.click("New ticket")
   fill_in_an_odd_load(tab)
@@ -155,7 +146,7 @@ test "all that a book shows is marked as practice just when it began with the sa
   for change in [Change.accept_a_load, Change.reject_a_load] {
     make(tab, change)
     expect tab.has_text(css(".paper header"), steps.practice_mark) == is_practice
-    steps.void_this_ticket(tab, "A slip")
+    void_this_ticket(tab, "A slip")
     expect tab.has_text(css(".paper header"), steps.practice_mark) == is_practice
     tab.click("Write it again")
   }
@@ -172,14 +163,14 @@ test "without a yes, nothing is saved over a book that can't be read" {
 
   tab = open_tab("/")
   fill_in_a_load(tab)
-  tab.store(:unsent, "ticket-book", damaged, is_heard: each(true, false))
+  steps.store_text(tab, damaged, is_heard: each(true, false))
   change = each(Change.all)
-  always(() => tab.stored(:unsent, "ticket-book") == damaged, () => make(tab, change))
+  always(() => saved_book(tab) == damaged, () => make(tab, change))
 }
 
 test "a damaged book can be downloaded, and after starting over the form can be issued" {
   tab = open_tab("/")
-  tab.store(:unsent, "ticket-book", `{"tickets":[{}]}`)
+  damage_the_book(tab)
   fill_in_a_load(tab)
   tab.type("Seal removed", "48101")
   tab.type("Why does the seal differ?", "These are only samples.")
@@ -192,11 +183,8 @@ test "a damaged book can be downloaded, and after starting over the form can be 
   is_full = each(false, true)
   tab.set_storage_full(is_full)
   tab.click("Download the damaged book")
-  expect tab.downloads().map(file => file.text()) == [`{"tickets":[{}]}`]
-  tab.click("Ticket book")
-  tab.click("Start over")
-  tab.click("With an empty book")
-  tab.click("Erase")
+  expect tab.downloads().map(file => file.text()) == [damaged_book]
+  start_an_empty_book(tab)
   tab.click("New ticket")
   tab.click("Issue ticket")
   expect tab.address() == "/tickets/1001"
@@ -283,15 +271,13 @@ test "all that the page saves is in the area that outlasts a crash" {
     () => {
       fill_in_an_odd_load(tab)
       tab.click("Issue ticket")
-      tab.click("Void this ticket")
-      tab.type("Reason", "A slip")
-      tab.click("Void it")
+      void_this_ticket(tab, "A slip")
       tab.click("Write it again")
       tab.click("Tank 102")
       tab.click("Rejected")
     },
   )
-  expect tab.stored_keys(:unsent) == ["ticket-book", "ticket-draft"]
+  expect tab.stored_keys(:unsent) == [steps.book_key, "ticket-draft"]
 }
 
 test "a form that an earlier build saved is taken up, and doesn't come back once it's issued" {
@@ -335,13 +321,13 @@ test "a book with a load a day for five years can still be added to, backed up a
   }
 
   tab = open_tab("/")
-  tab.store(:unsent, "ticket-book", json.encode(years))
+  steps.store_book(tab, years)
   fill_in_a_load(tab)
   tab.type("Seal removed", "48101")
   tab.click("Issue ticket")
   tab.click("Ticket book")
   tab.click("Save a backup")
-  steps.start_an_empty_book(tab)
+  start_an_empty_book(tab)
   tab.add_file("years.json", "application/json", tab.downloads()[0].body)
   tab.type(css("input[type=file]"), "years.json")
   tab.click("Replace")

@@ -4,7 +4,9 @@ import ./rules/books { Book }
 import ./rules/fixtures { end_of_february, end_of_january, january_close, start_of_january }
 import ./rules/months { Gauges }
 import ./sample { gauge }
-import ./screens/steps { balances, fill_in_gauges, open_month, store_closes }
+import ./screens/steps {
+  balances, fill_in_gauges, open_month, saved_book, start_an_empty_book, store_closes,
+}
 
 with test_tabs
 
@@ -123,7 +125,7 @@ test "what's typed stays in its own month's field, and outlasts starting over an
   tab.type("Tank 101 end feet", "7")
   open_month(tab, "February 2027")
   tab.type("Tank 101 end feet", "11")
-  steps.start_an_empty_book(tab)
+  start_an_empty_book(tab)
   steps.replace_the_book(tab, Book())
 
   for (month, typed) in [("2026-12", ""), ("2027-01", "7"), ("2027-02", "11")] {
@@ -156,7 +158,7 @@ test "a close that couldn't be saved leaves its gauges for another try" {
 test "missing oil is warned of before the yes and on the statement, but isn't refused" {
   set_time_limit(120s)
   tab = open_tab("/")
-  steps.start_an_empty_book(tab)
+  start_an_empty_book(tab)
   tab.click("New ticket")
   steps.fill_in_the_ordinary_load(tab)
   for (label, text) in [
@@ -197,8 +199,7 @@ test "if another tab issues a ticket in the month, the question is asked again" 
   first = ask_about_february()
   second = open_tab("/")
   steps.issue_the_ordinary_load(second, "2027-02-28")
-  second.click("Void this ticket")
-  second.type("Reason", "A slip")
+  steps.begin_a_void(second, "A slip")
 
   first.click("Close it")
   expect stamp(first) == "Not closed" and first.has_text(css("dialog"), "Another tab changed")
@@ -260,10 +261,10 @@ test "a month that another tab has closed isn't closed over" {
   tab = ask_about_february()
   theirs = months.Close { ..fixtures.february_close, closing: start_of_january }
   store_closes(tab, [january_close, theirs], is_heard: false)
-  before = tab.stored(:unsent, "ticket-book")
+  before = saved_book(tab)
   tab.click("Close it")
   expect tab.is_visible("February 2027 is already closed.")
-  expect tab.stored(:unsent, "ticket-book") == before
+  expect saved_book(tab) == before
 }
 
 test "no month is closed while the saved book is damaged" {
@@ -271,10 +272,10 @@ test "no month is closed while the saved book is damaged" {
   tab = open_january_with_gauges()
   is_asked_first = each(false, true)
   if is_asked_first { tab.click("Close January 2027") }
-  tab.store(:unsent, "ticket-book", `{"tickets":[{}]}`, is_heard: each(true, false))
+  steps.damage_the_book(tab, is_heard: each(true, false))
   tab.click(if is_asked_first { "Close it" } else { "Close January 2027" })
   expect tab.is_visible("No month can be closed while the saved book is damaged.")
-  expect tab.stored(:unsent, "ticket-book") == `{"tickets":[{}]}` and tab.count(css("dialog")) == 0
+  expect saved_book(tab) == steps.damaged_book and tab.count(css("dialog")) == 0
 }
 
 test "random use of a month's screen doesn't break the page" {

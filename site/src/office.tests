@@ -2,7 +2,10 @@
 import json
 import test_tabs { BrowserTab, css, open_tab }
 import ./rules/fixtures { february_close, january_close }
-import ./screens/steps { asks, fill_in_the_ordinary_load, load, save, store_closes, total_sold }
+import ./screens/steps {
+  asks, fill_in_the_ordinary_load, load, save, saved_book, start_an_empty_book, store_closes,
+  store_text, total_sold,
+}
 
 with test_tabs
 
@@ -18,21 +21,21 @@ test "a backup replaces the book only after a yes, and brings back all of it" {
   set_time_limit(120s)
   tab = open_tab("/")
   file = save_ten_tickets(tab)
-  before = tab.stored(:unsent, "ticket-book")
-  steps.start_an_empty_book(tab)
-  empty = tab.stored(:unsent, "ticket-book")
+  before = saved_book(tab)
+  start_an_empty_book(tab)
+  empty = saved_book(tab)
 
   load(tab, file)
   expect asks(tab, "This book has no tickets. The file has 10 tickets, and is a practice book.")
   if each(false, true) { tab.click("Cancel") } else { tab.press("escape") }
-  expect tab.stored(:unsent, "ticket-book") == empty
+  expect saved_book(tab) == empty
   expect tab.is_visible("No tickets have been written yet.")
   expect not tab.is_visible(steps.practice_notice)
 
   load(tab, file)
   tab.click("Replace")
   tab.reload()
-  expect tab.stored(:unsent, "ticket-book") == before
+  expect saved_book(tab) == before
   expect tab.is_visible(steps.practice_notice) and total_sold(tab) == "1,237.97"
   tab.click("1010")
   expect tab.texts(css(".note")) == ["Voided because: Wrong tank"]
@@ -49,12 +52,12 @@ test "a file that's damaged, breaks a rule or isn't a book is refused, and chang
   too_wet = file.replace(`"sediment":0.40`, `"sediment":1.40`)
   expect file.split_text(`"sediment":0.40`).list().size == 2  // Only ticket 1006 has that figure.
 
-  before = tab.stored(:unsent, "ticket-book")
+  before = saved_book(tab)
   refusal = "That file is damaged, breaks a rule or isn't a ticket book, so nothing has changed."
   for bad in [file.first_bytes(file.size / 2), "", sheet, too_wet] {
     load(tab, bad)
     expect tab.is_visible(refusal) and tab.count(css("dialog")) == 0
-    expect tab.stored(:unsent, "ticket-book") == before and total_sold(tab) == "1,237.97"
+    expect saved_book(tab) == before and total_sold(tab) == "1,237.97"
     tab.reload()
   }
 }
@@ -63,11 +66,11 @@ test "a backup ends the damage to a saved book, but only after a yes" {
   set_time_limit(120s)
   tab = open_tab("/")
   file = if each(true, false) { save_ten_tickets(tab) } else { save(tab) }
-  tab.store(:unsent, "ticket-book", `{"tickets":[{}]}`, is_heard: each(true, false))
+  steps.damage_the_book(tab, is_heard: each(true, false))
   load(tab, file)
   expect asks(tab, "This book is damaged, so its tickets can't be counted.")
   tab.click("Cancel")
-  expect tab.stored(:unsent, "ticket-book") == `{"tickets":[{}]}`
+  expect saved_book(tab) == steps.damaged_book
   expect tab.count(css(".alert"), showing: "damaged") == 1
 
   load(tab, file)
@@ -81,7 +84,7 @@ test "a backup ends the damage to a saved book, but only after a yes" {
 
 test "a real book's backup makes a practice book real, and the form keeps its readings" {
   (real, tab) = (open_tab("/", browser: "other"), open_tab("/"))
-  steps.start_an_empty_book(real)
+  start_an_empty_book(real)
   real.click("New ticket")
   fill_in_the_ordinary_load(real)
   real.type("Seal removed", "48101")
@@ -126,7 +129,7 @@ const earlier_book: Text = `{"tickets":[{"number":1001,"run":{"tank":"north","da
 test "an earlier build's book is real, and outlasts a backup though it reuses a seal" {
   set_time_limit(120s)
   (first, second) = (open_tab("/", browser: "other"), open_tab("/"))
-  first.store(:unsent, "ticket-book", earlier_book)
+  store_text(first, earlier_book)
   load(second, save(first))
   second.click("Replace")
   for tab in [first, second] {
@@ -152,8 +155,7 @@ test "closed months are erased by starting over, and come back with a backup" {
   before = steps.statements(tab)
   expect before[1].contains("Revision 2") and before[1].contains("Buyer's test on 1009")
   file = save(tab)
-  tab.click("Start over")
-  tab.click("With an empty book")
+  steps.begin_to_start_over(tab)
   expect asks(tab, "2 months are closed in this book.")
   tab.click("Erase")
   steps.open_month(tab, "February 2027")
@@ -219,8 +221,8 @@ test "if another tab closes a month while starting over is asked about, it's ask
 test "a saved book with a gap between its closed months is damaged" {
   tab = open_tab("/")
   store_closes(tab, [january_close, february_close])
-  text = tab.stored(:unsent, "ticket-book") else panic("nothing was saved")
-  tab.store(:unsent, "ticket-book", text.replace(`"month":"2027-01"`, `"month":"2026-12"`))
+  text = saved_book(tab) else panic("nothing was saved")
+  store_text(tab, text.replace(`"month":"2027-01"`, `"month":"2026-12"`))
   expect tab.count(css(".alert"), showing: "damaged") == 1
 }
 
@@ -238,7 +240,7 @@ test "corrections come back with a backup, and an earlier build's backup has non
   expect total_sold(tab) == "1,237.97"
 
   file = save(tab)
-  steps.start_an_empty_book(tab)
+  start_an_empty_book(tab)
   load(tab, file)
   tab.click("Replace")
   tab.reload()

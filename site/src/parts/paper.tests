@@ -1,5 +1,4 @@
 // These follow a ticket from the keyboard to the printout, and read it under the print styles.
-import json
 import test_tabs { BrowserTab, css, open_tab }
 import ../rules/fixtures
 import ../screens/steps { fill_in_a_load, fill_in_an_odd_load, odd_comparison }
@@ -96,9 +95,7 @@ test "a rejected load's new seal is printed, and is the one that the next ticket
 test "a void ticket is printed as void, with its reason and all of its notes" {
   set_time_limit(120s)
   tab = open_tab("/tickets/1006")
-  tab.click("Void this ticket")
-  tab.type("Reason", "Wrong tank")
-  tab.click("Void it")
+  steps.void_this_ticket(tab, "Wrong tank")
   print(tab)
   expect tab.texts(css(".paper header")) == ["Run ticket 1006 {steps.practice_mark} Void"]
   expect tab.texts(css(".note")) == [
@@ -151,7 +148,7 @@ test "a corrected ticket prints its first figure and each correction, and works 
   book.correct_sediment(1004, 0.90, "Lab report 7730")
   book.correct_sediment(1004, 0.60, "Lab report <7731>")
   tab = open_tab("/tickets/1004")
-  tab.store(:unsent, "ticket-book", json.encode(book))
+  steps.store_book(tab, book)
   print(tab)
   expect tab.texts(css(".paper header"))
     == ["Run ticket 1004 {steps.practice_mark} Corrected Accepted"]

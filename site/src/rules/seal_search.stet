@@ -1,9 +1,9 @@
 // Lets the book's search find a seal however its number is typed.
 //
-// The table does the searching. It keeps a row if each word that was typed is somewhere in the row's
-// text, in either case, and it can't be told to ignore hyphens. So it would miss "48-106" in a row
-// that has seal 48106. To get around that, each row has a field that's searched but never shown,
-// and a word that's part of one of the row's seals is copied there just as it was typed.
+// The table does the searching. It keeps a row if each word that was typed is somewhere in the
+// row's text, in either case, and it can't be told to ignore hyphens. So it would miss "48-106" in
+// a row that has seal 48106. To get around that, each row has a field that's searched but never
+// shown, and a word that's part of one of the row's seals is copied there just as it was typed.
 import fields
 import format { Flat }
 import ./ledger { Row }

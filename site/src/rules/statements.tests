@@ -1,7 +1,7 @@
 import ../sample
 import ./fixtures { accepted, february, gauge, january, march }
-import ./months { Gauges }
 import ./ledger
+import ./months { Gauges }
 
 fn net_barrels(statement: Statement) -> List<Barrels> {
   statement.tanks.map(part => part.sold.net) + [statement.sold.net]

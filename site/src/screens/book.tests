@@ -63,11 +63,10 @@ test "a backup has a ticket that this tab hadn't heard of" {
   (other, stale) = (open_tab("/", browser: "other"), open_tab("/tickets"))
   fill_in_a_load(other)
   other.click("Issue ticket")
-  saved = other.stored(:unsent, "ticket-book")
-  stale.store(:unsent, "ticket-book", saved, is_heard: false)
+  steps.copy_book(other, stale, is_heard: false)
   stale.click("Save a backup")
   expect stale.downloads().map(file => file.name) == ["practice-ticket-book-2027-03-01.json"]
-  expect stale.downloads()[0].text() == saved
+  expect stale.downloads()[0].text() == steps.saved_book(other)
 }
 
 test "a backup has a ticket that the browser couldn't save" {
@@ -83,7 +82,7 @@ test "a backup has a ticket that the browser couldn't save" {
 test "the samples aren't saved as the backup of a damaged book" {
   tab = open_tab("/tickets")
   is_heard = each(true, false)
-  tab.store(:unsent, "ticket-book", `{"tickets":[{}]}`, is_heard: is_heard)
+  steps.damage_the_book(tab, is_heard: is_heard)
   if not is_heard { tab.click("Save a backup") }
   expect not tab.is_visible("Save a backup") and tab.downloads().is_empty()
 }

@@ -3,7 +3,8 @@ import json
 import test_tabs { BrowserTab, css, open_tab }
 import ../rules/fixtures { february_close, january_close }
 import ./steps {
-  begin_a_correction, correct_this_ticket, corrections, open_month, refusal, saved_book, total_sold,
+  begin_a_correction, correct_this_ticket, corrections, open_month, refusal, saved_book, store_text,
+  total_sold, void_this_ticket,
 }
 
 with test_tabs
@@ -123,7 +124,7 @@ test "a void ticket keeps its correction, and is written again with the latest f
   set_time_limit(120s)
   tab = open_tab("/tickets/1009")
   correct_this_ticket(tab, "0.50", "Lab report 7731")
-  steps.void_this_ticket(tab, "Wrong driver")
+  void_this_ticket(tab, "Wrong driver")
   expect tab.is_visible("Corrected") and tab.is_visible(css(".stamp-void"))
   expect corrections(tab)
     == ["Sediment and water 0.30% to 0.50%, net barrels 176.68 to 176.32. Reason: Lab report 7731"]
@@ -151,7 +152,7 @@ test "a correction is refused if another tab voids the ticket, and follows anoth
   set_time_limit(120s)
   (first, second) = (open_tab("/tickets/1009"), open_tab("/tickets/1009"))
   begin_a_correction(first, "0.50", "Lab report 7731")
-  steps.void_this_ticket(second, "A slip")
+  void_this_ticket(second, "A slip")
   first.click("Correct it")
   expect refusal(first) == ["This ticket has been voided, so it can't be corrected."]
   first.click("Keep it")
@@ -174,7 +175,7 @@ test "a tab that missed a correction goes by the figure that the ticket now has"
   var book = fixtures.samples_with([])
   book.correct_sediment(1004, 0.60, "Theirs")
   tab = open_tab("/tickets/1004")
-  tab.store(:unsent, "ticket-book", json.encode(book), is_heard: false)
+  steps.store_book(tab, book, is_heard: false)
   if each(true, false) {
     correct_this_ticket(tab, "0.60", "Ours")
     expect refusal(tab) == ["This ticket already has 0.60%."]
@@ -186,12 +187,12 @@ test "a tab that missed a correction goes by the figure that the ticket now has"
 
 test "a correction that was begun is refused if the book is then damaged, or its month closed" {
   (theirs, problem) = each(
-    (`{"tickets":[{}]}`, "No ticket can be corrected while the saved book is damaged."),
+    (steps.damaged_book, "No ticket can be corrected while the saved book is damaged."),
     (json.encode(fixtures.samples_with([january_close, february_close])), february_is_closed),
   )
   tab = open_tab("/tickets/1004")
   begin_a_correction(tab, "0.60", "Lab report 7731")
-  tab.store(:unsent, "ticket-book", theirs, is_heard: each(true, false))
+  store_text(tab, theirs, is_heard: each(true, false))
   tab.click("Correct it")
   expect refusal(tab) == [problem] and saved_book(tab) == theirs
 }
@@ -199,7 +200,7 @@ test "a correction that was begun is refused if the book is then damaged, or its
 test "a correction doesn't bring back a book that another tab has erased" {
   tab = open_tab("/tickets/1004")
   begin_a_correction(tab, "0.60", "Lab report 7731")
-  tab.store(:unsent, "ticket-book", `{"tickets":[]}`, is_heard: false)
+  store_text(tab, `{"tickets":[]}`, is_heard: false)
   tab.click("Correct it")
   expect tab.is_visible("There's no ticket 1004 in this book")
   expect saved_book(tab) == `{"tickets":[]}`

@@ -2,7 +2,7 @@
 import json
 import test_tabs { BrowserTab, css, open_tab }
 import ../rules/fixtures { book_of, first_load }
-import ./steps { asks, practice_notice }
+import ./steps { asks, begin_to_start_over, practice_notice, store_text }
 
 with test_tabs
 
@@ -15,13 +15,11 @@ fn misnumbered_book() -> Text { json.encode(book_of([first_load])).replace("1001
 
 test "a damaged real book isn't called a practice book, and starting over says what it erases" {
   tab = open_tab("/tickets/1001")
-  tab.store(:unsent, "ticket-book", misnumbered_book())
+  store_text(tab, misnumbered_book())
   expect not tab.is_visible(practice_notice) and not tab.is_visible("Start an empty book")
   expect tab.has_text(css(".paper header"), steps.practice_mark)
 
-  tab.click("Ticket book")
-  tab.click("Start over")
-  tab.click("With an empty book")
+  begin_to_start_over(tab)
   expect asks(tab, "Erase the damaged book?")
   expect asks(tab, "Starting over erases the damaged book, so download it first.")
   tab.click("Cancel")
@@ -35,7 +33,7 @@ test "a damaged real book isn't called a practice book, and starting over says w
 test "no screen takes the samples for the damaged book, or prints them without saying what they are" {
   set_time_limit(120s)
   tab = open_tab(each(screens))
-  tab.store(:unsent, "ticket-book", misnumbered_book())
+  store_text(tab, misnumbered_book())
   if each(false, true) { tab.reload() }
   expect not tab.screen().contains("practice book") and not tab.is_visible("Start an empty book")
   expect tab.is_visible("Download the damaged book")
@@ -53,10 +51,8 @@ fn begin_to_replace(tab: BrowserTab, way: Way) {
   match way {
     :notice => tab.click("Start an empty book")
     :backup => steps.load(tab, `{"tickets":[]}`)
-    :empty_book | :samples => {
-      tab.click("Start over")
-      tab.click(if way == :samples { "With the sample tickets" } else { "With an empty book" })
-    }
+    :empty_book => begin_to_start_over(tab)
+    :samples => begin_to_start_over(tab, choice: "With the sample tickets")
   }
 }
 
@@ -69,12 +65,8 @@ test "however the book is replaced, a damaged one only goes after a question tha
   if is_asked_first { begin_to_replace(tab, way) }
 
   // The notice is only there to be pressed in a tab that hasn't heard of the damage.
-  tab.store(
-    :unsent,
-    "ticket-book",
-    damaged,
-    is_heard: (is_asked_first or way != :notice) and each(true, false),
-  )
+  is_heard = (is_asked_first or way != :notice) and each(true, false)
+  store_text(tab, damaged, is_heard: is_heard)
   if is_asked_first { tab.click(yes) } else { begin_to_replace(tab, way) }
   expect steps.saved_book(tab) == damaged
   expect asks(tab, "damaged") and not asks(tab, "9 tickets")

@@ -61,7 +61,7 @@ fn open_earlier_book(book: Str) -> BrowserTab {
     steps.load(tab, book)
     tab.click("Replace")
   } else {
-    tab.store(:unsent, "ticket-book", book)
+    steps.store_text(tab, book)
   }
 
   tab.reload()

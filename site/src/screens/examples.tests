@@ -2,7 +2,9 @@
 import test_tabs { BrowserTab, css, open_tab }
 import ../rules/books { Book }
 import ../rules/fixtures { book_of, first_load }
-import ./steps { fill_in_the_first_load, total_sold }
+import ./steps {
+  fill_in_the_first_load, start_an_empty_book, start_over_with_the_samples, store_book, total_sold,
+}
 
 with test_tabs
 
@@ -31,7 +33,7 @@ test "an example is emptied when a real book takes over, in every tab and for go
   set_time_limit(120s)
   (tab, second) = (open_the_explained_example(), open_tab("/"))
   if each(true, false) {
-    steps.start_an_empty_book(tab)
+    start_an_empty_book(tab)
   } else {
     steps.replace_the_book(tab, book_of([first_load]))
   }
@@ -43,7 +45,7 @@ test "an example is emptied when a real book takes over, in every tab and for go
   tab.type("Seal removed", "9")
   expect tab.value("Why does the seal differ?") == ""
 
-  steps.start_over_with_the_samples(tab)
+  start_over_with_the_samples(tab)
   expect entries(tab) == ["9"]
 }
 
@@ -55,7 +57,7 @@ test "an example stays if the question is cancelled, or the new book is for prac
   tab.click("Start an empty book")
   tab.click("Cancel")
   expect entries(tab) == example
-  steps.start_over_with_the_samples(tab)
+  start_over_with_the_samples(tab)
   expect entries(tab) == example
   steps.replace_the_book(tab, fixtures.samples_with([]))
   expect entries(tab) == example
@@ -119,7 +121,7 @@ test "whatever was done in a practice book, the real one gets just what was type
     }
   }
 
-  if is_by_backup { steps.replace_the_book(tab, Book()) } else { steps.start_an_empty_book(tab) }
+  if is_by_backup { steps.replace_the_book(tab, Book()) } else { start_an_empty_book(tab) }
   expect entries(tab) == [depth, pumper].filter(text => not text.is_empty())
 }
 
@@ -129,7 +131,7 @@ test "an example's pumper is carried to the next practice form, but not into a r
   tab.click("Issue ticket")
   expect entries(tab) == ["Wade Tolliver"]
   tab.type("Opening feet", "3")
-  steps.start_an_empty_book(tab)
+  start_an_empty_book(tab)
   expect entries(tab) == ["3"]
 }
 
@@ -142,7 +144,7 @@ test "a practice form that arrives after the real book is emptied too" {
   fill_in_without_typing(tab, is_example)
 
   is_heard = each(true, false)
-  steps.store_book(tab, Book(), is_heard: is_heard)
+  store_book(tab, Book(), is_heard: is_heard)
   tab.click("Discard")
   if not is_heard { tab.reload() }
   expect entries(tab).is_empty()
@@ -151,9 +153,9 @@ test "a practice form that arrives after the real book is emptied too" {
 test "a tab that still shows a practice book can't issue its example in the real one" {
   // Neither book has a ticket on this tank, so the example's seal is right for both.
   tab = open_tab("/")
-  steps.store_book(tab, Book(is_practice: true))
+  store_book(tab, Book(is_practice: true))
   fill_in_without_typing(tab, true)
-  steps.store_book(tab, Book(), is_heard: false)
+  store_book(tab, Book(), is_heard: false)
   for _ in 0..2 { tab.click("Issue ticket") }
   expect entries(tab).is_empty() and total_sold(tab) == "0.00"
 }
@@ -161,7 +163,7 @@ test "a tab that still shows a practice book can't issue its example in the real
 test "a tab that missed the real book's start says why its example wasn't issued" {
   tab = open_tab("/")
   fill_in_without_typing(tab, true)
-  steps.store_book(tab, Book(), is_heard: false)
+  store_book(tab, Book(), is_heard: false)
   tab.click("Issue ticket")
   expect tab.is_visible(
     "A real book has taken over in another tab, so the practice entries have been cleared."
@@ -172,15 +174,15 @@ test "a tab that missed the real book's start says why its example wasn't issued
 test "a real ticket that's written again stays on the form, whichever books come and go" {
   set_time_limit(120s)
   tab = open_tab("/")
-  steps.start_an_empty_book(tab)
+  start_an_empty_book(tab)
   tab.click("New ticket")
   fill_in_the_first_load(tab)
   tab.click("Issue ticket")
   steps.void_this_ticket(tab, "A slip")
   tab.click("Write it again")
 
-  steps.start_over_with_the_samples(tab)
-  steps.start_an_empty_book(tab)
+  start_over_with_the_samples(tab)
+  start_an_empty_book(tab)
   expect entries(tab) == ["12", "7", "72", "0.35", "1", "5", "68", "48101", "48104", "Ada", "Bo"]
   tab.click("Issue ticket")
   expect tab.address() == "/tickets/1001" and total_sold(tab) == "154.88"

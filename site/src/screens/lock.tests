@@ -1,17 +1,16 @@
 // What a closed month does to the form and to its tickets.
-import json
 import test_tabs { css, open_tab }
 import time
 import ../rules/fixtures { february_close, january_close }
 import ../rules/months
-import ./steps { february_lock, issue_the_ordinary_load, statements, store_closes }
+import ./steps { february_lock, issue_the_ordinary_load, saved_book, statements, store_closes }
 
 with test_tabs
 
 test "no load is issued with a date in or before a closed month" {
   tab = open_tab("/")
   store_closes(tab, [january_close, february_close])
-  before = tab.stored(:unsent, "ticket-book")
+  before = saved_book(tab)
   issue_the_ordinary_load(tab, each("2027-02-28", "2026-12-31"))
   expect tab.texts(css("#problem-day")) == [february_lock] and tab.is_focused("Date")
 
@@ -19,7 +18,7 @@ test "no load is issued with a date in or before a closed month" {
   tab.type("Why was it rejected?", "It smelled sour.")
   tab.click("Issue ticket")
   expect tab.texts(css(".problem")) == [february_lock]
-  expect tab.stored(:unsent, "ticket-book") == before
+  expect saved_book(tab) == before
 }
 
 test "a month before the first closed one is locked too" {
@@ -64,8 +63,7 @@ test "a tab that missed a close can't issue a ticket in that month" {
 
 test "a void that was begun before a close is refused" {
   tab = open_tab("/tickets/1009")
-  tab.click("Void this ticket")
-  tab.type("Reason", "A slip")
+  steps.begin_a_void(tab, "A slip")
   store_closes(tab, [january_close, february_close], is_heard: each(true, false))
   tab.click("Void it")
   expect tab.has_text(css("dialog"), february_lock)
@@ -78,7 +76,7 @@ test "a month that was closed by a clock that ran ahead has its statement, and l
   april = months.Close { ..january_close, month: time.YearMonth { year: 2027, month: 4 } }
   book.close_month(april, time.Date { year: 2027, month: 5, day: 1 })
   tab = open_tab("/")
-  tab.store(:unsent, "ticket-book", json.encode(book))
+  steps.store_book(tab, book)
   expect tab.has_text(css("#problem-day"), "April 2027 is closed")
   steps.open_month(tab, "April 2027")
   expect tab.is_visible("Reopen this month")

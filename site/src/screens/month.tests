@@ -1,6 +1,8 @@
 import test_tabs { BrowserTab, css, open_tab }
 import ../rules/fixtures { february_close, january_close }
-import ./steps { balances, close, issue_the_ordinary_load, open_month, reopen, store_closes }
+import ./steps {
+  balances, close, issue_the_ordinary_load, open_month, reopen, saved_book, store_closes,
+}
 
 with test_tabs
 
@@ -105,14 +107,14 @@ fn open_closed_february() -> BrowserTab {
 
 test "only the latest closed month can be reopened, and it needs a reason" {
   tab = open_closed_february()
-  before = tab.stored(:unsent, "ticket-book")
+  before = saved_book(tab)
   open_month(tab, "January 2027")
   expect tab.is_visible("A later month is closed, so this one can't be reopened.")
   expect not tab.is_visible("Reopen this month")
 
   reopen(tab, "February 2027", each("?", "", "\u{3164}"))
   expect tab.is_visible("Give a reason, which is printed on the statement.")
-  expect tab.stored(:unsent, "ticket-book") == before
+  expect saved_book(tab) == before
 }
 
 test "a month that's reopened and mended is closed again as a revision" {
@@ -181,19 +183,18 @@ test "a month is offered the gauges that it was closed with, over any that were 
 
 test "a reopening that was begun is refused if another tab gets there first, or the book is damaged" {
   tab = open_closed_february()
-  tab.click("Reopen this month")
-  tab.type("Reason", "A slip")
+  steps.begin_to_reopen(tab, "February 2027", "A slip")
   problem = if each(true, false) {
     reopen(open_tab("/"), "February 2027", "The same slip")
     "This is no longer the latest closed month."
   } else {
-    tab.store(:unsent, "ticket-book", `{"tickets":[{}]}`, is_heard: each(true, false))
+    steps.damage_the_book(tab, is_heard: each(true, false))
     "No month can be reopened while the saved book is damaged."
   }
 
-  before = tab.stored(:unsent, "ticket-book")
+  before = saved_book(tab)
   tab.click("Reopen it")
-  expect tab.is_visible(problem) and tab.stored(:unsent, "ticket-book") == before
+  expect tab.is_visible(problem) and saved_book(tab) == before
 }
 
 test "a revised statement prints its revision, its reason and its warning of missing oil" {

@@ -7,7 +7,10 @@ import ../rules/fixtures {
 }
 import ../rules/months { Close }
 import ../rules/runs { Run }
-import ./steps { asks, begin_a_correction, begin_a_void, refusal, store_book, total_sold }
+import ./steps {
+  asks, begin_a_correction, begin_a_void, refusal, saved_book, store_book, store_text, total_sold,
+  void_this_ticket,
+}
 
 with test_tabs
 
@@ -59,7 +62,7 @@ test "another tab's other work, or its own correction, doesn't stop a correction
   begin_a_correction(first, "0.55", "Ours")
   steps.correct_this_ticket(second, "0.60", "Theirs")
   second.visit("/tickets/1008")
-  steps.void_this_ticket(second, "A slip")
+  void_this_ticket(second, "A slip")
   expect asks(first, "It now has 0.60%.")
   first.click("Correct it")
   expect first.texts(css(".figure")).last() == "175.57" and total_sold(first) == "1,060.98"
@@ -109,7 +112,7 @@ test "starting over asks again after another tab's ticket, void or correction" {
     each(("issue", 10, "1,392.60"), ("void", 9, "1,061.29"), ("correct", 9, "1,237.61"))
   match work {
     "issue" => steps.issue_the_ordinary_load(other, "2027-03-01")
-    "void" => steps.void_this_ticket(other, "A slip")
+    "void" => void_this_ticket(other, "A slip")
     else => steps.correct_this_ticket(other, "0.50", "Lab report 7731")
   }
 
@@ -180,16 +183,13 @@ fn book_with(difference: Difference, is_practice: Bool) -> Book {
 // Opens a tab on this saved book, and leaves the question open in it.
 fn ask(question: Question, saved: Str) -> BrowserTab {
   tab = open_tab(question.address)
-  tab.store(:unsent, "ticket-book", saved)
+  store_text(tab, saved)
   match question {
     :correct => begin_a_correction(tab, "0.90", "Lab report 7731")
     :void => begin_a_void(tab, "A slip")
     :reopen => steps.begin_to_reopen(tab, "December 2026", "A slip")
     :close => tab.click("Close January 2027")
-    :erase => {
-      tab.click("Start over")
-      tab.click("With an empty book")
-    }
+    :erase => steps.begin_to_start_over(tab)
     :load => steps.load(tab, `{"tickets":[]}`)
   }
 
@@ -203,7 +203,7 @@ test "any yes changes the book just when what it was asked about is as it was" {
   tab = ask(question, json.encode(book_with(:nothing, is_practice)))
 
   store_book(tab, book_with(difference, is_practice), is_heard: each(true, false))
-  theirs = steps.saved_book(tab)
+  theirs = saved_book(tab)
   tab.click(question.yes)
   is_out_of_date = match question {
     :correct | :void => difference.in_ticket
@@ -213,17 +213,17 @@ test "any yes changes the book just when what it was asked about is as it was" {
   }
 
   // A yes that isn't taken leaves a dialog, which says why or asks again.
-  expect (steps.saved_book(tab) == theirs) == is_out_of_date
+  expect (saved_book(tab) == theirs) == is_out_of_date
   expect tab.is_visible(css("dialog")) == is_out_of_date
 }
 
 test "a yes replaces a damaged book only if it's the one that was asked about" {
   set_time_limit(120s)
-  books: List<Text> = [`{"tickets":[{}]}`, `{"tickets":[7]}`, json.encode(book_of([first_load]))]
+  books: List<Text> = [steps.damaged_book, `{"tickets":[7]}`, json.encode(book_of([first_load]))]
   (ours, theirs) = (each(books), each(books))
   question = each(Question.erase, Question.load)
   tab = ask(question, ours)
-  tab.store(:unsent, "ticket-book", theirs, is_heard: each(true, false))
+  store_text(tab, theirs, is_heard: each(true, false))
   tab.click(question.yes)
-  expect (steps.saved_book(tab) == theirs) == (ours != theirs)
+  expect (saved_book(tab) == theirs) == (ours != theirs)
 }

@@ -84,17 +84,19 @@ pub fn total_sold(tab: BrowserTab) -> Text {
   tab.texts(css(".stats dd"))[0]
 }
 
-pub fn start_an_empty_book(tab: BrowserTab) {
+pub fn begin_to_start_over(tab: BrowserTab, choice: Str = "With an empty book") {
   tab.click("Ticket book")
   tab.click("Start over")
-  tab.click("With an empty book")
+  tab.click(choice)
+}
+
+pub fn start_an_empty_book(tab: BrowserTab) {
+  begin_to_start_over(tab)
   tab.click("Erase")
 }
 
 pub fn start_over_with_the_samples(tab: BrowserTab) {
-  tab.click("Ticket book")
-  tab.click("Start over")
-  tab.click("With the sample tickets")
+  begin_to_start_over(tab, choice: "With the sample tickets")
   tab.click("Erase")
 }
 
@@ -117,12 +119,31 @@ pub fn replace_the_book(tab: BrowserTab, book: Book) {
   tab.click("Replace")
 }
 
-// Saves a book as another tab would.
-pub fn store_book(tab: BrowserTab, book: Book, is_heard: Bool = true) {
-  tab.store(:unsent, "ticket-book", json.encode(book), is_heard: is_heard)
+// This is spelled apart from office.stet's, since changing it there would lose every saved book.
+pub const book_key = "ticket-book"
+
+pub const damaged_book = `{"tickets":[{}]}`
+
+pub fn saved_book(tab: BrowserTab) -> Text? { tab.stored(:unsent, book_key) }
+
+// Saves text in the book's place, as another tab would. A tab that hasn't heard goes on showing the
+// book that it had.
+pub fn store_text(tab: BrowserTab, text: Str, is_heard: Bool = true) {
+  tab.store(:unsent, book_key, text, is_heard: is_heard)
 }
 
-pub fn saved_book(tab: BrowserTab) -> Text? { tab.stored(:unsent, "ticket-book") }
+pub fn store_book(tab: BrowserTab, book: Book, is_heard: Bool = true) {
+  store_text(tab, json.encode(book), is_heard: is_heard)
+}
+
+pub fn damage_the_book(tab: BrowserTab, is_heard: Bool = true) {
+  store_text(tab, damaged_book, is_heard: is_heard)
+}
+
+// Gives a tab the book that another browser has saved.
+pub fn copy_book(from: BrowserTab, to: BrowserTab, is_heard: Bool = true) {
+  store_text(to, saved_book(from) else panic("no book was saved"), is_heard: is_heard)
+}
 
 // What a dialog says once its yes has been refused.
 pub fn refusal(tab: BrowserTab) -> List<Text> { tab.texts(css("dialog [role=alert]")) }

@@ -1,5 +1,5 @@
 import test_tabs { css, open_tab }
-import ./steps { fill_in_a_load, fill_in_an_odd_load }
+import ./steps { fill_in_a_load, fill_in_an_odd_load, void_this_ticket }
 
 with test_tabs
 
@@ -87,9 +87,7 @@ test "a ticket that's written again keeps its seal's explanation, and everything
   tab = open_tab("/tickets/1006")
   below_heading = css(".paper > :not(header)")
   first_time = tab.texts(below_heading)
-  tab.click("Void this ticket")
-  tab.type("Reason", "A slip")
-  tab.click("Void it")
+  void_this_ticket(tab, "A slip")
   tab.click("Write it again")
   explanation = "The hot oiler cut 48105 to treat the tank, and fitted one of his own."
   expect tab.value("Why does the seal differ?") == explanation
@@ -106,9 +104,7 @@ test "a ticket that's written again keeps its seal's explanation, and everything
 
 test "a ticket that has been written again once isn't sold twice on its old explanation" {
   tab = open_tab("/tickets/1006")
-  tab.click("Void this ticket")
-  tab.type("Reason", "A slip")
-  tab.click("Void it")
+  void_this_ticket(tab, "A slip")
   for _ in 0..2 {
     tab.visit("/tickets/1006")
     tab.click("Write it again")
@@ -129,9 +125,7 @@ test "a rejected load is written again as rejected, with its reason and its new 
   tab.type("Why was it rejected?", "It smelled sour.")
   tab.click("Issue ticket")
   first_time = tab.texts(css(".paper"))[0]
-  tab.click("Void this ticket")
-  tab.type("Reason", "A slip")
-  tab.click("Void it")
+  void_this_ticket(tab, "A slip")
   tab.click("Write it again")
   tab.click("Issue ticket")
   expect tab.texts(css(".paper")) == [first_time.replace("1010", "1011")]
@@ -146,16 +140,13 @@ test "a rejected load is written again as rejected, with its reason and its new 
 
 test "a reason for voiding has to have a letter or a digit that can be seen" {
   tab = open_tab("/tickets/1009")
-  tab.click("Void this ticket")
-  tab.type("Reason", each(" . ", "\u{3164}"))
-  tab.click("Void it")
+  void_this_ticket(tab, each(" . ", "\u{3164}"))
   expect tab.is_visible("Give a reason, which is printed on the ticket.")
 }
 
 test "a ticket can't be voided once another tab has written the next one" {
   (voiding, writing) = (open_tab("/tickets/1009"), open_tab("/"))
-  voiding.click("Void this ticket")
-  voiding.type("Reason", "A slip")
+  steps.begin_a_void(voiding, "A slip")
   fill_in_a_load(writing)
   writing.click("Issue ticket")
   voiding.click("Void it")
@@ -166,9 +157,7 @@ test "a ticket can't be voided once another tab has written the next one" {
 
 test "a voided ticket leaves all of the book's totals" {
   tab = open_tab("/tickets/1006")
-  tab.click("Void this ticket")
-  tab.type("Reason", "Wrong tank")
-  tab.click("Void it")
+  void_this_ticket(tab, "Wrong tank")
   tab.click("Ticket book")
   expect tab.texts(css(".stats dd")) == ["1,059.80", "6", "1", "0"]
 }

@@ -1,5 +1,8 @@
 import test_tabs { TabStorageArea, css, open_blank_tab, open_tab, wait }
-import ./steps { fill_in_a_load, fill_in_an_odd_load, fill_in_the_ordinary_load, odd_comparison }
+import ./steps {
+  copy_book, fill_in_a_load, fill_in_an_odd_load, fill_in_the_ordinary_load, odd_comparison,
+  start_an_empty_book,
+}
 
 with test_tabs
 
@@ -58,7 +61,7 @@ test "nothing but the pumper's name is carried over to the next form" {
   fill_in_an_odd_load(used)
   used.click("Issue ticket")
   used.click("New ticket")
-  fresh.store(:unsent, "ticket-book", used.stored(:unsent, "ticket-book"))
+  copy_book(used, fresh)
   fresh.type("Pumper", "Ada")
 
   // A strange seal brings the explanation's field into view.
@@ -202,7 +205,7 @@ test "a tab that missed another's ticket is refused by the book" {
   fill_in_a_load(other)
   fill_in_a_load(stale)
   other.click("Issue ticket")
-  stale.store(:unsent, "ticket-book", other.stored(:unsent, "ticket-book"), is_heard: false)
+  copy_book(other, stale, is_heard: false)
   stale.click("Issue ticket")
   expect stale.has_text(css(".mismatch"), "That isn't seal 48111")
   expect stale.is_visible("The book has just changed in another tab. Check the seal again.")
@@ -213,7 +216,7 @@ test "a tab that missed another's ticket is refused even if its seal is explaine
   fill_in_an_odd_load(other)
   fill_in_an_odd_load(stale)
   other.click("Issue ticket")
-  stale.store(:unsent, "ticket-book", other.stored(:unsent, "ticket-book"), is_heard: false)
+  copy_book(other, stale, is_heard: false)
   stale.click("Issue ticket")
   expect stale.address() == "/"
 }
@@ -288,7 +291,7 @@ test "each odd reading is warned of in words, on the form and then on the ticket
 test "the form warns just when a load's temperatures are over 10 °F apart" {
   set_time_limit(120s)
   tab = open_tab("/")
-  if each(false, true) { steps.start_an_empty_book(tab) }
+  if each(false, true) { start_an_empty_book(tab) }
   tab.click("New ticket")
   temperatures = [-20, -10, -9, 61, 71, 72, 160]
   for opening in temperatures {
@@ -361,7 +364,7 @@ test "a seal that a ticket found or fitted, on any tank, can't be fitted on any 
 
 test "a tank's first seal can't be fitted, even in an empty book" {
   tab = open_tab("/")
-  steps.start_an_empty_book(tab)
+  start_an_empty_book(tab)
   tab.click("New ticket")
   fill_in_the_ordinary_load(tab)
   tab.type("Seal removed", "48101")
@@ -378,7 +381,7 @@ test "a tab that missed a ticket on another tank can't fit the same seal" {
   fill_in_the_ordinary_load(stale)
   stale.click("Tank 102")
   stale.type("Seal removed", "48108")
-  stale.store(:unsent, "ticket-book", other.stored(:unsent, "ticket-book"), is_heard: false)
+  copy_book(other, stale, is_heard: false)
   stale.click("Issue ticket")
   expect stale.texts(css(".problem"))
     == ["A seal is fitted only once, and 48111 is already on ticket 1010."]
