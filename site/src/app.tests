@@ -2,9 +2,10 @@ import json
 import test_tabs { BrowserTab, TabStorageArea, css, open_tab }
 import ./rules/books { Book }
 import ./rules/fixtures
+import ./screens/loads { cooling_load, example_load, fill_in, odd_load }
 import ./screens/steps {
-  begin_to_start_over, damage_the_book, damaged_book, fill_in_a_load, fill_in_an_odd_load,
-  saved_book, start_an_empty_book, start_over_with_the_samples, void_this_ticket,
+  begin_to_start_over, damage_the_book, damaged_book, saved_book, start_an_empty_book,
+  start_over_with_the_samples, void_this_ticket,
 }
 
 with test_tabs
@@ -22,7 +23,7 @@ test "the book is erased only after asking, and an empty one can be used" {
   tab.click("Seal chain")
   expect tab.texts(css(".tag")) == ["48101", "48102", "48103"]
   tab.click("New ticket")
-  fill_in_a_load(tab)
+  fill_in(tab, cooling_load)
   tab.type("Seal removed", "48101")
   tab.click("Issue ticket")
   expect tab.address() == "/tickets/1001"
@@ -34,7 +35,7 @@ test "the book is erased only after asking, and an empty one can be used" {
 
 test "the samples are still a practice book after a ticket is added" {
   tab = open_tab("/")
-  steps.fill_in_the_ordinary_load(tab)
+  fill_in(tab, example_load)
   tab.click("Issue ticket")
   tab.reload()
   for screen in ["New ticket", "Ticket book", "Months", "Seal chain", "Tables"] {
@@ -79,7 +80,7 @@ test "a damaged book is reported, and the samples in its place are marked as pra
 test "a new ticket doesn't put the samples in place of a damaged book" {
   tab = open_tab("/")
   damage_the_book(tab)
-  fill_in_a_load(tab)
+  fill_in(tab, cooling_load)
   tab.click("Issue ticket")
   expect saved_book(tab) == damaged_book
   expect tab.has_text(css(".alert"), "The saved book is damaged")
@@ -141,7 +142,7 @@ test "all that a book shows is marked as practice just when it began with the sa
   if beginning == :samples_again { start_over_with_the_samples(tab) }
 
   tab.click("New ticket")
-  fill_in_an_odd_load(tab)
+  fill_in(tab, odd_load)
   is_practice = beginning != :empty
   for change in [Change.accept_a_load, Change.reject_a_load] {
     make(tab, change)
@@ -162,7 +163,7 @@ test "without a yes, nothing is saved over a book that can't be read" {
   damaged = each(saved.first_bytes(50), saved.replace("0.40", "1.40"))
 
   tab = open_tab("/")
-  fill_in_a_load(tab)
+  fill_in(tab, cooling_load)
   steps.store_text(tab, damaged, is_heard: each(true, false))
   change = each(Change.all)
   always(() => saved_book(tab) == damaged, () => make(tab, change))
@@ -171,7 +172,7 @@ test "without a yes, nothing is saved over a book that can't be read" {
 test "a damaged book can be downloaded, and after starting over the form can be issued" {
   tab = open_tab("/")
   damage_the_book(tab)
-  fill_in_a_load(tab)
+  fill_in(tab, cooling_load)
   tab.type("Seal removed", "48101")
   tab.type("Why does the seal differ?", "These are only samples.")
   make(tab, :accept_a_load)
@@ -195,7 +196,7 @@ test "a damaged book can be downloaded, and after starting over the form can be 
 test "a ticket that couldn't be saved can be printed, and is saved with the next one" {
   tab = open_tab("/")
   tab.set_storage_full(true)
-  fill_in_a_load(tab)
+  fill_in(tab, cooling_load)
   tab.click("Issue ticket")
   expect tab.has_text(css(".alert"), "couldn't save the book")
   expect tab.texts(css(".figure")).last() == "172.07"
@@ -211,7 +212,7 @@ test "a ticket that couldn't be saved can be printed, and is saved with the next
 
 test "the browser asks before it drops a ticket that couldn't be saved" {
   tab = open_tab("/")
-  fill_in_a_load(tab)
+  fill_in(tab, cooling_load)
   tab.set_storage_full(true)
   tab.click("Issue ticket")
   tab.reload()
@@ -223,10 +224,10 @@ test "the browser asks before leaving just when that would lose something" {
   tab = open_tab("/")
   tab.set_storage_full(each(false, true))
   match each("readings", "a void", "a ticket") {
-    "readings" => fill_in_a_load(tab)
+    "readings" => fill_in(tab, cooling_load)
     "a void" => make(tab, :void_a_ticket)
     else => {
-      fill_in_a_load(tab)
+      fill_in(tab, cooling_load)
       make(tab, :accept_a_load)
     }
   }
@@ -257,7 +258,7 @@ fn crash_after(tab: BrowserTab, last_minute: fn()) {
 
 test "a crash neither loses readings nor brings back a form that was issued" {
   tab = open_tab("/")
-  crash_after(tab, () => fill_in_an_odd_load(tab))
+  crash_after(tab, () => fill_in(tab, odd_load))
   expect tab.value("Opening inches") == "3"
 
   crash_after(tab, () => tab.click("Issue ticket"))
@@ -269,7 +270,7 @@ test "all that the page saves is in the area that outlasts a crash" {
   always(
     () => TabStorageArea.all.all(area => area == :unsent or tab.stored_keys(area).is_empty()),
     () => {
-      fill_in_an_odd_load(tab)
+      fill_in(tab, odd_load)
       tab.click("Issue ticket")
       void_this_ticket(tab, "A slip")
       tab.click("Write it again")
@@ -282,7 +283,7 @@ test "all that the page saves is in the area that outlasts a crash" {
 
 test "a form that an earlier build saved is taken up, and doesn't come back once it's issued" {
   (earlier, tab) = (open_tab("/", browser: "other"), open_tab("/"))
-  fill_in_a_load(earlier)
+  fill_in(earlier, cooling_load)
   tab.store(:local, "ticket-draft", earlier.stored(:unsent, "ticket-draft"))
   tab.reload()
   tab.type("Remarks, if any", "Finished later")
@@ -296,7 +297,7 @@ test "every screen fits a phone" {
   set_time_limit(120s)
   tab = open_tab("/")
   tab.resize(360, 740)
-  fill_in_a_load(tab)
+  fill_in(tab, cooling_load)
   for address in [
     "/", "/tickets", "/tickets/1006", "/months", "/months/2027-02", "/seals", "/tables?foot=12",
   ] {
@@ -309,7 +310,7 @@ test "every screen fits a phone" {
 test "random use doesn't break the page" {
   set_time_limit(120s)
   tab = open_tab("/")
-  fill_in_a_load(tab)
+  fill_in(tab, cooling_load)
   tab.run_random_steps(100)
 }
 
@@ -322,7 +323,7 @@ test "a book with a load a day for five years can still be added to, backed up a
 
   tab = open_tab("/")
   steps.store_book(tab, years)
-  fill_in_a_load(tab)
+  fill_in(tab, cooling_load)
   tab.type("Seal removed", "48101")
   tab.click("Issue ticket")
   tab.click("Ticket book")

@@ -4,6 +4,7 @@ import ./rules/books { Book }
 import ./rules/fixtures { end_of_february, end_of_january, january_close, start_of_january }
 import ./rules/months { Gauges }
 import ./sample { gauge }
+import ./screens/loads { example_load, fill_in }
 import ./screens/steps {
   balances, fill_in_gauges, open_month, saved_book, start_an_empty_book, store_closes,
 }
@@ -160,7 +161,7 @@ test "missing oil is warned of before the yes and on the statement, but isn't re
   tab = open_tab("/")
   start_an_empty_book(tab)
   tab.click("New ticket")
-  steps.fill_in_the_ordinary_load(tab)
+  fill_in(tab, example_load)
   for (label, text) in [
     ("Seal removed", "48101"), ("Seal fitted", "48104"), ("Date", "2027-01-31"),
   ] {
@@ -198,7 +199,7 @@ test "if another tab issues a ticket in the month, the question is asked again" 
   set_time_limit(120s)
   first = ask_about_february()
   second = open_tab("/")
-  steps.issue_the_ordinary_load(second, "2027-02-28")
+  steps.issue_the_example_load(second, "2027-02-28")
   steps.begin_a_void(second, "A slip")
 
   first.click("Close it")
@@ -235,14 +236,14 @@ test "if another tab corrects a ticket in the month, the question is asked again
 test "a double click doesn't agree to figures that have changed" {
   set_time_limit(120s)
   first = ask_about_february()
-  steps.issue_the_ordinary_load(open_tab("/"), "2027-02-28")
+  steps.issue_the_example_load(open_tab("/"), "2027-02-28")
   first.double_click("Close it")
   expect stamp(first) == "Not closed" and first.has_text(css("dialog"), "1,043.75")
 }
 
 test "a ticket in a later month doesn't put the question again" {
   first = ask_about_february()
-  steps.issue_the_ordinary_load(open_tab("/"), "2027-03-01")
+  steps.issue_the_example_load(open_tab("/"), "2027-03-01")
   first.click("Close it")
   expect stamp(first) == "Closed" and steps.total_sold(first) == "1,392.60"
 }

@@ -2,16 +2,16 @@
 import json
 import test_tabs { BrowserTab, css, open_tab }
 import ./rules/fixtures { february_close, january_close }
+import ./screens/loads { example_load, fill_in, odd_load }
 import ./screens/steps {
-  asks, fill_in_the_ordinary_load, load, save, saved_book, start_an_empty_book, store_closes,
-  store_text, total_sold,
+  asks, load, save, saved_book, start_an_empty_book, store_closes, store_text, total_sold,
 }
 
 with test_tabs
 
-// The samples, and the ordinary load as a void ticket.
+// The samples, and the example load as a void ticket.
 fn save_ten_tickets(tab: BrowserTab) -> Text {
-  fill_in_the_ordinary_load(tab)
+  fill_in(tab, example_load)
   tab.click("Issue ticket")
   steps.void_this_ticket(tab, "Wrong tank")
   save(tab)
@@ -77,7 +77,7 @@ test "a backup ends the damage to a saved book, but only after a yes" {
   tab.click("Replace")
   expect tab.count(css(".alert"), showing: "damaged") == 0 and save(tab) == file
   tab.click("New ticket")
-  fill_in_the_ordinary_load(tab)
+  fill_in(tab, example_load)
   tab.click("Issue ticket")
   expect total_sold(tab) == "1,392.60"
 }
@@ -86,11 +86,11 @@ test "a real book's backup makes a practice book real, and the form keeps its re
   (real, tab) = (open_tab("/", browser: "other"), open_tab("/"))
   start_an_empty_book(real)
   real.click("New ticket")
-  fill_in_the_ordinary_load(real)
+  fill_in(real, example_load)
   real.type("Seal removed", "48101")
   real.click("Issue ticket")
 
-  steps.fill_in_an_odd_load(tab)
+  fill_in(tab, odd_load)
   form = tab.stored(:unsent, "ticket-draft")
   load(tab, save(real))
   expect asks(tab, "This book has 9 tickets. The file has 1 ticket, and is a real book.")
@@ -104,7 +104,7 @@ test "if another tab issues a ticket while the question is open, it's asked agai
   (loading, writing) = (open_tab("/"), open_tab("/"))
   load(loading, save(loading))
   expect asks(loading, "This book has 9 tickets.")
-  fill_in_the_ordinary_load(writing)
+  fill_in(writing, example_load)
   writing.click("Issue ticket")
   loading.click("Replace")
   expect asks(loading, "This book has 10 tickets. The file has 9 tickets")
@@ -140,7 +140,7 @@ test "an earlier build's book is real, and outlasts a backup though it reuses a 
     expect tab.is_visible(steps.temperature_warning)
 
     tab.click("New ticket")
-    fill_in_the_ordinary_load(tab)
+    fill_in(tab, example_load)
     tab.type("Seal removed", "48104")
     tab.click("Issue ticket")
     expect total_sold(tab) == "464.03"

@@ -1,7 +1,8 @@
 // These follow a ticket from the keyboard to the printout, and read it under the print styles.
 import test_tabs { BrowserTab, css, open_tab }
 import ../rules/fixtures
-import ../screens/steps { fill_in_a_load, fill_in_an_odd_load, odd_comparison }
+import ../screens/loads { cooling_load, example_load, fill_in, odd_comparison, odd_load }
+import ../screens/steps
 
 with test_tabs
 
@@ -24,7 +25,7 @@ fn print(tab: BrowserTab) {
 test "everything that's entered for an accepted load is printed, with every calculation" {
   set_time_limit(120s)
   tab = open_tab("/")
-  fill_in_an_odd_load(tab)
+  fill_in(tab, odd_load)
   tab.click("Issue ticket")
   print(tab)
   expect tab.texts(css(".paper header")) == ["Run ticket 1010 {steps.practice_mark} Accepted"]
@@ -60,7 +61,7 @@ test "everything that's entered for an accepted load is printed, with every calc
 test "a rejected load's new seal is printed, and is the one that the next ticket expects" {
   set_time_limit(120s)
   tab = open_tab("/")
-  fill_in_a_load(tab)
+  fill_in(tab, cooling_load)
   tab.click("Tank 102")
   tab.click("Rejected")
   tab.type("Why was it rejected?", "It smelled sour.")
@@ -108,7 +109,7 @@ test "a void ticket is printed as void, with its reason and all of its notes" {
 test "a long remark with no spaces stays on the sheet" {
   set_time_limit(120s)
   tab = open_tab("/")
-  fill_in_a_load(tab)
+  fill_in(tab, cooling_load)
   tab.type("Remarks, if any", "48110,".repeat(60))
   tab.click("Issue ticket")
   print(tab)
@@ -120,7 +121,7 @@ test "a mistyped closing temperature is warned of, even on a tank's first ticket
   tab = open_tab("/")
   steps.start_an_empty_book(tab)
   tab.click("New ticket")
-  steps.fill_in_the_ordinary_load(tab)
+  fill_in(tab, example_load)
   tab.click("Tank 102")
   tab.type("Opening feet", "14")
   tab.type("Opening inches", "0")

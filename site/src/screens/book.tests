@@ -1,5 +1,6 @@
 import test_tabs { css, open_tab, wait }
-import ./steps { fill_in_a_load }
+import ./loads { cooling_load, fill_in }
+import ./steps
 
 with test_tabs
 
@@ -38,7 +39,7 @@ test "the spreadsheet has a new ticket, with its seal's zeros and no formula" {
   is_real = each(false, true)
   if is_real { steps.start_an_empty_book(tab) }
   tab.click("New ticket")
-  fill_in_a_load(tab)
+  fill_in(tab, cooling_load)
   if is_real { tab.type("Seal removed", "48101") }
   tab.type("Seal fitted", "007")
   tab.type("Driver", "=Bo")
@@ -61,7 +62,7 @@ test "the spreadsheet has a new ticket, with its seal's zeros and no formula" {
 
 test "a backup has a ticket that this tab hadn't heard of" {
   (other, stale) = (open_tab("/", browser: "other"), open_tab("/tickets"))
-  fill_in_a_load(other)
+  fill_in(other, cooling_load)
   other.click("Issue ticket")
   steps.copy_book(other, stale, is_heard: false)
   stale.click("Save a backup")
@@ -72,7 +73,7 @@ test "a backup has a ticket that this tab hadn't heard of" {
 test "a backup has a ticket that the browser couldn't save" {
   tab = open_tab("/")
   tab.set_storage_full(true)
-  fill_in_a_load(tab)
+  fill_in(tab, cooling_load)
   tab.click("Issue ticket")
   tab.click("Ticket book")
   tab.click("Save a backup")

@@ -2,6 +2,7 @@
 import json
 import test_tabs { BrowserTab, css, open_tab }
 import ../rules/fixtures { february_close, january_close }
+import ./loads { fill_in, odd_comparison, odd_load }
 import ./steps {
   begin_a_correction, correct_this_ticket, corrections, open_month, refusal, saved_book, store_text,
   total_sold, void_this_ticket,
@@ -69,8 +70,8 @@ test "the form is compared with the figure that was first written, and warns by 
   tab = open_tab("/tickets/1009")
   correct_this_ticket(tab, "0.90", "Lab report 7731")
   tab.click("New ticket")
-  steps.fill_in_an_odd_load(tab)
-  expect tab.texts(css(".comparisons > div")) == steps.odd_comparison
+  fill_in(tab, odd_load)
+  expect tab.texts(css(".comparisons > div")) == odd_comparison
 }
 
 test "the percentage is typed as on the form, and may be at the limit" {

@@ -3,7 +3,8 @@ import json
 import test_tabs { BrowserTab, css, open_tab }
 import ../rules/books { Book }
 import ../rules/fixtures { book_of, first_load, level_december, with_closes }
-import ./steps { fill_in_the_first_load, total_sold }
+import ./loads { empty_book_load, fill_in }
+import ./steps { total_sold }
 
 with test_tabs
 
@@ -19,7 +20,7 @@ fn expect_the_date_refused(tab: BrowserTab) {
 test "a load that's dated before 2000 is refused, before a reload and after one" {
   tab = open_tab("/")
   steps.store_book(tab, Book())
-  fill_in_the_first_load(tab)
+  fill_in(tab, empty_book_load)
   tab.type("Date", each("0027-02-20", "1027-02-20", "1999-12-31"))
   if each(true, false) { tab.reload() }
   expect_the_date_refused(tab)

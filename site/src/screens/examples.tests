@@ -2,9 +2,8 @@
 import test_tabs { BrowserTab, css, open_tab }
 import ../rules/books { Book }
 import ../rules/fixtures { book_of, first_load }
-import ./steps {
-  fill_in_the_first_load, start_an_empty_book, start_over_with_the_samples, store_book, total_sold,
-}
+import ./loads { empty_book_load, fill_in }
+import ./steps { start_an_empty_book, start_over_with_the_samples, store_book, total_sold }
 
 with test_tabs
 
@@ -66,7 +65,7 @@ test "an example stays if the question is cancelled, or the new book is for prac
 
 test "a load that was typed on a blank form in a practice book can be issued in the real one" {
   tab = open_tab("/")
-  fill_in_the_first_load(tab)
+  fill_in(tab, empty_book_load)
   tab.click("Start an empty book")
   tab.click("Erase")
   tab.click("Issue ticket")
@@ -176,7 +175,7 @@ test "a real ticket that's written again stays on the form, whichever books come
   tab = open_tab("/")
   start_an_empty_book(tab)
   tab.click("New ticket")
-  fill_in_the_first_load(tab)
+  fill_in(tab, empty_book_load)
   tab.click("Issue ticket")
   steps.void_this_ticket(tab, "A slip")
   tab.click("Write it again")

@@ -3,7 +3,7 @@ import test_tabs { css, open_tab }
 import time
 import ../rules/fixtures { february_close, january_close }
 import ../rules/months
-import ./steps { february_lock, issue_the_ordinary_load, saved_book, statements, store_closes }
+import ./steps { february_lock, issue_the_example_load, saved_book, statements, store_closes }
 
 with test_tabs
 
@@ -11,7 +11,7 @@ test "no load is issued with a date in or before a closed month" {
   tab = open_tab("/")
   store_closes(tab, [january_close, february_close])
   before = saved_book(tab)
-  issue_the_ordinary_load(tab, each("2027-02-28", "2026-12-31"))
+  issue_the_example_load(tab, each("2027-02-28", "2026-12-31"))
   expect tab.texts(css("#problem-day")) == [february_lock] and tab.is_focused("Date")
 
   tab.click("Rejected")
@@ -24,7 +24,7 @@ test "no load is issued with a date in or before a closed month" {
 test "a month before the first closed one is locked too" {
   tab = open_tab("/")
   store_closes(tab, [february_close])
-  issue_the_ordinary_load(tab, "2027-01-31")
+  issue_the_example_load(tab, "2027-01-31")
   expect tab.texts(css("#problem-day")) == [february_lock] and tab.address() == "/"
 }
 
@@ -39,7 +39,7 @@ test "a ticket after the closed months follows their last, and can be voided" {
   tab = open_tab("/")
   store_closes(tab, [january_close, february_close])
   closed = statements(tab)
-  issue_the_ordinary_load(tab, "2027-03-01")
+  issue_the_example_load(tab, "2027-03-01")
   expect tab.address() == "/tickets/1010" and tab.texts(css(".figure")).last() == "154.63"
   expect tab.has_text(css(".comparisons"), "1 ft 4½ in → 12 ft 7¼ in")
   expect statements(tab) == closed
@@ -55,7 +55,7 @@ test "a ticket after the closed months follows their last, and can be voided" {
 test "a tab that missed a close can't issue a ticket in that month" {
   tab = open_tab("/")
   store_closes(tab, [january_close, february_close], is_heard: false)
-  issue_the_ordinary_load(tab, "2027-02-28")
+  issue_the_example_load(tab, "2027-02-28")
   expect tab.has_text(css(".toast"), february_lock)
   expect tab.texts(css("#problem-day")) == [february_lock]
   expect steps.total_sold(tab) == "1,237.97"

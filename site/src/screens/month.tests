@@ -1,7 +1,7 @@
 import test_tabs { BrowserTab, css, open_tab }
 import ../rules/fixtures { february_close, january_close }
 import ./steps {
-  balances, close, issue_the_ordinary_load, open_month, reopen, saved_book, store_closes,
+  balances, close, issue_the_example_load, open_month, reopen, saved_book, store_closes,
 }
 
 with test_tabs
@@ -53,7 +53,7 @@ test "a month that isn't closed lists and totals its tickets, and has no stock" 
 
 test "a late ticket takes its place by date in a month that isn't closed" {
   tab = open_tab("/")
-  issue_the_ordinary_load(tab, "2027-02-01")
+  issue_the_example_load(tab, "2027-02-01")
   tab.visit("/months/2027-02")
   expect sales(tab)[1..5] == [
     "1010 Feb 1 Accepted 155.17 0.54 154.63",

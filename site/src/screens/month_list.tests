@@ -32,7 +32,7 @@ test "any month up to this one can be opened, though it has no tickets" {
 
 test "the months stay in order across the turn of a year" {
   tab = open_tab("/")
-  steps.issue_the_ordinary_load(tab, "2026-12-31")
+  steps.issue_the_example_load(tab, "2026-12-31")
   tab.click("Months")
   expect tab.texts(css("tbody a"))
     == ["March 2027", "February 2027", "January 2027", "December 2026"]

@@ -111,7 +111,7 @@ test "starting over asks again after another tab's ticket, void or correction" {
   (work, count, total) =
     each(("issue", 10, "1,392.60"), ("void", 9, "1,061.29"), ("correct", 9, "1,237.61"))
   match work {
-    "issue" => steps.issue_the_ordinary_load(other, "2027-03-01")
+    "issue" => steps.issue_the_example_load(other, "2027-03-01")
     "void" => void_this_ticket(other, "A slip")
     else => steps.correct_this_ticket(other, "0.50", "Lab report 7731")
   }

@@ -3,6 +3,7 @@ import test_tabs { BrowserTab, css, open_tab, role, wait }
 import ../rules/books { Book }
 import ../rules/fixtures { accepted, rejected }
 import ../rules/seals
+import ./loads { empty_book_load, fill_in }
 import ./steps
 
 with test_tabs
@@ -24,7 +25,7 @@ test "a seal is found as it was typed on the form, or without its case, spaces a
     ("AB-04818", "AB-04819", "Mary-Jo Ortiz"),
   ] {
     tab.click("New ticket")
-    steps.fill_in_the_first_load(tab)
+    fill_in(tab, empty_book_load)
     tab.type("Seal removed", removed)
     tab.type("Seal fitted", fitted)
     tab.type("Driver", driver)

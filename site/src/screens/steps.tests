@@ -5,78 +5,7 @@ import ../rules/books { Book }
 import ../rules/fixtures
 import ../rules/months { Close, Gauges }
 import ../rules/tanks { Tank }
-
-// On tank 101 this is 194.84 × 0.9905, which is 192.99, less 20.05 × 1.0089, which is 20.23.
-pub fn fill_in_a_load(tab: BrowserTab) {
-  tab.type("Opening feet", "14")
-  tab.type("Opening inches", "0")
-  tab.type("Opening fraction", "¼")
-  tab.type("Opening temp. °F", "80")
-  tab.type("Sediment and water, %", ".4")
-  tab.type("Closing feet", "1")
-  tab.type("Closing inches", "6")
-  tab.type("Closing fraction", "½")
-  tab.type("Closing temp. °F", "41")
-  tab.type("Seal removed", "48110")
-  tab.type("Seal fitted", "48111")
-  tab.type("Pumper", "Ada")
-  tab.type("Driver", "Bo")
-}
-
-// Every one of these readings is odd beside those on ticket 1009, but none is refused.
-pub fn fill_in_an_odd_load(tab: BrowserTab) {
-  tab.type("Opening feet", "1")
-  tab.type("Opening inches", "3")
-  tab.type("Opening fraction", "¾")
-  tab.type("Opening temp. °F", "-20")
-  tab.type("Sediment and water, %", "0,95")
-  tab.type("Closing feet", "0")
-  tab.type("Closing inches", "5")
-  tab.type("Closing fraction", "¼")
-  tab.type("Closing temp. °F", "41")
-  tab.type("Seal removed", "x-007")
-  tab.type("Seal fitted", "48 111")
-  tab.type("Why does the seal differ?", "The valve was repacked.")
-  tab.type("Date", "2027-02-17")
-  tab.type("Pumper", "Ada")
-  tab.type("Driver", "Bo")
-  tab.type("Remarks, if any", "The gate was <open> & unlocked.")
-}
-
-// The odd load's 63 quarter inches are 17.07 barrels, and the tank was left with 66, or 17.89.
-pub const odd_comparison: List<Text> = [
-  "Date 2027-02-18 → 2027-02-17 1 day earlier This is dated before the previous ticket.",
-  "Depth 1 ft 4½ in → 1 ft 3¾ in -0.82 bbl The tank is lower than it was left. Did it cool, was water drained, or is oil missing?",
-  "Temperature 63 °F → -20 °F -83 °F That's a swing of more than 25 °F. Check the thermometer.",
-  "Sediment 0.30% → 0.95% +0.65 points Sediment is up by more than 0.50 points. Check the separator.",
-  "Seal 48110 → X007 differs This isn't the seal that was left on the valve.",
-]
-
-// In the sample book, this is "An ordinary load" on tank 101, which comes to 154.63 barrels.
-pub fn fill_in_the_ordinary_load(tab: BrowserTab) {
-  tab.type("Opening feet", "12")
-  tab.type("Opening inches", "7")
-  tab.type("Opening fraction", "¼")
-  tab.type("Opening temp. °F", "72")
-  tab.type("Sediment and water, %", "0.35")
-  tab.type("Closing feet", "1")
-  tab.type("Closing inches", "5")
-  tab.type("Closing fraction", "½")
-  tab.type("Closing temp. °F", "68")
-  tab.type("Seal removed", "48110")
-  tab.type("Seal fitted", "48111")
-  tab.type("Pumper", "Ada")
-  tab.type("Driver", "Bo")
-}
-
-// This is fixtures.first_load, for an empty book.
-pub fn fill_in_the_first_load(tab: BrowserTab) {
-  fill_in_the_ordinary_load(tab)
-  tab.type("Opening fraction", "0")
-  tab.type("Closing fraction", "0")
-  tab.type("Seal removed", "48101")
-  tab.type("Seal fitted", "48104")
-}
+import ./loads { example_load, fill_in }
 
 // Opens the ticket book, and returns its net barrels.
 pub fn total_sold(tab: BrowserTab) -> Text {
@@ -171,10 +100,10 @@ pub fn correct_this_ticket(tab: BrowserTab, sediment: Str, reason: Str) {
 
 pub fn corrections(tab: BrowserTab) -> List<Text> { tab.texts(css(".corrections li")) }
 
-// Issues the ordinary load, or tries to.
-pub fn issue_the_ordinary_load(tab: BrowserTab, day: Str) {
+// Issues the example load, or tries to.
+pub fn issue_the_example_load(tab: BrowserTab, day: Str) {
   tab.click("New ticket")
-  fill_in_the_ordinary_load(tab)
+  fill_in(tab, example_load)
   tab.type("Date", day)
   tab.click("Issue ticket")
 }

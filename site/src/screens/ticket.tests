@@ -1,5 +1,6 @@
 import test_tabs { css, open_tab }
-import ./steps { fill_in_a_load, fill_in_an_odd_load, void_this_ticket }
+import ./loads { cooling_load, fill_in, odd_load }
+import ./steps { void_this_ticket }
 
 with test_tabs
 
@@ -120,7 +121,7 @@ test "a ticket that has been written again once isn't sold twice on its old expl
 
 test "a rejected load is written again as rejected, with its reason and its new seal" {
   tab = open_tab("/")
-  fill_in_an_odd_load(tab)
+  fill_in(tab, odd_load)
   tab.click("Rejected")
   tab.type("Why was it rejected?", "It smelled sour.")
   tab.click("Issue ticket")
@@ -147,7 +148,7 @@ test "a reason for voiding has to have a letter or a digit that can be seen" {
 test "a ticket can't be voided once another tab has written the next one" {
   (voiding, writing) = (open_tab("/tickets/1009"), open_tab("/"))
   steps.begin_a_void(voiding, "A slip")
-  fill_in_a_load(writing)
+  fill_in(writing, cooling_load)
   writing.click("Issue ticket")
   voiding.click("Void it")
   expect voiding.is_visible("This is no longer its tank's latest ticket.")

@@ -1,14 +1,12 @@
 import test_tabs { TabStorageArea, css, open_blank_tab, open_tab, wait }
-import ./steps {
-  copy_book, fill_in_a_load, fill_in_an_odd_load, fill_in_the_ordinary_load, odd_comparison,
-  start_an_empty_book,
-}
+import ./loads { cooling_load, example_load, fill_in, odd_comparison, odd_load }
+import ./steps { copy_book, start_an_empty_book }
 
 with test_tabs
 
 test "a load is issued once, and the next form follows on from it" {
   tab = open_tab("/")
-  fill_in_a_load(tab)
+  fill_in(tab, cooling_load)
   tab.press_in("Driver", "enter")
   tab.press_in("Date", "enter")
   expect tab.address() == "/"
@@ -28,7 +26,7 @@ test "a load is issued once, and the next form follows on from it" {
 
 test "Enter on the outcome, or with Shift held, doesn't issue a ticket" {
   tab = open_tab("/")
-  fill_in_a_load(tab)
+  fill_in(tab, cooling_load)
   (control, key) = each(("Accepted", "enter"), ("Driver", "shift+enter"))
   tab.press_in(control, key)
   expect tab.address() == "/"
@@ -37,7 +35,7 @@ test "Enter on the outcome, or with Shift held, doesn't issue a ticket" {
 test "Enter only issues a ticket on the button that says so" {
   set_time_limit(120s)
   tab = open_tab("/")
-  fill_in_an_odd_load(tab)
+  fill_in(tab, odd_load)
   tab.click("Rejected")
   tab.type("Why was it rejected?", "It smelled sour.")
   tab.click(each("Accepted", "Rejected"))
@@ -58,7 +56,7 @@ test "Enter only issues a ticket on the button that says so" {
 
 test "nothing but the pumper's name is carried over to the next form" {
   (used, fresh) = (open_tab("/"), open_tab("/", browser: "other"))
-  fill_in_an_odd_load(used)
+  fill_in(used, odd_load)
   used.click("Issue ticket")
   used.click("New ticket")
   copy_book(used, fresh)
@@ -71,7 +69,7 @@ test "nothing but the pumper's name is carried over to the next form" {
 
 test "each fraction that's chosen reaches its own gauge, even when it's changed back to 0" {
   tab = open_tab("/")
-  fill_in_a_load(tab)
+  fill_in(tab, cooling_load)
   for (opening, closing) in [("¾", "0"), ("½", "¼"), ("¼", "½"), ("0", "¾")] {
     tab.type("Opening fraction", opening)
     tab.type("Closing fraction", closing)
@@ -84,7 +82,7 @@ test "a ticket is dated by the pumper's own calendar" {
   tab = open_blank_tab()
   tab.set_time_zone("Pacific/Honolulu")  // It's already March 1 in UTC.
   tab.visit("/")
-  fill_in_a_load(tab)
+  fill_in(tab, cooling_load)
   tab.click("Issue ticket")
   expect tab.texts(css(".boxes > div"))[2] == "Date Feb 28, 2027"
 }
@@ -99,7 +97,7 @@ test "an empty form isn't scolded until it's sent" {
 
 test "a wet load can only be issued as rejected" {
   tab = open_tab("/")
-  fill_in_a_load(tab)
+  fill_in(tab, cooling_load)
   tab.type("Sediment and water, %", "1.01")
   tab.click("Issue ticket")
   expect tab.texts(css(".problem")) == ["A load above 1.00% can't be ticketed as accepted."]
@@ -138,7 +136,7 @@ test "a wet load can be rejected from the keyboard" {
 
 test "a different seal, even the start of the right one, has to be explained" {
   tab = open_tab("/")
-  fill_in_a_load(tab)
+  fill_in(tab, cooling_load)
   tab.type("Seal removed", each("48109", "4811"))
   tab.click("Issue ticket")
   expect tab.is_focused("Why does the seal differ?")
@@ -170,7 +168,7 @@ test "an explanation that would be printed is never hidden on the form" {
 
 test "changing the tank checks the readings against that tank" {
   tab = open_tab("/")
-  fill_in_a_load(tab)
+  fill_in(tab, cooling_load)
   tab.click("Tank 103")
   expect tab.texts(css(".problem")) == ["Tank 103 is only 8 ft high."]
   expect tab.has_text(css(".mismatch"), "That isn't seal 48109")
@@ -193,7 +191,7 @@ test "a half-filled form outlasts a reload, and its date follows the calendar" {
 
 test "two tabs can't issue the same load" {
   (first, second) = (open_tab("/"), open_tab("/"))
-  fill_in_a_load(first)
+  fill_in(first, cooling_load)
   expect second.value("Seal fitted") == "48111"
   first.click("Issue ticket")
   second.click("Issue ticket")
@@ -202,8 +200,8 @@ test "two tabs can't issue the same load" {
 
 test "a tab that missed another's ticket is refused by the book" {
   (other, stale) = (open_tab("/", browser: "other"), open_tab("/"))
-  fill_in_a_load(other)
-  fill_in_a_load(stale)
+  fill_in(other, cooling_load)
+  fill_in(stale, cooling_load)
   other.click("Issue ticket")
   copy_book(other, stale, is_heard: false)
   stale.click("Issue ticket")
@@ -213,8 +211,8 @@ test "a tab that missed another's ticket is refused by the book" {
 
 test "a tab that missed another's ticket is refused even if its seal is explained" {
   (other, stale) = (open_tab("/", browser: "other"), open_tab("/"))
-  fill_in_an_odd_load(other)
-  fill_in_an_odd_load(stale)
+  fill_in(other, odd_load)
+  fill_in(stale, odd_load)
   other.click("Issue ticket")
   copy_book(other, stale, is_heard: false)
   stale.click("Issue ticket")
@@ -227,7 +225,7 @@ test "no kind of load gets a second ticket from a tab that missed the first" {
   is_explained = each(false, true)
   (is_rejected, new_seal) = each((false, "48111"), (true, "48111"), (true, ""))
   for tab in [other, stale] {
-    if is_explained { fill_in_an_odd_load(tab) } else { fill_in_a_load(tab) }
+    if is_explained { fill_in(tab, odd_load) } else { fill_in(tab, cooling_load) }
     tab.type("Seal fitted", new_seal)
     if is_rejected {
       tab.click("Rejected")
@@ -254,7 +252,7 @@ test "no kind of load gets a second ticket from a tab that missed the first" {
 test "the sum, the drawing and the comparison follow the readings" {
   tab = open_tab("/")
   expect tab.texts(css(".level text")) == ["Last left at", "1 ft 4½ in"]
-  fill_in_a_load(tab)
+  fill_in(tab, cooling_load)
   expect tab.texts(css(".figures p")) == [
     "Opening, 194.84 × 0.9905 192.99",
     "Less closing, 20.05 × 1.0089 20.23",
@@ -279,10 +277,10 @@ test "the sum, the drawing and the comparison follow the readings" {
 
 test "each odd reading is warned of in words, on the form and then on the ticket" {
   tab = open_tab("/")
-  fill_in_a_load(tab)
+  fill_in(tab, cooling_load)
   expect tab.count(css(".comparisons .caution")) == 0
 
-  fill_in_an_odd_load(tab)
+  fill_in(tab, odd_load)
   expect tab.texts(css(".comparisons > div")) == odd_comparison
   tab.click("Issue ticket")
   expect tab.texts(css(".paper .comparisons > div")) == odd_comparison
@@ -307,7 +305,7 @@ test "the form warns just when a load's temperatures are over 10 °F apart" {
 test "the ticket has that warning just when the form did, and the same figures either way" {
   set_time_limit(120s)
   tab = open_tab("/")
-  fill_in_the_ordinary_load(tab)
+  fill_in(tab, example_load)
   (closing, net, is_odd) =
     each((62, "154.58", false), (82, "154.76", false), (61, "154.57", true), (83, "154.77", true))
   tab.type("Closing temp. °F", "{closing}")
@@ -319,7 +317,7 @@ test "the ticket has that warning just when the form did, and the same figures e
 
 test "a closing temperature that's left on a rejected load isn't warned of" {
   tab = open_tab("/")
-  fill_in_the_ordinary_load(tab)
+  fill_in(tab, example_load)
   tab.type("Closing temp. °F", "6")
   expect tab.is_visible(steps.temperature_warning)
   tab.click("Rejected")
@@ -331,7 +329,7 @@ test "a closing temperature that's left on a rejected load isn't warned of" {
 
 test "a found seal from another tank gets a caution" {
   tab = open_tab("/")
-  fill_in_the_ordinary_load(tab)
+  fill_in(tab, example_load)
   expect tab.count(css("form .caution")) == 0
   tab.type("Seal removed", "48108")
   expect tab.texts(css("form .caution"))
@@ -341,7 +339,7 @@ test "a found seal from another tank gets a caution" {
 test "a seal that a ticket found or fitted, on any tank, can't be fitted on any load" {
   set_time_limit(120s)
   tab = open_tab("/")
-  fill_in_the_ordinary_load(tab)
+  fill_in(tab, example_load)
   tab.click("Tank 102")
   tab.type("Seal removed", "48108")
   if each(false, true) {
@@ -366,7 +364,7 @@ test "a tank's first seal can't be fitted, even in an empty book" {
   tab = open_tab("/")
   start_an_empty_book(tab)
   tab.click("New ticket")
-  fill_in_the_ordinary_load(tab)
+  fill_in(tab, example_load)
   tab.type("Seal removed", "48101")
   tab.type("Seal fitted", "48103")
   tab.click("Issue ticket")
@@ -376,9 +374,9 @@ test "a tank's first seal can't be fitted, even in an empty book" {
 
 test "a tab that missed a ticket on another tank can't fit the same seal" {
   (other, stale) = (open_tab("/", browser: "other"), open_tab("/"))
-  fill_in_the_ordinary_load(other)
+  fill_in(other, example_load)
   other.click("Issue ticket")
-  fill_in_the_ordinary_load(stale)
+  fill_in(stale, example_load)
   stale.click("Tank 102")
   stale.type("Seal removed", "48108")
   copy_book(other, stale, is_heard: false)
@@ -389,12 +387,12 @@ test "a tab that missed a ticket on another tank can't fit the same seal" {
 
 test "a load that's entered again is refused at its seal, until the first ticket is void" {
   tab = open_tab("/")
-  fill_in_the_ordinary_load(tab)
+  fill_in(tab, example_load)
   tab.click("Issue ticket")
   expect tab.address() == "/tickets/1010" and tab.texts(css(".figure")).last() == "154.63"
 
   tab.click("New ticket")
-  fill_in_the_ordinary_load(tab)
+  fill_in(tab, example_load)
   tab.type("Why does the seal differ?", "Same truck")
   tab.click("Issue ticket")
   expect tab.address() == "/" and tab.is_focused("Seal fitted")
