@@ -21,6 +21,7 @@ table Visit | days_ago: Int | tank: Tank | opening: Gauge | closing: Gauge | sed
   third_north  | 11 | :north  | gauge(14, 1, 0, 67)  | gauge(1, 4, 2, 63)  | 0.30 | "48110"
 }
 
+// The tests build their gauges with this too. `quarters` is the fraction of an inch, from 0 to 3.
 pub fn gauge(feet: Int, inches: Int, quarters: Int, temperature: Int) -> Gauge {
   Gauge { depth: Depth(feet, inches, fraction: Fraction.all[quarters]), temperature }
 }

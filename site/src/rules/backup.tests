@@ -3,9 +3,23 @@ import ./months
 
 fn practice_book() -> Book {
   var book = Book(is_practice: true)
-  _ = book.issue(accepted(:north, "48101", "A")) catch _ { panic("the fixture is refused") }
-  book.void(1001, "Wrong tank")
+  book.void(book.issue(accepted(:north, "48101", "A")), "Wrong tank")
   book
+}
+
+// Flips each bit of a book's backup in turn, and returns the books from those that aren't refused.
+fn loaded_with_a_flipped_bit(book: Book) -> List<Book> {
+  file = text_of(book).bytes
+  var loaded = List<Book>()
+  for at in 0..file.size {
+    for bit in 0..8 {
+      var damaged: List<u8> = copy file
+      damaged[at] = damaged[at] ^ (u8(1) << bit)
+      loaded.push(book_in(damaged) else continue)
+    }
+  }
+
+  loaded
 }
 
 test "no backup that's cut short is taken for a book" {
@@ -20,14 +34,8 @@ test "a file that isn't a book is refused" {
 }
 
 test "no damage to one bit turns a practice book real, or brings back a void ticket" {
-  file = text_of(practice_book()).bytes
-  for at in 0..file.size {
-    for bit in 0..8 {
-      var damaged: List<u8> = copy file
-      damaged[at] = damaged[at] ^ (u8(1) << bit)
-      book = book_in(damaged) else continue
-      expect book.is_practice and book.tickets.map(ticket => ticket.is_void()) == [true]
-    }
+  for loaded in loaded_with_a_flipped_bit(practice_book()) {
+    expect loaded.is_practice and loaded.tickets.map(ticket => ticket.is_void()) == [true]
   }
 }
 
@@ -71,15 +79,9 @@ test "a gap between closed months, an impossible gauge or a break in the stock i
 
 test "no damage to one bit opens a closed month, or drops a reopening" {
   set_time_limit(120s)
-  file = text_of(closed_book()).bytes
-  for at in 0..file.size {
-    for bit in 0..8 {
-      var damaged: List<u8> = copy file
-      damaged[at] = damaged[at] ^ (u8(1) << bit)
-      book = book_in(damaged) else continue
-      expect book.months.closed.size == 3 and book.months.latest()?.month == february
-      expect book.months.reopenings.size == 1
-    }
+  for loaded in loaded_with_a_flipped_bit(closed_book()) {
+    expect loaded.months.closed.size == 3 and loaded.months.latest()?.month == february
+    expect loaded.months.reopenings.size == 1
   }
 }
 
@@ -107,13 +109,7 @@ test "a backup keeps corrections, and is refused if one breaks a rule" {
 test "no damage to one bit drops a correction" {
   var book = Book()
   book.correct_sediment(book.issue(accepted(:north, "48101", "A")), 0.60, "Lab")
-  file = text_of(book).bytes
-  for at in 0..file.size {
-    for bit in 0..8 {
-      var damaged: List<u8> = copy file
-      damaged[at] = damaged[at] ^ (u8(1) << bit)
-      loaded = book_in(damaged) else continue
-      expect loaded.tickets.map(ticket => ticket.corrections.size) == [1]
-    }
+  for loaded in loaded_with_a_flipped_bit(book) {
+    expect loaded.tickets.map(ticket => ticket.corrections.size) == [1]
   }
 }

@@ -1,14 +1,12 @@
 // Runs and months for the tests to start from.
 import json
 import time { Date, YearMonth }
-import ../sample
+import ../sample { gauge }
 import ./books { Book }
-import ./depth { Depth }
 import ./months { Close, Gauges }
 import ./runs { Run }
 import ./seals { Seals }
 import ./tanks { Tank }
-import ./volume { Gauge }
 
 pub fn march(day: Int) -> Date { Date.of(2027, 3, day) else panic("March has no day {day}") }
 
@@ -16,17 +14,13 @@ pub const december = YearMonth { year: 2026, month: 12 }
 pub const january = YearMonth { year: 2027, month: 1 }
 pub const february = YearMonth { year: 2027, month: 2 }
 
-pub fn gauge(feet: Int, inches: Int, temperature: Int) -> Gauge {
-  Gauge { depth: Depth(feet, inches), temperature }
-}
-
 pub fn accepted(tank: Tank, removed: Str, fitted: Str) -> Run {
   Run {
     tank,
     day: march(1),
-    opening: gauge(7, 0, 60),
+    opening: gauge(7, 0, 0, 60),
     sediment: 0.40,
-    outcome: :accepted(gauge(1, 0, 60)),
+    outcome: :accepted(gauge(1, 0, 0, 60)),
     seals: Seals { found: removed, fitted },
     pumper: "Ada",
     driver: "Bo",
@@ -45,27 +39,27 @@ pub fn rejected(tank: Tank, found: Str) -> Run {
 // This can be an empty book's first, and comes to 154.88 barrels.
 pub const first_load = Run {
   ..accepted(:north, "48101", "48104"),
-  opening: gauge(12, 7, 72),
+  opening: gauge(12, 7, 0, 72),
   sediment: 0.35,
-  outcome: :accepted(gauge(1, 5, 68)),
+  outcome: :accepted(gauge(1, 5, 0, 68)),
 }
 
 pub const start_of_january = Gauges {
-  north: sample.gauge(4, 2, 0, 50),
-  middle: sample.gauge(3, 0, 1, 48),
-  south: sample.gauge(2, 6, 2, 45),
+  north: gauge(4, 2, 0, 50),
+  middle: gauge(3, 0, 1, 48),
+  south: gauge(2, 6, 2, 45),
 }
 
 pub const end_of_january = Gauges {
-  north: sample.gauge(7, 1, 3, 55),
-  middle: sample.gauge(2, 11, 0, 60),
-  south: sample.gauge(6, 9, 1, 56),
+  north: gauge(7, 1, 3, 55),
+  middle: gauge(2, 11, 0, 60),
+  south: gauge(6, 9, 1, 56),
 }
 
 pub const end_of_february = Gauges {
-  north: sample.gauge(11, 10, 2, 70),
-  middle: sample.gauge(6, 4, 1, 66),
-  south: sample.gauge(4, 0, 3, 58),
+  north: gauge(11, 10, 2, 70),
+  middle: gauge(6, 4, 1, 66),
+  south: gauge(4, 0, 3, 58),
 }
 
 pub const january_close = Close {
@@ -81,7 +75,12 @@ pub const february_close = Close {
 }
 
 // Every gauge is at 4 ft 1 in and 50 °F.
-pub const level = Gauges { north: gauge(4, 1, 50), middle: gauge(4, 1, 50), south: gauge(4, 1, 50) }
+pub const level = Gauges {
+  north: gauge(4, 1, 0, 50),
+  middle: gauge(4, 1, 0, 50),
+  south: gauge(4, 1, 0, 50),
+}
+
 pub const level_december = Close { month: december, opening: level, closing: level }
 
 pub fn book_of(runs: [Run], is_practice: Bool = false) -> Book {

@@ -1,4 +1,5 @@
-import ./fixtures { accepted, gauge, rejected }
+import ../sample { gauge }
+import ./fixtures { accepted, rejected }
 
 test "a load at the limit is accepted, and one just above it isn't" {
   run = accepted(:north, "1", "2")
@@ -19,6 +20,6 @@ test "a valve that was opened needs a new seal" {
 }
 
 test "even a rejected load's depth has to be in the tank's table" {
-  expect Run { ..rejected(:south, "1"), opening: gauge(9, 0, 60) }.fault()
+  expect Run { ..rejected(:south, "1"), opening: gauge(9, 0, 0, 60) }.fault()
     == :gauges(:above_the_table)
 }

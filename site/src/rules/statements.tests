@@ -1,5 +1,5 @@
-import ../sample
-import ./fixtures { accepted, february, gauge, january, march }
+import ../sample { gauge }
+import ./fixtures { accepted, february, january, march }
 import ./ledger
 import ./months { Gauges }
 
@@ -60,11 +60,16 @@ test "each ticket is on one listed month's statement, whatever its date" (
 }
 
 test "oil is unaccounted for from a hundredth short, and sediment doesn't count as short" {
-  level = Gauges { north: gauge(7, 0, 60), middle: gauge(0, 0, 60), south: gauge(0, 0, 60) }
+  level = Gauges {
+    north: gauge(7, 0, 0, 60),
+    middle: gauge(0, 0, 0, 60),
+    south: gauge(0, 0, 0, 60),
+  }
+
   close = Close {
     month: january,
     opening: level,
-    closing: Gauges { ..level, north: gauge(1, 0, 60) },
+    closing: Gauges { ..level, north: gauge(1, 0, 0, 60) },
   }
 
   // The tank fell from 96.46 barrels to 13.01.
