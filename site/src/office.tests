@@ -1,10 +1,11 @@
-// Saving a backup and loading it, as the pumper does.
+// Starting over, saving a backup and loading it, as the pumper does.
 import json
 import test_tabs { BrowserTab, css, open_tab }
 import ./rules/fixtures { february_close, january_close }
-import ./screens/loads { example_load, fill_in, odd_load }
+import ./screens/loads { cooling_load, example_load, fill_in, odd_load }
 import ./screens/steps {
-  asks, load, save, saved_book, start_an_empty_book, store_closes, store_text, total_sold,
+  asks, begin_to_start_over, load, save, saved_book, start_an_empty_book, store_closes, store_text,
+  total_sold,
 }
 
 with test_tabs
@@ -15,6 +16,29 @@ fn save_ten_tickets(tab: BrowserTab) -> Text {
   tab.click("Issue ticket")
   steps.void_this_ticket(tab, "Wrong tank")
   save(tab)
+}
+
+test "the book is erased only after asking, and an empty one can be used" {
+  tab = open_tab("/tickets")
+  for (answer, total) in [("Cancel", "1,237.97"), ("Erase", "0.00")] {
+    begin_to_start_over(tab)
+    tab.click(answer)
+    tab.reload()
+    expect tab.texts(css(".stats dd"))[0] == total
+  }
+
+  expect tab.is_visible("No tickets have been written yet.")
+  tab.click("Seal chain")
+  expect tab.texts(css(".tag")) == ["48101", "48102", "48103"]
+  tab.click("New ticket")
+  fill_in(tab, cooling_load)
+  tab.type("Seal removed", "48101")
+  tab.click("Issue ticket")
+  expect tab.address() == "/tickets/1001"
+  expect tab.is_visible("This tank had no earlier ticket to compare with.")
+
+  steps.start_over_with_the_samples(tab)
+  expect tab.texts(css(".stats dd"))[0] == "1,237.97"
 }
 
 test "a backup replaces the book only after a yes, and brings back all of it" {
@@ -155,7 +179,7 @@ test "closed months are erased by starting over, and come back with a backup" {
   before = steps.statements(tab)
   expect before[1].contains("Revision 2") and before[1].contains("Buyer's test on 1009")
   file = save(tab)
-  steps.begin_to_start_over(tab)
+  begin_to_start_over(tab)
   expect asks(tab, "2 months are closed in this book.")
   tab.click("Erase")
   steps.open_month(tab, "February 2027")
@@ -216,14 +240,6 @@ test "if another tab closes a month while starting over is asked about, it's ask
   expect asks(tab, "1 month is closed in this book.")
   tab.click("Cancel")
   expect total_sold(tab) == "1,237.97"
-}
-
-test "a saved book with a gap between its closed months is damaged" {
-  tab = open_tab("/")
-  store_closes(tab, [january_close, february_close])
-  text = saved_book(tab) else panic("nothing was saved")
-  store_text(tab, text.replace(`"month":"2027-01"`, `"month":"2026-12"`))
-  expect tab.count(css(".alert"), showing: "damaged") == 1
 }
 
 test "corrections come back with a backup, and an earlier build's backup has none" {

@@ -63,8 +63,7 @@ test "a rejected load's new seal is printed, and is the one that the next ticket
   tab = open_tab("/")
   fill_in(tab, cooling_load)
   tab.click("Tank 102")
-  tab.click("Rejected")
-  tab.type("Why was it rejected?", "It smelled sour.")
+  steps.reject_the_load(tab)
   tab.type("Seal found", "48108")
   tab.type("Seal fitted, if it was cut", "52000")
   tab.type("Remarks, if any", "Opened to draw a sample.")

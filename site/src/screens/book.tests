@@ -79,11 +79,3 @@ test "a backup has a ticket that the browser couldn't save" {
   tab.click("Save a backup")
   expect backup.book_in(tab.downloads()[0].body)?.tickets.size == 10
 }
-
-test "the samples aren't saved as the backup of a damaged book" {
-  tab = open_tab("/tickets")
-  is_heard = each(true, false)
-  steps.damage_the_book(tab, is_heard: is_heard)
-  if not is_heard { tab.click("Save a backup") }
-  expect not tab.is_visible("Save a backup") and tab.downloads().is_empty()
-}

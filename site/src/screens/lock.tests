@@ -14,8 +14,7 @@ test "no load is issued with a date in or before a closed month" {
   issue_the_example_load(tab, each("2027-02-28", "2026-12-31"))
   expect tab.texts(css("#problem-day")) == [february_lock] and tab.is_focused("Date")
 
-  tab.click("Rejected")
-  tab.type("Why was it rejected?", "It smelled sour.")
+  steps.reject_the_load(tab)
   tab.click("Issue ticket")
   expect tab.texts(css(".problem")) == [february_lock]
   expect saved_book(tab) == before

@@ -7,6 +7,18 @@ import ../rules/months { Close, Gauges }
 import ../rules/tanks { Tank }
 import ./loads { example_load, fill_in }
 
+// An address for each kind of screen, including those for a ticket and a page that don't exist.
+pub const screens: List<Text> = [
+  "/", "/tickets", "/tickets/1001", "/tickets/12", "/months", "/months/2027-02", "/seals",
+  "/tables", "/nowhere",
+]
+
+// Marks the load on the form as rejected, with a reason.
+pub fn reject_the_load(tab: BrowserTab) {
+  tab.click("Rejected")
+  tab.type("Why was it rejected?", "It smelled sour.")
+}
+
 // Opens the ticket book, and returns its net barrels.
 pub fn total_sold(tab: BrowserTab) -> Text {
   tab.click("Ticket book")

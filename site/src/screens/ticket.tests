@@ -122,8 +122,7 @@ test "a ticket that has been written again once isn't sold twice on its old expl
 test "a rejected load is written again as rejected, with its reason and its new seal" {
   tab = open_tab("/")
   fill_in(tab, odd_load)
-  tab.click("Rejected")
-  tab.type("Why was it rejected?", "It smelled sour.")
+  steps.reject_the_load(tab)
   tab.click("Issue ticket")
   first_time = tab.texts(css(".paper"))[0]
   void_this_ticket(tab, "A slip")

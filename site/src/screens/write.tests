@@ -1,6 +1,6 @@
 import test_tabs { TabStorageArea, css, open_blank_tab, open_tab, wait }
 import ./loads { cooling_load, example_load, fill_in, odd_comparison, odd_load }
-import ./steps { copy_book, start_an_empty_book }
+import ./steps { copy_book, reject_the_load, start_an_empty_book }
 
 with test_tabs
 
@@ -36,8 +36,7 @@ test "Enter only issues a ticket on the button that says so" {
   set_time_limit(120s)
   tab = open_tab("/")
   fill_in(tab, odd_load)
-  tab.click("Rejected")
-  tab.type("Why was it rejected?", "It smelled sour.")
+  reject_the_load(tab)
   tab.click(each("Accepted", "Rejected"))
 
   tab.focus("Tank 101")
@@ -227,10 +226,7 @@ test "no kind of load gets a second ticket from a tab that missed the first" {
   for tab in [other, stale] {
     if is_explained { fill_in(tab, odd_load) } else { fill_in(tab, cooling_load) }
     tab.type("Seal fitted", new_seal)
-    if is_rejected {
-      tab.click("Rejected")
-      tab.type("Why was it rejected?", "It smelled sour.")
-    }
+    if is_rejected { reject_the_load(tab) }
   }
 
   other.click("Issue ticket")
@@ -320,8 +316,7 @@ test "a closing temperature that's left on a rejected load isn't warned of" {
   fill_in(tab, example_load)
   tab.type("Closing temp. °F", "6")
   expect tab.is_visible(steps.temperature_warning)
-  tab.click("Rejected")
-  tab.type("Why was it rejected?", "It smelled sour.")
+  reject_the_load(tab)
   expect not tab.is_visible(steps.temperature_warning)
   tab.click("Issue ticket")
   expect tab.address() == "/tickets/1010" and not tab.is_visible(steps.temperature_warning)
@@ -342,10 +337,7 @@ test "a seal that a ticket found or fitted, on any tank, can't be fitted on any 
   fill_in(tab, example_load)
   tab.click("Tank 102")
   tab.type("Seal removed", "48108")
-  if each(false, true) {
-    tab.click("Rejected")
-    tab.type("Why was it rejected?", "It smelled sour.")
-  }
+  if each(false, true) { reject_the_load(tab) }
 
   for (typed, seal, number) in [("4810-7", "48107", 1004), ("77310", "77310", 1006)] {
     tab.type(css("#field-seal_fitted"), typed)
