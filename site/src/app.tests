@@ -1,11 +1,34 @@
-// The page as a whole: on a phone, under random use, and with years of tickets.
+// The page as a whole: on a first visit, on a phone, under random use, and with years of tickets.
 import test_tabs { css, open_tab }
 import ./rules/books { Book }
 import ./rules/fixtures
-import ./screens/loads { cooling_load, fill_in }
+import ./screens/loads { cooling_load, empty_book_load, fill_in }
 import ./screens/steps
 
 with test_tabs
+
+test "the example in README.md goes from a first visit to its printed calculation" {
+  set_time_limit(120s)
+  tab = open_tab("/")
+  tab.click("Start an empty book")
+  tab.click("Erase")
+  fill_in(tab, empty_book_load)
+  tab.click("Issue ticket")
+  expect tab.is_visible("Print")
+  tab.set_printing(true)
+  expect tab.texts(css(".paper header")) == ["Run ticket 1001 Accepted"]
+  expect tab.texts(css(".worksheet li")) == [
+    "Opening barrels 12 × 48 + 7 × 4 + 0 = 604 quarter inches, in table 101 174.78",
+    "Opening factor 72 °F, in the correction table 0.9943",
+    "Opening barrels at 60 °F 174.78 × 0.9943 173.78",
+    "Closing barrels 1 × 48 + 5 × 4 + 0 = 68 quarter inches, in table 101 18.43",
+    "Closing factor 68 °F, in the correction table 0.9962",
+    "Closing barrels at 60 °F 18.43 × 0.9962 18.36",
+    "Gross barrels at 60 °F 173.78 - 18.36 155.42",
+    "Sediment and water 155.42 × 0.35% 0.54",
+    "Net barrels 155.42 - 0.54 154.88",
+  ]
+}
 
 test "every screen fits a phone" {
   set_time_limit(120s)
